@@ -1,0 +1,73 @@
+// Compares the names of files and folders as people read them, whatever their case. Hangul that a
+// Mac has saved as separate letters equals the same Hangul in syllables.
+import glob
+import unicode
+
+pub fn fold(name: Str) -> Text {
+  if name.is_ascii() { name.lower_ascii() } else { unicode.name_key(unicode.nfkc(name)) }
+}
+
+// A whole name, in which `*` stands for any text.
+pub type Pattern { folded: Text }
+
+pub fn Pattern.new(text: Str) -> Pattern { Pattern { folded: fold(text) } }
+
+pub fn Pattern.matches(self, folded_name: Str) -> Bool {
+  glob.matches_wildcard(@folded, folded_name)
+}
+
+// Whole words that follow each other somewhere in a name, so that "us" isn't found in "Russia".
+pub type Phrase { words: List<Pattern> }
+
+// Returns none if the text has no words. A `*` at either end of a word stands for the rest of it.
+pub fn Phrase.parse(text: Str) -> Phrase? {
+  parts = split_words(text, keeps_stars: true)
+  if parts.all(word => word.trim_chars("*").is_empty()) { return none }
+  Phrase { words: parts.map(word => Pattern(word)) }
+}
+
+pub fn Phrase.is_in(self, name_words: [Text]) -> Bool {
+  for start in 0..name_words.size - @words.size + 1 {
+    if @begins(name_words[start..]) { return true }
+  }
+
+  false
+}
+
+fn Phrase.begins(self, name_words: [Text]) -> Bool {
+  for at, word in @words {
+    if not word.matches(name_words[at]) { return false }
+  }
+
+  true
+}
+
+// Returns a name's folded words. One also ends where the script changes, as in "2026미국PO".
+pub fn words(name: Str) -> List<Text> { split_words(name, keeps_stars: false) }
+
+type CharKind = digit | latin | other_letter
+
+fn kind_of(char: Char) -> CharKind? {
+  if unicode.is_digit(char) { return :digit }
+  if not unicode.is_letter(char) { return none }
+  if unicode.script(char) is :latin { :latin } else { :other_letter }
+}
+
+fn split_words(name: Str, keeps_stars: Bool) -> List<Text> {
+  var found = List<Text>(), word = ""
+  var previous: CharKind? = none
+  for char in fold(name).chars {
+    kind = kind_of(char)
+    is_in_word = kind is not none or (keeps_stars and char == '*')
+    changes_kind = kind is not none and previous is not none and kind != previous
+    if (changes_kind or not is_in_word) and not word.is_empty() {
+      found.push(replace(edit word, ""))
+    }
+
+    if is_in_word { word.push_char(char) }
+    previous = kind
+  }
+
+  if not word.is_empty() { found.push(word) }
+  found
+}

@@ -1,0 +1,31 @@
+fn has(name: Str, phrase: Str) -> Bool {
+  parsed = Phrase.parse(phrase) else panic("the phrase has words")
+  parsed.is_in(words(name))
+}
+
+expect words("2026미국PO_final (2).AI") == ["2026", "미국", "po", "final", "2", "ai"]
+
+test "a phrase is found only as whole words, in order" {
+  expect has("Acme (US)", "us") and has("label_us2.ai", "US")
+  expect not has("Russia", "us") and not has("인도네시아", "인도")
+  expect has("Hong-Kong office", "hong kong")
+  expect not has("Kong Hong", "hong kong") and not has("Hong", "hong kong") and not has("", "us")
+}
+
+test "a star stands for the rest of a word" {
+  expect has("미국향 라벨", "미국*") and has("미국", "미국*")
+  expect not has("미국향 라벨", "미국")
+}
+
+test "a Mac's Hangul and full-width letters are the same names" {
+  expect has(unicode.nfd("미국"), "미국") and has("미국", unicode.nfd("미국"))
+  expect has("ＵＳＡ", "usa")
+  expect Pattern("*선적완료*").matches(fold(unicode.nfd("3월 선적완료건")))
+}
+
+test "a pattern has to match the whole name" {
+  expect Pattern("Shipped").matches(fold("SHIPPED"))
+  expect not Pattern("shipped").matches(fold("unshipped"))
+}
+
+expect Phrase.parse(each("", "--", "*")) is none

@@ -1,0 +1,33 @@
+// Works out a copy's market from the signs around it.
+import ./history { Market }
+
+// Something that narrows down a copy's market, such as a folder's name or a neighbor's contents.
+// - `source`: that name, or the neighbor's, for the report.
+// - `allows`: the markets that it leaves possible.
+// - `is_positive`: it points to those markets, and doesn't only rule out the others. The history
+//   may not list every buyer's market, so ruling out isn't enough to settle one.
+pub data Sign { source: Text, allows: List<Market>, is_positive: Bool = true }
+
+pub type Finding = clear(Market) | no_sign | several | conflict
+
+pub spec fn all_allow(signs: [Sign], market: Int) -> Bool {
+  every sign in signs {
+    any allowed in sign.allows { allowed == market }
+  }
+}
+
+// Something points to this market, nothing speaks against it, and the same is true of no other.
+pub spec fn settle(signs: [Sign], market: Int) -> Bool {
+  signs.any(sign => sign.is_positive) and all_allow(signs, market) and every other: Market {
+    if all_allow(signs, other) { other == market }
+  }
+}
+
+pub fn find_market(signs: [Sign]) -> Finding {
+  claim every market: Market { (result == :clear(market)) == settle(signs, market) }
+
+  first = signs.first_where(sign => sign.is_positive) else return :no_sign
+  possible = first.allows.filter(market => signs.all(sign => sign.allows.has(market)))
+  market = possible.first() else return :conflict
+  if possible.all(other => other == market) { :clear(market) } else { :several }
+}

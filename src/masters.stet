@@ -1,0 +1,78 @@
+// The folder of master files, and how an exact copy of one is recognized.
+import io
+import sha256 { Sha256 }
+import ./catalog { Catalog }
+import ./history { EditionId }
+
+const history_file = "history.txt"
+
+// Stands for a file's bytes, so that artwork of any size needn't be held in memory.
+pub data Contents { size: Int, digest: [u8; 32] }
+
+// Passes a file's bytes to `each_chunk`, and returns what they were.
+fn read_through<E>(file: io.File, each_chunk: fn([u8]) fails E | io.Error) -> Contents {
+  var hash = Sha256.new()
+  file.fail_if_changed(() => file.read_with(chunk => {
+    hash.add(chunk)
+    each_chunk(chunk)
+  }))
+
+  Contents { size: hash.size(), digest: hash.digest() }
+}
+
+pub fn contents_of(file: io.File) -> Contents {
+  read_through(file, _ => {})
+}
+
+// `contents` has an item for each edition.
+pub type Masters {
+  pub readonly folder: io.Folder,
+  pub readonly catalog: Catalog,
+  pub readonly contents: List<Contents> = [],
+  by_size: Map<Int, List<EditionId>> = Map(),
+}
+
+pub data BadMasters { message: Text }
+
+pub fn load(path: Path) -> Masters {
+  folder = io.Folder.open_to_read(path)
+  listed = catalog.parse(folder.read_text(history_file)) catch catalog.Mistake(mistake) {
+    line = if mistake.line_number is some(number) { ":{number}" } else { "" }
+    fail BadMasters { message: "{folder.name_of(history_file)}{line}: {mistake.message}" }
+  }
+
+  var masters = Masters { folder, catalog: listed }
+  for edition in listed.history.editions { masters.add(edition.file) }
+  masters
+}
+
+fn Masters.add(edit self, file: Str) {
+  contents = contents_of(@folder.open(file))
+  if contents.size == 0 {
+    fail BadMasters { message: "{file} is empty, so every empty file would be a copy of it" }
+  }
+
+  if @edition_with(contents) is some(twin) {
+    twin_file = @catalog.file_of(twin)
+    fail BadMasters { message: "{file} has the same bytes as {twin_file}, so list only one" }
+  }
+
+  @by_size.get_or_insert(contents.size, []).push(@contents.size)
+  @contents.push(contents)
+}
+
+// If this is false, a file of that size needn't be read.
+pub fn Masters.has_edition_of_size(self, size: Int) -> Bool { @by_size.has(size) }
+
+fn Masters.edition_with(self, contents: Contents) -> EditionId? {
+  for edition in try @by_size.get(contents.size) {
+    if @contents[edition] == contents { return edition }
+  }
+
+  none
+}
+
+// Returns the edition that this file is an exact copy of.
+pub fn Masters.recognize(self, file: io.File) -> EditionId? {
+  if @has_edition_of_size(file.size()) { @edition_with(contents_of(file)) } else { none }
+}

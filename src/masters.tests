@@ -1,0 +1,45 @@
+import system { FakeDisk }
+
+fn disk_with_masters() -> FakeDisk {
+  var disk = FakeDisk.new()
+  disk.write_file(
+    "m/history.txt",
+    "market USA\nfinished folder shipped\nedition one\nedition two replaces one\n",
+  )
+  disk.write_file("m/one", "water 70%")
+  disk.write_file("m/two", "water 71%")
+  disk
+}
+
+with Fs, Disk, FileInfo, FileControl = disk_with_masters()
+
+test "only the very same bytes are recognized" {
+  (text, expected) = each(
+    ("water 70%", some(0)),
+    ("water 71%", some(1)),
+    ("water 72%", none),
+    ("water 70%\n", none),
+    ("", none),
+  )
+  io.save("copy", text)
+  expect load("m").recognize(io.open("copy")) == expected
+}
+
+test "editions that contents can't tell apart are refused" {
+  io.save("m/two", "water 70%")
+  expect load("m") fails BadMasters { message: "two has the same bytes as one, so list only one" }
+  io.save("m/two", "")
+  expect load("m") fails BadMasters {
+    message: "two is empty, so every empty file would be a copy of it",
+  }
+}
+
+test "a missing edition is refused" {
+  io.remove("m/one")
+  expect load("m") fails io.Error { path: "m/one", reason: :missing, .. }
+}
+
+test "a mistake in the history is reported with its file and line" {
+  io.save("m/history.txt", "market USA\nmarket usa")
+  expect load("m") fails BadMasters { message: "m/history.txt:2: usa is already a market" }
+}

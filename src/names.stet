@@ -1,11 +1,15 @@
 // Compares the names of files and folders as people read them, whatever their case. Hangul that a
 // Mac has saved as separate letters equals the same Hangul in syllables.
 import glob
+import system
 import unicode
 
 pub fn fold(name: Str) -> Text {
   if name.is_ascii() { name.lower_ascii() } else { unicode.name_key(unicode.nfkc(name)) }
 }
+
+// Whether a name from a listing is valid UTF-8 on the disk.
+pub fn is_legible(name: Str) -> Bool { system.raw_name_bytes(name).utf8() is not none }
 
 // A whole name, in which `*` stands for any text.
 pub type Pattern { folded: Text }

@@ -1,0 +1,84 @@
+// The tree of buyers' folders, and which parts of it are finished shipments.
+import io
+import system
+import ./catalog { FinishedNames }
+import ./names
+
+// `real_path` is the absolute path of `top`, with no links in it.
+pub type Tree { pub readonly top: io.Folder, pub readonly real_path: Text }
+
+pub fn Tree.open_to_read(path: Path) -> Tree {
+  Tree { top: io.Folder.open_to_read(path), real_path: io.real_path(path) }
+}
+
+// Joins a name to a path below the top, which is itself "".
+pub fn join(folder: Str, name: Str) -> Text {
+  if folder.is_empty() { name } else { "{folder}/{name}" }
+}
+
+fn split(path: Str) -> List<Text> {
+  path.split('/').filter(name => not name.is_empty()).map(name => Text(name))
+}
+
+fn last_name(path: Str) -> Str { path.cut_last('/').1 else path }
+
+// Returns the top's own name, and then those on the way down to `folder`.
+pub fn Tree.location(self, folder: Str) -> List<Text> { split(join(last_name(@real_path), folder)) }
+
+fn is_among(name: Str, patterns: [names.Pattern]) -> Bool {
+  folded = names.fold(name)
+  patterns.any(pattern => pattern.matches(folded))
+}
+
+// Whether a folder with this name and these entries is itself a finished shipment.
+fn is_shipment(finished: FinishedNames, name: Str, entries: [Text]) -> Bool {
+  is_among(name, finished.folders) or entries.any(entry => is_among(entry, finished.markers))
+}
+
+// Whether the whole tree is a finished shipment, or a part of one.
+fn Tree.is_all_finished(self, finished: FinishedNames) -> Bool {
+  var path = ""
+  for name in split(@real_path) {
+    path.add("/{name}")
+
+    // A folder such as /home may only let us pass through it, and then its name has to do.
+    entries = io.list_names(system.any_path(path)) catch io.Error { reason: :denied, .. } { [] }
+    if is_shipment(finished, name, entries) { return true }
+  }
+
+  false
+}
+
+// The folders of a tree, each as a path below its top.
+// - `open`: those that aren't in a finished shipment.
+// - `finished`: the outermost finished shipments.
+// - `failures`: why some couldn't be listed. Nothing below those is in the other lists.
+pub data Survey { open: List<Text> = [], finished: List<Text> = [], failures: List<io.Error> = [] }
+
+// Lists the folders in order of their names, without following links or entering `masters`.
+pub fn Tree.survey(self, finished: FinishedNames, masters: io.Stat) -> Survey {
+  if @is_all_finished(finished) { return Survey { finished: [""] } }
+
+  var survey = Survey {}
+  var pending: List<Text> = [""]
+  while pending.pop() is some(folder) {
+    entries = @top.list(folder) catch e {
+      survey.failures.push(e)
+      continue
+    }
+
+    if is_shipment(finished, last_name(folder), entries.map(entry => entry.name)) {
+      survey.finished.push(folder)
+      continue
+    }
+
+    survey.open.push(folder)
+    for entry in reverse entries {
+      if entry.stat.kind is :folder and not entry.stat.is_same_file(masters) {
+        pending.push(join(folder, entry.name))
+      }
+    }
+  }
+
+  survey
+}

@@ -1,0 +1,44 @@
+import file_details
+import system { FakeDisk }
+
+with Fs, Disk, FileInfo, FileControl = FakeDisk.new()
+
+fn rules() -> FinishedNames {
+  FinishedNames { folders: [names.Pattern("*선적완료*")], markers: [names.Pattern("B-L *.pdf")] }
+}
+
+fn survey_of(top: Path, files: [Str]) -> Survey {
+  for file in files { Fs.write_file(file, "x") }
+  io.make_folders("t/masters")
+  masters = io.stat("t/masters") else panic("it was just made")
+  Tree.open_to_read(top).survey(rules(), masters)
+}
+
+test "a shipment is finished by its name or by a marker, with all that's below it" {
+  survey = survey_of("t", ["t/a/3월 선적완료/docs/x", "t/a/new/x", "t/b/b-l 17.PDF", "t/b/docs/x"])
+  expect survey == Survey { open: ["", "a", "a/new"], finished: ["a/3월 선적완료", "b"] }
+}
+
+test "a tree that's inside a finished shipment is finished" {
+  expect survey_of("t/선적완료/docs", ["t/선적완료/docs/x"]) == Survey { finished: [""] }
+  expect survey_of("t/b/docs", ["t/b/docs/x", "t/b/B-L 1.pdf"]) == Survey { finished: [""] }
+}
+
+test "the masters and linked folders aren't entered" {
+  io.make_folders("t")
+  file_details.make_symlink("/here/elsewhere", "t/link")
+  expect survey_of("t", ["t/masters/old/x", "elsewhere/x"]) == Survey { open: [""] }
+}
+
+test "a folder that can't be listed might be finished, so nothing below it is open" {
+  Fs.write_file("t/a/b/x", "x")
+  file_details.chmod("t/a", 0o300)
+  survey = survey_of("t", ["t/c/x"])
+  expect survey.open == ["", "c"]
+  expect survey.failures.map(failure => failure.path) == ["t/a"]
+}
+
+test "a location begins with the top's own name" {
+  io.make_folders("all/미국")
+  expect Tree.open_to_read("all/미국/.").location("Acme/2026") == ["미국", "Acme", "2026"]
+}

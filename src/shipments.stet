@@ -11,6 +11,11 @@ pub fn Tree.open_to_read(path: Path) -> Tree {
   Tree { top: io.Folder.open_to_read(path), real_path: io.real_path(path) }
 }
 
+// Opens a folder below the top, without following any link.
+pub fn Tree.with_folder<T: Owned>(self, path: Str, f: fn(io.Folder) -> T fails io.Error) -> T {
+  if path.is_empty() { f(@top) } else { f(@top.subfolder(path)) }
+}
+
 // Joins a name to a path below the top, which is itself "".
 pub fn join(folder: Str, name: Str) -> Text {
   if folder.is_empty() { name } else { "{folder}/{name}" }

@@ -1,0 +1,101 @@
+// What happened to each file, and how that's told to the user.
+import io
+import printf
+import ./catalog { Catalog }
+import ./history { EditionId }
+import ./signs { Finding, Sign }
+import ./verdicts { Replacement }
+
+pub type Outcome =
+  | current
+  | outdated(Replacement)
+  | unclear(EditionId, Finding, List<Sign>)
+  | finished
+  | failed(Text)
+
+// `path` is the file or folder as the user would type it.
+pub data Event { path: Text, outcome: Outcome }
+
+pub fn failure(path: Str, cause: io.Error) -> Event {
+  // The error names another file if, say, it was the master that couldn't be read.
+  Event {
+    path,
+    outcome: :failed(if cause.path == path { "{cause.reason}" } else { cause.unquoted() }),
+  }
+}
+
+// The kinds of outcome, in the summary's order. A run exits with the highest code that it met.
+table Kind | exit_code: u8 {
+  outdated | 1
+  unclear  | 1
+  failed   | 3
+  current  | 0
+  finished | 0
+}
+
+fn Outcome.kind(self) -> Kind {
+  match self {
+    :current => :current
+    :outdated(_) => :outdated
+    :unclear(_, _, _) => :unclear
+    :finished => :finished
+    :failed(_) => :failed
+  }
+}
+
+pub type Report { counts: Map<Kind, Int> = Map() }
+
+pub fn Report.new() -> Report { Report {} }
+
+// Counts the events, and returns a line for each that's worth one.
+pub fn Report.add(edit self, catalog: Catalog, events: [Event]) -> Text {
+  var lines = ""
+  for event in events {
+    kind = event.outcome.kind()
+    @counts.increment(kind)
+    details = describe(catalog, event.outcome) else continue
+
+    // Anyone can name a file, and a name mustn't be able to forge a line.
+    lines.add(printf.replace_control_chars("{kind.name.pad_end(9)} {event.path}: {details}"))
+    lines.push('\n')
+  }
+
+  lines
+}
+
+pub fn Report.summary(self) -> Text {
+  parts = Kind.all.filter_map(kind => "{try @counts.get(kind)} {kind.name}")
+  if parts.is_empty() { "no copies found\n" } else { "{parts.join(", ")}\n" }
+}
+
+pub fn Report.exit_code(self) -> u8 { @counts.keys().map(kind => kind.exit_code).max() else 0 }
+
+fn describe(catalog: Catalog, outcome: Outcome) -> Text? {
+  match outcome {
+    :current => none
+    :outdated(replacement) => describe_replacement(catalog, replacement)
+    :unclear(edition, finding, evidence) =>
+      "{catalog.file_of(edition)}, but {describe_doubt(catalog, finding, evidence)}"
+    :finished => "left as it was shipped"
+    :failed(reason) => reason
+  }
+}
+
+fn describe_replacement(catalog: Catalog, replacement: Replacement) -> Text {
+  outdated = catalog.file_of(replacement.outdated)
+  successor = catalog.file_of(replacement.successor)
+  "{outdated} -> {successor} ({catalog.markets[replacement.market].title})"
+}
+
+fn describe_doubt(catalog: Catalog, finding: Finding, evidence: [Sign]) -> Text {
+  if finding is :no_sign { return "nothing gives its market" }
+
+  telling = evidence.filter(sign => sign.is_positive or sign.allows.size < catalog.markets.size)
+  "its market is in doubt: {telling.map(sign => describe_sign(catalog, sign)).join(", ")}"
+}
+
+fn describe_sign(catalog: Catalog, sign: Sign) -> Text {
+  if sign.allows.is_empty() { return "\"{sign.source}\" can't be read" }
+  titles = sign.allows.map(market => catalog.markets[market].title)
+  "\"{sign.source}\" says {titles.join(" or ")}"
+}

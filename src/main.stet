@@ -1,6 +1,6 @@
-// supersede MASTERS TREE
+// supersede [--apply] MASTERS TREE
 //
-// Finds the copies of outdated master files in a tree, whatever they're called.
+// Finds the copies of outdated master files in a tree, whatever they're called, and replaces them.
 import cli
 import cores
 import io
@@ -13,8 +13,9 @@ import ./visit
 // The cores share this many folders at a time, and then those folders' lines are printed.
 const folders_per_batch = 64
 
-// Finds copies of outdated master files, and says what would replace them.
+// Finds copies of outdated master files, and replaces each with its successor.
 data Options {
+  apply: Bool,        // replace the copies, and don't just list them
   masters: cli.File,  // the folder with history.txt and every edition
   tree: cli.File,     // the folder to search
 }
@@ -33,7 +34,8 @@ fn run(options: Options) -> u8 {
     fail BadMasters { message: "TREE can't be inside MASTERS, since nothing there may change" }
   }
 
-  tree = Tree.open_to_read(options.tree.path())
+  top = options.tree.path()
+  tree = if options.apply { Tree.open_to_edit(top) } else { Tree.open_to_read(top) }
   masters_stat = originals.folder.stat() else fail originals.folder.error("", :missing)
   survey = tree.survey(originals.catalog.finished, masters_stat)
 
@@ -42,9 +44,13 @@ fn run(options: Options) -> u8 {
   failures = survey.failures.map(cause => report.failure(cause.path, cause))
   print(results.add(originals.catalog, finished + failures))
   for batch in survey.open.chunks(folders_per_batch) {
-    for events in cores.map(batch, path => visit.preview(originals, tree, path)) {
-      print(results.add(originals.catalog, events))
+    visits = if options.apply {
+      cores.map(batch, path => visit.update(originals, tree, path))
+    } else {
+      cores.map(batch, path => visit.preview(originals, tree, path))
     }
+
+    for events in visits { print(results.add(originals.catalog, events)) }
   }
 
   print(results.summary())

@@ -1,6 +1,9 @@
 // These tests run the real main on a simulated machine.
 import file_details
-import server/scenarios { CommandResult, main_host, run_command, start_command, write_file }
+import io
+import server/scenarios {
+  CommandResult, main_host, read_file, run_command, start_command, write_file,
+}
 
 const history_text = """
   market USA US 미국
@@ -104,5 +107,76 @@ test "a run stops if its report is lost" with scenarios {
     process = start_command("m t")
     process.close_output()
     expect process.wait_for_exit(1m) == 3
+  })
+}
+
+// Lists everything below t, so that a test sees any hidden file that was left.
+fn names_in_tree() -> List<Text> {
+  main_host().run_function(() => {
+    io.walk("t", _ => true).filter(entry => entry.stat.kind is not :folder).map(entry => entry.name)
+  })
+}
+
+test "only --apply replaces a copy, which keeps its name and its mode" with scenarios {
+  with_files([("t/US/a", sheet), ("t/JP/a", sheet), ("t/Nova/a", sheet)], () => {
+    main_host().run_function(() => file_details.chmod("t/US/a", 0o440))
+    expect run_command("m t").exit_code == 1
+    expect read_file("t/US/a") == sheet
+
+    expect run_command("--apply m t") == printed(1, [
+      "replaced  t/JP/a: sheet -> sheet-jp (Japan)",
+      "unclear   t/Nova/a: sheet, but nothing gives its market",
+      "replaced  t/US/a: sheet -> sheet-us2 (USA)",
+      "2 replaced, 1 unclear",
+    ])
+    expect read_file("t/US/a") == sheet_us2 and read_file("t/JP/a") == sheet_jp
+    expect read_file("t/Nova/a") == sheet
+    expect main_host().run_function(() => file_details.metadata("t/US/a", false)?.mode) == 0o440
+    expect names_in_tree() == ["JP/a", "Nova/a", "US/a"]
+  })
+}
+
+test "a shipment and a master keep their bytes when a hard link to them is updated" with scenarios {
+  with_files([("t/US/1/DONE", ""), ("t/JP/invoice", "")], () => {
+    main_host().edit_disk(disk => disk.supports_swaps = each(true, false))
+    main_host().run_function(() => {
+      for path in ["t/US/a", "t/US/1/a", "t/JP/a"] {
+        file_details.make_hard_link("m/sheet", system.any_path(path))
+      }
+    })
+
+    expect run_command("--apply m t").exit_code == 0
+    expect read_file("t/US/a") == sheet_us2 and read_file("t/JP/a") == sheet_jp
+
+    // `read_file` knows a file by only one of its names.
+    expect main_host().run_function(() => io.read_text("t/US/1/a")) == sheet
+    expect main_host().run_function(() => io.read_text("m/sheet")) == sheet
+  })
+}
+
+test "a copy that someone has open for writing is left" with scenarios {
+  with_files([("t/US/a", sheet)], () => {
+    file = main_host().run_function(() => io.open_to_write("t/US/a"))
+    expect run_command("--apply m t") == printed(3, ["failed    t/US/a: it's busy", "1 failed"])
+    expect read_file(file.name) == sheet and names_in_tree() == ["US/a"]
+  })
+}
+
+test "what a crash left is removed, unless it holds someone's edit" with scenarios {
+  files: [(Str, Str)] = [
+    ("t/.supersede-0000000000000001.new", "Snail cr"),
+    ("t/.supersede-0000000000000002.swap", sheet),
+    ("t/.supersede-0000000000000003.swap", "an edit"),
+    ("t/.supersede-notes.new", "not ours"),
+  ]
+  with_files(files, () => {
+    expected = printed(1, [
+      "rescued   t/.supersede-0000000000000003.swap: "
+        + "someone saved this over a copy while it was being replaced",
+      "1 rescued",
+    ])
+    expect run_command("m t") == expected and names_in_tree().size == 4
+    expect run_command("--apply m t") == expected
+    expect names_in_tree() == [".supersede-0000000000000003.swap", ".supersede-notes.new"]
   })
 }

@@ -76,3 +76,9 @@ fn Masters.edition_with(self, contents: Contents) -> EditionId? {
 pub fn Masters.recognize(self, file: io.File) -> EditionId? {
   if @has_edition_of_size(file.size()) { @edition_with(contents_of(file)) } else { none }
 }
+
+// Passes on an edition's bytes, and then fails if they weren't the ones that were loaded.
+pub fn Masters.read_edition(self, edition: EditionId, add: fn([u8]) fails io.Error) {
+  file = @folder.open(@catalog.file_of(edition))
+  if read_through(file, add) != @contents[edition] { fail file.error(:changed) }
+}

@@ -9,7 +9,9 @@ import ./verdicts { Replacement }
 pub type Outcome =
   | current
   | outdated(Replacement)
+  | replaced(Replacement)
   | unclear(EditionId, Finding, List<Sign>)
+  | rescued
   | finished
   | failed(Text)
 
@@ -26,8 +28,10 @@ pub fn failure(path: Str, cause: io.Error) -> Event {
 
 // The kinds of outcome, in the summary's order. A run exits with the highest code that it met.
 table Kind | exit_code: u8 {
+  replaced | 0
   outdated | 1
   unclear  | 1
+  rescued  | 1
   failed   | 3
   current  | 0
   finished | 0
@@ -37,6 +41,8 @@ fn Outcome.kind(self) -> Kind {
   match self {
     :current => :current
     :outdated(_) => :outdated
+    :replaced(_) => :replaced
+    :rescued => :rescued
     :unclear(_, _, _) => :unclear
     :finished => :finished
     :failed(_) => :failed
@@ -73,9 +79,10 @@ pub fn Report.exit_code(self) -> u8 { @counts.keys().map(kind => kind.exit_code)
 fn describe(catalog: Catalog, outcome: Outcome) -> Text? {
   match outcome {
     :current => none
-    :outdated(replacement) => describe_replacement(catalog, replacement)
+    :outdated(replacement) | :replaced(replacement) => describe_replacement(catalog, replacement)
     :unclear(edition, finding, evidence) =>
       "{catalog.file_of(edition)}, but {describe_doubt(catalog, finding, evidence)}"
+    :rescued => "someone saved this over a copy while it was being replaced"
     :finished => "left as it was shipped"
     :failed(reason) => reason
   }

@@ -11,6 +11,10 @@ pub fn Tree.open_to_read(path: Path) -> Tree {
   Tree { top: io.Folder.open_to_read(path), real_path: io.real_path(path) }
 }
 
+pub fn Tree.open_to_edit(path: Path) -> Tree {
+  Tree { top: io.Folder.open_to_edit(path), real_path: io.real_path(path) }
+}
+
 // Opens a folder below the top, without following any link.
 pub fn Tree.with_folder<T: Owned>(self, path: Str, f: fn(io.Folder) -> T fails io.Error) -> T {
   if path.is_empty() { f(@top) } else { f(@top.subfolder(path)) }
@@ -52,6 +56,24 @@ fn Tree.is_all_finished(self, finished: FinishedNames) -> Bool {
   }
 
   false
+}
+
+// Fails if `folder` is no longer at `path`, or has become part of a finished shipment since the
+// survey, which in a large tree may have been a while ago.
+pub fn Tree.check_still_open(self, finished: FinishedNames, path: Str, folder: io.Folder) {
+  if @is_all_finished(finished) { fail @top.error("", :changed) }
+
+  var below = ""
+  for name in split(path) {
+    below = join(below, name)
+    if is_shipment(finished, name, @top.list_names(below)) { fail @top.error(below, :changed) }
+  }
+
+  if not is_same(@top.stat(path), folder.stat()) { fail @top.error(path, :changed) }
+}
+
+fn is_same(first: io.Stat?, second: io.Stat?) -> Bool {
+  first is some(one) and second is some(other) and one.is_same_file(other)
 }
 
 // The folders of a tree, each as a path below its top.

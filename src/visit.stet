@@ -2,24 +2,61 @@
 import io
 import ./masters { Masters }
 import ./report { Event, Outcome }
-import ./shipments { Tree, join }
+import ./shipments { Tree }
+import ./swapping
 import ./verdicts { ExactCopy, FolderFacts }
 
 // Says what would become of the folder's files.
 pub fn preview(masters: Masters, tree: Tree, path: Str) -> List<Event> {
-  tree.with_folder(path, folder => examine(masters, tree, path, folder)) catch e {
-    [report.failure(tree.top.name_of(path), e)]
-  }
+  in_folder(tree, path, (folder, edit events) => {
+    examine(masters, tree, path, folder, edit events)
+    each_hidden_file(folder, edit events, name => swapping.is_disposable(masters, folder, name))
+  })
 }
 
-fn examine(masters: Masters, tree: Tree, path: Str, folder: io.Folder) -> List<Event> {
+// Replaces the folder's outdated copies.
+pub fn update(masters: Masters, tree: Tree, path: Str) -> List<Event> {
+  in_folder(tree, path, (folder, edit events) => {
+    // It's the folder that's locked, because another run may have been given a different top.
+    _lock = folder.lock()
+    examine(masters, tree, path, folder, edit events)
+    for edit event in events {
+      :outdated(replacement) = copy event.outcome else continue
+      swapping.swap_in(masters, tree, path, folder, replacement) catch cause {
+        event = report.failure(event.path, cause)
+        continue
+      }
+
+      event.outcome = :replaced(replacement)
+    }
+
+    each_hidden_file(folder, edit events, name => swapping.sweep(masters, folder, name))
+  })
+}
+
+// Returns the events that `work` adds, in order of their paths, even if it goes on to fail.
+fn in_folder(
+  tree: Tree,
+  path: Str,
+  work: fn(io.Folder, edit List<Event>) fails io.Error,
+) -> List<Event> {
   var events = List<Event>()
+  tree.with_folder(path, folder => work(folder, edit events)) catch cause {
+    events.push(report.failure(tree.top.name_of(path), cause))
+  }
+
+  events.sort_by(event => event.path[..])
+  events
+}
+
+fn examine(masters: Masters, tree: Tree, path: Str, folder: io.Folder, edit events: List<Event>) {
   var facts = FolderFacts { location: tree.location(path), copies: [] }
   for entry in folder.list() {
-    if entry.stat.kind is not :file or not masters.has_edition_of_size(entry.stat.size) { continue }
+    if entry.stat.kind is not :file or swapping.hidden_kind(entry.name) is not none { continue }
+    if not masters.has_edition_of_size(entry.stat.size) { continue }
 
-    recognized = masters.recognize(folder.open(entry.name)) catch e {
-      events.push(report.failure(folder.name_of(entry.name), e))
+    recognized = masters.recognize(folder.open(entry.name)) catch cause {
+      events.push(report.failure(folder.name_of(entry.name), cause))
       facts.unreadable.push(entry.name)
       continue
     }
@@ -37,6 +74,23 @@ fn examine(masters: Masters, tree: Tree, path: Str, folder: io.Folder) -> List<E
 
     events.push(Event { path: folder.name_of(found.name), outcome })
   }
+}
 
-  events.sorted_by(event => event.path[..])
+// Reports each of this program's hidden files for which `can_go` returns false.
+fn each_hidden_file(
+  folder: io.Folder,
+  edit events: List<Event>,
+  can_go: fn(Str) -> Bool fails io.Error,
+) {
+  for name in folder.list_names() {
+    if swapping.hidden_kind(name) is none { continue }
+
+    path = folder.name_of(name)
+    is_harmless = can_go(name) catch cause {
+      events.push(report.failure(path, cause))
+      continue
+    }
+
+    if not is_harmless { events.push(Event { path, outcome: :rescued }) }
+  }
 }

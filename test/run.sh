@@ -37,5 +37,18 @@ expect_exit 1 drive/masters drive
 expect_text 'outdated  drive/미국/Acme/sheet: old -> new (USA)'
 expect_text '1 outdated, 1 finished'
 
+# A copy that's open for writing waits for a later run.
+exec 3>> drive/미국/Acme/sheet
+expect_exit 3 --apply drive/masters drive
+exec 3>&-
+cmp drive/masters/old drive/미국/Acme/sheet
+
+chmod 640 drive/미국/Acme/sheet
+expect_exit 0 --apply drive/masters drive
+cmp drive/masters/new drive/미국/Acme/sheet
+cmp drive/masters/old drive/미국/Acme/shipped/sheet
+[ "$(stat -c %a drive/미국/Acme/sheet)" = 640 ]
+[ -z "$(find drive -name '.supersede-*')" ]
+
 expect_exit 0 --help
 expect_text usage

@@ -1,0 +1,108 @@
+// The only code that changes files.
+//
+// A copy is never written in place, since a finished shipment may be a hard link to it. Its
+// successor is written beside it, and the two then trade names in one step. A crash can leave a
+// hidden file, whose suffix says what it may hold:
+// - .new: all or part of a successor, and never anyone's work.
+// - .swap: a whole successor, or else whatever had the copy's name when they traded.
+import file_details
+import io
+import ./masters { Masters }
+import ./shipments { Tree }
+import ./verdicts { Replacement }
+
+const hidden_prefix = ".supersede-"
+const token_digits = 16
+
+pub table Hidden | suffix: Str {
+  draft          | ".new"
+  traded         | ".swap"
+}
+
+// Returns which of this program's hidden files the name is, if any.
+pub fn hidden_kind(name: Str) -> Hidden? {
+  rest = try name.strip_prefix(hidden_prefix)
+  for kind in Hidden.all {
+    if rest.strip_suffix(kind.suffix) is some(token) and is_token(token) { return kind }
+  }
+
+  none
+}
+
+fn is_token(text: Str) -> Bool {
+  text.size == token_digits and text.bytes.all(digit => digit.to_digit(16) is not none)
+}
+
+// Replaces a copy in `folder`, which is at `path` in the tree. Call `sweep` afterward.
+pub fn swap_in(
+  masters: Masters,
+  tree: Tree,
+  path: Str,
+  folder: io.Folder,
+  replacement: Replacement,
+) {
+  name = replacement.name
+
+  // A folder's lock may not reach other machines, so no two runs use the same names.
+  stem = "{hidden_prefix}{Random.below(1 << 60).hex(token_digits)}"
+  draft = "{stem}{Hidden.draft.suffix}"
+  traded = "{stem}{Hidden.traded.suffix}"
+
+  folder.stage_with(name, at: draft, durable: false, fill: add => {
+    masters.read_edition(replacement.successor, add)
+  })
+
+  // The system narrows the mode if this user can't keep the group, which would lock colleagues out.
+  if permissions_of(folder, draft) != permissions_of(folder, name) {
+    fail folder.error(name, :denied)
+  }
+
+  folder.rename(draft, traded)  // This also syncs the contents.
+
+  check_untouched(masters, folder, name, replacement)
+  tree.check_still_open(masters.catalog.finished, path, folder)
+  if not folder.swap(traded, name) {
+    // This disk can't trade names, as NFS can't, so the check above has to do.
+    return folder.rename(traded, name)
+  }
+
+  // Someone may have saved the copy since the check, and then it goes back.
+  check_untouched(masters, folder, traded, replacement) catch cause {
+    _ = folder.swap(traded, name)
+    fail folder.error(name, cause.reason)
+  }
+
+  // The copy is replaced whatever happens here. If the old one stays, `sweep` will say why.
+  folder.remove(traded, durable: false) catch _ {}
+}
+
+fn permissions_of(folder: io.Folder, name: Str) -> Int {
+  metadata = file_details.metadata_in(folder, name) else fail folder.error(name, :missing)
+  metadata.mode & 0o777
+}
+
+// Fails unless the file is still exactly the outdated edition, and nobody is about to write to it.
+fn check_untouched(masters: Masters, folder: io.Folder, name: Str, replacement: Replacement) {
+  if folder.is_open_for_writing(name) == true { fail folder.error(name, :busy) }
+  if masters.recognize(folder.open(name)) != replacement.outdated {
+    fail folder.error(name, :changed)
+  }
+}
+
+// Whether a hidden file has nothing in it but what the masters have.
+pub fn is_disposable(masters: Masters, folder: io.Folder, name: Str) -> Bool {
+  match hidden_kind(name) {
+    none => false
+    some(:draft) => true
+    some(:traded) =>
+      folder.is_open_for_writing(name) != true and masters.recognize(folder.open(name)) is not none
+  }
+}
+
+// Removes a hidden file that this run or an earlier one left, unless it holds someone's edit.
+// Returns whether it did.
+pub fn sweep(masters: Masters, folder: io.Folder, name: Str) -> Bool {
+  if not is_disposable(masters, folder, name) { return false }
+  folder.remove(name)
+  true
+}

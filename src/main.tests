@@ -4,44 +4,8 @@ import io
 import server/scenarios {
   CommandResult, main_host, read_file, run_command, start_command, write_file,
 }
-
-const history_text = """
-  market USA US 미국
-  market Japan JP 일본
-  finished folder shipped *선적완료*
-  finished marker DONE
-  edition sheet
-  edition sheet-us for USA replaces sheet
-  edition sheet-jp for Japan replaces sheet
-  edition sheet-us2 replaces sheet-us
-  edition label-us for USA
-  """
-
-const sheet = "Snail cream\nWater 70.0%\nGlycerin 12.5%\nNiacinamide 2.0%\nFragrance 0.3%\n"
-const sheet_us = "Snail cream\nWater 70.0%\nGlycerin 12.5%\nNiacinamide 2.0%\nLimonene (FDA) 0.1%\n"
-
-const sheet_us2 =
-  "Snail cream\nWater 70.0%\nGlycerin 12.5%\nNiacinamide 4.0%\nNo scent, per MoCRA\n"
-
-const sheet_jp = "カタツムリクリーム\n水 70.0%\nグリセリン 12.5%\nナイアシンアミド 2.0%\n"
-const label_us = "<svg>NET WT 1.7 OZ, distributed in the United States</svg>"
-
-// Runs a scene on a machine that has the masters in m, and these files.
-fn with_files(files: [(Str, Str)], scene: fn()) {
-  scenarios.run(main, autostart: false, () => {
-    write_file("m/history.txt", history_text)
-    write_file("m/sheet", sheet)
-    write_file("m/sheet-us", sheet_us)
-    write_file("m/sheet-us2", sheet_us2)
-    write_file("m/sheet-jp", sheet_jp)
-    write_file("m/label-us", label_us)
-    for (path, text) in files { write_file(path, text) }
-    scene()
-  })
-}
-
-fn printed(exit_code: Int, lines: [Str]) -> CommandResult {
-  CommandResult { exit_code, stdout: lines.join("\n") + "\n" }
+import ./scene {
+  label_us, names_in_tree, printed, sheet, sheet_jp, sheet_us, sheet_us2, text_of, with_files,
 }
 
 test "copies are found under any name, and each is reported with its successor" with scenarios {
@@ -110,13 +74,6 @@ test "a run stops if its report is lost" with scenarios {
   })
 }
 
-// Lists everything below t, so that a test sees any hidden file that was left.
-fn names_in_tree() -> List<Text> {
-  main_host().run_function(() => {
-    io.walk("t", _ => true).filter(entry => entry.stat.kind is not :folder).map(entry => entry.name)
-  })
-}
-
 test "only --apply replaces a copy, which keeps its name and its mode" with scenarios {
   with_files([("t/US/a", sheet), ("t/JP/a", sheet), ("t/Nova/a", sheet)], () => {
     main_host().run_function(() => file_details.chmod("t/US/a", 0o440))
@@ -148,9 +105,7 @@ test "a shipment and a master keep their bytes when a hard link to them is updat
     expect run_command("--apply m t").exit_code == 0
     expect read_file("t/US/a") == sheet_us2 and read_file("t/JP/a") == sheet_jp
 
-    // `read_file` knows a file by only one of its names.
-    expect main_host().run_function(() => io.read_text("t/US/1/a")) == sheet
-    expect main_host().run_function(() => io.read_text("m/sheet")) == sheet
+    expect text_of("t/US/1/a") == sheet and text_of("m/sheet") == sheet
   })
 }
 

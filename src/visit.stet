@@ -31,6 +31,9 @@ pub fn update(masters: Masters, tree: Tree, path: Str) -> List<Event> {
     }
 
     each_hidden_file(folder, edit events, name => swapping.sweep(masters, folder, name))
+
+    // This also covers an earlier run that was killed before its sync.
+    if not events.is_empty() { folder.sync() }
   })
 }
 

@@ -1,0 +1,55 @@
+// The masters and the helpers for tests that run the real main on a simulated machine.
+import io
+import server/scenarios { CommandResult, main_host, write_file }
+import ./main
+
+const history_text = """
+  market USA US 미국
+  market Japan JP 일본
+  finished folder shipped *선적완료*
+  finished marker DONE
+  edition sheet
+  edition sheet-us for USA replaces sheet
+  edition sheet-jp for Japan replaces sheet
+  edition sheet-us2 replaces sheet-us
+  edition label-us for USA
+  """
+
+pub const sheet = "Snail cream\nWater 70.0%\nGlycerin 12.5%\nNiacinamide 2.0%\nFragrance 0.3%\n"
+
+pub const sheet_us =
+  "Snail cream\nWater 70.0%\nGlycerin 12.5%\nNiacinamide 2.0%\nLimonene (FDA) 0.1%\n"
+
+pub const sheet_us2 =
+  "Snail cream\nWater 70.0%\nGlycerin 12.5%\nNiacinamide 4.0%\nNo scent, per MoCRA\n"
+
+pub const sheet_jp = "カタツムリクリーム\n水 70.0%\nグリセリン 12.5%\nナイアシンアミド 2.0%\n"
+pub const label_us = "<svg>NET WT 1.7 OZ, distributed in the United States</svg>"
+
+// Runs a scene on a machine that has the masters in m, and these files.
+pub fn with_files(files: [(Str, Str)], scene: fn()) {
+  scenarios.run(main.main, autostart: false, () => {
+    write_file("m/history.txt", history_text)
+    write_file("m/sheet", sheet)
+    write_file("m/sheet-us", sheet_us)
+    write_file("m/sheet-us2", sheet_us2)
+    write_file("m/sheet-jp", sheet_jp)
+    write_file("m/label-us", label_us)
+    for (path, text) in files { write_file(path, text) }
+    scene()
+  })
+}
+
+pub fn printed(exit_code: Int, lines: [Str]) -> CommandResult {
+  CommandResult { exit_code, stdout: lines.join("\n") + "\n" }
+}
+
+// Lists everything below t, so that a test sees any hidden file that was left.
+pub fn names_in_tree() -> List<Text> {
+  main_host().run_function(() => {
+    io.walk("t", _ => true).filter(entry => entry.stat.kind is not :folder).map(entry => entry.name)
+  })
+}
+
+// Unlike `read_file`, this follows links, and finds a file by any of its names.
+pub fn text_of(path: Path) -> Text { main_host().run_function(() => io.read_text(path)) }

@@ -1,0 +1,110 @@
+// Runs the real main while the machine fails, and while other people change the tree.
+import sim
+import tasks
+import server/scenarios { CommandResult, main_host, power_loss, read_file, run_command, write_file }
+import ./scene { names_in_tree, sheet, sheet_jp, sheet_us, sheet_us2, text_of, with_files }
+
+test "whatever fails, each copy is whole, and the next run finishes the work" with scenarios {
+  set_time_limit(120s)
+  with_files([("t/US/a", sheet), ("t/US/b", sheet_us), ("t/US/shipped/x", "")], () => {
+    main_host().run_function(() => {
+      file_details.make_hard_link("t/US/a", "t/US/shipped/a")
+      io.sync_tree("t")
+    })
+
+    result = simulate(() => run_command("--apply m t"))
+    if result.exit_code == 0 { power_loss() }
+    expect text_of("t/US/a") == sheet_us2 or (text_of("t/US/a") == sheet and result.exit_code != 0)
+    expect text_of("t/US/b") == sheet_us2
+      or (text_of("t/US/b") == sheet_us and result.exit_code != 0)
+    expect text_of("t/US/shipped/a") == sheet
+
+    expect run_command("--apply m t").exit_code == 0
+    expect text_of("t/US/a") == sheet_us2 and text_of("t/US/b") == sheet_us2
+    expect names_in_tree() == ["US/a", "US/b", "US/shipped/a", "US/shipped/x"]
+  })
+}
+
+const most_operations = 220
+
+// Replaces t/US/a, and has `meanwhile` happen before each of the run's file operations in turn.
+// Returns none if the run ended first.
+fn interrupted_by<T>(meanwhile: concurrent fn() -> T) -> (CommandResult, T)? {
+  operation = each(1..=most_operations)
+  (result, seen) =
+    sim.pause_at_file_operation(operation, 1m, () => run_command("--apply m t"), _ => meanwhile())
+  if operation == most_operations { expect seen is none }  // So no operation was left out.
+  (result, try seen)
+}
+
+test "an edit that's saved at any moment of a run is kept" with scenarios {
+  set_time_limit(120s)
+  with_files([("t/US/a", sheet)], () => {
+    edited = sheet.replace("70.0", "69.9")
+    is_in_place = each(true, false)
+    _ = interrupted_by(() => main_host().run_function(() => {
+      if is_in_place {
+        file = io.open_to_write("t/US/a")
+        file.resize(0)
+        file.add(edited)
+      } else {
+        io.save("t/US/a", edited)
+      }
+    })) else return
+
+    expect text_of("t/US/a") == edited
+    expect names_in_tree() == ["US/a"]
+  })
+}
+
+test "a master that's overwritten during a run is never handed out" with scenarios {
+  set_time_limit(120s)
+  with_files([("t/US/a", sheet)], () => {
+    (_, was_loaded) = interrupted_by(() => {
+      is_staging = names_in_tree().size > 1
+      write_file("m/sheet-us2", "a draft")
+      is_staging
+    }) else return
+
+    if was_loaded {
+      expect text_of("t/US/a") == sheet or text_of("t/US/a") == sheet_us2
+    }
+  })
+}
+
+test "a shipment that's finished while its successor is being written keeps its bytes"
+    with scenarios {
+  set_time_limit(120s)
+  with_files([("t/US/1/a", sheet)], () => {
+    is_moved = each(true, false)
+    (_, is_in_time) = interrupted_by(() => {
+      is_early =
+        text_of("t/US/1/a") == sheet and not names_in_tree().any(name => name.ends_with(".swap"))
+      if is_moved {
+        main_host().run_function(() => io.rename("t/US/1", "t/US/shipped"))
+      } else {
+        write_file("t/US/DONE", "")
+      }
+
+      is_early
+    }) else return
+
+    if is_in_time {
+      expect read_file(if is_moved { "t/US/shipped/a" } else { "t/US/1/a" }) == sheet
+    }
+  })
+}
+
+test "runs at the same time replace each copy once, even from different tops" with scenarios {
+  set_time_limit(120s)
+  with_files([("t/US/a", sheet), ("t/US/b", sheet), ("t/JP/a", sheet)], () => {
+    tops = ["t", "t", "t/US"]
+    results =
+      simulate(only: [], () => tasks.map_index(3, at => run_command("--apply m {tops[at]}")))
+    expect results.all(result => result.exit_code == 0)
+    expect results.sum(result => result.stdout.count("replaced  t/")) == 3
+    expect text_of("t/US/a") == sheet_us2 and text_of("t/US/b") == sheet_us2
+    expect text_of("t/JP/a") == sheet_jp
+    expect names_in_tree() == ["JP/a", "US/a", "US/b"]
+  })
+}

@@ -5,10 +5,10 @@ import cli
 import cores
 import io
 import system
-import ./masters { BadMasters, Masters }
-import ./report { Event, Report }
+import ./masters { BadMasters }
+import ./report { Report }
 import ./shipments { Tree }
-import ./visit
+import ./visit { Job }
 
 // The cores share this many folders at a time, and then those folders' lines are printed.
 const folders_per_batch = 64
@@ -28,29 +28,31 @@ fn print(text: Str) {
   io.write_stdout(text) catch cause { fail OutputLost { cause } }
 }
 
-fn run(options: Options) -> u8 {
+fn prepare(options: Options) -> Job {
   originals = masters.load(options.masters.path())
-  if io.is_within(options.tree.path(), options.masters.path()) {
+  top = options.tree.path()
+  if io.is_within(top, options.masters.path()) {
     fail BadMasters { message: "TREE can't be inside MASTERS, since nothing there may change" }
   }
 
-  top = options.tree.path()
   tree = if options.apply { Tree.open_to_edit(top) } else { Tree.open_to_read(top) }
   masters_stat = originals.folder.stat() else fail originals.folder.error("", :missing)
   survey = tree.survey(originals.catalog.finished, masters_stat)
+  Job { masters: originals, tree, survey }
+}
 
+fn run(options: Options) -> u8 {
+  job = prepare(options)
   var results = Report.new()
-  finished = survey.finished.map(path => Event { path: tree.top.name_of(path), outcome: :finished })
-  failures = survey.failures.map(cause => report.failure(cause.path, cause))
-  print(results.add(originals.catalog, finished + failures))
-  for batch in survey.open.chunks(folders_per_batch) {
+  print(results.add(job.masters.catalog, job.survey_events()))
+  for batch in job.survey.open.chunks(folders_per_batch) {
     visits = if options.apply {
-      cores.map(batch, path => visit.update(originals, tree, path))
+      cores.map(batch, path => job.update(path))
     } else {
-      cores.map(batch, path => visit.preview(originals, tree, path))
+      cores.map(batch, path => job.preview(path))
     }
 
-    for events in visits { print(results.add(originals.catalog, events)) }
+    for events in visits { print(results.add(job.masters.catalog, events)) }
   }
 
   print(results.summary())

@@ -11,6 +11,7 @@ pub type Outcome =
   | outdated(Replacement)
   | replaced(Replacement)
   | unclear(EditionId, Finding, List<Sign>)
+  | linked(EditionId)
   | rescued
   | finished
   | failed(Text)
@@ -31,6 +32,7 @@ table Kind | exit_code: u8 {
   replaced | 0
   outdated | 1
   unclear  | 1
+  linked   | 1
   rescued  | 1
   failed   | 3
   current  | 0
@@ -42,6 +44,7 @@ fn Outcome.kind(self) -> Kind {
     :current => :current
     :outdated(_) => :outdated
     :replaced(_) => :replaced
+    :linked(_) => :linked
     :rescued => :rescued
     :unclear(_, _, _) => :unclear
     :finished => :finished
@@ -82,6 +85,7 @@ fn describe(catalog: Catalog, outcome: Outcome) -> Text? {
     :outdated(replacement) | :replaced(replacement) => describe_replacement(catalog, replacement)
     :unclear(edition, finding, evidence) =>
       "{catalog.file_of(edition)}, but {describe_doubt(catalog, finding, evidence)}"
+    :linked(edition) => "{catalog.file_of(edition)}, but a finished shipment links to it"
     :rescued => "someone saved this over a copy while it was being replaced"
     :finished => "left as it was shipped"
     :failed(reason) => reason

@@ -76,36 +76,89 @@ fn is_same(first: io.Stat?, second: io.Stat?) -> Bool {
   first is some(one) and second is some(other) and one.is_same_file(other)
 }
 
-// The folders of a tree, each as a path below its top.
-// - `open`: those that aren't in a finished shipment.
+// What's in a tree, each as a path below its top.
+// - `open`: the folders that aren't in a finished shipment.
 // - `finished`: the outermost finished shipments.
+// - `linked`: the files and folders that a finished shipment shows through a symbolic link.
 // - `failures`: why some couldn't be listed. Nothing below those is in the other lists.
-pub data Survey { open: List<Text> = [], finished: List<Text> = [], failures: List<io.Error> = [] }
+pub data Survey {
+  open: List<Text> = [],
+  finished: List<Text> = [],
+  linked: Set<Text> = Set(),
+  failures: List<io.Error> = [],
+}
 
 // Lists the folders in order of their names, without following links or entering `masters`.
 pub fn Tree.survey(self, finished: FinishedNames, masters: io.Stat) -> Survey {
   if @is_all_finished(finished) { return Survey { finished: [""] } }
 
-  var survey = Survey {}
-  var pending: List<Text> = [""]
-  while pending.pop() is some(folder) {
+  var survey = Survey {}, shipped_links = List<Text>(), other_links = List<Text>()
+  var pending: List<(Text, Bool)> = [("", false)]
+  while pending.pop() is some((folder, is_below_shipment)) {
     entries = @top.list(folder) catch e {
       survey.failures.push(e)
       continue
     }
 
-    if is_shipment(finished, last_name(folder), entries.map(entry => entry.name)) {
+    is_finished = is_below_shipment
+      or is_shipment(finished, last_name(folder), entries.map(entry => entry.name))
+    if not is_finished {
+      survey.open.push(folder)
+    } else if not is_below_shipment {
       survey.finished.push(folder)
-      continue
     }
 
-    survey.open.push(folder)
     for entry in reverse entries {
       if entry.stat.kind is :folder and not entry.stat.is_same_file(masters) {
-        pending.push(join(folder, entry.name))
+        pending.push((join(folder, entry.name), is_finished))
+      } else if entry.stat.kind is :link {
+        is_shipped = is_finished or is_among(entry.name, finished.folders)
+        edit links = if is_shipped { shipped_links } else { other_links }
+        links.push(join(folder, entry.name))
       }
     }
   }
 
+  @follow_links(shipped_links, other_links, edit survey)
   survey
+}
+
+// Whether replacing the file at `path` would change what a finished shipment's link shows.
+pub fn Survey.is_linked(self, path: Str) -> Bool {
+  var rest = path
+  while not @linked.has(rest) {
+    (parent, some(_)) = rest.cut_last('/') else return false
+    rest = parent
+  }
+
+  true
+}
+
+// Notes where the `shipped` links lead, and then any `others` that are in the folders they lead to.
+fn Tree.follow_links(self, take shipped: List<Text>, take others: List<Text>, edit survey: Survey) {
+  while not shipped.is_empty() {
+    for link in shipped {
+      target = @target_of(link) catch e {
+        survey.failures.push(e)
+        continue
+      }
+
+      // A link to a folder above itself is a shortcut, and doesn't make all of that a shipment.
+      if target is some(path) and not link.starts_with("{path}/") { survey.linked.add(path) }
+    }
+
+    shipped = others.filter(link => survey.is_linked(link))
+    others.retain(link => not survey.is_linked(link))
+  }
+}
+
+// Returns where a link ends up, or none if that's nowhere, or isn't below the top.
+fn Tree.target_of(self, link: Str) -> Text? {
+  prefix = "{@real_path.trim_suffix("/")}/"
+  target = io.real_path(system.any_path("{prefix}{link}")) catch io.Error(e) {
+    if e.reason is :missing | :not_folder | :invalid { return none }
+    fail e
+  }
+
+  Text(try target.strip_prefix(prefix))
 }

@@ -42,3 +42,25 @@ test "a location begins with the top's own name" {
   io.make_folders("all/미국")
   expect Tree.open_to_read("all/미국/.").location("Acme/2026") == ["미국", "Acme", "2026"]
 }
+
+test "what a shipment's links show is found, however many links lead there" {
+  for folder in ["t/선적완료", "t/docs", "t/work"] { io.make_folders(system.any_path(folder)) }
+  for (link, target) in [
+    ("t/선적완료/sheet", "/here/t/alias"),
+    ("t/alias", "/here/t/work/a"),
+    ("t/선적완료/docs", "/here/t/docs"),
+    ("t/docs/label", "/here/t/work/b"),
+    ("t/work/old 선적완료", "/here/t/work/c"),
+    ("t/work/unshipped", "/here/t/work/d"),
+    ("t/선적완료/up", "/here/t"),
+    ("t/선적완료/dangling", "/here/t/nothing"),
+    ("t/선적완료/loop", "/here/t/선적완료/loop"),
+  ] {
+    file_details.make_symlink(system.any_path(target), system.any_path(link))
+  }
+
+  survey = survey_of("t", ["t/work/a", "t/work/b", "t/work/c/x", "t/work/d"])
+  expect survey.linked == Set.of(["work/a", "docs", "work/b", "work/c"])
+  expect survey.failures.is_empty()
+  expect survey.is_linked("work/c/x") and not survey.is_linked("work/cc")
+}

@@ -4,8 +4,9 @@ import ./history { EditionId }
 import ./names
 import ./signs { Finding, Sign }
 
-// A file whose bytes are exactly those of an edition.
-pub data ExactCopy { name: Text, edition: EditionId }
+// A file whose bytes are exactly those of an edition. `is_linked` is true if a finished shipment
+// shows it through a symbolic link.
+pub data ExactCopy { name: Text, edition: EditionId, is_linked: Bool = false }
 
 // What's known of a folder.
 // - `location`: the names of the folders from the top of the tree down to this one.
@@ -20,7 +21,7 @@ pub type Replacement {
   pub readonly market: history.Market,
 }
 
-pub type Verdict = current | replace(Replacement) | unclear(Finding, List<Sign>)
+pub type Verdict = current | linked | replace(Replacement) | unclear(Finding, List<Sign>)
 
 pub fn judge(catalog: Catalog, found: ExactCopy, evidence: [Sign]) -> Verdict {
   if catalog.history.editions[found.edition].successors.is_empty() { return :current }
@@ -29,6 +30,7 @@ pub fn judge(catalog: Catalog, found: ExactCopy, evidence: [Sign]) -> Verdict {
   :clear(market) = finding else return :unclear(finding, copy evidence)
   successor = catalog.history.latest(found.edition, market)
   if successor == found.edition { return :current }
+  if found.is_linked { return :linked }
   :replace(Replacement { name: found.name, outdated: found.edition, successor, market })
 }
 

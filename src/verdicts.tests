@@ -28,6 +28,7 @@ fn outcome(location: Str, copies: Str, unreadable: [Text] = []) -> Text {
 
   match judge(listed, facts.copies[0], gather_signs(listed, facts)[0]) {
     :current => "current"
+    :linked => "linked"
     :replace(replacement) => listed.file_of(replacement.successor)
     :unclear(finding, _) => "{finding}"
   }

@@ -2,27 +2,35 @@
 import io
 import ./masters { Masters }
 import ./report { Event, Outcome }
-import ./shipments { Tree }
+import ./shipments { Survey, Tree }
 import ./swapping
 import ./verdicts { ExactCopy, FolderFacts }
 
+pub data Job { masters: Masters, tree: Tree, survey: Survey }
+
+// Returns an event for each folder that won't be visited.
+pub fn Job.survey_events(self) -> List<Event> {
+  @survey.finished.map(path => Event { path: @tree.top.name_of(path), outcome: :finished })
+    + @survey.failures.map(cause => report.failure(cause.path, cause))
+}
+
 // Says what would become of the folder's files.
-pub fn preview(masters: Masters, tree: Tree, path: Str) -> List<Event> {
-  in_folder(tree, path, (folder, edit events) => {
-    examine(masters, tree, path, folder, edit events)
-    each_hidden_file(folder, edit events, name => swapping.is_disposable(masters, folder, name))
+pub fn Job.preview(self, path: Str) -> List<Event> {
+  @in_folder(path, (folder, edit events) => {
+    @examine(path, folder, edit events)
+    each_hidden_file(folder, edit events, name => swapping.is_disposable(@masters, folder, name))
   })
 }
 
 // Replaces the folder's outdated copies.
-pub fn update(masters: Masters, tree: Tree, path: Str) -> List<Event> {
-  in_folder(tree, path, (folder, edit events) => {
+pub fn Job.update(self, path: Str) -> List<Event> {
+  @in_folder(path, (folder, edit events) => {
     // It's the folder that's locked, because another run may have been given a different top.
     _lock = folder.lock()
-    examine(masters, tree, path, folder, edit events)
+    @examine(path, folder, edit events)
     for edit event in events {
       :outdated(replacement) = copy event.outcome else continue
-      swapping.swap_in(masters, tree, path, folder, replacement) catch cause {
+      swapping.swap_in(@masters, @tree, path, folder, replacement) catch cause {
         event = report.failure(event.path, cause)
         continue
       }
@@ -30,7 +38,7 @@ pub fn update(masters: Masters, tree: Tree, path: Str) -> List<Event> {
       event.outcome = :replaced(replacement)
     }
 
-    each_hidden_file(folder, edit events, name => swapping.sweep(masters, folder, name))
+    each_hidden_file(folder, edit events, name => swapping.sweep(@masters, folder, name))
 
     // This also covers an earlier run that was killed before its sync.
     if not events.is_empty() { folder.sync() }
@@ -38,39 +46,43 @@ pub fn update(masters: Masters, tree: Tree, path: Str) -> List<Event> {
 }
 
 // Returns the events that `work` adds, in order of their paths, even if it goes on to fail.
-fn in_folder(
-  tree: Tree,
+fn Job.in_folder(
+  self,
   path: Str,
   work: fn(io.Folder, edit List<Event>) fails io.Error,
 ) -> List<Event> {
   var events = List<Event>()
-  tree.with_folder(path, folder => work(folder, edit events)) catch cause {
-    events.push(report.failure(tree.top.name_of(path), cause))
+  @tree.with_folder(path, folder => work(folder, edit events)) catch cause {
+    events.push(report.failure(@tree.top.name_of(path), cause))
   }
 
   events.sort_by(event => event.path[..])
   events
 }
 
-fn examine(masters: Masters, tree: Tree, path: Str, folder: io.Folder, edit events: List<Event>) {
-  var facts = FolderFacts { location: tree.location(path), copies: [] }
+fn Job.examine(self, path: Str, folder: io.Folder, edit events: List<Event>) {
+  var facts = FolderFacts { location: @tree.location(path), copies: [] }
   for entry in folder.list() {
     if entry.stat.kind is not :file or swapping.hidden_kind(entry.name) is not none { continue }
-    if not masters.has_edition_of_size(entry.stat.size) { continue }
+    if not @masters.has_edition_of_size(entry.stat.size) { continue }
 
-    recognized = masters.recognize(folder.open(entry.name)) catch cause {
+    recognized = @masters.recognize(folder.open(entry.name)) catch cause {
       events.push(report.failure(folder.name_of(entry.name), cause))
       facts.unreadable.push(entry.name)
       continue
     }
 
-    if recognized is some(edition) { facts.copies.push(ExactCopy { name: entry.name, edition }) }
+    if recognized is some(edition) {
+      is_linked = @survey.is_linked(shipments.join(path, entry.name))
+      facts.copies.push(ExactCopy { name: entry.name, edition, is_linked })
+    }
   }
 
-  evidence = verdicts.gather_signs(masters.catalog, facts)
+  evidence = verdicts.gather_signs(@masters.catalog, facts)
   for at, found in facts.copies {
-    outcome: Outcome = match verdicts.judge(masters.catalog, found, evidence[at]) {
+    outcome: Outcome = match verdicts.judge(@masters.catalog, found, evidence[at]) {
       :current => :current
+      :linked => :linked(found.edition)
       :replace(replacement) => :outdated(replacement)
       :unclear(finding, signs) => :unclear(found.edition, finding, signs)
     }

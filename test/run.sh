@@ -50,5 +50,25 @@ cmp drive/masters/old drive/미국/Acme/shipped/sheet
 [ "$(stat -c %a drive/미국/Acme/sheet)" = 640 ]
 [ -z "$(find drive -name '.supersede-*')" ]
 
+# A shipment's symbolic link would show the new bytes, so the copy that it leads to stays.
+cp drive/masters/old drive/미국/Acme/shown
+ln -s ../shown drive/미국/Acme/shipped/link
+ln -s "$PWD/out" drive/미국/Acme/shipped/outside
+expect_exit 1 --apply drive/masters drive
+expect_text 'linked    drive/미국/Acme/shown: old, but a finished shipment links to it'
+cmp drive/masters/old drive/미국/Acme/shipped/link
+
+# Neither a link out of the tree nor a top inside a shipment leads to a change.
+mkdir -p elsewhere/미국 drive/po-17/미국
+touch drive/po-17/DONE
+cp drive/masters/old elsewhere/미국/sheet
+cp drive/masters/old drive/po-17/미국/sheet
+ln -s ../elsewhere drive/link
+ln -s ../../elsewhere/미국/sheet drive/미국/link
+expect_exit 1 --apply drive/masters drive
+expect_exit 0 --apply drive/masters drive/po-17/미국
+cmp drive/masters/old elsewhere/미국/sheet
+cmp drive/masters/old drive/po-17/미국/sheet
+
 expect_exit 0 --help
 expect_text usage

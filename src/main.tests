@@ -135,3 +135,19 @@ test "what a crash left is removed, unless it holds someone's edit" with scenari
     expect names_in_tree() == [".supersede-0000000000000003.swap", ".supersede-notes.new"]
   })
 }
+
+test "an edited copy is left, and reported with its nearest edition" with scenarios {
+  edited = sheet_us.replace("0.1%", "0.2%")
+  with_files(
+    [("t/US/a", edited), ("t/US/b", sheet_jp + "確認済\n"), ("t/US/shipped/a", edited)],
+    () => {
+      expect run_command("--apply m t") == printed(1, [
+        "finished  t/US/shipped: left as it was shipped",
+        "edited    t/US/a: 92% like sheet-us",
+        "edited    t/US/b: 90% like sheet-jp",
+        "2 edited, 1 finished",
+      ])
+      expect read_file("t/US/a") == edited
+    },
+  )
+}

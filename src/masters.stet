@@ -1,8 +1,9 @@
-// The folder of master files, and how an exact copy of one is recognized.
+// The folder of master files, and how a copy of one is recognized.
 import io
 import sha256 { Sha256 }
 import ./catalog { Catalog }
 import ./history { EditionId }
+import ./likeness { Nearest, Sample }
 
 const history_file = "history.txt"
 
@@ -20,7 +21,7 @@ fn read_through<E>(file: io.File, each_chunk: fn([u8]) fails E | io.Error) -> Co
   Contents { size: hash.size(), digest: hash.digest() }
 }
 
-pub fn contents_of(file: io.File) -> Contents {
+fn contents_of(file: io.File) -> Contents {
   read_through(file, _ => {})
 }
 
@@ -30,6 +31,7 @@ pub type Masters {
   pub readonly catalog: Catalog,
   pub readonly contents: List<Contents> = [],
   by_size: Map<Int, List<EditionId>> = Map(),
+  index: likeness.Index = likeness.Index.new(),
 }
 
 pub data BadMasters { message: Text }
@@ -47,7 +49,9 @@ pub fn load(path: Path) -> Masters {
 }
 
 fn Masters.add(edit self, file: Str) {
-  contents = contents_of(@folder.open(file))
+  opened = @folder.open(file)
+  var sample = Sample.for_edition(opened.size())
+  contents = read_through(opened, chunk => sample.add(chunk))
   if contents.size == 0 {
     fail BadMasters { message: "{file} is empty, so every empty file would be a copy of it" }
   }
@@ -59,9 +63,10 @@ fn Masters.add(edit self, file: Str) {
 
   @by_size.get_or_insert(contents.size, []).push(@contents.size)
   @contents.push(contents)
+  @index.add(sample)
 }
 
-// If this is false, a file of that size needn't be read.
+// If this is false, no file of that size is an exact copy.
 pub fn Masters.has_edition_of_size(self, size: Int) -> Bool { @by_size.has(size) }
 
 fn Masters.edition_with(self, contents: Contents) -> EditionId? {
@@ -75,6 +80,13 @@ fn Masters.edition_with(self, contents: Contents) -> EditionId? {
 // Returns the edition that this file is an exact copy of.
 pub fn Masters.recognize(self, file: io.File) -> EditionId? {
   if @has_edition_of_size(file.size()) { @edition_with(contents_of(file)) } else { none }
+}
+
+// Returns the edition that the file `name` seems to be an edited copy of.
+pub fn Masters.nearest(self, folder: io.Folder, name: Str, size: Int) -> Nearest? {
+  var sample = try @index.sample_for(size)
+  folder.open(name).read_with(chunk => sample.add(chunk))
+  @index.nearest(sample)
 }
 
 // Passes on an edition's bytes, and then fails if they weren't the ones that were loaded.

@@ -3,6 +3,7 @@ import io
 import printf
 import ./catalog { Catalog }
 import ./history { EditionId }
+import ./likeness { Nearest }
 import ./signs { Finding, Sign }
 import ./verdicts { Replacement }
 
@@ -10,6 +11,7 @@ pub type Outcome =
   | current
   | outdated(Replacement)
   | replaced(Replacement)
+  | edited(Nearest)
   | unclear(EditionId, Finding, List<Sign>)
   | linked(EditionId)
   | rescued
@@ -31,6 +33,7 @@ pub fn failure(path: Str, cause: io.Error) -> Event {
 table Kind | exit_code: u8 {
   replaced | 0
   outdated | 1
+  edited   | 1
   unclear  | 1
   linked   | 1
   rescued  | 1
@@ -46,6 +49,7 @@ fn Outcome.kind(self) -> Kind {
     :replaced(_) => :replaced
     :linked(_) => :linked
     :rescued => :rescued
+    :edited(_) => :edited
     :unclear(_, _, _) => :unclear
     :finished => :finished
     :failed(_) => :failed
@@ -83,6 +87,7 @@ fn describe(catalog: Catalog, outcome: Outcome) -> Text? {
   match outcome {
     :current => none
     :outdated(replacement) | :replaced(replacement) => describe_replacement(catalog, replacement)
+    :edited(nearest) => "{nearest.percent}% like {catalog.file_of(nearest.edition)}"
     :unclear(edition, finding, evidence) =>
       "{catalog.file_of(edition)}, but {describe_doubt(catalog, finding, evidence)}"
     :linked(edition) => "{catalog.file_of(edition)}, but a finished shipment links to it"

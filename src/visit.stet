@@ -64,17 +64,12 @@ fn Job.examine(self, path: Str, folder: io.Folder, edit events: List<Event>) {
   var facts = FolderFacts { location: @tree.location(path), copies: [] }
   for entry in folder.list() {
     if entry.stat.kind is not :file or swapping.hidden_kind(entry.name) is not none { continue }
-    if not @masters.has_edition_of_size(entry.stat.size) { continue }
 
-    recognized = @masters.recognize(folder.open(entry.name)) catch cause {
+    @examine_file(path, folder, entry, edit facts, edit events) catch cause {
+      if cause.reason is :missing { continue }  // It was removed after the folder was listed.
+
       events.push(report.failure(folder.name_of(entry.name), cause))
-      facts.unreadable.push(entry.name)
-      continue
-    }
-
-    if recognized is some(edition) {
-      is_linked = @survey.is_linked(shipments.join(path, entry.name))
-      facts.copies.push(ExactCopy { name: entry.name, edition, is_linked })
+      if @masters.has_edition_of_size(entry.stat.size) { facts.unreadable.push(entry.name) }
     }
   }
 
@@ -88,6 +83,24 @@ fn Job.examine(self, path: Str, folder: io.Folder, edit events: List<Event>) {
     }
 
     events.push(Event { path: folder.name_of(found.name), outcome })
+  }
+}
+
+// Adds an exact copy to the facts, or reports one that looks edited.
+fn Job.examine_file(
+  self,
+  path: Str,
+  folder: io.Folder,
+  entry: io.Entry,
+  edit facts: FolderFacts,
+  edit events: List<Event>,
+) {
+  (name, size) = (entry.name[..], entry.stat.size)
+  if @masters.has_edition_of_size(size) and @masters.recognize(folder.open(name)) is some(edition) {
+    is_linked = @survey.is_linked(shipments.join(path, name))
+    facts.copies.push(ExactCopy { name, edition, is_linked })
+  } else if @masters.nearest(folder, name, size) is some(nearest) {
+    events.push(Event { path: folder.name_of(name), outcome: :edited(nearest) })
   }
 }
 

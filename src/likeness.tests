@@ -1,0 +1,66 @@
+import random
+
+fn index_of(editions: [List<u8>]) -> Index {
+  var index = Index.new()
+  for bytes in editions {
+    var sample = Sample.for_edition(bytes.size)
+    sample.add(bytes)
+    index.add(sample)
+  }
+
+  index
+}
+
+fn nearest_to(index: Index, bytes: [u8], chunk_size: Int = 4096) -> Nearest? {
+  var sample = try index.sample_for(bytes.size)
+  for chunk in bytes.chunks(chunk_size) { sample.add(chunk) }
+  index.nearest(sample)
+}
+
+fn noise(seed: Int, size: Int) -> List<u8> {
+  var rng = random.new(u64(seed))
+  List.filled_by(size, _ => u8(rng.below(256)))
+}
+
+fn overwritten(bytes: [u8], at: Int, text: Str) -> List<u8> {
+  concat([bytes[..at], text, bytes[at + text.size..]])
+}
+
+test "an edit is traced to the edition that it began as, at any size" {
+  // 32,770 bytes is just under a change of grain, so the edited copy is on the other side.
+  size = each(600, 32_770, 300_000)
+  first = noise(1, size)
+  editions = [
+    first,
+    overwritten(first, size / 3, "for the US"),
+    overwritten(first, size / 3, "for Japan"),
+  ]
+  source = each(0..3)
+  edited = concat(["A buyer's note\n", editions[source]])
+  nearest = nearest_to(index_of(editions), edited) else panic("it's like them all")
+  expect nearest.edition == source and 90 <= nearest.percent < 100
+}
+
+test "another file isn't like an edition, even if both are mostly blank" {
+  blank = List.filled(each(0, 20_000), each(u8(0), u8(255)))
+  expect nearest_to(index_of([blank + noise(1, 5000)]), blank + noise(2, 5000)) is none
+}
+
+test "a file is like an edition only if they share about half" {
+  edition = noise(1, 10_000)
+  index = index_of([edition])
+  expect nearest_to(index, concat([edition[..6000], noise(2, 4000)])) is not none
+  expect nearest_to(index, concat([edition[..4000], noise(2, 6000)])) is none
+  expect nearest_to(index, edition[..4000]) is none and nearest_to(index, []) is none
+}
+
+test "line endings make no difference" {
+  sheet = "Water,70.0\nGlycerin,12.5\nNiacinamide,2.0\n"
+  expect nearest_to(index_of([copy sheet.bytes]), sheet.replace("\n", "\r\n"))
+    == Nearest { edition: 0, percent: 100 }
+}
+
+test "how a file is read makes no difference" (bytes: List<u8>, note: List<u8>, chunk_size: u8) {
+  index = index_of([bytes])
+  expect nearest_to(index, note + bytes, Int(chunk_size) + 1) == nearest_to(index, note + bytes)
+}

@@ -4,6 +4,7 @@ import sha256 { Sha256 }
 import ./catalog { Catalog }
 import ./history { EditionId }
 import ./likeness { Nearest, Sample }
+import ./office
 
 const history_file = "history.txt"
 
@@ -50,8 +51,7 @@ pub fn load(path: Path) -> Masters {
 
 fn Masters.add(edit self, file: Str) {
   opened = @folder.open(file)
-  var sample = Sample.for_edition(opened.size())
-  contents = read_through(opened, chunk => sample.add(chunk))
+  contents = contents_of(opened)
   if contents.size == 0 {
     fail BadMasters { message: "{file} is empty, so every empty file would be a copy of it" }
   }
@@ -63,7 +63,16 @@ fn Masters.add(edit self, file: Str) {
 
   @by_size.get_or_insert(contents.size, []).push(@contents.size)
   @contents.push(contents)
+
+  text = office.text_of(opened)
+  var sample = Sample.for_edition(text?.size else contents.size)
+  fill(edit sample, opened, text)
   @index.add(sample)
+}
+
+// An office document is compared by its `text`, and any other file by its bytes.
+fn fill(edit sample: Sample, file: io.File, text: List<u8>?) {
+  if text is some(bytes) { sample.add(bytes) } else { file.read_with(chunk => sample.add(chunk)) }
 }
 
 // If this is false, no file of that size is an exact copy.
@@ -82,10 +91,11 @@ pub fn Masters.recognize(self, file: io.File) -> EditionId? {
   if @has_edition_of_size(file.size()) { @edition_with(contents_of(file)) } else { none }
 }
 
-// Returns the edition that the file `name` seems to be an edited copy of.
-pub fn Masters.nearest(self, folder: io.Folder, name: Str, size: Int) -> Nearest? {
-  var sample = try @index.sample_for(size)
-  folder.open(name).read_with(chunk => sample.add(chunk))
+// Returns the edition that this file seems to be an edited copy of.
+pub fn Masters.nearest(self, file: io.File) -> Nearest? {
+  text = office.text_of(file)
+  var sample = try @index.sample_for(text?.size else file.size())
+  fill(edit sample, file, text)
   @index.nearest(sample)
 }
 

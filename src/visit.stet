@@ -65,7 +65,7 @@ fn Job.examine(self, path: Str, folder: io.Folder, edit events: List<Event>) {
   for entry in folder.list() {
     if entry.stat.kind is not :file or swapping.hidden_kind(entry.name) is not none { continue }
 
-    @examine_file(path, folder, entry, edit facts, edit events) catch cause {
+    @examine_file(path, folder, entry.name, edit facts, edit events) catch cause {
       if cause.reason is :missing { continue }  // It was removed after the folder was listed.
 
       events.push(report.failure(folder.name_of(entry.name), cause))
@@ -91,15 +91,15 @@ fn Job.examine_file(
   self,
   path: Str,
   folder: io.Folder,
-  entry: io.Entry,
+  name: Str,
   edit facts: FolderFacts,
   edit events: List<Event>,
 ) {
-  (name, size) = (entry.name[..], entry.stat.size)
-  if @masters.has_edition_of_size(size) and @masters.recognize(folder.open(name)) is some(edition) {
+  file = folder.open(name)
+  if @masters.recognize(file) is some(edition) {
     is_linked = @survey.is_linked(shipments.join(path, name))
     facts.copies.push(ExactCopy { name, edition, is_linked })
-  } else if @masters.nearest(folder, name, size) is some(nearest) {
+  } else if @masters.nearest(file) is some(nearest) {
     events.push(Event { path: folder.name_of(name), outcome: :edited(nearest) })
   }
 }

@@ -1,0 +1,68 @@
+#!/usr/bin/env python3
+"""Runs an exporter's whole drive through the program. Pass a number of buyers to try a larger one."""
+import os
+import random
+import subprocess
+import sys
+import time
+
+BUYERS = int(sys.argv[1]) if len(sys.argv) > 1 else 300
+PRODUCTS = 100
+MARKETS = ["미국", "일본", "EU"]
+rng = random.Random(1)
+expected = {}
+
+
+def write(path, contents, afterward=None):
+    os.makedirs(os.path.dirname(path), exist_ok=True)
+    with open(path, "wb") as file:
+        file.write(contents)
+    expected[path] = afterward or contents
+
+
+def revised(contents):
+    at = rng.randrange(len(contents))
+    return contents[:at] + rng.randbytes(20) + contents[at + 10 :]
+
+
+history = [f"market {market}" for market in MARKETS] + ["finished folder 선적완료"]
+for product in range(PRODUCTS + 1):
+    size = 64 << 20 if product == PRODUCTS else 300_000 if product % 10 == 0 else 5000
+    write(f"m/{product}", rng.randbytes(size))
+    history.append(f"edition {product}")
+    for market in MARKETS:
+        write(f"m/{product}-{market}", revised(expected[f"m/{product}"]))
+        history.append(f"edition {product}-{market} for {market} replaces {product}")
+write("m/history.txt", "\n".join(history).encode())
+
+edits = set()
+for buyer in range(BUYERS):
+    market = MARKETS[buyer % 3]
+    folder = f"t/{market}/buyer {buyer}"
+    os.makedirs(f"{folder}/선적완료")
+    products = rng.sample(range(PRODUCTS), 5) + ([PRODUCTS] if buyer == 0 else [])
+    for at, product in enumerate(products):
+        old, new = expected[f"m/{product}"], expected[f"m/{product}-{market}"]
+        write(f"{folder}/copy {at}", old, afterward=new)
+        os.link(f"{folder}/copy {at}", f"{folder}/선적완료/copy {at}")
+        expected[f"{folder}/선적완료/copy {at}"] = old
+    source = f"{products[0]}-{market}"
+    write(f"{folder}/edited", expected[f"m/{source}"] + b"a note")
+    edits.add((f"{folder}/edited", source))
+    for at in range(20):
+        write(f"{folder}/mail/{at}", rng.randbytes(rng.randrange(10_000)))
+
+started = time.monotonic()
+run = subprocess.run([os.environ["PROGRAM"], "--apply", "m", "t"], capture_output=True, text=True)
+print(f"{len(expected)} files in {time.monotonic() - started:.1f} s")
+
+*lines, summary = run.stdout.splitlines()
+assert summary == f"{BUYERS * 5 + 1} replaced, {BUYERS} edited, {BUYERS} finished", summary
+assert (run.returncode, run.stderr) == (1, ""), run.stderr
+assert edits == {(s[10:].split(":")[0], s.split()[-1]) for s in lines if s.startswith("edited")}
+for top in "m", "t":
+    for folder, _, names in os.walk(top):
+        for name in names:
+            with open(f"{folder}/{name}", "rb") as file:
+                assert file.read() == expected.pop(file.name), file.name
+assert not expected

@@ -9,6 +9,11 @@ import time
 BUYERS = int(sys.argv[1]) if len(sys.argv) > 1 else 300
 PRODUCTS = 100
 MARKETS = ["미국", "일본", "EU"]
+# Only a development build prints this, and here it's just what should happen.
+DEVELOPMENT_NOTICE = (
+    "A saved file had other names (hard links), which still have the old contents."
+    " (said once an hour)\n"
+)
 rng = random.Random(1)
 expected = {}
 
@@ -58,7 +63,7 @@ print(f"{len(expected)} files in {time.monotonic() - started:.1f} s")
 
 *lines, summary = run.stdout.splitlines()
 assert summary == f"{BUYERS * 5 + 1} replaced, {BUYERS} edited, {BUYERS} finished", summary
-assert (run.returncode, run.stderr) == (1, ""), run.stderr
+assert (run.returncode, run.stderr.replace(DEVELOPMENT_NOTICE, "")) == (1, ""), run.stderr
 assert edits == {(s[10:].split(":")[0], s.split()[-1]) for s in lines if s.startswith("edited")}
 for top in "m", "t":
     for folder, _, names in os.walk(top):

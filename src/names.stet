@@ -5,7 +5,9 @@ import system
 import unicode
 
 pub fn fold(name: Str) -> Text {
-  if name.is_ascii() { name.lower_ascii() } else { unicode.name_key(unicode.nfkc(name)) }
+  // Nearly every name is ASCII and whole Hangul syllables, which need none of Unicode's tables.
+  is_plain = name.chars.all(char => char is ' '..='~' | '가'..='힣')
+  if is_plain { name.trim().lower_ascii() } else { unicode.name_key(unicode.nfkc(name)) }
 }
 
 // Whether a name from a listing is valid UTF-8 on the disk.

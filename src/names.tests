@@ -29,3 +29,9 @@ test "a pattern has to match the whole name" {
 }
 
 expect Phrase.parse(each("", "--", "*")) is none
+
+test "the quick way to fold a name agrees with Unicode's" (name: Text) {
+  for sample in [name, " A{name}가힣 "] {
+    expect fold(sample) == unicode.name_key(unicode.nfkc(sample))
+  }
+}

@@ -59,11 +59,14 @@ pub fn swap_in(
 
   folder.rename(draft, traded)  // This also syncs the contents.
 
+  checked = folder.stat(name)
   check_untouched(masters, folder, name, replacement)
   tree.check_still_open(masters.catalog.finished, path, folder)
   if not folder.swap(traded, name) {
-    // This disk can't trade names, as NFS can't, so the check above has to do.
-    return folder.rename(traded, name)
+    // This disk can't trade names, as NFS can't, so a last look has to do.
+    if folder.stat(name) != checked { fail folder.error(name, :changed) }
+    folder.rename(traded, name, durable: false)  // A sync just before it would leave a wider gap.
+    return folder.sync()
   }
 
   // Someone may have saved the copy since the check, and then it goes back.

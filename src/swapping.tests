@@ -108,3 +108,24 @@ test "runs at the same time replace each copy once, even from different tops" wi
     expect names_in_tree() == ["JP/a", "US/a", "US/b"]
   })
 }
+
+test "on a disk that can't trade names, only an edit in the last instant is lost" with scenarios {
+  set_time_limit(120s)
+  with_files([], () => {
+    main_host().edit_disk(disk => disk.supports_swaps = false)
+    var lost_count = 0
+    for operation in 1..=most_operations {
+      write_file("t/US/a", sheet)
+      (_, edit_made) = sim.pause_at_file_operation(
+        operation,
+        1m,
+        () => run_command("--apply m t"),
+        _ => write_file("t/US/a", "an edit"),
+      )
+      if edit_made is not none and read_file("t/US/a") != "an edit" { lost_count += 1 }
+    }
+
+    // That's the one just before the rename, which no program could see.
+    expect lost_count == 1
+  })
+}

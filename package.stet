@@ -2,5 +2,7 @@ stet 55 sha384:26ddffcae810c9e652173bd82c143449b901fbec22662ef3d37be99e9c436ea6b
 
 // All that this program may access. If its code needs more, stet check says what to add.
 limits src/main.stet
+  // A marker above TREE can put all of it in a finished shipment, and a link can lead anywhere.
   may read anything
   may edit $2
+  only src/swapping may use io.Folder.stage_with, io.Folder.rename, io.Folder.swap, io.Folder.remove

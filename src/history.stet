@@ -18,12 +18,27 @@ pub data Edition {
 }
 
 pub type History { pub readonly market_count: Size, pub readonly editions: List<Edition> = [] }
-  // A successor is a later edition, so there are no cycles, and it was issued for that market.
-  claim every id, edition in @editions {
+  claim leads_forward(@editions)
+
+// A successor is a later edition, so there are no cycles, and it was issued for that market.
+spec fn leads_forward(editions: [Edition]) -> Bool {
+  every id, edition in editions {
     every market, next in edition.successors {
-      id < next < @editions.size and @editions[next].markets.has(market)
+      id < next < editions.size and editions[next].markets.has(market)
     }
   }
+}
+
+// Whether `last` is `first`, or replaces it in this market through any number of editions.
+pub spec fn leads_to(editions: [Edition], market: Market, first: Int, last: Int) -> Bool {
+  decreases editions.size - first
+
+  if first == last { return true }
+  0 <= first < editions.size
+    and editions[first].successors.get(market) is some(next)
+    and first < next < editions.size
+    and leads_to(editions, market, next, last)
+}
 
 // Why an edition can't replace one of its predecessors.
 pub type Conflict =
@@ -49,11 +64,24 @@ pub fn History.add(edit self, file: Str, chosen: [Market], predecessors: [Editio
     markets = List.filled_by(@market_count, market => market)
   }
 
-  for (_, market) in handovers { markets.push_unique(market) }
+  for at, (_, market) in handovers {
+    invariant every done in handovers[..at] { markets.has(done.1) }
+
+    markets.push_unique(market)
+  }
 
   added = @editions.size
   @editions.push(Edition { file, markets, is_general })
-  for (predecessor, market) in handovers { @editions[predecessor].successors[market] = added }
+  for (predecessor, market) in handovers {
+    invariant @editions.size == added + 1
+    invariant every handover in handovers {
+      handover.0 < added and @editions[added].markets.has(handover.1)
+    }
+
+    invariant leads_forward(@editions)
+
+    @editions[predecessor].successors[market] = added
+  }
 }
 
 // Returns the markets in which a new edition for `chosen` would replace `predecessor`.
@@ -77,8 +105,22 @@ fn History.markets_to_take(self, predecessor: EditionId, chosen: [Market]) -> Li
 // Follows the successors of `start` in one market to their end. That's `start` if it has none.
 pub fn History.latest(self, start: EditionId, market: Market) -> EditionId {
   require start < @editions.size
+  claim result < @editions.size and leads_to(@editions, market, start, result)
+  claim not @editions[result].successors.has(market)
+  claim result == start or @editions[result].markets.has(market)
+  claim terminates
 
   var at = start
-  while @editions[at].successors.get(market) is some(next) { at = next }
+  while @editions[at].successors.get(market) is some(next) {
+    invariant at < @editions.size and (at == start or @editions[at].markets.has(market))
+    invariant every last: Int {
+      if leads_to(@editions, market, at, last) { leads_to(@editions, market, start, last) }
+    }
+
+    decreases @editions.size - at
+
+    at = next
+  }
+
   at
 }

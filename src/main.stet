@@ -10,6 +10,18 @@ import ./report { Report }
 import ./shipments { Tree }
 import ./visit { Job }
 
+// No file is ever opened for writing or saved over, so its other hard links keep their bytes.
+claim never uses files except [
+  files.read,
+  io.Folder.open_to_edit,
+  io.Folder.lock,
+  io.Folder.stage_with,
+  io.Folder.rename,
+  io.Folder.swap,
+  io.Folder.remove,
+  io.Folder.sync,
+]
+
 // The cores share this many folders at a time, and then those folders' lines are printed.
 const folders_per_batch = 64
 
@@ -42,6 +54,10 @@ fn prepare(options: Options) -> Job {
 }
 
 fn run(options: Options) -> u8 {
+  // Nothing changes without --apply.
+  claim if not options.apply { Job.update never called }
+  claim never uses files except [files.read, io.Folder.open_to_edit, Job.update]
+
   job = prepare(options)
   var results = Report.new()
   print(results.add(job.masters.catalog, job.survey_events()))

@@ -79,6 +79,8 @@ fn fill(edit sample: Sample, file: io.File, text: List<u8>?) {
 pub fn Masters.has_edition_of_size(self, size: Int) -> Bool { @by_size.has(size) }
 
 fn Masters.edition_with(self, contents: Contents) -> EditionId? {
+  claim if result is some(edition) { @contents[edition] == contents }
+
   for edition in try @by_size.get(contents.size) {
     if @contents[edition] == contents { return edition }
   }
@@ -88,6 +90,10 @@ fn Masters.edition_with(self, contents: Contents) -> EditionId? {
 
 // Returns the edition that this file is an exact copy of.
 pub fn Masters.recognize(self, file: io.File) -> EditionId? {
+  claim if succeeds and result is some(edition) {
+    any contents_of(_) returned found { found == @contents[edition] }
+  }
+
   if @has_edition_of_size(file.size()) { @edition_with(contents_of(file)) } else { none }
 }
 

@@ -41,6 +41,20 @@ pub fn swap_in(
   folder: io.Folder,
   replacement: Replacement,
 ) {
+  // Nothing takes the copy's name until it's been checked, and so has its shipment.
+  claim before io.Folder.swap(_, _, to, _) {
+    to == replacement.name
+      and check_untouched(name: replacement.name, replacement: replacement) returned _
+      and Tree.check_still_open(path: path) returned _
+  }
+
+  claim before io.Folder.rename(_, _, to, _, _) {
+    to.ends_with(Hidden.traded.suffix) and to.starts_with(hidden_prefix)
+      or (to == replacement.name
+        and check_untouched(name: replacement.name, replacement: replacement) returned _
+        and Tree.check_still_open(path: path) returned _)
+  }
+
   name = replacement.name
 
   // A folder's lock may not reach other machines, so no two runs use the same names.
@@ -86,6 +100,10 @@ fn permissions_of(folder: io.Folder, name: Str) -> Int {
 
 // Fails unless the file is still exactly the outdated edition, and nobody is about to write to it.
 fn check_untouched(masters: Masters, folder: io.Folder, name: Str, replacement: Replacement) {
+  claim if succeeds {
+    any Masters.recognize(_, _) returned edition { edition == replacement.outdated }
+  }
+
   if folder.is_open_for_writing(name) == true { fail folder.error(name, :busy) }
   if masters.recognize(folder.open(name)) != replacement.outdated {
     fail folder.error(name, :changed)
@@ -105,6 +123,8 @@ pub fn is_disposable(masters: Masters, folder: io.Folder, name: Str) -> Bool {
 // Removes a hidden file that this run or an earlier one left, unless it holds someone's edit.
 // Returns whether it did.
 pub fn sweep(masters: Masters, folder: io.Folder, name: Str) -> Bool {
+  claim before io.Folder.remove(_, removed, _) { hidden_kind(removed) is not none }
+
   if not is_disposable(masters, folder, name) { return false }
   folder.remove(name)
   true

@@ -24,6 +24,34 @@ pub type Replacement {
 pub type Verdict = current | linked | replace(Replacement) | unclear(Finding, List<Sign>)
 
 pub fn judge(catalog: Catalog, found: ExactCopy, evidence: [Sign]) -> Verdict {
+  require found.edition < catalog.history.editions.size
+
+  // A copy is replaced just when its market is clear, its edition is outdated there, and no
+  // finished shipment links to it.
+  claim (result is :replace(_))
+    == (not found.is_linked and any market: history.Market {
+      signs.settle(evidence, market)
+        and catalog.history.editions[found.edition].successors.has(market)
+    })
+
+  // It gets the latest edition of the same document for that market.
+  claim if result is :replace(chosen) {
+    chosen.name == found.name
+      and chosen.outdated == found.edition
+      and signs.settle(evidence, chosen.market)
+      and history.leads_to(catalog.history.editions, chosen.market, found.edition, chosen.successor)
+      and not catalog.history.editions[chosen.successor].successors.has(chosen.market)
+  }
+
+  // Whatever any one sign says of the buyer, the new edition was issued for such a buyer.
+  claim if result is :replace(chosen) {
+    every sign in evidence {
+      any market in sign.allows {
+        catalog.history.editions[chosen.successor].markets.has(market)
+      }
+    }
+  }
+
   if catalog.history.editions[found.edition].successors.is_empty() { return :current }
 
   finding = signs.find_market(evidence)

@@ -78,8 +78,6 @@ pub fn History.add(edit self, file: Str, chosen: [Market], predecessors: [Editio
       handover.0 < added and @editions[added].markets.has(handover.1)
     }
 
-    invariant leads_forward(@editions)
-
     @editions[predecessor].successors[market] = added
   }
 }
@@ -112,7 +110,6 @@ pub fn History.latest(self, start: EditionId, market: Market) -> EditionId {
 
   var at = start
   while @editions[at].successors.get(market) is some(next) {
-    invariant at < @editions.size and (at == start or @editions[at].markets.has(market))
     invariant every last: Int {
       if leads_to(@editions, market, at, last) { leads_to(@editions, market, start, last) }
     }

@@ -14,3 +14,28 @@
 4. A buyer gets the latest edition of the same document for their own market, never another's.
 5. Whatever fails, a copy is the whole old edition or the whole new one, under its own name.
 6. The masters never change, and nothing does unless I ask for it with `--apply`.
+
+## Other rules
+- A history is refused if two editions have the same bytes, one is empty, or one has two successors
+  in the same market. To go back to an earlier edition, list it once, after the one it now replaces.
+- MASTERS may be inside TREE, and is then passed over. TREE may not be inside MASTERS.
+- Folders above TREE can make all of it a finished shipment, but say nothing of its market. One that
+  this user may not list is judged by its name alone.
+- Symbolic links are never followed to a copy, or replaced. Only the shipments inside TREE, as it was
+  when the run began, are searched for links. A link to a folder above itself protects nothing.
+- Files in finished shipments aren't read, so their edited copies aren't reported.
+- An edition that's for "the rest", with no `for` in its ancestry, can rule a market out but can't
+  point to one, since the history may not list every buyer's.
+- A market is unclear below a folder whose name isn't UTF-8, and beside an unreadable file that has
+  an edition's size. A marker's name has to be UTF-8 to be seen.
+- Each run goes by the signs that are there. If a general edition replaces the only neighbor that
+  gave a folder's market, any copy that's still outdated there becomes unclear.
+- An edition that nothing replaces counts as current wherever it is.
+- A copy keeps its whole name, even if the successor's extension is different. It keeps its mode,
+  even a read-only one, and its group and ACL, or else it fails if that would narrow its mode. It
+  gets a new modification time, and unless root runs this, a colleague's file becomes the user's.
+- A file looks edited if it shares at least half of its contents with an edition, and neither is
+  over twice the other's size. Line endings don't count, so an edited copy can be "100% like" one.
+- Excel, Word, OpenDocument and .hwpx files are compared by their text, up to 64 MiB of it. Others
+  are compared by their bytes, so a picture or a PDF that was compressed again may not be noticed.
+- Runs at the same time take turns at each folder, by a lock on it, and wait as long as that takes.

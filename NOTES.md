@@ -6,6 +6,8 @@
 - **Which wins when a copy's location and its neighbors disagree?** Neither. The market is unclear.
 - **What makes a shipment finished?** SPEC.md doesn't say. The history names the folders and the
   marker files that do, and one that names none is refused.
+- **Should one folder that can't be listed stop every replacement?** It does, even if it's only
+  `lost+found`. It may hold a shipment that links to any copy, and rule 2 comes first.
 
 ## Rules that must always hold
 1. Only an exact copy of a known old edition is replaced. Nobody's edit is lost.

@@ -151,3 +151,46 @@ test "an edited copy is left, and reported with its nearest edition" with scenar
     },
   )
 }
+
+test "nothing is replaced while a shipment's links may be hidden" with scenarios {
+  (link, closed) = each(
+    ("t/US/shipped/a", "t/US/shipped"),
+    ("t/US/shipped/1/a", "t/US/shipped/1"),
+    ("t/US/marked/a", "t/US/marked"),
+    ("t/US/2026/shipped/a", "t/US/2026"),
+  )
+  files: [(Str, Str)] = [("t/US/a", sheet), ("t/US/marked/DONE", ""), ("{link}.txt", "")]
+  with_files(files, () => {
+    main_host().run_function(() => {
+      file_details.make_symlink("/here/t/US/a", system.any_path(link))
+      file_details.chmod(system.any_path(closed), 0o100)
+    })
+
+    result = run_command("--apply m t")
+    expect text_of(system.any_path(link)) == sheet
+    expect result.exit_code == 3
+    expect result.stdout.lines().filter(line => not line.starts_with("finished")).first_items(2)
+      == ["failed    {closed}: access is denied", held_line]
+  })
+}
+
+test "nothing is replaced while a shipment's link can't be followed" with scenarios {
+  with_files([("t/US/a", sheet), ("t/shipped/x", ""), ("private/x", "")], () => {
+    main_host().run_function(() => {
+      file_details.make_symlink("/here/private/a", "t/shipped/a")
+      file_details.make_symlink("/here/t/US/a", "private/a")
+      file_details.chmod("private", 0)
+    })
+
+    expect run_command("--apply m t") == printed(3, [
+      "finished  t/shipped: left as it was shipped",
+      "failed    /here/t/shipped/a: access is denied",
+      held_line,
+      "1 held, 1 failed, 1 finished",
+    ])
+    expect read_file("t/US/a") == sheet
+  })
+}
+
+const held_line =
+  "held      t/US/a: sheet, but a shipment may link to it from what couldn't be read"

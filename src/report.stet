@@ -14,6 +14,7 @@ pub type Outcome =
   | edited(Nearest)
   | unclear(EditionId, Finding, List<Sign>)
   | linked(EditionId)
+  | held(EditionId)
   | rescued
   | finished
   | failed(Text)
@@ -36,6 +37,7 @@ table Kind | exit_code: u8 {
   edited   | 1
   unclear  | 1
   linked   | 1
+  held     | 1
   rescued  | 1
   failed   | 3
   current  | 0
@@ -48,6 +50,7 @@ fn Outcome.kind(self) -> Kind {
     :outdated(_) => :outdated
     :replaced(_) => :replaced
     :linked(_) => :linked
+    :held(_) => :held
     :rescued => :rescued
     :edited(_) => :edited
     :unclear(_, _, _) => :unclear
@@ -91,6 +94,8 @@ fn describe(catalog: Catalog, outcome: Outcome) -> Text? {
     :unclear(edition, finding, evidence) =>
       "{catalog.file_of(edition)}, but {describe_doubt(catalog, finding, evidence)}"
     :linked(edition) => "{catalog.file_of(edition)}, but a finished shipment links to it"
+    :held(edition) =>
+      "{catalog.file_of(edition)}, but a shipment may link to it from what couldn't be read"
     :rescued => "someone saved this over a copy while it was being replaced"
     :finished => "left as it was shipped"
     :failed(reason) => reason

@@ -80,7 +80,8 @@ fn is_same(first: io.Stat?, second: io.Stat?) -> Bool {
 // - `open`: the folders that aren't in a finished shipment.
 // - `finished`: the outermost finished shipments.
 // - `linked`: the files and folders that a finished shipment shows through a symbolic link.
-// - `failures`: why some couldn't be listed. Nothing below those is in the other lists.
+// - `failures`: why a folder couldn't be listed, or a shipment's link followed. Nothing below such
+//   a folder is in the other lists.
 pub data Survey {
   open: List<Text> = [],
   finished: List<Text> = [],
@@ -123,8 +124,17 @@ pub fn Tree.survey(self, finished: FinishedNames, masters: io.Stat) -> Survey {
   survey
 }
 
-// Whether replacing the file at `path` would change what a finished shipment's link shows.
-pub fn Survey.is_linked(self, path: Str) -> Bool {
+// Whether replacing a file would change what a finished shipment's symbolic link shows.
+pub type Linkage = unlinked | linked | unknown
+
+pub fn Survey.linkage(self, path: Str) -> Linkage {
+  if @is_linked(path) { return :linked }
+
+  // Any folder that couldn't be listed may hold a shipment, whose links could lead anywhere.
+  if @failures.is_empty() { :unlinked } else { :unknown }
+}
+
+fn Survey.is_linked(self, path: Str) -> Bool {
   var rest = path
   while not @linked.has(rest) {
     (parent, some(_)) = rest.cut_last('/') else return false

@@ -2,11 +2,11 @@
 import ./catalog { Catalog }
 import ./history { EditionId }
 import ./names
+import ./shipments { Linkage }
 import ./signs { Finding, Sign }
 
-// A file whose bytes are exactly those of an edition. `is_linked` is true if a finished shipment
-// shows it through a symbolic link.
-pub data ExactCopy { name: Text, edition: EditionId, is_linked: Bool = false }
+// A file whose bytes are exactly those of an edition.
+pub data ExactCopy { name: Text, edition: EditionId, linkage: Linkage = :unlinked }
 
 // What's known of a folder.
 // - `location`: the names of the folders from the top of the tree down to this one.
@@ -21,15 +21,15 @@ pub type Replacement {
   pub readonly market: history.Market,
 }
 
-pub type Verdict = current | linked | replace(Replacement) | unclear(Finding, List<Sign>)
+pub type Verdict = current | linked | held | replace(Replacement) | unclear(Finding, List<Sign>)
 
 pub fn judge(catalog: Catalog, found: ExactCopy, evidence: [Sign]) -> Verdict {
   require found.edition < catalog.history.editions.size
 
-  // A copy is replaced just when its market is clear, its edition is outdated there, and no
-  // finished shipment links to it.
+  // A copy is replaced just when its market is clear, its edition is outdated there, and it's
+  // known that no finished shipment links to it.
   claim (result is :replace(_))
-    == (not found.is_linked and any market: history.Market {
+    == (found.linkage is :unlinked and any market: history.Market {
       signs.settle(evidence, market)
         and catalog.history.editions[found.edition].successors.has(market)
     })
@@ -58,8 +58,12 @@ pub fn judge(catalog: Catalog, found: ExactCopy, evidence: [Sign]) -> Verdict {
   :clear(market) = finding else return :unclear(finding, copy evidence)
   successor = catalog.history.latest(found.edition, market)
   if successor == found.edition { return :current }
-  if found.is_linked { return :linked }
-  :replace(Replacement { name: found.name, outdated: found.edition, successor, market })
+  match found.linkage {
+    :linked => :linked
+    :unknown => :held
+    :unlinked =>
+      :replace(Replacement { name: found.name, outdated: found.edition, successor, market })
+  }
 }
 
 // Returns the signs of each copy's market, in the order of `facts.copies`.

@@ -29,6 +29,7 @@ fn outcome(location: Str, copies: Str, unreadable: [Text] = []) -> Text {
   match judge(listed, facts.copies[0], gather_signs(listed, facts)[0]) {
     :current => "current"
     :linked => "linked"
+    :held => "held"
     :replace(replacement) => listed.file_of(replacement.successor)
     :unclear(finding, _) => "{finding}"
   }

@@ -78,6 +78,7 @@ fn Job.examine(self, path: Str, folder: io.Folder, edit events: List<Event>) {
     outcome: Outcome = match verdicts.judge(@masters.catalog, found, evidence[at]) {
       :current => :current
       :linked => :linked(found.edition)
+      :held => :held(found.edition)
       :replace(replacement) => :outdated(replacement)
       :unclear(finding, signs) => :unclear(found.edition, finding, signs)
     }
@@ -97,8 +98,8 @@ fn Job.examine_file(
 ) {
   file = folder.open(name)
   if @masters.recognize(file) is some(edition) {
-    is_linked = @survey.is_linked(shipments.join(path, name))
-    facts.copies.push(ExactCopy { name, edition, is_linked })
+    linkage = @survey.linkage(shipments.join(path, name))
+    facts.copies.push(ExactCopy { name, edition, linkage })
   } else if @masters.nearest(file) is some(nearest) {
     events.push(Event { path: folder.name_of(name), outcome: :edited(nearest) })
   }

@@ -28,8 +28,9 @@
 - Files in finished shipments aren't read, so their edited copies aren't reported.
 - An edition that's for "the rest", with no `for` in its ancestry, can rule a market out but can't
   point to one, since the history may not list every buyer's.
-- A market is unclear below a folder whose name isn't UTF-8, and beside an unreadable file that has
-  an edition's size. A marker's name has to be UTF-8 to be seen.
+- A market is unclear below a folder whose name isn't UTF-8, in a folder with an exact copy whose
+  name isn't, and beside an unreadable file that has an edition's size. A marker's name has to be
+  UTF-8 to be seen.
 - Each run goes by the signs that are there. If a general edition replaces the only neighbor that
   gave a folder's market, any copy that's still outdated there becomes unclear.
 - An edition that nothing replaces counts as current wherever it is.

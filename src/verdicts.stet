@@ -77,6 +77,8 @@ pub fn gather_signs(catalog: Catalog, facts: FolderFacts) -> List<List<Sign>> {
 
   var own_signs = List<List<Sign>>()
   for found in facts.copies {
+    if not names.is_legible(found.name) { add_signs(edit for_all, [illegible(found.name)]) }
+
     var own = signs_in_name(catalog, found.name)
     if own.is_empty() {
       add_signs(edit for_all, [sign_in_contents(catalog, found)])

@@ -75,6 +75,14 @@ test "the market is unclear if a neighbor or a folder's name can't be read" {
   expect outcome("USA/{japan_in_cp949}", "a=sheet") == "conflict"
 }
 
+test "the market is unclear if the name of a copy or of its neighbor can't be read" {
+  for_japan_in_cp949 = system.decode_file_name([0xc0, 0xcf, 0xba, 0xbb, 0xbf, 0xeb])
+  expect outcome("USA", "{for_japan_in_cp949}=sheet") == "conflict"
+  expect outcome("USA", "US_{for_japan_in_cp949}=sheet") == "conflict"
+  expect outcome("USA", "a=sheet {for_japan_in_cp949}=sheet") == "conflict"
+  expect outcome("USA", "a_US=sheet {for_japan_in_cp949}=sheet-jp") == "conflict"
+}
+
 test "an edition that nothing replaces is current anywhere" {
   expect outcome("Acme", "a=label-na") == "current"
 }

@@ -29,8 +29,11 @@
 - An edition that's for "the rest", with no `for` in its ancestry, can rule a market out but can't
   point to one, since the history may not list every buyer's.
 - A market is unclear below a folder whose name isn't UTF-8, in a folder with an exact copy whose
-  name isn't, and beside an unreadable file that has an edition's size. A marker's name has to be
-  UTF-8 to be seen.
+  name isn't, and beside an unreadable file that has an edition's size.
+- A name that isn't UTF-8 might be a `finished` one if its ASCII agrees, and it has as many other
+  characters in the same places, at one or two bytes each. So in CP949, `메모.txt` might be `완료.txt`.
+  Its folder is then spared as a shipment is, and reported as unclear. A name whose bytes happen to
+  be valid UTF-8 is read as that.
 - Each run goes by the signs that are there. If a general edition replaces the only neighbor that
   gave a folder's market, any copy that's still outdated there becomes unclear.
 - An edition that nothing replaces counts as current wherever it is.

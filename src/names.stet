@@ -22,6 +22,37 @@ pub fn Pattern.matches(self, folded_name: Str) -> Bool {
   glob.matches_wildcard(@folded, folded_name)
 }
 
+// Stands for any character outside ASCII.
+const unknown_char = '\u{fffd}'
+
+// Whether a name that isn't UTF-8 could match in its own encoding, whichever that is. All that can
+// be compared is its ASCII, and how many other characters it has in each place.
+pub fn Pattern.may_match(self, illegible_name: Str) -> Bool {
+  var outline = ""
+  for char in @folded.chars {
+    outline.push_char(if Int(char) < 0x80 { char } else { unknown_char })
+  }
+
+  bytes = system.raw_name_bytes(illegible_name)
+  [true, false].any(has_pairs => glob.matches_wildcard(outline, outline_of(bytes, has_pairs)))
+}
+
+// CP949 and the other East Asian encodings have pairs of bytes, whose second may look like a
+// letter.
+fn outline_of(bytes: [u8], has_pairs: Bool) -> Text {
+  var outline = "", may_end_pair = false
+  for byte in bytes {
+    if may_end_pair and byte >= 0x40 {
+      may_end_pair = false
+    } else {
+      outline.push_char(if byte < 0x80 { Char(byte) } else { unknown_char })
+      may_end_pair = has_pairs and byte >= 0x80
+    }
+  }
+
+  outline.trim().lower_ascii()
+}
+
 // Whole words that follow each other somewhere in a name, so that "us" isn't found in "Russia".
 pub type Phrase { words: List<Pattern> }
 

@@ -1,3 +1,5 @@
+import codec
+
 fn has(name: Str, phrase: Str) -> Bool {
   parsed = Phrase.parse(phrase) else panic("the phrase has words")
   parsed.is_in(words(name))
@@ -26,6 +28,24 @@ test "a Mac's Hangul and full-width letters are the same names" {
 test "a pattern has to match the whole name" {
   expect Pattern("Shipped").matches(fold("SHIPPED"))
   expect not Pattern("shipped").matches(fold("unshipped"))
+}
+
+fn may_match(pattern: Str, hex: Str) -> Bool {
+  bytes = codec.from_hex(hex) else panic("it's hex")
+  Pattern(pattern).may_match(system.decode_file_name(bytes))
+}
+
+test may_match {
+  "완료.txt", "bfcfb7e12e545854"           => true  // 완료.TXT in CP949
+  "*선적완료*", "33bff920bcb1c0fbbfcfb7e1" => true  // 3월 선적완료
+  "똠.txt", "8c632e747874"                 => true  // The second byte of 똠 is a c.
+  "出荷済", "8f6f89d78dcf"                 => true  // Shift JIS
+  "expédié", "657870e96469e9"              => true  // Latin-1
+  "완료.txt", "bfcfb7e12e706466"           => false  // 완료.pdf
+  "완료.txt", "c0fcbcbabad02e747874"       => false  // 전성분.txt
+  "*선적완료*", "c0cfbabb20bfeb"           => true  // 일본 용, which might have one byte a character
+  "*선적완료*", "c0cf20babb"               => false  // 일 본
+  "DONE", "bfcfb7e1"                       => false  // 완료
 }
 
 expect Phrase.parse(each("", "--", "*")) is none

@@ -17,6 +17,7 @@ pub type Outcome =
   | held(EditionId)
   | rescued
   | finished
+  | doubtful(name: Text)
   | failed(Text)
 
 // `path` is the file or folder as the user would type it.
@@ -53,7 +54,7 @@ fn Outcome.kind(self) -> Kind {
     :held(_) => :held
     :rescued => :rescued
     :edited(_) => :edited
-    :unclear(_, _, _) => :unclear
+    :unclear(_, _, _) | :doubtful(_) => :unclear
     :finished => :finished
     :failed(_) => :failed
   }
@@ -98,6 +99,7 @@ fn describe(catalog: Catalog, outcome: Outcome) -> Text? {
       "{catalog.file_of(edition)}, but a shipment may link to it from what couldn't be read"
     :rescued => "someone saved this over a copy while it was being replaced"
     :finished => "left as it was shipped"
+    :doubtful(name) => "it may be a finished shipment, but \"{name}\" can't be read"
     :failed(reason) => reason
   }
 }

@@ -1,5 +1,6 @@
 // The masters and the helpers for tests that run the real main on a simulated machine.
 import io
+import system
 import server/scenarios { CommandResult, main_host, write_file }
 import ./main
 
@@ -7,7 +8,7 @@ const history_text = """
   market USA US 미국
   market Japan JP 일본
   finished folder shipped *선적완료*
-  finished marker DONE
+  finished marker DONE 완료.txt
   edition sheet
   edition sheet-us for USA replaces sheet
   edition sheet-jp for Japan replaces sheet
@@ -25,6 +26,9 @@ pub const sheet_us2 =
 
 pub const sheet_jp = "カタツムリクリーム\n水 70.0%\nグリセリン 12.5%\nナイアシンアミド 2.0%\n"
 pub const label_us = "<svg>NET WT 1.7 OZ, distributed in the United States</svg>"
+
+// 완료.txt, as an old Windows program names it.
+pub fn marker_in_cp949() -> Text { system.decode_file_name([0xbf, 0xcf, 0xb7, 0xe1]) + ".txt" }
 
 // Runs a scene on a machine that has the masters in m, and these files.
 pub fn with_files(files: [(Str, Str)], scene: fn()) {

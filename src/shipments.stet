@@ -39,34 +39,51 @@ fn is_among(name: Str, patterns: [names.Pattern]) -> Bool {
   patterns.any(pattern => pattern.matches(folded))
 }
 
-// Whether a folder with this name and these entries is itself a finished shipment.
-fn is_shipment(finished: FinishedNames, name: Str, entries: [Text]) -> Bool {
-  is_among(name, finished.folders) or entries.any(entry => is_among(entry, finished.markers))
+fn may_be_among(name: Str, patterns: [names.Pattern]) -> Bool {
+  not names.is_legible(name) and patterns.any(pattern => pattern.may_match(name))
 }
 
-// Whether the whole tree is a finished shipment, or a part of one.
-fn Tree.is_all_finished(self, finished: FinishedNames) -> Bool {
+// A folder is `doubtful` if this name, which isn't UTF-8, may say that it's a finished shipment.
+// It's then spared just as one is.
+type Status = open | finished | doubtful(name: Text)
+
+// Judges a folder by its own name and entries, and not by the folders above it.
+fn status_of(finished: FinishedNames, name: Str, entries: [Text]) -> Status {
+  if is_among(name, finished.folders) or entries.any(entry => is_among(entry, finished.markers)) {
+    return :finished
+  }
+
+  if may_be_among(name, finished.folders) { return :doubtful(name) }
+  marker = entries.first_where(entry => may_be_among(entry, finished.markers)) else return :open
+  :doubtful(marker)
+}
+
+// Judges the whole tree, by its top and the folders above that.
+fn Tree.status(self, finished: FinishedNames) -> Status {
   var path = ""
   for name in split(@real_path) {
     path.add("/{name}")
 
     // A folder such as /home may only let us pass through it, and then its name has to do.
     entries = io.list_names(system.any_path(path)) catch io.Error { reason: :denied, .. } { [] }
-    if is_shipment(finished, name, entries) { return true }
+    status = status_of(finished, name, entries)
+    if status is not :open { return status }
   }
 
-  false
+  :open
 }
 
 // Fails if `folder` is no longer at `path`, or has become part of a finished shipment since the
 // survey, which in a large tree may have been a while ago.
 pub fn Tree.check_still_open(self, finished: FinishedNames, path: Str, folder: io.Folder) {
-  if @is_all_finished(finished) { fail @top.error("", :changed) }
+  if @status(finished) is not :open { fail @top.error("", :changed) }
 
   var below = ""
   for name in split(path) {
     below = join(below, name)
-    if is_shipment(finished, name, @top.list_names(below)) { fail @top.error(below, :changed) }
+    if status_of(finished, name, @top.list_names(below)) is not :open {
+      fail @top.error(below, :changed)
+    }
   }
 
   if not is_same(@top.stat(path), folder.stat()) { fail @top.error(path, :changed) }
@@ -79,21 +96,36 @@ fn is_same(first: io.Stat?, second: io.Stat?) -> Bool {
 // What's in a tree, each as a path below its top.
 // - `open`: the folders that aren't in a finished shipment.
 // - `finished`: the outermost finished shipments.
+// - `doubtful`: the outermost folders that may be ones, each with the name that couldn't be read.
 // - `linked`: the files and folders that a finished shipment shows through a symbolic link.
 // - `failures`: why a folder couldn't be listed, or a shipment's link followed. Nothing below such
 //   a folder is in the other lists.
 pub data Survey {
   open: List<Text> = [],
   finished: List<Text> = [],
+  doubtful: List<(Text, Text)> = [],
   linked: Set<Text> = Set(),
   failures: List<io.Error> = [],
 }
 
+fn Survey.add(edit self, folder: Str, status: Status) {
+  match status {
+    :open => @open.push(folder)
+    :finished => @finished.push(folder)
+    :doubtful(name) => @doubtful.push((folder, name))
+  }
+}
+
 // Lists the folders in order of their names, without following links or entering `masters`.
 pub fn Tree.survey(self, finished: FinishedNames, masters: io.Stat) -> Survey {
-  if @is_all_finished(finished) { return Survey { finished: [""] } }
+  var survey = Survey {}
+  whole = @status(finished)
+  if whole is not :open {
+    survey.add("", whole)
+    return survey
+  }
 
-  var survey = Survey {}, shipped_links = List<Text>(), other_links = List<Text>()
+  var shipped_links = List<Text>(), other_links = List<Text>()
   var pending: List<(Text, Bool)> = [("", false)]
   while pending.pop() is some((folder, is_below_shipment)) {
     entries = @top.list(folder) catch e {
@@ -101,19 +133,18 @@ pub fn Tree.survey(self, finished: FinishedNames, masters: io.Stat) -> Survey {
       continue
     }
 
-    is_finished = is_below_shipment
-      or is_shipment(finished, last_name(folder), entries.map(entry => entry.name))
-    if not is_finished {
-      survey.open.push(folder)
-    } else if not is_below_shipment {
-      survey.finished.push(folder)
+    var is_finished = is_below_shipment
+    if not is_below_shipment {
+      status = status_of(finished, last_name(folder), entries.map(entry => entry.name))
+      survey.add(folder, status)
+      is_finished = status is not :open
     }
 
     for entry in reverse entries {
       if entry.stat.kind is :folder and not entry.stat.is_same_file(masters) {
         pending.push((join(folder, entry.name), is_finished))
       } else if entry.stat.kind is :link {
-        is_shipped = is_finished or is_among(entry.name, finished.folders)
+        is_shipped = is_finished or status_of(finished, entry.name, []) is not :open
         edit links = if is_shipped { shipped_links } else { other_links }
         links.push(join(folder, entry.name))
       }

@@ -2,7 +2,9 @@
 import sim
 import tasks
 import server/scenarios { CommandResult, main_host, power_loss, read_file, run_command, write_file }
-import ./scene { names_in_tree, sheet, sheet_jp, sheet_us, sheet_us2, text_of, with_files }
+import ./scene {
+  marker_in_cp949, names_in_tree, sheet, sheet_jp, sheet_us, sheet_us2, text_of, with_files,
+}
 
 test "whatever fails, each copy is whole, and the next run finishes the work" with scenarios {
   set_time_limit(120s)
@@ -76,21 +78,21 @@ test "a shipment that's finished while its successor is being written keeps its 
     with scenarios {
   set_time_limit(120s)
   with_files([("t/US/1/a", sheet)], () => {
-    is_moved = each(true, false)
+    marker = each(none, some("DONE"), some(marker_in_cp949()))
     (_, is_in_time) = interrupted_by(() => {
       is_early =
         text_of("t/US/1/a") == sheet and not names_in_tree().any(name => name.ends_with(".swap"))
-      if is_moved {
-        main_host().run_function(() => io.rename("t/US/1", "t/US/shipped"))
+      if marker is some(name) {
+        write_file("t/US/{name}", "")
       } else {
-        write_file("t/US/DONE", "")
+        main_host().run_function(() => io.rename("t/US/1", "t/US/shipped"))
       }
 
       is_early
     }) else return
 
     if is_in_time {
-      expect read_file(if is_moved { "t/US/shipped/a" } else { "t/US/1/a" }) == sheet
+      expect read_file(if marker is none { "t/US/shipped/a" } else { "t/US/1/a" }) == sheet
     }
   })
 }

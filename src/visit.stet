@@ -11,6 +11,9 @@ pub data Job { masters: Masters, tree: Tree, survey: Survey }
 // Returns an event for each folder that won't be visited.
 pub fn Job.survey_events(self) -> List<Event> {
   @survey.finished.map(path => Event { path: @tree.top.name_of(path), outcome: :finished })
+    + @survey.doubtful.map(((path, name)) => {
+      Event { path: @tree.top.name_of(path), outcome: :doubtful(name) }
+    })
     + @survey.failures.map(cause => report.failure(cause.path, cause))
 }
 

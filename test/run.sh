@@ -22,7 +22,7 @@ mkdir -p drive/masters drive/미국/Acme/shipped
 cat > drive/masters/history.txt <<END
 market USA 미국
 finished folder shipped
-finished marker DONE
+finished marker DONE 완료.txt
 edition old
 edition new for USA replaces old
 END
@@ -69,6 +69,20 @@ expect_exit 1 --apply drive/masters drive
 expect_exit 0 --apply drive/masters drive/po-17/미국
 cmp drive/masters/old elsewhere/미국/sheet
 cmp drive/masters/old drive/po-17/미국/sheet
+
+# These are 완료.txt and 일본용 in CP949. Only a name that could be a marker spares its neighbors.
+marker=$(printf '\277\317\267\341.txt')
+for_japan=$(printf '\300\317\272\273\277\353')
+mkdir -p old/미국/marked/docs old/미국/named old/미국/open
+touch "old/미국/marked/$marker" "old/미국/open/$for_japan.txt"
+for copy in marked/a marked/docs/a "named/$for_japan" open/a; do
+  cp drive/masters/old "old/미국/$copy"
+done
+expect_exit 1 --apply drive/masters old
+expect_text 'unclear   old/미국/marked: it may be a finished shipment, but'
+expect_text '1 replaced, 2 unclear'
+for copy in marked/a marked/docs/a "named/$for_japan"; do cmp drive/masters/old "old/미국/$copy"; done
+cmp drive/masters/new old/미국/open/a
 
 expect_exit 0 --help
 expect_text usage

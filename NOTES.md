@@ -8,6 +8,10 @@
   marker files that do, and one that names none is refused.
 - **Should one folder that can't be listed stop every replacement?** It does, even if it's only
   `lost+found`. It may hold a shipment that links to any copy, and rule 2 comes first.
+- **Should a copy be replaced if Linux won't say whether it's open for writing?** It won't for a
+  colleague's file, unless root runs this, or on a network disk. Such a copy is replaced, since
+  otherwise few on a shared drive could be. That falls short of rule 1: an edit is lost if a program
+  held the file open throughout, and writes to it afterward.
 
 ## Rules that must always hold
 1. Only an exact copy of a known old edition is replaced. Nobody's edit is lost.
@@ -38,8 +42,9 @@
   gave a folder's market, any copy that's still outdated there becomes unclear.
 - An edition that nothing replaces counts as current wherever it is.
 - A copy keeps its whole name, even if the successor's extension is different. It keeps its mode,
-  even a read-only one, and its group and ACL, or else it fails if that would narrow its mode. It
-  gets a new modification time, and unless root runs this, a colleague's file becomes the user's.
+  even a read-only one, and its group and ACL. If the user isn't in that group, it fails, unless the
+  group has just the access that everyone has. It gets a new modification time, and unless root runs
+  this, a colleague's file becomes the user's.
 - A file looks edited if it shares at least half of its contents with an edition, and neither is
   over twice the other's size. Line endings don't count, so an edited copy can be "100% like" one.
 - Excel, Word, OpenDocument and .hwpx files are compared by their text, up to 64 MiB of it. Others

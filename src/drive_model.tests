@@ -1,0 +1,271 @@
+// Compares whole runs with a plain model, on generated histories and on generated trees that have
+// links, illegible names and closed folders. The model calls none of the program's code.
+import file_details
+import io
+import random { Rng }
+import system
+import server/scenarios { main_host, run_command, write_file }
+import ./history_model { Country, Story }
+import ./main
+import ./scene { marker_in_cp949, text_of }
+
+// A name, and all that it says.
+data Name {
+  text: Text,
+  countries: List<Country> = [],
+  is_legible: Bool = true,
+  is_shipment: Bool = false,  // on a folder, or a link
+  is_marker: Bool = false,
+}
+
+// Each Int is a position in `Drive.nodes`, except for an edition.
+type Kind =
+  | folder
+  | exact(edition: Int)
+  | edited(edition: Int)
+  | hard_link(edition: Int, to: Text)
+  | symbolic_link(to: Int)
+
+// `line` has the positions of the folders above it, from the top down, and then its own.
+data Node { name: Name, kind: Kind, path: Text, line: List<Int> }
+
+// `closed` is a folder that can't be listed.
+data Drive { story: Story, nodes: List<Node>, closed: Int? = none }
+
+fn edition_text(edition: Int) -> Text { "Snail cream\nWater\nGlycerin\nEdition {edition}\n" }
+
+fn Node.edition(self) -> Int? {
+  if @kind is :exact(edition) | :hard_link(edition, _) { edition } else { none }
+}
+
+fn Node.is_beside(self, other: Node) -> Bool {
+  @line[..@line.size - 1] == other.line[..other.line.size - 1]
+}
+
+// ---- What should happen
+
+fn Drive.is_shipped(self, node: Node) -> Bool {
+  node.line.any(above => {
+    @nodes[above].kind is :folder | :symbolic_link(_) and @nodes[above].name.is_shipment
+      or @nodes.any(other => other.name.is_marker and other.line[other.line.size - 2] == above)
+  })
+}
+
+fn Drive.end_of(self, at: Int) -> Int {
+  if @nodes[at].kind is :symbolic_link(to) { @end_of(to) } else { at }
+}
+
+// Whether someone who browses the finished shipments can come to this node.
+fn Drive.is_shown(self, node: Node) -> Bool {
+  var shown = Set<Int>()
+  for _ in @nodes {
+    for at, link in @nodes {
+      is_seen = @is_shipped(link) or link.line.any(above => shown.has(above))
+      if is_seen and not link.line.has(@end_of(at)) { shown.add(@end_of(at)) }
+    }
+  }
+
+  @is_shipped(node) or node.line.any(above => shown.has(above))
+}
+
+fn Drive.named_in(self, name: Name) -> List<Country> {
+  name.countries.filter(country => @story.countries.has(country))
+}
+
+fn Drive.country_of(self, node: Node) -> Country? {
+  copies = @nodes.filter(other => other.is_beside(node) and other.edition() is not none)
+  folders = node.line[..node.line.size - 1].map(above => @nodes[above])
+  if (folders + copies).any(other => not other.name.is_legible) { return none }
+
+  heeded = copies.filter(other => {
+    other.path == node.path or @named_in(other.name).is_empty() or @named_in(node.name).is_empty()
+  })
+
+  named = (folders + heeded).flat_map(other => @named_in(other.name))
+  editions = heeded.filter_map(other => other.edition())
+  if named.is_empty() and editions.all(edition => @story.is_for_the_rest(edition)) { return none }
+
+  possible = @story.countries.filter(country => {
+    named.all(other => other == country)
+      and editions.all(edition => @story.is_for(edition, country))
+  })
+
+  if possible.size == 1 { possible[0] } else { none }
+}
+
+// Returns the edition that a run should put in this node's place, if any.
+fn Drive.successor_of(self, node: Node) -> Int? {
+  edition = try node.edition()
+  latest = @story.latest(edition, try @country_of(node))
+  if latest == edition or @closed is not none or @is_shown(node) { none } else { latest }
+}
+
+// ---- Drawing a drive
+
+fn draw_name(edit rng: Rng, at: Int, is_folder: Bool) -> Name {
+  one = Country.all[rng.below(4)]
+  other = Country.all[rng.below(4)]
+  match rng.below(if is_folder { 16 } else { 50 }) {
+    0..=2 => Name { text: "{one.title} {at}", countries: [one] }
+    3..=5 => Name { text: "{at}_{one.alias}", countries: [one] }
+    6 => Name { text: "{one.alias}, {other.title} {at}", countries: [one, other] }
+    7..=8 => Name { text: "{at} 선적완료", is_shipment: true }
+    9 => match rng.below(2) {
+      0 => Name { text: in_cp949([0xc0, 0xcf], at), is_legible: false }
+      else => Name {
+        text: in_cp949([0xbc, 0xb1, 0xc0, 0xfb, 0xbf, 0xcf, 0xb7, 0xe1], at),
+        is_legible: false,
+        is_shipment: true,
+      }
+    }
+    10 if not is_folder => Name { text: "DONE", is_marker: true }
+    11 if not is_folder => Name { text: marker_in_cp949(), is_legible: false, is_marker: true }
+    else => Name { text: "Jerusalem {at}" }
+  }
+}
+
+fn in_cp949(bytes: [u8], at: Int) -> Text { "{system.decode_file_name(bytes)} {at}" }
+
+fn Drive.draw_kind(self, edit rng: Rng) -> Kind {
+  edition = rng.below(1 + rng.below(@story.size()))  // Older ones are likelier.
+  other = rng.below(@nodes.size)
+  match rng.below(10) {
+    0 => :edited(edition)
+    1..=3 => :symbolic_link(other)
+    4..=5 => match @nodes[other].edition() {
+      some(same) => :hard_link(same, @nodes[other].path)
+      none => :hard_link(edition, "m/e{edition}")
+    }
+    else => :exact(edition)
+  }
+}
+
+fn draw_drive(seed: Int) -> Drive {
+  var rng = random.new(seed)
+  story = history_model.draw_story(edit rng)
+  top = Node { name: Name { text: "t" }, kind: :folder, path: "t", line: [0] }
+  var drive = Drive { story, nodes: [top] }
+  folder_count = 3 + rng.below(8)
+  for _ in 0..folder_count + rng.below(24) {
+    at = drive.nodes.size
+    kind: Kind = if at < folder_count { :folder } else { drive.draw_kind(edit rng) }
+    name = draw_name(edit rng, at, kind is :folder)
+    parent = drive.nodes[rng.below(min(at, folder_count))]
+    node = Node { path: "{parent.path}/{name.text}", line: parent.line + [at], name, kind }
+    if drive.nodes.all(other => other.path != node.path) { drive.nodes.push(node) }
+  }
+
+  if rng.chance(0.05) { drive.closed = rng.between(1, folder_count - 1) }
+  drive
+}
+
+// ---- Running the program on it
+
+fn Drive.write(self) {
+  write_file("m/history.txt", @story.text())
+  for edition in 0..@story.size() { write_file("m/e{edition}", edition_text(edition)) }
+  main_host().run_function(() => {
+    for node in @nodes {
+      path = system.any_path(node.path)
+      match node.kind {
+        :folder => io.make_folders(path)
+        :exact(edition) => io.save(path, edition_text(edition))
+        :edited(edition) => io.save(path, edition_text(edition).replace("Water", "Aqua."))
+        :hard_link(_, to) => file_details.make_hard_link(system.any_path(to), path)
+        :symbolic_link(to) =>
+          file_details.make_symlink(system.any_path("/here/{@nodes[to].path}"), path)
+      }
+    }
+  })
+}
+
+// Returns every name in the masters and the tree, with a file's text or a link's target.
+fn snapshot() -> Map<Text, Text> {
+  main_host().run_function(() => {
+    entries = io.walk(".", _ => true)
+    Map.of(entries, entry => {
+      path = system.any_path(entry.name)
+      (
+        entry.name,
+        match entry.stat.kind {
+          :file => io.read_text(path)
+          :link => "-> {system.decode_file_name(file_details.link_target(path))}"
+          else => ""
+        },
+      )
+    })
+  })
+}
+
+// Runs the program, and returns how many lines of its report begin with `word`.
+fn Drive.run(self, arguments: Str, word: Str) -> Int {
+  @set_closed_mode(0o100)
+  result = run_command(arguments)
+  @set_closed_mode(0o755)
+  expect result.stderr == ""
+  expect if @closed is none { result.exit_code is 0 | 1 } else { result.exit_code == 3 }
+  result.stdout.lines().count(line => line.starts_with(word))
+}
+
+fn Drive.set_closed_mode(self, mode: Int) {
+  folder = @nodes[@closed else return]
+  main_host().run_function(() => file_details.chmod(system.any_path(folder.path), mode))
+}
+
+fn check_runs(drive: Drive) {
+  drive.write()
+  before = snapshot()
+  var expected = copy before, changed_count = 0
+  for node in drive.nodes {
+    expected[node.path] = edition_text(drive.successor_of(node) else continue)
+    changed_count += 1
+  }
+
+  expect drive.run("m t", "outdated") == changed_count
+  expect snapshot() == before
+  expect drive.run("--apply m t", "replaced") == changed_count
+  expect snapshot() == expected
+  expect drive.run("--apply m t", "replaced") == 0
+  expect snapshot() == expected
+}
+
+test "runs on any drive report and change just what the model says" (seed: Int, can_swap: Bool)
+    with scenarios {
+  set_time_limit(120s)
+  scenarios.run(main.main, autostart: false, () => {
+    main_host().edit_disk(disk => disk.supports_swaps = can_swap)
+    check_runs(draw_drive(seed))
+  })
+}
+
+test "the drives that are drawn often have each case that matters" {
+  var counts = Map<Text, Int>()
+  for seed in 0..200 {
+    drive = draw_drive(seed)
+    for node in drive.nodes {
+      edition = node.edition() else continue
+      country = drive.country_of(node) else {
+        counts.increment("unclear")
+        continue
+      }
+
+      if drive.story.latest(edition, country) == edition { continue }
+
+      counts.increment(
+        if drive.is_shipped(node) {
+          "shipped"
+        } else if drive.is_shown(node) {
+          "linked"
+        } else if drive.closed is not none {
+          "held"
+        } else if node.kind is :hard_link(_, _) {
+          "hard link replaced"
+        } else {
+          "replaced"
+        }
+      )
+    }
+  }
+
+  expect counts.size == 6 and counts.all((_, count) => count >= 10)
+}

@@ -16,9 +16,13 @@ pub spec fn all_allow(signs: [Sign], market: Int) -> Bool {
   }
 }
 
+pub spec fn any_points(signs: [Sign]) -> Bool {
+  any sign in signs { sign.is_positive }
+}
+
 // Something points to this market, nothing speaks against it, and the same is true of no other.
 pub spec fn settle(signs: [Sign], market: Int) -> Bool {
-  signs.any(sign => sign.is_positive) and all_allow(signs, market) and every other: Market {
+  any_points(signs) and all_allow(signs, market) and every other: Market {
     if all_allow(signs, other) { other == market }
   }
 }

@@ -1,35 +1,77 @@
 // Decides what becomes of each exact copy in one folder.
 import ./catalog { Catalog }
-import ./history { EditionId }
-import ./names
-import ./shipments { Linkage }
+import ./gathering { ExactCopy, FolderFacts }
+import ./history { Edition, EditionId, Market }
 import ./signs { Finding, Sign }
-
-// A file whose bytes are exactly those of an edition.
-pub data ExactCopy { name: Text, edition: EditionId, linkage: Linkage = :unlinked }
-
-// What's known of a folder.
-// - `location`: the names of the folders from the top of the tree down to this one.
-// - `unreadable`: the files that may be exact copies, but couldn't be read.
-pub data FolderFacts { location: List<Text>, copies: List<ExactCopy>, unreadable: List<Text> = [] }
 
 // Permission to replace one copy. Only `judge` gives it.
 pub type Replacement {
   pub readonly name: Text,
   pub readonly outdated: EditionId,
   pub readonly successor: EditionId,
-  pub readonly market: history.Market,
+  pub readonly market: Market,
 }
 
 pub type Verdict = current | linked | held | replace(Replacement) | unclear(Finding, List<Sign>)
 
-pub fn judge(catalog: Catalog, found: ExactCopy, evidence: [Sign]) -> Verdict {
+// Something points to this market, no sign speaks against it, and the same is true of no other.
+spec fn is_clear(catalog: Catalog, facts: FolderFacts, found: ExactCopy, market: Market) -> Bool {
+  gathering.facts_point(catalog, facts)
+    and gathering.facts_allow(catalog, facts, found, market)
+    and every other: Market {
+      if gathering.facts_allow(catalog, facts, found, other) { other == market }
+    }
+}
+
+// The name can be read, and the edition is current in every market that it mentions.
+spec fn suits(catalog: Catalog, edition: Edition, name: Str) -> Bool {
+  gathering.markets_in(catalog, name) is some(named)
+    and every market in named { history.is_current(edition, market) }
+}
+
+// Returns a verdict for each of `facts.copies`.
+pub fn judge_folder(catalog: Catalog, facts: FolderFacts) -> List<Verdict> {
+  require every found in facts.copies { found.edition < catalog.history.editions.size }
+  spec editions = catalog.history.editions
+  claim result.size == facts.copies.size
+
+  // These are `judge`'s first two claims, in terms of the folder itself.
+  claim every at, found in facts.copies {
+    (result[at] is :replace(_))
+      == (found.linkage is :unlinked and any market: Market {
+        is_clear(catalog, facts, found, market) and editions[found.edition].successors.has(market)
+      })
+  }
+
+  claim every at, found in facts.copies {
+    if result[at] is :replace(chosen) {
+      chosen.name == found.name
+        and chosen.outdated == found.edition
+        and is_clear(catalog, facts, found, chosen.market)
+        and history.leads_to(editions, chosen.market, found.edition, chosen.successor)
+        and history.is_current(editions[chosen.successor], chosen.market)
+    }
+  }
+
+  // A file never gets another market's edition, or an outdated one, if its path names a market.
+  claim every at, found in facts.copies {
+    if result[at] is :replace(chosen) {
+      suits(catalog, editions[chosen.successor], found.name)
+        and every name in facts.location { suits(catalog, editions[chosen.successor], name) }
+    }
+  }
+
+  evidence = gathering.gather_signs(catalog, facts)
+  List.filled_by(facts.copies.size, at => judge(catalog, facts.copies[at], evidence[at]))
+}
+
+fn judge(catalog: Catalog, found: ExactCopy, evidence: [Sign]) -> Verdict {
   require found.edition < catalog.history.editions.size
 
   // A copy is replaced just when its market is clear, its edition is outdated there, and it's
   // known that no finished shipment links to it.
   claim (result is :replace(_))
-    == (found.linkage is :unlinked and any market: history.Market {
+    == (found.linkage is :unlinked and any market: Market {
       signs.settle(evidence, market)
         and catalog.history.editions[found.edition].successors.has(market)
     })
@@ -40,7 +82,7 @@ pub fn judge(catalog: Catalog, found: ExactCopy, evidence: [Sign]) -> Verdict {
       and chosen.outdated == found.edition
       and signs.settle(evidence, chosen.market)
       and history.leads_to(catalog.history.editions, chosen.market, found.edition, chosen.successor)
-      and not catalog.history.editions[chosen.successor].successors.has(chosen.market)
+      and history.is_current(catalog.history.editions[chosen.successor], chosen.market)
   }
 
   // Whatever any one sign says of the buyer, the new edition was issued for such a buyer.
@@ -64,71 +106,4 @@ pub fn judge(catalog: Catalog, found: ExactCopy, evidence: [Sign]) -> Verdict {
     :unlinked =>
       :replace(Replacement { name: found.name, outdated: found.edition, successor, market })
   }
-}
-
-// Returns the signs of each copy's market, in the order of `facts.copies`.
-//
-// Every copy is a sign for its neighbors, except that two whose own names give their markets don't
-// contradict each other. So label_US and label_JP can share a folder.
-pub fn gather_signs(catalog: Catalog, facts: FolderFacts) -> List<List<Sign>> {
-  var for_all = List<Sign>(), for_unnamed = List<Sign>()
-  for name in facts.location { add_signs(edit for_all, signs_in_folder_name(catalog, name)) }
-  for name in facts.unreadable { add_signs(edit for_all, [illegible(name)]) }
-
-  var own_signs = List<List<Sign>>()
-  for found in facts.copies {
-    if not names.is_legible(found.name) { add_signs(edit for_all, [illegible(found.name)]) }
-
-    var own = signs_in_name(catalog, found.name)
-    if own.is_empty() {
-      add_signs(edit for_all, [sign_in_contents(catalog, found)])
-    } else {
-      own.push(sign_in_contents(catalog, found))
-      add_signs(edit for_unnamed, own)
-    }
-
-    own_signs.push(own)
-  }
-
-  own_signs.map(own => {
-    var all = copy for_all
-    add_signs(edit all, if own.is_empty() { for_unnamed } else { own })
-    all
-  })
-}
-
-// Leaves out a sign that says the same as an earlier one, so that a folder of many copies has few.
-fn add_signs(edit known: List<Sign>, more: [Sign]) {
-  for sign in more {
-    if not known.any(
-      other => other.allows == sign.allows and other.is_positive == sign.is_positive
-    ) {
-      known.push(sign)
-    }
-  }
-}
-
-// What can't be read might have said anything, so it leaves no market certain.
-fn illegible(name: Str) -> Sign { Sign { source: name, allows: [] } }
-
-fn signs_in_folder_name(catalog: Catalog, name: Str) -> List<Sign> {
-  // An old Windows program may have written 일본, or 선적완료, in another encoding.
-  if names.is_legible(name) { signs_in_name(catalog, name) } else { [illegible(name)] }
-}
-
-fn signs_in_name(catalog: Catalog, name: Str) -> List<Sign> {
-  words = names.words(name)
-  var found = List<Sign>()
-  for market, called in catalog.markets {
-    if called.phrases.any(phrase => phrase.is_in(words)) {
-      found.push(Sign { source: name, allows: [market] })
-    }
-  }
-
-  found
-}
-
-fn sign_in_contents(catalog: Catalog, found: ExactCopy) -> Sign {
-  edition = catalog.history.editions[found.edition]
-  Sign { source: found.name, allows: edition.markets, is_positive: not edition.is_general }
 }

@@ -26,7 +26,7 @@ fn outcome(location: Str, copies: Str, unreadable: [Text] = []) -> Text {
     unreadable: copy unreadable,
   }
 
-  match judge(listed, facts.copies[0], gather_signs(listed, facts)[0]) {
+  match judge_folder(listed, facts)[0] {
     :current => "current"
     :linked => "linked"
     :held => "held"

@@ -1,10 +1,11 @@
 // Does the work in one folder that isn't in a finished shipment.
 import io
+import ./gathering { ExactCopy, FolderFacts }
 import ./masters { Masters }
 import ./report { Event, Outcome }
 import ./shipments { Survey, Tree }
 import ./swapping
-import ./verdicts { ExactCopy, FolderFacts }
+import ./verdicts
 
 pub data Job { masters: Masters, tree: Tree, survey: Survey }
 
@@ -76,9 +77,9 @@ fn Job.examine(self, path: Str, folder: io.Folder, edit events: List<Event>) {
     }
   }
 
-  evidence = verdicts.gather_signs(@masters.catalog, facts)
+  judged = verdicts.judge_folder(@masters.catalog, facts)
   for at, found in facts.copies {
-    outcome: Outcome = match verdicts.judge(@masters.catalog, found, evidence[at]) {
+    outcome: Outcome = match judged[at] {
       :current => :current
       :linked => :linked(found.edition)
       :held => :held(found.edition)

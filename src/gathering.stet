@@ -1,0 +1,233 @@
+// Gathers the signs of each copy's market from what's known of its folder.
+import ./catalog { Catalog }
+import ./history { EditionId, Market }
+import ./names
+import ./shipments { Linkage }
+import ./signs { Sign }
+
+// A file whose bytes are exactly those of an edition.
+pub data ExactCopy { name: Text, edition: EditionId, linkage: Linkage = :unlinked }
+
+// What's known of a folder.
+// - `location`: the names of the folders from the top of the tree down to this one.
+// - `unreadable`: the files that may be exact copies, but couldn't be read.
+pub data FolderFacts { location: List<Text>, copies: List<ExactCopy>, unreadable: List<Text> = [] }
+
+// Returns the markets that a name mentions, or none if it can't be read. An old Windows program may
+// have written 일본 in another encoding.
+pub fn markets_in(catalog: Catalog, name: Str) -> List<Market>? {
+  if not names.is_legible(name) { return none }
+
+  words = names.words(name)
+  var found = List<Market>()
+  for market, called in catalog.markets {
+    if called.phrases.any(phrase => phrase.is_in(words)) { found.push(market) }
+  }
+
+  found
+}
+
+spec fn is_named(catalog: Catalog, name: Str) -> Bool {
+  markets_in(catalog, name) is some(named) and not named.is_empty()
+}
+
+// The name can be read, and mentions no other market.
+spec fn name_allows(catalog: Catalog, name: Str, market: Market) -> Bool {
+  markets_in(catalog, name) is some(named) and every other in named { other == market }
+}
+
+// Neither a copy's name nor its edition speaks against this market.
+spec fn copy_allows(catalog: Catalog, found: ExactCopy, market: Market) -> Bool {
+  name_allows(catalog, found.name, market)
+    and catalog.history.editions.get(found.edition) is some(edition)
+    and edition.markets.has(market)
+}
+
+// A copy's name or its edition points to a market, and doesn't only rule some out.
+spec fn copy_points(catalog: Catalog, found: ExactCopy) -> Bool {
+  markets_in(catalog, found.name) is none
+    or is_named(catalog, found.name)
+    or catalog.history.editions.get(found.edition) is some(edition) and not edition.is_general
+}
+
+spec fn folder_allows(catalog: Catalog, facts: FolderFacts, market: Market) -> Bool {
+  facts.unreadable.is_empty()
+    and every name in facts.location { name_allows(catalog, name, market) }
+}
+
+spec fn folder_points(catalog: Catalog, facts: FolderFacts) -> Bool {
+  not facts.unreadable.is_empty()
+    or any name in facts.location { markets_in(catalog, name) is none or is_named(catalog, name) }
+}
+
+// Nothing that README.md calls a sign of this copy's market speaks against `market`.
+pub spec fn facts_allow(
+  catalog: Catalog,
+  facts: FolderFacts,
+  found: ExactCopy,
+  market: Market,
+) -> Bool {
+  folder_allows(catalog, facts, market)
+    and copy_allows(catalog, found, market)
+    and every other in facts.copies {
+      copy_allows(catalog, other, market)
+        or is_named(catalog, other.name) and is_named(catalog, found.name)
+    }
+}
+
+// Something in or above the folder points to a market, or can't be read.
+pub spec fn facts_point(catalog: Catalog, facts: FolderFacts) -> Bool {
+  folder_points(catalog, facts) or any other in facts.copies { copy_points(catalog, other) }
+}
+
+// Returns the signs of each copy's market, in the order of `facts.copies`.
+//
+// Every copy is a sign for its neighbors, except that two whose own names give their markets don't
+// contradict each other. So label_US and label_JP can share a folder.
+pub fn gather_signs(catalog: Catalog, facts: FolderFacts) -> List<List<Sign>> {
+  claim result.size == facts.copies.size
+
+  // No sign is lost, and none is made up.
+  claim every at, found in facts.copies {
+    signs.any_points(result[at]) == facts_point(catalog, facts) and every market: Market {
+      signs.all_allow(result[at], market) == facts_allow(catalog, facts, found, market)
+    }
+  }
+
+  var for_all = signs_of_folder(catalog, facts), for_unnamed = List<Sign>()
+  var own_signs = List<List<Sign>>()
+  for at, found in facts.copies {
+    spec done = facts.copies[..at]
+
+    invariant own_signs.size == at
+    invariant every index, other in done {
+      own_signs[index].is_empty() == not is_named(catalog, other.name)
+        and if is_named(catalog, other.name) {
+          signs.any_points(own_signs[index]) and every market: Market {
+            signs.all_allow(own_signs[index], market) == copy_allows(catalog, other, market)
+          }
+        }
+    }
+
+    invariant every market: Market {
+      signs.all_allow(for_all, market)
+        == (folder_allows(catalog, facts, market) and every other in done {
+          is_named(catalog, other.name) or copy_allows(catalog, other, market)
+        })
+    }
+
+    invariant every market: Market {
+      signs.all_allow(for_unnamed, market) == every other in done {
+        not is_named(catalog, other.name) or copy_allows(catalog, other, market)
+      }
+    }
+
+    invariant (signs.any_points(for_all) or signs.any_points(for_unnamed))
+      == (folder_points(catalog, facts) or any other in done { copy_points(catalog, other) })
+
+    (own, has_market) = signs_of_copy(catalog, found)
+    if has_market {
+      add_signs(edit for_unnamed, own)
+      own_signs.push(own)
+    } else {
+      add_signs(edit for_all, own)
+      own_signs.push([])
+    }
+  }
+
+  own_signs.map(own => joined(for_all, if own.is_empty() { for_unnamed } else { own }))
+}
+
+fn signs_of_folder(catalog: Catalog, facts: FolderFacts) -> List<Sign> {
+  claim every market: Market {
+    signs.all_allow(result, market) == folder_allows(catalog, facts, market)
+  }
+
+  claim signs.any_points(result) == folder_points(catalog, facts)
+
+  var found = List<Sign>()
+  for at, name in facts.location {
+    invariant every market: Market {
+      signs.all_allow(found, market)
+        == every done in facts.location[..at] { name_allows(catalog, done, market) }
+    }
+
+    invariant signs.any_points(found) == any done in facts.location[..at] {
+      markets_in(catalog, done) is none or is_named(catalog, done)
+    }
+
+    add_signs(edit found, signs_in_name(name, markets_in(catalog, name)))
+  }
+
+  if facts.unreadable.first() is some(name) { add_signs(edit found, signs_in_name(name, none)) }
+  found
+}
+
+// Also returns whether the copy is named for a market.
+fn signs_of_copy(catalog: Catalog, found: ExactCopy) -> (List<Sign>, Bool) {
+  claim result.1 == is_named(catalog, found.name) and not result.0.is_empty()
+  claim signs.any_points(result.0) == copy_points(catalog, found)
+  claim every market: Market {
+    signs.all_allow(result.0, market) == copy_allows(catalog, found, market)
+  }
+
+  named = markets_in(catalog, found.name)
+  edition = catalog.history.editions[found.edition]
+  var own = signs_in_name(found.name, named)
+  own.push(Sign {
+    source: found.name,
+    allows: edition.markets,
+    is_positive: not edition.is_general,
+  })
+
+  (own, named is some(markets) and not markets.is_empty())
+}
+
+// What can't be read might have said anything, so it leaves no market certain.
+fn signs_in_name(name: Str, named: List<Market>?) -> List<Sign> {
+  claim signs.any_points(result)
+    == (named is none or named is some(markets) and not markets.is_empty())
+  claim every market: Market {
+    signs.all_allow(result, market)
+      == (named is some(markets) and every other in markets { other == market })
+  }
+
+  markets = named else return [Sign { source: name, allows: [] }]
+  markets.map(market => Sign { source: name, allows: [market] })
+}
+
+fn joined(first: [Sign], second: [Sign]) -> List<Sign> {
+  claim signs.any_points(result) == (signs.any_points(first) or signs.any_points(second))
+  claim every market: Market {
+    signs.all_allow(result, market)
+      == (signs.all_allow(first, market) and signs.all_allow(second, market))
+  }
+
+  var all = copy first
+  add_signs(edit all, second)
+  all
+}
+
+// Leaves out a sign that says the same as an earlier one, so that a folder of many copies has few.
+fn add_signs(edit known: List<Sign>, more: [Sign]) {
+  claim signs.any_points(known) == (signs.any_points(old known) or signs.any_points(more))
+  claim every market: Market {
+    signs.all_allow(known, market)
+      == (signs.all_allow(old known, market) and signs.all_allow(more, market))
+  }
+
+  for at, sign in more {
+    invariant signs.any_points(known)
+      == (signs.any_points(old known) or signs.any_points(more[..at]))
+    invariant every market: Market {
+      signs.all_allow(known, market)
+        == (signs.all_allow(old known, market) and signs.all_allow(more[..at], market))
+    }
+
+    if not known.any(
+      other => other.allows == sign.allows and other.is_positive == sign.is_positive
+    ) {
+      known.push(sign)
+    }
+  }
+}

@@ -37,7 +37,23 @@ pub type Masters {
 
 pub data BadMasters { message: Text }
 
+// The file at this path was opened, and found to have these contents.
+spec fn was_read(path: Str, contents: Contents) -> Bool {
+  any io.Folder.open(_, opened) returned file {
+    opened == path
+      and any contents_of(hashed) returned found { hashed.name == file.name and found == contents }
+  }
+}
+
 pub fn load(path: Path) -> Masters {
+  // Each edition stands for what was read from its own file.
+  claim if succeeds {
+    result.contents.size == result.catalog.history.editions.size
+      and every id, edition in result.catalog.history.editions {
+        was_read(edition.file, result.contents[id])
+      }
+  }
+
   folder = io.Folder.open_to_read(path)
   listed = catalog.parse(folder.read_text(history_file)) catch catalog.Mistake(mistake) {
     line = if mistake.line_number is some(number) { ":{number}" } else { "" }
@@ -45,11 +61,26 @@ pub fn load(path: Path) -> Masters {
   }
 
   var masters = Masters { folder, catalog: listed }
-  for edition in listed.history.editions { masters.add(edition.file) }
+  for at, edition in listed.history.editions {
+    invariant identical(masters.catalog, listed) and masters.contents.size == at
+    invariant every id in 0..at {
+      was_read(listed.history.editions[id].file, masters.contents[id])
+    }
+
+    masters.add(edition.file)
+  }
+
   masters
 }
 
 fn Masters.add(edit self, file: Str) {
+  claim identical(@catalog, old @catalog)
+  claim if succeeds {
+    @contents.size == old @contents.size + 1
+      and (old @contents).is_prefix_of(@contents)
+      and was_read(file, @contents[@contents.size - 1])
+  }
+
   opened = @folder.open(file)
   contents = contents_of(opened)
   if contents.size == 0 {
@@ -107,6 +138,11 @@ pub fn Masters.nearest(self, file: io.File) -> Nearest? {
 
 // Passes on an edition's bytes, and then fails if they weren't the ones that were loaded.
 pub fn Masters.read_edition(self, edition: EditionId, add: fn([u8]) fails io.Error) {
+  claim read_through.calls.size <= 1
+  claim if succeeds {
+    any read_through(_, _) returned passed_on { passed_on == @contents[edition] }
+  }
+
   file = @folder.open(@catalog.file_of(edition))
   if read_through(file, add) != @contents[edition] { fail file.error(:changed) }
 }

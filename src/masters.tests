@@ -43,3 +43,26 @@ test "a mistake in the history is reported with its file and line" {
   io.save("m/history.txt", "market USA\nmarket usa")
   expect load("m") fails BadMasters { message: "m/history.txt:2: usa is already a market" }
 }
+
+// This is longer than one read, and differs from another only in the byte at `at`.
+fn artwork(at: Int) -> List<u8> {
+  List.filled_by(300_000, index => u8(if index == at { 1 } else { 0 }))
+}
+
+test "every byte of a large edition is compared, and passed on" {
+  io.save("m/one", artwork(1))
+  masters = load("m")
+  at = each(0, 1, 65_536, 299_999)
+  io.save("copy", artwork(at))
+  expect masters.recognize(io.open("copy")) == if at == 1 { some(0) } else { none }
+
+  var passed_on = List<u8>()
+  masters.read_edition(0, chunk => passed_on.extend(chunk))
+  expect passed_on == artwork(1)
+}
+
+test "reading an edition fails if it has changed since it was loaded, even into another" {
+  masters = load("m")
+  io.save("m/two", each("water 70%", "water 72%", "water 71%!", ""))
+  expect masters.read_edition(1, _ => {}) fails io.Error { path: "m/two", reason: :changed, .. }
+}

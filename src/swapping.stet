@@ -33,6 +33,14 @@ fn is_token(text: Str) -> Bool {
   text.size == token_digits and text.bytes.all(digit => digit.to_digit(16) is not none)
 }
 
+// The successor was read out in full, and a draft was written and then given this name.
+spec fn holds_successor(name: Str, replacement: Replacement) -> Bool {
+  Masters.read_edition(edition: replacement.successor) returned _
+    and any io.Folder.stage_with(at: draft) returned _ {
+      io.Folder.rename(from: draft, to: name) returned _
+    }
+}
+
 // Replaces a copy in `folder`, which is at `path` in the tree. Call `sweep` afterward.
 pub fn swap_in(
   masters: Masters,
@@ -53,6 +61,21 @@ pub fn swap_in(
       or (to == replacement.name
         and check_untouched(name: replacement.name, replacement: replacement) returned _
         and Tree.check_still_open(path: path) returned _)
+  }
+
+  // What takes the name is the one draft, whose bytes came from one reading of the chosen
+  // successor.
+  claim Masters.read_edition.calls.size <= 1 and io.Folder.stage_with.calls.size <= 1
+  claim before io.Folder.swap(_, from, _, _) { holds_successor(from, replacement) }
+  claim before io.Folder.rename(_, from, to, _, _) {
+    to.ends_with(Hidden.traded.suffix) and to.starts_with(hidden_prefix)
+      or holds_successor(from, replacement)
+  }
+
+  // It only reports success once that has happened.
+  claim if succeeds {
+    io.Folder.swap(to: replacement.name) returned true and io.Folder.swap.calls.size == 1
+      or io.Folder.rename(to: replacement.name) returned _
   }
 
   name = replacement.name

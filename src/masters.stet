@@ -1,6 +1,7 @@
 // The folder of master files, and how a copy of one is recognized.
 import io
 import sha256 { Sha256 }
+import system
 import ./catalog { Catalog }
 import ./history { EditionId }
 import ./likeness { Nearest, Sample }
@@ -13,17 +14,46 @@ pub data Contents { size: Int, digest: [u8; 32] }
 
 // Passes a file's bytes to `each_chunk`, and returns what they were.
 fn read_through<E>(file: io.File, each_chunk: fn([u8]) fails E | io.Error) -> Contents {
-  var hash = Sha256.new()
-  file.fail_if_changed(() => file.read_with(chunk => {
-    hash.add(chunk)
-    each_chunk(chunk)
-  }))
+  claim every bytes: List<u8> {
+    if succeeds and io.holds(file.name, bytes) { describes(result, bytes) }
+  }
 
-  Contents { size: hash.size(), digest: hash.digest() }
+  var hash = Sha256.new(), input = file.reader()
+  while input.fill(1) > 0 {
+    invariant input.name == file.name and input.end == system.no_limit
+    invariant every bytes: List<u8> {
+      if io.holds(file.name, bytes) {
+        input.position() <= bytes.size and hash.has_input(bytes[..input.position()])
+      }
+    }
+
+    spec earlier = hash
+    hash.add(input.buffered())
+    prove every bytes: List<u8> {
+      if io.holds(file.name, bytes) { hash.has_input(bytes[..input.position()] + input.buffered()) }
+    } by {
+      hash.add_appends_input(earlier, bytes[..input.position()], input.buffered())
+    }
+
+    each_chunk(input.buffered())
+    input.skip(input.buffered().size)
+  }
+
+  prove every bytes: List<u8> {
+    if io.holds(file.name, bytes) { hash.digest_spec() == sha256.sha256_of(bytes) }
+  } by {
+    hash.digest_matches_spec(bytes)
+  }
+
+  Contents { size: input.position(), digest: hash.digest() }
+}
+
+spec fn describes(contents: Contents, bytes: [u8]) -> Bool {
+  contents.size == bytes.size and contents.digest == sha256.sha256_of(bytes)
 }
 
 fn contents_of(file: io.File) -> Contents {
-  read_through(file, _ => {})
+  file.fail_if_changed(() => read_through(file, _ => {}))
 }
 
 // `contents` has an item for each edition.
@@ -123,6 +153,14 @@ fn Masters.edition_with(self, contents: Contents) -> EditionId? {
 pub fn Masters.recognize(self, file: io.File) -> EditionId? {
   claim if succeeds and result is some(edition) {
     any contents_of(_) returned found { found == @contents[edition] }
+  }
+
+  // If the file holds still, all of its bytes have that edition's size and SHA-256.
+  claim never uses files except [files.read]
+  claim every bytes: List<u8> {
+    if succeeds and io.holds(file.name, bytes) and result is some(edition) {
+      describes(@contents[edition], bytes)
+    }
   }
 
   if @has_edition_of_size(file.size()) { @edition_with(contents_of(file)) } else { none }

@@ -118,6 +118,11 @@ fn Survey.add(edit self, folder: Str, status: Status) {
 
 // Lists the folders in order of their names, without following links or entering `masters`.
 pub fn Tree.survey(self, finished: FinishedNames, masters: io.Stat) -> Survey {
+  // A folder that can't be listed, or a link that can't be followed, is never passed over.
+  claim if succeeds and result.failures.is_empty() {
+    io.Folder.list never failed and Tree.target_of never failed
+  }
+
   var survey = Survey {}
   whole = @status(finished)
   if whole is not :open {
@@ -158,7 +163,18 @@ pub fn Tree.survey(self, finished: FinishedNames, masters: io.Stat) -> Survey {
 // Whether replacing a file would change what a finished shipment's symbolic link shows.
 pub type Linkage = unlinked | linked | unknown
 
+// Nothing was hidden from the survey, and no shipment links to this file or to a folder above it.
+pub spec fn Survey.rules_out_links(self, path: Str) -> Bool {
+  @failures.is_empty() and every target in @linked { not is_at_or_below(path, target) }
+}
+
+spec fn is_at_or_below(path: Str, top: Str) -> Bool {
+  path.starts_with(top) and (path.size == top.size or path[top.size] == '/')
+}
+
 pub fn Survey.linkage(self, path: Str) -> Linkage {
+  claim (result is :unlinked) == @rules_out_links(path)
+
   if @is_linked(path) { return :linked }
 
   // Any folder that couldn't be listed may hold a shipment, whose links could lead anywhere.
@@ -166,8 +182,15 @@ pub fn Survey.linkage(self, path: Str) -> Linkage {
 }
 
 fn Survey.is_linked(self, path: Str) -> Bool {
+  claim result == any target in @linked { is_at_or_below(path, target) }
+
   var rest = path
   while not @linked.has(rest) {
+    invariant is_at_or_below(path, rest)
+    invariant every target in @linked {
+      target.size <= rest.size or not is_at_or_below(path, target)
+    }
+
     (parent, some(_)) = rest.cut_last('/') else return false
     rest = parent
   }

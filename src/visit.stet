@@ -28,11 +28,18 @@ pub fn Job.preview(self, path: Str) -> List<Event> {
 
 // Replaces the folder's outdated copies.
 pub fn Job.update(self, path: Str) -> List<Event> {
+  // No copy is touched if a shipment was found to link to it, or if the survey missed anything.
+  claim before swapping.swap_in(replacement: chosen) {
+    @survey.rules_out_links(shipments.join(path, chosen.name))
+  }
+
   @in_folder(path, (folder, edit events) => {
     // It's the folder that's locked, because another run may have been given a different top.
     _lock = folder.lock()
     @examine(path, folder, edit events)
     for edit event in events {
+      invariant every other in events { @is_unlinked(path, other) }
+
       :outdated(replacement) = copy event.outcome else continue
       swapping.swap_in(@masters, @tree, path, folder, replacement) catch cause {
         event = report.failure(event.path, cause)
@@ -64,9 +71,26 @@ fn Job.in_folder(
   events
 }
 
+// If this event calls for a replacement, no shipment can be linked to that copy.
+spec fn Job.is_unlinked(self, path: Str, event: Event) -> Bool {
+  if event.outcome is :outdated(chosen) {
+    @survey.rules_out_links(shipments.join(path, chosen.name))
+  }
+}
+
+spec fn Job.has_true_linkage(self, path: Str, found: ExactCopy) -> Bool {
+  found.linkage is not :unlinked or @survey.rules_out_links(shipments.join(path, found.name))
+}
+
 fn Job.examine(self, path: Str, folder: io.Folder, edit events: List<Event>) {
+  proved require events.is_empty()
+  claim every event in events { @is_unlinked(path, event) }
+
   var facts = FolderFacts { location: @tree.location(path), copies: [] }
   for entry in folder.list() {
+    invariant every event in events { event.outcome is not :outdated(_) }
+    invariant every found in facts.copies { @has_true_linkage(path, found) }
+
     if entry.stat.kind is not :file or swapping.hidden_kind(entry.name) is not none { continue }
 
     @examine_file(path, folder, entry.name, edit facts, edit events) catch cause {
@@ -79,6 +103,8 @@ fn Job.examine(self, path: Str, folder: io.Folder, edit events: List<Event>) {
 
   judged = verdicts.judge_folder(@masters.catalog, facts)
   for at, found in facts.copies {
+    invariant every event in events { @is_unlinked(path, event) }
+
     outcome: Outcome = match judged[at] {
       :current => :current
       :linked => :linked(found.edition)

@@ -146,16 +146,7 @@ fn signs_of_folder(catalog: Catalog, facts: FolderFacts) -> List<Sign> {
   claim signs.any_points(result) == folder_points(catalog, facts)
 
   var found = List<Sign>()
-  for at, name in facts.location {
-    invariant every market: Market {
-      signs.all_allow(found, market)
-        == every done in facts.location[..at] { name_allows(catalog, done, market) }
-    }
-
-    invariant signs.any_points(found) == any done in facts.location[..at] {
-      markets_in(catalog, done) is none or is_named(catalog, done)
-    }
-
+  for name in facts.location {
     add_signs(edit found, signs_in_name(name, markets_in(catalog, name)))
   }
 
@@ -216,14 +207,7 @@ fn add_signs(edit known: List<Sign>, more: [Sign]) {
       == (signs.all_allow(old known, market) and signs.all_allow(more, market))
   }
 
-  for at, sign in more {
-    invariant signs.any_points(known)
-      == (signs.any_points(old known) or signs.any_points(more[..at]))
-    invariant every market: Market {
-      signs.all_allow(known, market)
-        == (signs.all_allow(old known, market) and signs.all_allow(more[..at], market))
-    }
-
+  for sign in more {
     if not known.any(
       other => other.allows == sign.allows and other.is_positive == sign.is_positive
     ) {

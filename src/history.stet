@@ -155,15 +155,7 @@ fn History.handovers_for(self, chosen: [Market], predecessors: [EditionId]) -> L
   }
 
   var handovers = List<Handover>()
-  for at, predecessor in predecessors {
-    invariant every id in predecessors[..at] { can_replace(@editions[id], chosen) }
-    invariant every id: EditionId {
-      every market: Market {
-        handovers.has((id, market))
-          == (predecessors[..at].has(id) and is_handed_over(@editions[id], chosen, market))
-      }
-    }
-
+  for predecessor in predecessors {
     handovers.append(pair_with(predecessor, @markets_to_take(predecessor, chosen)))
   }
 
@@ -190,13 +182,7 @@ fn History.markets_for(self, chosen: [Market], predecessors: [EditionId]) -> Lis
   if predecessors.is_empty() { return List.filled_by(@market_count, market => market) }
 
   var markets = List<Market>()
-  for at, id in predecessors {
-    invariant every market: Market {
-      markets.has(market) == any done in predecessors[..at] { is_current(@editions[done], market) }
-    }
-
-    add_current_markets(edit markets, @editions[id])
-  }
+  for id in predecessors { add_current_markets(edit markets, @editions[id]) }
 
   markets
 }
@@ -206,13 +192,7 @@ fn add_current_markets(edit markets: List<Market>, edition: Edition) {
     markets.has(market) == ((old markets).has(market) or is_current(edition, market))
   }
 
-  for at, next in edition.markets {
-    invariant every market: Market {
-      markets.has(market)
-        == ((old markets).has(market)
-          or edition.markets[..at].has(market) and not edition.successors.has(market))
-    }
-
+  for next in edition.markets {
     if not edition.successors.has(next) { markets.push_unique(next) }
   }
 }

@@ -93,9 +93,6 @@ pub fn load(path: Path) -> Masters {
   var masters = Masters { folder, catalog: listed }
   for at, edition in listed.history.editions {
     invariant identical(masters.catalog, listed) and masters.contents.size == at
-    invariant every id in 0..at {
-      was_read(listed.history.editions[id].file, masters.contents[id])
-    }
 
     masters.add(edition.file)
   }

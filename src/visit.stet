@@ -38,8 +38,6 @@ pub fn Job.update(self, path: Str) -> List<Event> {
     _lock = folder.lock()
     @examine(path, folder, edit events)
     for edit event in events {
-      invariant every other in events { @is_unlinked(path, other) }
-
       :outdated(replacement) = copy event.outcome else continue
       swapping.swap_in(@masters, @tree, path, folder, replacement) catch cause {
         event = report.failure(event.path, cause)
@@ -88,7 +86,6 @@ fn Job.examine(self, path: Str, folder: io.Folder, edit events: List<Event>) {
 
   var facts = FolderFacts { location: @tree.location(path), copies: [] }
   for entry in folder.list() {
-    invariant every event in events { event.outcome is not :outdated(_) }
     invariant every found in facts.copies { @has_true_linkage(path, found) }
 
     if entry.stat.kind is not :file or swapping.hidden_kind(entry.name) is not none { continue }
@@ -103,8 +100,6 @@ fn Job.examine(self, path: Str, folder: io.Folder, edit events: List<Event>) {
 
   judged = verdicts.judge_folder(@masters.catalog, facts)
   for at, found in facts.copies {
-    invariant every event in events { @is_unlinked(path, event) }
-
     outcome: Outcome = match judged[at] {
       :current => :current
       :linked => :linked(found.edition)

@@ -10,6 +10,8 @@ import ./scene {
 test "whatever fails, each copy is whole, and the next run finishes the work" with scenarios {
   set_time_limit(120s)
   with_files([("t/US/a", sheet), ("t/US/b", sheet_us), ("t/US/shipped/x", "")], () => {
+    can_swap = each(true, false)
+    main_host().edit_disk(disk => disk.supports_swaps = can_swap)
     main_host().run_function(() => {
       file_details.make_hard_link("t/US/a", "t/US/shipped/a")
       io.sync_tree("t")

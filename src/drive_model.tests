@@ -203,7 +203,10 @@ fn Drive.run(self, arguments: Str, word: Str) -> Int {
   result = run_command(arguments)
   @set_closed_mode(0o755)
   expect result.stderr == ""
-  expect if @closed is none { result.exit_code is 0 | 1 } else { result.exit_code == 3 }
+
+  // Nothing is listed below a top that's itself a shipment.
+  meets_closed_folder = @closed is not none and not @is_shipped(@nodes[0])
+  expect if meets_closed_folder { result.exit_code == 3 } else { result.exit_code is 0 | 1 }
   result.stdout.lines().count(line => line.starts_with(word))
 }
 
@@ -236,6 +239,12 @@ test "runs on any drive report and change just what the model says" (seed: Int, 
     main_host().edit_disk(disk => disk.supports_swaps = can_swap)
     check_runs(draw_drive(seed))
   })
+}
+
+test "a closed folder doesn't matter if the whole tree is finished" with scenarios {
+  drive = draw_drive(2_097_197)
+  expect drive.closed is not none and drive.is_shipped(drive.nodes[0])
+  scenarios.run(main.main, autostart: false, () => check_runs(drive))
 }
 
 test "the drives that are drawn often have each case that matters" {

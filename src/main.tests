@@ -194,3 +194,22 @@ test "nothing is replaced while a shipment's link can't be followed" with scenar
 
 const held_line =
   "held      t/US/a: sheet, but a shipment may link to it from what couldn't be read"
+
+test "a shipment keeps its bytes if its links come back from a folder that isn't searched"
+    with scenarios {
+  (masters, away) = each(("m", "archive/17"), ("t/m", "t/m/17"))
+  with_files([("t/US/a", sheet), ("{away}/invoice", "")], () => {
+    main_host().run_function(() => {
+      if masters == "t/m" {
+        for name in io.list_names("m") { io.rename("m/{name}", "t/m/{name}") }
+      }
+
+      file_details.make_symlink(system.any_path("/here/{away}"), "t/US/shipped")
+      file_details.make_symlink("/here/t/US/a", system.any_path("{away}/a"))
+    })
+
+    expect run_command("--apply {masters} t")
+      == printed(1, ["linked    t/US/a: sheet, but a finished shipment links to it", "1 linked"])
+    expect text_of("t/US/shipped/a") == sheet
+  })
+}

@@ -26,7 +26,8 @@ type Kind =
   | hard_link(edition: Int, to: Text)
   | symbolic_link(to: Int)
 
-// `line` has the positions of the folders above it, from the top down, and then its own.
+// `line` has the positions of the folders above it, from the top down, and then its own. The tree's
+// top is at position 0, and a line that begins anywhere else is outside the tree.
 data Node { name: Name, kind: Kind, path: Text, line: List<Int> }
 
 // `closed` is a folder that can't be listed.
@@ -55,13 +56,16 @@ fn Drive.end_of(self, at: Int) -> Int {
   if @nodes[at].kind is :symbolic_link(to) { @end_of(to) } else { at }
 }
 
+// Whether this is a link to the top, or to a folder above itself.
+fn Drive.is_shortcut(self, at: Int) -> Bool { @end_of(at) == 0 or @nodes[at].line.has(@end_of(at)) }
+
 // Whether someone who browses the finished shipments can come to this node.
 fn Drive.is_shown(self, node: Node) -> Bool {
   var shown = Set<Int>()
   for _ in @nodes {
     for at, link in @nodes {
       is_seen = @is_shipped(link) or link.line.any(above => shown.has(above))
-      if is_seen and not link.line.has(@end_of(at)) { shown.add(@end_of(at)) }
+      if is_seen and not @is_shortcut(at) { shown.add(@end_of(at)) }
     }
   }
 
@@ -140,6 +144,30 @@ fn Drive.draw_kind(self, edit rng: Rng) -> Kind {
   }
 }
 
+// Adds a node whose name says nothing, and returns its position.
+fn Drive.add_plain(edit self, parent: Int, kind: Kind) -> Int {
+  at = @nodes.size
+  name = Name { text: "plain {at}" }
+  above = copy @nodes[parent]
+  @nodes.push(Node { path: "{above.path}/{name.text}", line: above.line + [at], name, kind })
+  at
+}
+
+// Adds folders outside the tree, with links that lead to them, between them and back.
+fn Drive.draw_outside(edit self, edit rng: Rng, folder_count: Int) {
+  var outside: List<Int> = [@nodes.size]
+  @nodes.push(Node { name: Name { text: "o" }, kind: :folder, path: "o", line: copy outside })
+  for _ in 0..rng.below(4) {
+    folder = @add_plain(outside[rng.below(outside.size)], :folder)
+    outside.push(folder)
+    for _ in 0..1 + rng.below(3) {
+      _ = @add_plain(folder, :symbolic_link(rng.below(@nodes.size)))
+    }
+
+    _ = @add_plain(rng.below(folder_count), :symbolic_link(outside[rng.below(outside.size)]))
+  }
+}
+
 fn draw_drive(seed: Int) -> Drive {
   var rng = random.new(seed)
   story = history_model.draw_story(edit rng)
@@ -156,6 +184,7 @@ fn draw_drive(seed: Int) -> Drive {
   }
 
   if rng.chance(0.05) { drive.closed = rng.between(1, folder_count - 1) }
+  drive.draw_outside(edit rng, folder_count)
   drive
 }
 

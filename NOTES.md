@@ -28,7 +28,8 @@
 - Folders above TREE can make all of it a finished shipment, but say nothing of its market. One that
   this user may not list is judged by its name alone.
 - Symbolic links are never followed to a copy, or replaced. Only the shipments inside TREE, as it was
-  when the run began, are searched for links. A link to a folder above itself protects nothing.
+  when the run began, are searched for links. A link to a folder above itself, or to all of TREE,
+  protects nothing.
 - Files in finished shipments aren't read, so their edited copies aren't reported.
 - An edition that's for "the rest", with no `for` in its ancestry, can rule a market out but can't
   point to one, since the history may not list every buyer's.

@@ -213,3 +213,15 @@ test "a shipment keeps its bytes if its links come back from a folder that isn't
     expect text_of("t/US/shipped/a") == sheet
   })
 }
+
+test "nothing is replaced while a shipment links to a folder that can't be listed" with scenarios {
+  with_files([("t/US/a", sheet), ("archive/17/invoice", "")], () => {
+    main_host().run_function(() => {
+      file_details.make_symlink("/here/archive", "t/shipped")
+      file_details.chmod("archive/17", 0o100)
+    })
+
+    expect run_command("--apply m t")
+      == printed(3, ["failed    /here/archive/17: access is denied", held_line, "1 held, 1 failed"])
+  })
+}

@@ -1,4 +1,5 @@
 // The tree of buyers' folders, and which parts of it are finished shipments.
+import file_details
 import io
 import system
 import ./catalog { FinishedNames }
@@ -120,7 +121,7 @@ fn Survey.add(edit self, folder: Str, status: Status) {
 pub fn Tree.survey(self, finished: FinishedNames, masters: io.Stat) -> Survey {
   // A folder that can't be listed, or a link that can't be followed, is never passed over.
   claim if succeeds and result.failures.is_empty() {
-    io.Folder.list never failed and Tree.target_of never failed
+    io.Folder.list never failed and io.list never failed and Tree.target_of never failed
   }
 
   var survey = Survey {}
@@ -130,7 +131,7 @@ pub fn Tree.survey(self, finished: FinishedNames, masters: io.Stat) -> Survey {
     return survey
   }
 
-  var shipped_links = List<Text>(), other_links = List<Text>()
+  var shipped_links = List<Text>()
   var pending: List<(Text, Bool)> = [("", false)]
   while pending.pop() is some((folder, is_below_shipment)) {
     entries = @top.list(folder) catch e {
@@ -150,13 +151,12 @@ pub fn Tree.survey(self, finished: FinishedNames, masters: io.Stat) -> Survey {
         pending.push((join(folder, entry.name), is_finished))
       } else if entry.stat.kind is :link {
         is_shipped = is_finished or status_of(finished, entry.name, []) is not :open
-        edit links = if is_shipped { shipped_links } else { other_links }
-        links.push(join(folder, entry.name))
+        if is_shipped { shipped_links.push(join(folder, entry.name)) }
       }
     }
   }
 
-  @follow_links(shipped_links, other_links, edit survey)
+  @follow_links(shipped_links, edit survey)
   survey
 }
 
@@ -198,31 +198,45 @@ fn Survey.is_linked(self, path: Str) -> Bool {
   true
 }
 
-// Notes where the `shipped` links lead, and then any `others` that are in the folders they lead to.
-fn Tree.follow_links(self, take shipped: List<Text>, take others: List<Text>, edit survey: Survey) {
-  while not shipped.is_empty() {
-    for link in shipped {
-      target = @target_of(link) catch e {
-        survey.failures.push(e)
-        continue
-      }
+// Notes where the `shipped` links lead, and then the links in any folder that they lead to. That's
+// searched even if it's outside the tree or among the masters, since its links may lead back.
+fn Tree.follow_links(self, shipped: [Text], edit survey: Survey) {
+  var pending = shipped.reversed().map(link => @absolute(link)), seen = Set<Text>()
+  while pending.pop() is some(path) {
+    if not seen.add(path) { continue }
 
-      // A link to a folder above itself is a shortcut, and doesn't make all of that a shipment.
-      if target is some(path) and not link.starts_with("{path}/") { survey.linked.add(path) }
-    }
-
-    shipped = others.filter(link => survey.is_linked(link))
-    others.retain(link => not survey.is_linked(link))
+    @look_through(path, edit pending, edit survey) catch e { survey.failures.push(e) }
   }
 }
 
-// Returns where a link ends up, or none if that's nowhere, or isn't below the top.
+// Notes where a link leads, or adds the links and folders in a folder to `pending`.
+fn Tree.look_through(self, path: Str, edit pending: List<Text>, edit survey: Survey) {
+  kind = file_details.metadata(system.any_path(path), follow: false)?.kind else return
+  if kind is :folder {
+    for entry in reverse io.list(system.any_path(path)) {
+      if entry.stat.kind is :folder | :link { pending.push("{path}/{entry.name}") }
+    }
+  } else if kind is :link and @target_of(path) is some(target) {
+    if path_below(@real_path, target) is some(below) { survey.linked.add(below) }
+    pending.push(target)
+  }
+}
+
+// Returns the absolute path at which a link ends up, or none if that's nowhere. It's also none for
+// a link to a folder above itself or to the whole tree, which is only a shortcut.
 fn Tree.target_of(self, link: Str) -> Text? {
-  prefix = "{@real_path.trim_suffix("/")}/"
-  target = io.real_path(system.any_path("{prefix}{link}")) catch io.Error(e) {
+  target = io.real_path(system.any_path(link)) catch io.Error(e) {
     if e.reason is :missing | :not_folder | :invalid { return none }
     fail e
   }
 
-  Text(try target.strip_prefix(prefix))
+  is_shortcut = [link, @absolute("")].any(path => path_below(target, path) is not none)
+  if is_shortcut { none } else { target }
+}
+
+fn Tree.absolute(self, path: Str) -> Text { "{@real_path.trim_suffix("/")}/{path}" }
+
+// Returns the rest of an absolute path that's below `folder`.
+fn path_below(folder: Str, path: Str) -> Text? {
+  Text(try path.strip_prefix("{folder.trim_suffix("/")}/"))
 }

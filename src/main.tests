@@ -225,3 +225,21 @@ test "nothing is replaced while a shipment links to a folder that can't be liste
       == printed(3, ["failed    /here/archive/17: access is denied", held_line, "1 held, 1 failed"])
   })
 }
+
+test "nothing is replaced if a shipment's link ends at a path that's too long to spell"
+    with scenarios {
+  half = List.filled(9, "가".repeat(80)).join("/")
+  with_files([("t/US/a", sheet), ("t/US/{half}/a", ""), ("far/{half}/a", sheet)], () => {
+    main_host().run_function(() => {
+      io.make_folders("t/shipped")
+      io.rename("far", system.any_path("t/US/{half}/far"))
+      file_details.make_symlink(system.any_path("far/{half}"), system.any_path("t/US/{half}/on"))
+      file_details.make_symlink(system.any_path("../US/{half}/on/a"), "t/shipped/a")
+    })
+
+    expect text_of("t/shipped/a") == sheet
+    result = run_command("--apply m t")
+    expect text_of("t/shipped/a") == sheet
+    expect result.exit_code == 3 and result.stdout.lines().has(held_line)
+  })
+}

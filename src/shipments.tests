@@ -85,3 +85,33 @@ test "a doubtful shipment's links are followed, and so is a link that may be nam
     linked: Set.of(["work/a", "work/b"]),
   }
 }
+
+// Makes a folder below `top`, and returns a short way to it. Its real path may be too long to use.
+fn deep_folder(top: Str, depth: Int) -> Text {
+  name = "가".repeat(80)
+  io.make_folders(system.any_path(top))
+  var way = Text(top)
+  for level in 0..depth {
+    io.make_folders(system.any_path("{way}/{name}"))
+    step = "{top.replace("/", "-")}-{level}"
+    file_details.make_symlink(system.any_path("{way}/{name}"), system.any_path(step))
+    way = step
+  }
+
+  way
+}
+
+test "a copy that a shipment shows is never taken for unlinked, however deep either is" {
+  depths = [0, 1, 16, 17, 18]  // A path stops fitting at 17.
+  (link_depth, copy_depth) = (each(depths), each(depths))
+  link = system.any_path("{deep_folder("t/선적완료", link_depth)}/a")
+  target = "{deep_folder("t/work", copy_depth)}/a"
+  io.make_folders("t/masters")
+  io.save(system.any_path(target), "x")
+  file_details.make_symlink(system.any_path("/here/{target}"), link)
+  expect io.read_text(link) == "x"
+
+  path = "work/{"{"가".repeat(80)}/".repeat(copy_depth)}a"
+  expect survey_of("t", []).linkage(path)
+    == if max(link_depth, copy_depth) < 17 { Linkage.linked } else { Linkage.unknown }
+}

@@ -211,7 +211,7 @@ fn Tree.follow_links(self, shipped: [Text], edit survey: Survey) {
 
 // Notes where a link leads, or adds the links and folders in a folder to `pending`.
 fn Tree.look_through(self, path: Str, edit pending: List<Text>, edit survey: Survey) {
-  kind = file_details.metadata(system.any_path(path), follow: false)?.kind else return
+  kind = kind_at(path) else return
   if kind is :folder {
     for entry in reverse io.list(system.any_path(path)) {
       if entry.stat.kind is :folder | :link { pending.push("{path}/{entry.name}") }
@@ -226,12 +226,37 @@ fn Tree.look_through(self, path: Str, edit pending: List<Text>, edit survey: Sur
 // a link to a folder above itself or to the whole tree, which is only a shortcut.
 fn Tree.target_of(self, link: Str) -> Text? {
   target = io.real_path(system.any_path(link)) catch io.Error(e) {
-    if e.reason is :missing | :not_folder | :invalid { return none }
+    // A loop is `invalid`, but so is a path that's too long, which other programs can still follow.
+    if e.reason is :missing | :not_folder or (e.reason is :invalid and is_loop(link)) {
+      return none
+    }
+
     fail e
   }
 
   is_shortcut = [link, @absolute("")].any(path => path_below(target, path) is not none)
   if is_shortcut { none } else { target }
+}
+
+// Linux gives up on a path after this many links.
+const max_links = 40
+
+// Whether a link only ever leads to another link.
+fn is_loop(link: Str) -> Bool {
+  var path = Text(link)
+  for _ in 0..=max_links {
+    if kind_at(path) != :link { return false }
+
+    next = system.decode_file_name(file_details.link_target(system.any_path(path)))
+    folder = io.real_path(system.any_path("{path.cut_last('/').0}/"))
+    path = if next.starts_with("/") { next } else { "{folder}/{next}" }
+  }
+
+  true
+}
+
+fn kind_at(path: Str) -> system.FileKind? {
+  file_details.metadata(system.any_path(path), follow: false)?.kind
 }
 
 fn Tree.absolute(self, path: Str) -> Text { "{@real_path.trim_suffix("/")}/{path}" }

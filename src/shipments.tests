@@ -55,6 +55,8 @@ test "what a shipment's links show is found, however many links lead there" {
     ("t/선적완료/up", "/here/t"),
     ("t/선적완료/dangling", "/here/t/nothing"),
     ("t/선적완료/loop", "/here/t/선적완료/loop"),
+    ("t/선적완료/there", "../work/back"),
+    ("t/work/back", "../선적완료/there"),
   ] {
     file_details.make_symlink(system.any_path(target), system.any_path(link))
   }

@@ -243,3 +243,22 @@ test "nothing is replaced if a shipment's link ends at a path that's too long to
     expect result.exit_code == 3 and result.stdout.lines().has(held_line)
   })
 }
+
+test "a TREE that's reached through a shipment's link is finished" with scenarios {
+  with_files([("t/work/US/a", sheet), ("t/shipped/invoice", "")], () => {
+    main_host().run_function(() => file_details.make_symlink("../work", "t/shipped/docs"))
+    expect run_command("--apply m t/shipped/docs")
+      == printed(0, ["finished  t/shipped/docs: left as it was shipped", "1 finished"])
+    expect read_file("t/work/US/a") == sheet
+  })
+}
+
+test "TREE's name is a sign of the market even if it's a link" with scenarios {
+  with_files([("disk/a", sheet), ("disk/b", label_us)], () => {
+    main_host().run_function(() => file_details.make_symlink("disk", "일본"))
+    expect run_command("--apply m 일본") == printed(1, [
+      `unclear   일본/a: sheet, but its market is in doubt: "일본" says Japan, "b" says USA`,
+      "1 unclear, 1 current",
+    ])
+  })
+}

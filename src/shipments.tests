@@ -117,3 +117,32 @@ test "a copy that a shipment shows is never taken for unlinked, however deep eit
   expect survey_of("t", []).linkage(path)
     == if max(link_depth, copy_depth) < 17 { Linkage.linked } else { Linkage.unknown }
 }
+
+test "a tree is judged by the folders on its path, whichever of them are links" {
+  (folders, is_finished) = each(
+    (["a", "b", "미국"], false),
+    (["선적완료", "b", "미국"], true),
+    (["a", "선적완료", "미국"], true),
+    (["a", "b", "미국 선적완료"], true),
+    (["marked", "b", "미국"], true),
+    (["a", "marked", "미국"], true),
+  )
+  var path = each("/here", ".", "old 선적완료/..")
+  io.make_folders("old 선적완료")
+  for at, name in folders {
+    path.add("/{name}")
+    if each(true, false) {
+      io.make_folders("disk/{at}")
+      file_details.make_symlink(system.any_path("/here/disk/{at}"), system.any_path(path))
+    } else {
+      io.make_folders(system.any_path(path))
+    }
+
+    if name == "marked" { io.save(system.any_path("{path}/B-L 1.pdf"), "x") }
+  }
+
+  io.make_folders(system.any_path("{path}/below"))
+  top = system.any_path(path + each("", "/", "/.", "/below/.."))
+  expect survey_of(top, []).finished == if is_finished { [""] } else { [] }
+  expect Tree.open_to_read(top).location("").has(folders[2])
+}

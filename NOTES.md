@@ -26,7 +26,8 @@
   in the same market. To go back to an earlier edition, list it once, after the one it now replaces.
 - MASTERS may be inside TREE, and is then passed over. TREE may not be inside MASTERS.
 - Folders above TREE can make all of it a finished shipment, but say nothing of its market. One that
-  this user may not list is judged by its name alone.
+  this user may not list is judged by its name alone. If TREE's path goes through a link, both the
+  names that were given and the real ones count.
 - Symbolic links are never followed to a copy, or replaced. Only the shipments inside TREE, as it was
   when the run began, are searched for links. A link to a folder above itself, or to all of TREE,
   protects nothing.

@@ -5,15 +5,53 @@ import system
 import ./catalog { FinishedNames }
 import ./names
 
-// `real_path` is the absolute path of `top`, with no links in it.
-pub type Tree { pub readonly top: io.Folder, pub readonly real_path: Text }
-
-pub fn Tree.open_to_read(path: Path) -> Tree {
-  Tree { top: io.Folder.open_to_read(path), real_path: io.real_path(path) }
+// These are all absolute paths.
+// - `given_path`: the way to `top` that the user gave, which may go through links.
+// - `real_path`: the way with no links in it.
+// - `enclosing`: the top and each folder on the given way to it, and those that any of them is in.
+pub type Tree {
+  pub readonly top: io.Folder,
+  given_path: Text,
+  real_path: Text,
+  enclosing: Set<Text>,
 }
 
-pub fn Tree.open_to_edit(path: Path) -> Tree {
-  Tree { top: io.Folder.open_to_edit(path), real_path: io.real_path(path) }
+pub fn Tree.open_to_read(path: Path) -> Tree { Tree(io.Folder.open_to_read(path)) }
+pub fn Tree.open_to_edit(path: Path) -> Tree { Tree(io.Folder.open_to_edit(path)) }
+
+fn Tree.new(take top: io.Folder) -> Tree {
+  given_path = made_absolute(top.name)
+  var enclosing = Set<Text>()
+  for folder in way_to(given_path) {
+    enclosing.add(folder)
+    enclosing.extend(way_to(resolved(folder)))
+  }
+
+  Tree { real_path: resolved(top.name), top, given_path, enclosing }
+}
+
+fn resolved(path: Str) -> Text { io.real_path(system.any_path(path)) }
+
+// Returns an absolute path with no . or .. in it, and keeps the links that it goes through.
+fn made_absolute(path: Str) -> Text {
+  var way = split(if path.starts_with("/") { "" } else { resolved(".") })
+  for name in split(path) {
+    if name == ".." {
+      left = "/{way.join("/")}"
+      if kind_at(left) == :link { way = split(resolved(left)) }
+      _ = way.pop()
+    } else if name != "." {
+      way.push(name)
+    }
+  }
+
+  "/{way.join("/")}"
+}
+
+// For /a/b, returns /a and /a/b.
+fn way_to(path: Str) -> List<Text> {
+  parts = split(path)
+  List.filled_by(parts.size, at => "/{parts[..at + 1].join("/")}")
 }
 
 // Opens a folder below the top, without following any link.
@@ -32,8 +70,12 @@ fn split(path: Str) -> List<Text> {
 
 fn last_name(path: Str) -> Str { path.cut_last('/').1 else path }
 
-// Returns the top's own name, and then those on the way down to `folder`.
-pub fn Tree.location(self, folder: Str) -> List<Text> { split(join(last_name(@real_path), folder)) }
+// Returns the top's own name, or both if it's a link, and then those on the way down to `folder`.
+pub fn Tree.location(self, folder: Str) -> List<Text> {
+  var location = split(join(last_name(@given_path), last_name(@real_path)))
+  location.dedup()
+  location + split(folder)
+}
 
 fn is_among(name: Str, patterns: [names.Pattern]) -> Bool {
   folded = names.fold(name)
@@ -61,13 +103,10 @@ fn status_of(finished: FinishedNames, name: Str, entries: [Text]) -> Status {
 
 // Judges the whole tree, by its top and the folders above that.
 fn Tree.status(self, finished: FinishedNames) -> Status {
-  var path = ""
-  for name in split(@real_path) {
-    path.add("/{name}")
-
+  for path in @enclosing {
     // A folder such as /home may only let us pass through it, and then its name has to do.
     entries = io.list_names(system.any_path(path)) catch io.Error { reason: :denied, .. } { [] }
-    status = status_of(finished, name, entries)
+    status = status_of(finished, last_name(path), entries)
     if status is not :open { return status }
   }
 
@@ -225,7 +264,7 @@ fn Tree.look_through(self, path: Str, edit pending: List<Text>, edit survey: Sur
 // Returns the absolute path at which a link ends up, or none if that's nowhere. It's also none for
 // a link to a folder above itself or to the whole tree, which is only a shortcut.
 fn Tree.target_of(self, link: Str) -> Text? {
-  target = io.real_path(system.any_path(link)) catch io.Error(e) {
+  target = resolved(link) catch io.Error(e) {
     // A loop is `invalid`, but so is a path that's too long, which other programs can still follow.
     if e.reason is :missing | :not_folder or (e.reason is :invalid and is_loop(link)) {
       return none
@@ -248,7 +287,7 @@ fn is_loop(link: Str) -> Bool {
     if kind_at(path) != :link { return false }
 
     next = system.decode_file_name(file_details.link_target(system.any_path(path)))
-    folder = io.real_path(system.any_path("{path.cut_last('/').0}/"))
+    folder = resolved("{path.cut_last('/').0}/")
     path = if next.starts_with("/") { next } else { "{folder}/{next}" }
   }
 

@@ -262,3 +262,12 @@ test "TREE's name is a sign of the market even if it's a link" with scenarios {
     ])
   })
 }
+
+test "a shipment whose name has a backslash is finished" with scenarios {
+  name = each(`sent\2026`, "出荷\u{ff3c}済")
+  with_files([("t/US/{name}/a", sheet)], () => {
+    write_file("m/history.txt", "{text_of("m/history.txt")}\nfinished folder '{name}'")
+    expect run_command("--apply m t")
+      == printed(0, ["finished  t/US/{name}: left as it was shipped", "1 finished"])
+  })
+}

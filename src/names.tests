@@ -55,3 +55,19 @@ test "the quick way to fold a name agrees with Unicode's" (name: Text) {
     expect fold(sample) == unicode.name_key(unicode.nfkc(sample))
   }
 }
+
+test "a name matches itself, even with a star for a part of it" (before: Text, after: Text) {
+  for code in 0x21..=0x7e {
+    for char in [Char(u8(code)), Char.of(u32(code + 0xfee0)) else panic("it's full-width")] {
+      name = "{before}_{char}_{after}"
+      for pattern in [name, "*{char}_{after}", "{before}_{char}*"] {
+        expect Pattern(pattern).matches(fold(name))
+      }
+    }
+  }
+}
+
+test "a name in another encoding may match itself" (code: u8) {
+  char = Char(0x21 + code % 94)
+  expect may_match("완료_{char}_", "bfcfb7e15f{Int(char).hex(2)}5f")
+}

@@ -13,10 +13,13 @@ pub fn fold(name: Str) -> Text {
 // Whether a name from a listing is valid UTF-8 on the disk.
 pub fn is_legible(name: Str) -> Bool { system.raw_name_bytes(name).utf8() is not none }
 
-// A whole name, in which `*` stands for any text.
+// A whole name, in which `*` stands for any text, and `?` for one character.
 pub type Pattern { folded: Text }
 
-pub fn Pattern.new(text: Str) -> Pattern { Pattern { folded: fold(text) } }
+pub fn Pattern.new(text: Str) -> Pattern {
+  // `glob` would take a backslash for an escape, even one that was full-width before it was folded.
+  Pattern { folded: fold(text).replace(`\`, `\\`) }
+}
 
 pub fn Pattern.matches(self, folded_name: Str) -> Bool {
   glob.matches_wildcard(@folded, folded_name)

@@ -271,3 +271,14 @@ test "a shipment whose name has a backslash is finished" with scenarios {
       == printed(0, ["finished  t/US/{name}: left as it was shipped", "1 finished"])
   })
 }
+
+test "a copy stays if another market's folder links to it" with scenarios {
+  with_files([("t/US/a", sheet), ("t/JP/invoice", "")], () => {
+    main_host().run_function(() => file_details.make_symlink("../US/a", "t/JP/a"))
+    expect run_command("--apply m t") == printed(1, [
+      `unclear   t/US/a: sheet, but its market is in doubt: "US" says USA, "JP/a" says Japan`,
+      "1 unclear",
+    ])
+    expect text_of("t/JP/a") == sheet
+  })
+}

@@ -97,11 +97,36 @@ fn Drive.country_of(self, node: Node) -> Country? {
   if possible.size == 1 { possible[0] } else { none }
 }
 
+// Returns the names on the path of each link in the tree by which someone can come to this node.
+fn Drive.names_that_lead_to(self, node: Node) -> List<Name> {
+  var passed = Set.of(node.line), found = List<Name>()
+  for _ in @nodes {
+    for at, link in @nodes {
+      if link.line[0] == 0 and not @is_shortcut(at) and passed.has(@end_of(at)) and passed.add(at) {
+        passed.extend(link.line)
+        found.append(link.line.map(above => @nodes[above].name))
+      }
+    }
+  }
+
+  found
+}
+
+// Whether some buyer who sees this node through a link may be in another country.
+fn Drive.is_seen_abroad(self, node: Node, country: Country) -> Bool {
+  @names_that_lead_to(node).any(name => {
+    not name.is_legible or @named_in(name).any(other => other != country)
+  })
+}
+
 // Returns the edition that a run should put in this node's place, if any.
 fn Drive.successor_of(self, node: Node) -> Int? {
   edition = try node.edition()
-  latest = @story.latest(edition, try @country_of(node))
-  if latest == edition or @closed is not none or @is_shown(node) { none } else { latest }
+  country = try @country_of(node)
+  if @closed is not none or @is_shown(node) or @is_seen_abroad(node, country) { return none }
+
+  latest = @story.latest(edition, country)
+  if latest == edition { none } else { latest }
 }
 
 // ---- Drawing a drive
@@ -296,6 +321,8 @@ test "the drives that are drawn often have each case that matters" {
           "linked"
         } else if drive.closed is not none {
           "held"
+        } else if drive.is_seen_abroad(node, country) {
+          "seen abroad"
         } else if node.kind is :hard_link(_, _) {
           "hard link replaced"
         } else {
@@ -305,5 +332,5 @@ test "the drives that are drawn often have each case that matters" {
     }
   }
 
-  expect counts.size == 6 and counts.all((_, count) => count >= 10)
+  expect counts.size == 7 and counts.all((_, count) => count >= 10)
 }

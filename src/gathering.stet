@@ -6,7 +6,14 @@ import ./shipments { Linkage }
 import ./signs { Sign }
 
 // A file whose bytes are exactly those of an edition.
-pub data ExactCopy { name: Text, edition: EditionId, linkage: Linkage = :unlinked }
+// - `linkage`: whether a finished shipment links to it.
+// - `open_links`: the paths of the other links through which it can be reached.
+pub data ExactCopy {
+  name: Text,
+  edition: EditionId,
+  linkage: Linkage = :unlinked,
+  open_links: List<Text> = [],
+}
 
 // What's known of a folder.
 // - `location`: the names of the folders from the top of the tree down to this one.
@@ -136,6 +143,26 @@ pub fn gather_signs(catalog: Catalog, facts: FolderFacts) -> List<List<Sign>> {
   }
 
   own_signs.map(own => joined(for_all, if own.is_empty() { for_unnamed } else { own }))
+}
+
+// The path of each link to the copy can be read, and mentions no other market.
+pub spec fn links_allow(catalog: Catalog, found: ExactCopy, market: Market) -> Bool {
+  every link in found.open_links { name_allows(catalog, link, market) }
+}
+
+// Returns a sign that a buyer in some other market sees this copy through a link. A link can only
+// object to a market, since it says nothing of the buyer whose folder the copy is in.
+pub fn objection(catalog: Catalog, found: ExactCopy, market: Market) -> Sign? {
+  claim (result is none) == links_allow(catalog, found, market)
+
+  for link in found.open_links {
+    named = markets_in(catalog, link) else return Sign { source: link, allows: [] }
+    if named.first_where(other => other != market) is some(other) {
+      return Sign { source: link, allows: [other] }
+    }
+  }
+
+  none
 }
 
 fn signs_of_folder(catalog: Catalog, facts: FolderFacts) -> List<Sign> {

@@ -282,3 +282,22 @@ test "a copy stays if another market's folder links to it" with scenarios {
     expect text_of("t/JP/a") == sheet
   })
 }
+
+test "a link from the same market, from no market or to a closed folder stops nothing"
+    with scenarios {
+  with_files([("t/US/a", sheet), ("t/Nova/b", sheet), ("private/x", "")], () => {
+    main_host().run_function(() => {
+      file_details.make_symlink("US/a", "t/for 미국")
+      file_details.make_symlink("../US", "t/Nova/docs")
+      file_details.make_symlink("../Nova/b", "t/US/b")
+      file_details.make_symlink("../private/x", "t/JP")
+      file_details.chmod("private", 0)
+    })
+
+    expect run_command("--apply m t") == printed(1, [
+      "unclear   t/Nova/b: sheet, but nothing gives its market",
+      "replaced  t/US/a: sheet -> sheet-us2 (USA)",
+      "1 replaced, 1 unclear",
+    ])
+  })
+}

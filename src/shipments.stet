@@ -48,10 +48,11 @@ fn made_absolute(path: Str) -> Text {
   "/{way.join("/")}"
 }
 
-// For /a/b, returns /a and /a/b.
+// For a/b, returns a and a/b. For /a/b, it's /a and /a/b.
 fn way_to(path: Str) -> List<Text> {
+  root = if path.starts_with("/") { "/" } else { "" }
   parts = split(path)
-  List.filled_by(parts.size, at => "/{parts[..at + 1].join("/")}")
+  List.filled_by(parts.size, at => root + parts[..at + 1].join("/"))
 }
 
 // Opens a folder below the top, without following any link.
@@ -138,13 +139,15 @@ fn is_same(first: io.Stat?, second: io.Stat?) -> Bool {
 // - `finished`: the outermost finished shipments.
 // - `doubtful`: the outermost folders that may be ones, each with the name that couldn't be read.
 // - `linked`: the files and folders that a finished shipment shows through a symbolic link.
-// - `failures`: why a folder couldn't be listed, or a shipment's link followed. Nothing below such
-//   a folder is in the other lists.
+// - `open_links`: the links that aren't in a shipment, by the file or folder that they lead to.
+// - `failures`: why a folder couldn't be listed, or a link followed. Nothing below such a folder is
+//   in the other lists.
 pub data Survey {
   open: List<Text> = [],
   finished: List<Text> = [],
   doubtful: List<(Text, Text)> = [],
   linked: Set<Text> = Set(),
+  open_links: Map<Text, List<Text>> = Map(),
   failures: List<io.Error> = [],
 }
 
@@ -158,9 +161,10 @@ fn Survey.add(edit self, folder: Str, status: Status) {
 
 // Lists the folders in order of their names, without following links or entering `masters`.
 pub fn Tree.survey(self, finished: FinishedNames, masters: io.Stat) -> Survey {
-  // A folder that can't be listed, or a link that can't be followed, is never passed over.
+  // A folder that can't be listed, or a shipment's link that can't be followed, is never passed
+  // over.
   claim if succeeds and result.failures.is_empty() {
-    io.Folder.list never failed and io.list never failed and Tree.target_of never failed
+    io.Folder.list never failed and Tree.look_through never failed
   }
 
   var survey = Survey {}
@@ -190,7 +194,8 @@ pub fn Tree.survey(self, finished: FinishedNames, masters: io.Stat) -> Survey {
         pending.push((join(folder, entry.name), is_finished))
       } else if entry.stat.kind is :link {
         is_shipped = is_finished or status_of(finished, entry.name, []) is not :open
-        if is_shipped { shipped_links.push(join(folder, entry.name)) }
+        link = join(folder, entry.name)
+        if is_shipped { shipped_links.push(link) } else { @note_open_link(link, edit survey) }
       }
     }
   }
@@ -237,6 +242,32 @@ fn Survey.is_linked(self, path: Str) -> Bool {
   true
 }
 
+fn Tree.note_open_link(self, link: Str, edit survey: Survey) {
+  target = @target_of(@absolute(link)) catch e {
+    // A link into somebody's private folder is common, and shouldn't hold every copy.
+    if e.reason is not :denied { survey.failures.push(e) }
+    return
+  }
+
+  below = path_below(@real_path, target else return) else return
+  survey.open_links.get_or_insert(below, []).push(link)
+}
+
+// Returns each link outside the shipments through which this file can be reached: those to it or to
+// a folder above it, and in turn those that lead to such a link.
+pub fn Survey.open_links_to(self, path: Str) -> List<Text> {
+  var found = Set<Text>(), pending: List<Text> = [path]
+  while pending.pop() is some(reached) {
+    for target in way_to(reached) {
+      for link in @open_links.get(target) else continue {
+        if found.add(link) { pending.push(link) }
+      }
+    }
+  }
+
+  found.keys()
+}
+
 // Notes where the `shipped` links lead, and then the links in any folder that they lead to. That's
 // searched even if it's outside the tree or among the masters, since its links may lead back.
 fn Tree.follow_links(self, shipped: [Text], edit survey: Survey) {
@@ -250,6 +281,8 @@ fn Tree.follow_links(self, shipped: [Text], edit survey: Survey) {
 
 // Notes where a link leads, or adds the links and folders in a folder to `pending`.
 fn Tree.look_through(self, path: Str, edit pending: List<Text>, edit survey: Survey) {
+  claim if succeeds { io.list never failed and Tree.target_of never failed }
+
   kind = kind_at(path) else return
   if kind is :folder {
     for entry in reverse io.list(system.any_path(path)) {

@@ -39,7 +39,9 @@ pub fn judge_folder(catalog: Catalog, facts: FolderFacts) -> List<Verdict> {
   claim every at, found in facts.copies {
     (result[at] is :replace(_))
       == (found.linkage is :unlinked and any market: Market {
-        is_clear(catalog, facts, found, market) and editions[found.edition].successors.has(market)
+        is_clear(catalog, facts, found, market)
+          and gathering.links_allow(catalog, found, market)
+          and editions[found.edition].successors.has(market)
       })
   }
 
@@ -53,11 +55,12 @@ pub fn judge_folder(catalog: Catalog, facts: FolderFacts) -> List<Verdict> {
     }
   }
 
-  // A file never gets another market's edition, or an outdated one, if its path names a market.
+  // A file never gets another market's edition, or an outdated one, if a path to it names a market.
   claim every at, found in facts.copies {
     if result[at] is :replace(chosen) {
       suits(catalog, editions[chosen.successor], found.name)
-        and every name in facts.location { suits(catalog, editions[chosen.successor], name) }
+        and (every name in facts.location { suits(catalog, editions[chosen.successor], name) })
+        and every link in found.open_links { suits(catalog, editions[chosen.successor], link) }
     }
   }
 
@@ -69,10 +72,11 @@ fn judge(catalog: Catalog, found: ExactCopy, evidence: [Sign]) -> Verdict {
   require found.edition < catalog.history.editions.size
 
   // A copy is replaced just when its market is clear, its edition is outdated there, and it's
-  // known that no finished shipment links to it.
+  // known that no finished shipment links to it, and no other market's folder was found to.
   claim (result is :replace(_))
     == (found.linkage is :unlinked and any market: Market {
       signs.settle(evidence, market)
+        and gathering.links_allow(catalog, found, market)
         and catalog.history.editions[found.edition].successors.has(market)
     })
 
@@ -80,7 +84,9 @@ fn judge(catalog: Catalog, found: ExactCopy, evidence: [Sign]) -> Verdict {
   claim if result is :replace(chosen) {
     chosen.name == found.name
       and chosen.outdated == found.edition
+      and chosen.successor < catalog.history.editions.size
       and signs.settle(evidence, chosen.market)
+      and gathering.links_allow(catalog, found, chosen.market)
       and history.leads_to(catalog.history.editions, chosen.market, found.edition, chosen.successor)
       and history.is_current(catalog.history.editions[chosen.successor], chosen.market)
   }
@@ -100,6 +106,10 @@ fn judge(catalog: Catalog, found: ExactCopy, evidence: [Sign]) -> Verdict {
   :clear(market) = finding else return :unclear(finding, copy evidence)
   successor = catalog.history.latest(found.edition, market)
   if successor == found.edition { return :current }
+  if gathering.objection(catalog, found, market) is some(sign) {
+    return :unclear(:conflict, evidence + [sign])
+  }
+
   match found.linkage {
     :linked => :linked
     :unknown => :held

@@ -123,8 +123,13 @@ fn Job.examine_file(
 ) {
   file = folder.open(name)
   if @masters.recognize(file) is some(edition) {
-    linkage = @survey.linkage(shipments.join(path, name))
-    facts.copies.push(ExactCopy { name, edition, linkage })
+    place = shipments.join(path, name)
+    facts.copies.push(ExactCopy {
+      name,
+      edition,
+      linkage: @survey.linkage(place),
+      open_links: @survey.open_links_to(place),
+    })
   } else if @masters.nearest(file) is some(nearest) {
     events.push(Event { path: folder.name_of(name), outcome: :edited(nearest) })
   }

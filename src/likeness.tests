@@ -64,3 +64,20 @@ test "how a file is read makes no difference" (bytes: List<u8>, note: List<u8>, 
   index = index_of([bytes])
   expect nearest_to(index, note + bytes, Int(chunk_size) + 1) == nearest_to(index, note + bytes)
 }
+
+// Returns a drawing with this many shapes, each of about 500 bytes.
+fn drawing(seed: Int, shape_count: Int) -> Text {
+  var rng = random.new(u64(seed)), text = ""
+  for _ in 0..shape_count {
+    text.add("<path fill=\"{["pink", "gold", "teal"][rng.below(3)]}\" d=\"M")
+    for _ in 0..20 + rng.below(100) { text.add(" {rng.below(500)}.{rng.below(100)}") }
+    text.add("z\"/>\n")
+  }
+
+  text
+}
+
+test "large artwork is still like its edition when one of its colors is changed" {
+  artwork = drawing(1, 5000)
+  expect nearest_to(index_of([copy artwork.bytes]), artwork.replace("pink", "plum"))?.edition == 0
+}

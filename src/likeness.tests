@@ -81,3 +81,35 @@ test "large artwork is still like its edition when one of its colors is changed"
   artwork = drawing(1, 5000)
   expect nearest_to(index_of([copy artwork.bytes]), artwork.replace("pink", "plum"))?.edition == 0
 }
+
+// Returns about `size` bytes of a picture, a drawing or a table. Each seed gives another document.
+fn document(kind: Int, seed: Int, size: Int) -> List<u8> {
+  if kind == 0 { return noise(seed, size) }
+  if kind == 1 { return drawing(seed, size / 500).into_bytes() }
+
+  var rng = random.new(u64(seed)), text = ""
+  while text.size < size {
+    text.add("{["Water", "Glycerin", "Niacinamide"][rng.below(3)]},{rng.below(100_000)},0.")
+    text.add("{rng.below(100)}\n")
+  }
+
+  text.into_bytes()
+}
+
+test "how alike two files are doesn't depend on their size" {
+  set_time_limit(120s)
+  (kind, size) = (each(0..3), each(5000, 40_000, 300_000, 2_200_000))
+  first = document(kind, 1, size)
+  editions = [first, overwritten(first, first.size / 3, drawing(3, size / 20_000 + 1))]
+  index = index_of(editions)
+  for source, edition in editions {
+    for spacing in [300, 3000] {
+      var edited = copy edition
+      for at in 0..edited.size by spacing { edited[at] = '#' }
+      nearest = nearest_to(index, edited) else panic("it keeps over 99% of its bytes")
+      expect nearest.edition == source and 60 <= nearest.percent < 100
+    }
+  }
+
+  expect nearest_to(index, document(kind, 2, size)) is none
+}

@@ -51,6 +51,8 @@
   this, a colleague's file becomes the user's.
 - A file looks edited if it shares at least half of its contents with an edition, and neither is
   over twice the other's size. Line endings don't count, so an edited copy can be "100% like" one.
+  Each edit also costs the bytes around it, about 16 in a file under 32 KB and 64 in a larger one, so
+  a file with changes closer together than that may not be noticed.
 - Excel, Word, OpenDocument and .hwpx files are compared by their text, up to 64 MiB of it. Others
   are compared by their bytes, so a picture or a PDF that was compressed again may not be noticed.
 - Runs at the same time take turns at each folder, by a lock on it, and wait as long as that takes.

@@ -3,6 +3,10 @@
 // Files are cut into pieces wherever their last few bytes say so. An edit therefore changes only
 // the pieces around it, even if it moves all the rest. Two files are as alike as the share of the
 // larger one's pieces that both have.
+//
+// A large file is cut in two ways. Its long pieces notice even one edit, and so tell close editions
+// apart, but many small edits spoil them all. Those leave most short pieces whole, so it also keeps
+// a selection of these, picked by their hashes so that every file picks the same ones.
 import ./history { EditionId }
 
 // A file that's less alike than this is taken for another document.
@@ -20,9 +24,32 @@ fn grain_for(size: Int) -> Grain {
   grain
 }
 
+// Shorter pieces than these would be found in any large document of the same kind.
+const selection_grain: Grain = 5
+
+// A selection of fewer bytes than this could agree with another by chance.
+const min_selection_weight = 1000
+
+// Either keeps every piece of this grain, or selects about as many from the short pieces.
+data Method { grain: Grain, selects: Bool }
+
+fn methods_for(size: Int) -> List<Method> {
+  grain = grain_for(size)
+  every_piece = Method { grain, selects: false }
+  if grain > selection_grain {
+    [every_piece, Method { grain, selects: true }]
+  } else {
+    [every_piece]
+  }
+}
+
+fn Method.piece_grain(self) -> Grain {
+  if @selects { selection_grain } else { @grain }
+}
+
 // `pieces` gives each distinct piece's weight by its hash, so a blank background counts only once.
 type Cutter {
-  grain: Grain,
+  method: Method,
   pieces: Map<u64, Int> = Map(),
   recent: u64 = 0,
   piece_hash: u64 = 0,
@@ -31,9 +58,9 @@ type Cutter {
 
 fn Cutter.add(edit self, bytes: [u8]) {
   // In a small file every piece counts, so its pieces look back less far, and end with their lines.
-  is_fine = @grain == finest_grain
+  is_fine = @method.grain == finest_grain
   window: u64 = if is_fine { 0xffff_ffff } else { u64.max_value() }
-  threshold = u64.max_value() >> @grain
+  threshold = u64.max_value() >> @method.piece_grain()
   for byte in bytes {
     if byte == '\r' { continue }  // An editor may have changed the line endings.
 
@@ -50,27 +77,37 @@ fn Cutter.add(edit self, bytes: [u8]) {
 fn Cutter.cut(edit self) {
   if @piece_size == 0 { return }
 
-  // A very long piece is a repeated pattern, which says little about the document.
-  @pieces[@piece_hash ^ u64(@grain)] = min(@piece_size, 4 << @grain)
+  grain = @method.piece_grain()
+  if @piece_hash <= u64.max_value() >> (@method.grain - grain) {
+    // A very long piece is a repeated pattern, which says little about the document.
+    @pieces[@piece_hash ^ u64(grain)] = min(@piece_size, 4 << grain)
+  }
+
   (@piece_hash, @piece_size) = (0, 0)
 }
 
 fn Cutter.weight(self) -> Int { @pieces.values().sum() }
 
-// Takes in one file's bytes, at each grain that it will be compared at.
+// Takes in one file's bytes, by each method that it will be compared by.
 pub type Sample { size: Int, cutters: List<Cutter> }
 
 pub fn Sample.for_edition(size: Int) -> Sample {
-  Sample { size, cutters: [Cutter { grain: grain_for(size) }] }
+  Sample { size, cutters: methods_for(size).map(method => Cutter { method }) }
 }
 
 pub fn Sample.add(edit self, bytes: [u8]) {
   for edit cutter in @cutters { cutter.add(bytes) }
 }
 
-data Indexed { size: Int, grain: Grain, weight: Int }
+// One edition, as one method cuts it.
+data Cutting { edition: EditionId, size: Int, method: Method, weight: Int }
 
-pub type Index { editions: List<Indexed> = [], holders: Map<u64, List<EditionId>> = Map() }
+// `holders` gives the positions of the cuttings that have each piece.
+pub type Index {
+  edition_count: Size = 0,
+  cuttings: List<Cutting> = [],
+  holders: Map<u64, List<Size>> = Map(),
+}
 
 pub data Nearest { edition: EditionId, percent: Int }
 
@@ -78,10 +115,21 @@ pub fn Index.new() -> Index { Index {} }
 
 // Adds the next edition, whose sample came from `Sample.for_edition`.
 pub fn Index.add(edit self, take sample: Sample) {
-  edit cutter = sample.cutters[0]
-  cutter.cut()
-  for hash, _ in cutter.pieces { @holders.get_or_insert(hash, []).push(@editions.size) }
-  @editions.push(Indexed { size: sample.size, grain: cutter.grain, weight: cutter.weight() })
+  for edit cutter in sample.cutters {
+    cutter.cut()
+    weight = cutter.weight()
+    if cutter.method.selects and weight < min_selection_weight { continue }
+
+    for hash, _ in cutter.pieces { @holders.get_or_insert(hash, []).push(@cuttings.size) }
+    @cuttings.push(Cutting {
+      edition: @edition_count,
+      size: sample.size,
+      method: cutter.method,
+      weight,
+    })
+  }
+
+  @edition_count += 1
 }
 
 // A file that's over twice an edition's size, or under half, isn't taken for a copy of it.
@@ -89,41 +137,57 @@ fn are_comparable(size: Int, other: Int) -> Bool { size / 2 <= other and other /
 
 // Returns an empty sample for a file of this size, or none if it can't be like any edition.
 pub fn Index.sample_for(self, size: Int) -> Sample? {
-  var grains = List<Grain>()
-  for edition in @editions {
-    if are_comparable(size, edition.size) { grains.push_unique(edition.grain) }
+  var methods = List<Method>()
+  for cutting in @cuttings {
+    if are_comparable(size, cutting.size) { methods.push_unique(cutting.method) }
   }
 
-  if grains.is_empty() { return none }
-  Sample { size, cutters: grains.map(grain => Cutter { grain }) }
+  if methods.is_empty() { return none }
+  Sample { size, cutters: methods.map(method => Cutter { method }) }
+}
+
+// The share of pieces that a file has in common with an edition, by each method.
+data Score { of_all: F64 = 0.0, of_selection: F64 = 0.0 }
+
+// A selection can't show that nothing differs.
+fn Score.likeness(self) -> F64 { max(@of_all, min(@of_selection, 0.99)) }
+
+fn Index.scores(self, take sample: Sample) -> List<Score> {
+  var scores = List.filled(@edition_count, Score {})
+  for edit cutter in sample.cutters {
+    cutter.cut()
+    var shared = List.filled(@cuttings.size, 0)
+    for hash, weight in cutter.pieces {
+      for at in @holders.get(hash) else continue { shared[at] += weight }
+    }
+
+    total = cutter.weight()
+    for at, cutting in @cuttings {
+      if shared[at] > 0
+          and cutting.method == cutter.method
+          and are_comparable(sample.size, cutting.size) {
+        edit score = scores[cutting.edition]
+        share = F64(shared[at]) / F64(max(total, cutting.weight))
+        if cutter.method.selects { score.of_selection = share } else { score.of_all = share }
+      }
+    }
+  }
+
+  scores
 }
 
 // Returns the edition that's most like the file, if any is like enough. In a tie it's the later
 // one.
 pub fn Index.nearest(self, take sample: Sample) -> Nearest? {
-  var scores = List.filled(@editions.size, 0.0)
-  for edit cutter in sample.cutters {
-    cutter.cut()
-    var shared = List.filled(@editions.size, 0)
-    for hash, weight in cutter.pieces {
-      for id in @holders.get(hash) else continue { shared[id] += weight }
-    }
-
-    total = cutter.weight()
-    for id, edition in @editions {
-      if shared[id] > 0
-          and edition.grain == cutter.grain
-          and are_comparable(sample.size, edition.size) {
-        scores[id] = F64(shared[id]) / F64(max(total, edition.weight))
-      }
+  var best: Nearest? = none, best_rank = 0.0
+  for edition, score in @scores(sample) {
+    // Close editions often have the same selection, and then the long pieces decide.
+    rank = score.likeness() + score.of_all
+    if score.likeness() >= min_likeness and rank >= best_rank {
+      percent = (score.likeness() * 100.0).floor().to_int() else panic("a score is from 0 to 1")
+      (best, best_rank) = (Nearest { edition, percent }, rank)
     }
   }
 
-  var best: EditionId? = none, best_score = min_likeness
-  for id, score in scores {
-    if score >= best_score { (best, best_score) = (id, score) }
-  }
-
-  percent = (best_score * 100.0).floor().to_int() else panic("a score is from 0 to 1")
-  Nearest { edition: try best, percent }
+  best
 }

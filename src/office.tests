@@ -58,3 +58,13 @@ test "no damage causes a panic" (position: u16, byte: u8?) {
   if byte is some(value) { bytes[at] = value } else { bytes.truncate(at) }
   _ = text_in(bytes)
 }
+
+test "a text is the same however its XML spells it" {
+  (empty, water) =
+    each(("<si></si>", "&#51221;&#xC81C;수 &amp; &quot;"), ("<si/>", `정제수 &#38; "`))
+  book = zip_of([
+    ("xl/worksheets/sheet1.xml", `<c t="s"/><c><v>0</v></c><c t="s"><v>1</v></c>`),
+    ("xl/sharedStrings.xml", "{empty}<si><t>{water}</t></si>"),
+  ])
+  expect text_in(book) == "0\t정제수 & \"\t"
+}

@@ -1,6 +1,7 @@
 // Gets the text out of an Excel, Word, OpenDocument or Hancom (.hwpx) file. They're compressed, so
 // one small edit changes most of their bytes, and only their text shows what they were copied from.
 import glob
+import html
 import io
 import ./zip
 
@@ -32,21 +33,34 @@ pub fn text_of(file: io.File) -> List<u8>? {
 fn each_tag(xml: [u8], f: fn([u8], [u8])) {
   for piece in xml.split('<') {
     if piece.cut('>') is (tag, some(text)) {
-      f(tag, if text.trim().is_empty() { [] } else { text })
+      if text.has('&') {
+        f(tag, html.unescape(text.utf8_lossy()))  // XML's references are among HTML's.
+      } else {
+        f(tag, if text.trim().is_empty() { [] } else { text })
+      }
     }
   }
 }
 
 // Whether the tag ends an element with this name, in any namespace.
 fn closes(tag: [u8], name: Str) -> Bool {
-  tag.strip_prefix("/") is some(full_name) and (full_name.cut(':').1 else full_name) == name.bytes
+  tag.strip_prefix("/") is some(full_name) and is_called(full_name, name)
+}
+
+// Whether the tag is all of an element with this name, as `<si/>` is.
+fn is_empty_element(tag: [u8], name: Str) -> Bool {
+  tag.strip_suffix("/") is some(inside) and is_called(inside.cut(' ').0, name)
+}
+
+fn is_called(full_name: [u8], name: Str) -> Bool {
+  (full_name.cut(':').1 else full_name) == name.bytes
 }
 
 // Excel keeps each distinct text once, and a cell has only its position in this list.
 fn shared_strings(xml: [u8]) -> List<List<u8>> {
   var strings = List<List<u8>>(), current = List<u8>()
   each_tag(xml, (tag, text) => {
-    if closes(tag, "si") { strings.push(replace(edit current, [])) }
+    if closes(tag, "si") or is_empty_element(tag, "si") { strings.push(replace(edit current, [])) }
     current.extend(text)
   })
 
@@ -60,7 +74,7 @@ fn add_body(edit out: List<u8>, xml: [u8], shared: [List<u8>]) {
   each_tag(xml, (tag, text) => {
     if out.size > max_bytes { return }
 
-    if tag.contains(` t="s"`) { is_shared_cell = true }
+    if tag.contains(` t="s"`) and not is_empty_element(tag, "c") { is_shared_cell = true }
     if is_shared_cell and text.to_int() is some(at) and shared.get(at) is some(string) {
       out.extend(string)
     } else {

@@ -2,6 +2,7 @@
 """Checks that edited office documents, compressed by another program, are traced to their editions."""
 import os
 import random
+import struct
 import subprocess
 import zipfile
 
@@ -46,7 +47,16 @@ with zipfile.ZipFile("t/USA/bomb", "w", zipfile.ZIP_DEFLATED) as bomb:
     bomb.writestr("xl/sharedStrings.xml", f"<si>{'x' * 1_000_000}</si>")
     bomb.writestr("xl/worksheets/sheet1.xml", '<c t="s"><v>0</v></c>' * 1_000_000)
 
-run = subprocess.run([os.environ["PROGRAM"], "--apply", "m", "t"], capture_output=True, text=True)
+# All of these 100,000 parts are the same 20 MB, which unpack to nothing.
+name, packed = b"content.xml", b"\3\0".ljust(20_000_000, b"\0")
+entry = struct.pack("<4s6xH8xIIH16x", b"PK\1\2", zipfile.ZIP_DEFLATED, len(packed), 0, len(name))
+directory = (entry + name) * 100_000
+with open("t/USA/overlapping", "wb") as overlapping:
+    overlapping.write(b"PK\3\4".ljust(30, b"\0") + packed + directory)
+    overlapping.write(struct.pack("<4s8xII2x", b"PK\5\6", len(directory), 30 + len(packed)))
+
+command = [os.environ["PROGRAM"], "--apply", "m", "t"]
+run = subprocess.run(command, capture_output=True, text=True, timeout=30)
 *lines, summary = run.stdout.splitlines()
 found = [(words[0], words[1], words[-1]) for words in map(str.split, lines)]
 assert found == [

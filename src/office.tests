@@ -68,3 +68,25 @@ test "a text is the same however its XML spells it" {
   ])
   expect text_in(book) == "0\t정제수 & \"\t"
 }
+
+test "a file is read only a few times over, whatever its directory says" (
+  count: u8,
+  packed_size: u16,
+  is_shared_text: Bool,
+) {
+  name = if is_shared_text { "xl/sharedStrings.xml" } else { "content.xml" }
+  var bytes = zip_of([(name, "\u{3}\0" + "x".repeat(Int(packed_size)))])
+  directory_at = Int(bytes.le32(bytes.size - 6) else panic("it has an end record"))
+  var entry = copy bytes[directory_at..bytes.size - 22]
+  entry[10] = 8  // It's compressed, and unpacks to nothing.
+  for at in 24..28 { entry[at] = 0 }
+
+  bytes.truncate(directory_at)
+  for _ in 0..count { bytes.extend(entry) }
+  sizes = concat([u32(entry.size * Int(count)).le_bytes(), u32(directory_at).le_bytes()])
+  bytes.append(concat(["PK\u{5}\u{6}", [0; 8], sizes, [0; 2]]))
+  expect text_in(bytes) is none
+
+  read_count = Disk.read_at.calls.sum(call => if call.result is :ok(size) { Int(size) } else { 0 })
+  expect bytes.size <= read_count <= 4 * bytes.size
+}

@@ -30,7 +30,11 @@ pub fn list_parts(file: io.File) -> List<Part>? {
   tail = try read_range(file, file_size - tail_size, tail_size)
   for at in reverse 0..tail.size - end_record_size + 1 {
     if tail[at..].starts_with(end_signature) {
-      return parse_directory(try read_range(file, try tail.le32(at + 16), try tail.le32(at + 12)))
+      directory = try read_range(file, try tail.le32(at + 16), try tail.le32(at + 12))
+      parts = try parse_directory(directory)
+
+      // Parts that share their bytes could have the file read once for each of them.
+      return if parts.sum(part => part.packed_size) > file_size { none } else { parts }
     }
   }
 

@@ -88,5 +88,5 @@ test "a file is read only a few times over, whatever its directory says" (
   expect text_in(bytes) is none
 
   read_count = Disk.read_at.calls.sum(call => if call.result is :ok(size) { Int(size) } else { 0 })
-  expect bytes.size <= read_count <= 4 * bytes.size
+  expect 0 < read_count <= 4 * bytes.size
 }

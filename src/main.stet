@@ -8,6 +8,7 @@ import system
 import ./masters { BadMasters }
 import ./report { Report }
 import ./shipments { Tree }
+import ./swapping
 import ./visit { Job }
 
 // No file is ever opened for writing or saved over, so its other hard links keep their bytes.
@@ -20,6 +21,16 @@ claim never uses files except [
   io.Folder.swap,
   io.Folder.remove,
   io.Folder.sync,
+]
+
+// Only these two, whose claims say when they may, can move or remove a file.
+claim never uses files except [
+  files.read,
+  io.Folder.open_to_edit,
+  io.Folder.lock,
+  io.Folder.sync,
+  swapping.swap_in,
+  swapping.sweep,
 ]
 
 // The cores share this many folders at a time, and then those folders' lines are printed.

@@ -72,6 +72,14 @@ pub fn swap_in(
       or holds_successor(from, replacement)
   }
 
+  // The copy is never moved away or removed. All that's removed is the old edition, once it has the
+  // hidden name and has been checked there.
+  claim before io.Folder.rename(_, from, _, _, _) { from.starts_with(hidden_prefix) }
+  claim before io.Folder.remove(_, removed, _) {
+    removed.starts_with(hidden_prefix)
+      and check_untouched(name: removed, replacement: replacement) returned _
+  }
+
   // It only reports success once that has happened.
   claim if succeeds {
     io.Folder.swap(to: replacement.name) returned true and io.Folder.swap.calls.size == 1
@@ -135,6 +143,10 @@ fn check_untouched(masters: Masters, folder: io.Folder, name: Str, replacement: 
 
 // Whether a hidden file has nothing in it but what the masters have.
 pub fn is_disposable(masters: Masters, folder: io.Folder, name: Str) -> Bool {
+  claim if succeeds and result and hidden_kind(name) != :draft {
+    any Masters.recognize(_, _) returned edition { edition is not none }
+  }
+
   match hidden_kind(name) {
     none => false
     some(:draft) => true
@@ -146,7 +158,9 @@ pub fn is_disposable(masters: Masters, folder: io.Folder, name: Str) -> Bool {
 // Removes a hidden file that this run or an earlier one left, unless it holds someone's edit.
 // Returns whether it did.
 pub fn sweep(masters: Masters, folder: io.Folder, name: Str) -> Bool {
-  claim before io.Folder.remove(_, removed, _) { hidden_kind(removed) is not none }
+  claim before io.Folder.remove(_, removed, _) {
+    hidden_kind(removed) is not none and is_disposable(name: removed) returned true
+  }
 
   if not is_disposable(masters, folder, name) { return false }
   folder.remove(name)

@@ -301,3 +301,12 @@ test "a link from the same market, from no market or to a closed folder stops no
     ])
   })
 }
+
+test "a broken link outside the shipments stops nothing" with scenarios {
+  with_files([("t/US/a", sheet)], () => {
+    target = each("nothing", "link", "link/a", "x".repeat(300))
+    main_host().run_function(() => file_details.make_symlink(system.any_path(target), "t/link"))
+    expect run_command("--apply m t")
+      == printed(0, ["replaced  t/US/a: sheet -> sheet-us2 (USA)", "1 replaced"])
+  })
+}

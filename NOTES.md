@@ -32,7 +32,7 @@
   when the run began, are searched for links. A link to a folder above itself, or to all of TREE,
   protects nothing.
 - A link outside the shipments can rule a copy's market out, but can't point to one. It's ignored if
-  this user may not follow it, and the folders outside TREE that it leads to aren't searched.
+  it's broken, too deep or closed to this user. The folders outside TREE that it leads to aren't searched.
 - Files in finished shipments aren't read, so their edited copies aren't reported.
 - An edition that's for "the rest", with no `for` in its ancestry, can rule a market out but can't
   point to one, since the history may not list every buyer's.

@@ -244,8 +244,8 @@ fn Survey.is_linked(self, path: Str) -> Bool {
 
 fn Tree.note_open_link(self, link: Str, edit survey: Survey) {
   target = @target_of(@absolute(link)) catch e {
-    // A link into somebody's private folder is common, and shouldn't hold every copy.
-    if e.reason is not :denied { survey.failures.push(e) }
+    // A broken link, or one into somebody's private folder, shouldn't hold every copy.
+    if e.reason is not :denied | :invalid { survey.failures.push(e) }
     return
   }
 

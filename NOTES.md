@@ -12,6 +12,27 @@
   colleague's file, unless root runs this, or on a network disk. Such a copy is replaced, since
   otherwise few on a shared drive could be. That falls short of rule 1: an edit is lost if a program
   held the file open throughout, and writes to it afterward.
+- **Should a run on part of the drive look at the rest of it?** It doesn't, which falls short of rules
+  2 and 4. A copy is replaced even if a shipment outside TREE links to it, or has its marker in a
+  folder above TREE that this user may not list. And with `일본/Sakura` as TREE, a stray US label there
+  gets its neighbors the US edition, where a run from the top calls them unclear. The history could
+  name the drive's top, so that every run searched from there.
+- **Should a shipment that's finished during a run protect what it links to?** It keeps its own files,
+  but its symbolic links only count from the next run, which falls short of rule 2. The alternative
+  is to search the whole tree again before each replacement.
+- **Is every mention of a market a sign of it?** It is, so `non-EU` and `미국 제외` get the very edition
+  that they rule out. `About us.txt` says US, and `scan_3de4.pdf` says DE, if those are markets'
+  names. The history could list the phrases that don't count.
+- **Should a link from a buyer whose path names no market keep a copy as it is?** It doesn't, even if
+  that buyer's other files give a market, so they see whichever edition the copy gets. The
+  alternative is to leave every copy that any link leads to.
+- **Should backups and version control be passed over?** Only MASTERS is. An old edition in
+  `미국/.svn`, or one that's named for a market in a backup of MASTERS, is replaced like any copy. A
+  `finished folder .svn` line spares it.
+- **Should a `finished` name that matches nothing be reported?** It isn't, so a slip such as the comma
+  in `finished folder sent, shipped` leaves every `sent` folder open.
+- **Should a current edition in the wrong market be reported?** It isn't, so the latest US sheet in a
+  Japanese buyer's folder counts as current.
 
 ## Rules that must always hold
 1. Only an exact copy of a known old edition is replaced. Nobody's edit is lost.
@@ -28,11 +49,11 @@
 - Folders above TREE can make all of it a finished shipment, but say nothing of its market. One that
   this user may not list is judged by its name alone. If TREE's path goes through a link, both the
   names that were given and the real ones count.
-- Symbolic links are never followed to a copy, or replaced. Only the shipments inside TREE, as it was
-  when the run began, are searched for links. A link to a folder above itself, or to all of TREE,
-  protects nothing.
+- Symbolic links are never followed to a copy, or replaced. A link to a folder above itself, or to
+  all of TREE, is only a shortcut, and protects nothing.
 - A link outside the shipments can rule a copy's market out, but can't point to one. It's ignored if
-  it's broken, too deep or closed to this user. The folders outside TREE that it leads to aren't searched.
+  it's broken, too deep or closed to this user. The folders outside TREE that it leads to aren't
+  searched.
 - Files in finished shipments aren't read, so their edited copies aren't reported.
 - An edition that's for "the rest", with no `for` in its ancestry, can rule a market out but can't
   point to one, since the history may not list every buyer's.
@@ -44,15 +65,15 @@
   be valid UTF-8 is read as that.
 - Each run goes by the signs that are there. If a general edition replaces the only neighbor that
   gave a folder's market, any copy that's still outdated there becomes unclear.
-- An edition that nothing replaces counts as current wherever it is.
 - A copy keeps its whole name, even if the successor's extension is different. It keeps its mode,
-  even a read-only one, and its group and ACL. If the user isn't in that group, it fails, unless the
-  group has just the access that everyone has. It gets a new modification time, and unless root runs
-  this, a colleague's file becomes the user's.
+  even a read-only one, apart from setuid and setgid, and its group and ACL. If the user isn't in
+  that group, it fails, unless the group has just the access that everyone has. It gets a new
+  modification time, and unless root runs this, a colleague's file becomes the user's.
 - A file looks edited if it shares at least half of its contents with an edition, and neither is
   over twice the other's size. Line endings don't count, so an edited copy can be "100% like" one.
   Each edit also costs the bytes around it, about 16 in a file under 32 KB and 64 in a larger one, so
   a file with changes closer together than that may not be noticed.
 - Excel, Word, OpenDocument and .hwpx files are compared by their text, up to 64 MiB of it. Others
-  are compared by their bytes, so a picture or a PDF that was compressed again may not be noticed.
+  are compared by their bytes, so a picture or a PDF that was compressed again, or a text that was
+  saved in another encoding, may not be noticed.
 - Runs at the same time take turns at each folder, by a lock on it, and wait as long as that takes.

@@ -53,3 +53,12 @@ test "no order of words makes the parser panic" (lines: List<List<u8>>) {
   text = lines.map(line => line.map(pick => words[Int(pick) % words.size]).join(" ")).join("\n")
   _ = mistake_in(head + text)
 }
+
+test "a finished name is refused just when it has a comma, for which ? can stand" {
+  kind = each("folder", "marker")
+  sign = each(",\u{ff0c}\u{fe50};._".char_list())
+  name = each("{sign}", "sent{sign}", "{sign}sent", "Acme{sign} Inc")
+  is_comma = sign is ',' | '\u{ff0c}' | '\u{fe50}'
+  expect mistake_in("{head}finished {kind} done '{name}'").starts_with("5: \"{name}\"") == is_comma
+  expect Pattern(name.replace("{sign}", "?")).matches(names.fold(name))
+}

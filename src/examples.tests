@@ -43,3 +43,25 @@ test "a comma between finished names is refused" with scenarios {
     )
   })
 }
+
+test "a preview warns of a finished name that matched nothing" with scenarios {
+  files: [(Str, Str)] = [("t/US/a.txt", us_sheet), ("t/US/sent/a.txt", old_sheet)]
+  with_history("finished folder sent shiped", files, () => {
+    stdout = "finished  t/US/sent: left as it was shipped\n1 current, 1 finished\n"
+    stderr = "supersede: warning: finished folder \"shiped\" matched nothing\n"
+    expect run_command("m t") == CommandResult { exit_code: 0, stdout, stderr }
+    expect run_command("--apply m t") == CommandResult { exit_code: 0, stdout }
+  })
+}
+
+test "no slip in a finished name leaves its shipment open without a word" with scenarios {
+  set_time_limit(120s)
+  kind = each("folder", "marker")
+  sign = each(",;.:+&x\u{ff0c}\u{3001}".char_list())
+  slip = each("sent{sign}", "{sign}sent", "sent{sign}shipped")
+  files: [(Str, Str)] = [("t/US/sent/a.txt", old_sheet), ("t/JP/shipped/a.txt", old_sheet)]
+  with_history("finished {kind} '{slip}' shipped", files, () => {
+    message = run_command("m t").stderr
+    expect message.contains("\"{slip}\"") and not message.contains("\"shipped\"")
+  })
+}

@@ -77,9 +77,13 @@ fn parse_market(words: [Text], earlier: [MarketNames]) -> MarketNames {
 }
 
 fn parse_patterns(words: [Text]) -> List<Pattern> {
-  // Such a pattern would match nothing, and so leave its shipments unprotected.
+  // These slips would match nothing, and so leave their shipments unprotected.
   if words.first_where(word => word.is_blank() or word.has('/')) is some(word) {
     fail bad_line("\"{word}\" has to be a single name, with no slash")
+  }
+
+  if words.first_where(word => names.fold(word).has(',')) is some(word) {
+    fail bad_line("\"{word}\" has a comma: put spaces between names, or ? for a real comma")
   }
 
   words.map(word => Pattern(word))

@@ -29,8 +29,6 @@
 - **Should backups and version control be passed over?** Only MASTERS is. An old edition in
   `미국/.svn`, or one that's named for a market in a backup of MASTERS, is replaced like any copy. A
   `finished folder .svn` line spares it.
-- **Should a `finished` name that matches nothing be reported?** It isn't, so a slip such as the comma
-  in `finished folder sent, shipped` leaves every `sent` folder open.
 - **Should a current edition in the wrong market be reported?** It isn't, so the latest US sheet in a
   Japanese buyer's folder counts as current.
 

@@ -7,7 +7,7 @@ import system
 import server/scenarios { main_host, run_command, write_file }
 import ./history_model { Country, Story }
 import ./main
-import ./scene { marker_in_cp949, text_of }
+import ./scene { marker_in_cp949, text_of, warnings }
 
 // A name, and all that it says.
 data Name {
@@ -127,6 +127,24 @@ fn Drive.successor_of(self, node: Node) -> Int? {
 
   latest = @story.latest(edition, country)
   if latest == edition { none } else { latest }
+}
+
+fn Drive.finished_names_met(self) -> List<Str> {
+  var met = List<Str>()
+  for node in @nodes {
+    above = node.line[..node.line.size - 1]
+    if node.line[0] != 0 or above.any(folder => folder == @closed) { continue }
+
+    // Nothing is listed below a top that's itself a shipment.
+    if @is_shipped(@nodes[0]) and not (node.name.is_marker and above.size == 1) { continue }
+
+    if node.name.text == "DONE" { met.push("DONE") }
+    if node.name.text.contains("선적완료") and node.kind is :folder | :symbolic_link(_) {
+      met.push("*선적완료*")
+    }
+  }
+
+  met
 }
 
 // ---- Drawing a drive
@@ -256,7 +274,7 @@ fn Drive.run(self, arguments: Str, word: Str) -> Int {
   @set_closed_mode(0o100)
   result = run_command(arguments)
   @set_closed_mode(0o755)
-  expect result.stderr == ""
+  expect result.stderr == if word == "outdated" { warnings(@finished_names_met()) } else { "" }
 
   // Nothing is listed below a top that's itself a shipment.
   meets_closed_folder = @closed is not none and not @is_shipped(@nodes[0])

@@ -70,6 +70,10 @@ fn run(options: Options) -> u8 {
   claim never uses files except [files.read, io.Folder.open_to_edit, Job.update]
 
   job = prepare(options)
+  if not options.apply {
+    for warning in report.warnings(job.survey.unmatched) { io.print_error("supersede: {warning}") }
+  }
+
   var results = Report.new()
   print(results.add(job.masters.catalog, job.survey_events()))
   for batch in job.survey.open.chunks(folders_per_batch) {

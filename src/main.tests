@@ -5,7 +5,8 @@ import server/scenarios {
   CommandResult, main_host, read_file, run_command, start_command, write_file,
 }
 import ./scene {
-  label_us, names_in_tree, printed, sheet, sheet_jp, sheet_us, sheet_us2, text_of, with_files,
+  label_us, names_in_tree, previewed, printed, sheet, sheet_jp, sheet_us, sheet_us2, text_of,
+  with_files,
 }
 
 test "copies are found under any name, and each is reported with its successor" with scenarios {
@@ -19,28 +20,33 @@ test "copies are found under any name, and each is reported with its successor" 
     ("t/일본/Ume/a", sheet_us),
   ]
   with_files(files, () => {
-    expect run_command("m t") == printed(1, [
-      "finished  t/Acme/선적완료: left as it was shipped",
-      "outdated  t/Acme/전성분.txt: sheet -> sheet-us2 (USA)",
-      "unclear   t/Nova/a: sheet, but nothing gives its market",
-      "outdated  t/일본/Sakura/INCI final (2): sheet -> sheet-jp (Japan)",
-      `unclear   t/일본/Ume/a: sheet-us, but its market is in doubt: "일본" says Japan, "a" says USA`,
-      "2 outdated, 2 unclear, 1 current, 1 finished",
-    ])
+    expect run_command("m t")
+      == previewed(
+        1,
+        [
+          "finished  t/Acme/선적완료: left as it was shipped",
+          "outdated  t/Acme/전성분.txt: sheet -> sheet-us2 (USA)",
+          "unclear   t/Nova/a: sheet, but nothing gives its market",
+          "outdated  t/일본/Sakura/INCI final (2): sheet -> sheet-jp (Japan)",
+          `unclear   t/일본/Ume/a: sheet-us, but its market is in doubt: "일본" says Japan, "a" says USA`,
+          "2 outdated, 2 unclear, 1 current, 1 finished",
+        ],
+        met: ["*선적완료*"],
+      )
   })
 }
 
 test "a tree with nothing to do exits with 0" with scenarios {
   with_files([("t/US/a", sheet_us2), ("empty/a", "")], () => {
-    expect run_command("m t") == printed(0, ["1 current"])
-    expect run_command("m empty") == printed(0, ["no copies found"])
+    expect run_command("m t") == previewed(0, ["1 current"])
+    expect run_command("m empty") == previewed(0, ["no copies found"])
   })
 }
 
 test "a neighbor that can't be read is reported, and leaves the market unclear" with scenarios {
   with_files([("t/US/a", sheet), ("t/US/b", sheet_jp)], () => {
     main_host().run_function(() => file_details.chmod("t/US/b", 0))
-    expect run_command("m t") == printed(3, [
+    expect run_command("m t") == previewed(3, [
       `unclear   t/US/a: sheet, but its market is in doubt: "US" says USA, "b" can't be read`,
       "failed    t/US/b: access is denied",
       "1 unclear, 1 failed",
@@ -125,13 +131,13 @@ test "what a crash left is removed, unless it holds someone's edit" with scenari
     ("t/.supersede-notes.new", "not ours"),
   ]
   with_files(files, () => {
-    expected = printed(1, [
+    lines: List<Str> = [
       "rescued   t/.supersede-0000000000000003.swap: "
         + "someone saved this over a copy while it was being replaced",
       "1 rescued",
-    ])
-    expect run_command("m t") == expected and names_in_tree().size == 4
-    expect run_command("--apply m t") == expected
+    ]
+    expect run_command("m t") == previewed(1, lines) and names_in_tree().size == 4
+    expect run_command("--apply m t") == printed(1, lines)
     expect names_in_tree() == [".supersede-0000000000000003.swap", ".supersede-notes.new"]
   })
 }

@@ -14,11 +14,11 @@ pub fn fold(name: Str) -> Text {
 pub fn is_legible(name: Str) -> Bool { system.raw_name_bytes(name).utf8() is not none }
 
 // A whole name, in which `*` stands for any text, and `?` for one character.
-pub type Pattern { folded: Text }
+pub type Pattern { pub readonly text: Text, folded: Text }
 
 pub fn Pattern.new(text: Str) -> Pattern {
   // `glob` would take a backslash for an escape, even one that was full-width before it was folded.
-  Pattern { folded: fold(text).replace(`\`, `\\`) }
+  Pattern { text, folded: fold(text).replace(`\`, `\\`) }
 }
 
 pub fn Pattern.matches(self, folded_name: Str) -> Bool {

@@ -1,7 +1,7 @@
 // What happened to each file, and how that's told to the user.
 import io
 import printf
-import ./catalog { Catalog }
+import ./catalog { Catalog, FinishedNames }
 import ./history { EditionId }
 import ./likeness { Nearest }
 import ./signs { Finding, Sign }
@@ -29,6 +29,11 @@ pub fn failure(path: Str, cause: io.Error) -> Event {
     path,
     outcome: :failed(if cause.path == path { "{cause.reason}" } else { cause.unquoted() }),
   }
+}
+
+pub fn warnings(unmatched: FinishedNames) -> List<Text> {
+  unmatched.folders.map(name => "warning: finished folder \"{name.text}\" matched nothing")
+    + unmatched.markers.map(name => "warning: finished marker \"{name.text}\" matched nothing")
 }
 
 // The kinds of outcome, in the summary's order. A run exits with the highest code that it met.

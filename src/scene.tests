@@ -48,6 +48,23 @@ pub fn printed(exit_code: Int, lines: [Str]) -> CommandResult {
   CommandResult { exit_code, stdout: lines.join("\n") + "\n" }
 }
 
+// What a run without --apply prints, if the search met only these of the history's finished names.
+pub fn previewed(exit_code: Int, lines: [Str], met: [Str] = []) -> CommandResult {
+  CommandResult { ..printed(exit_code, lines), stderr: warnings(met) }
+}
+
+pub fn warnings(met: [Str]) -> Text {
+  var text = ""
+  for kind_and_name in ["folder shipped", "folder *선적완료*", "marker DONE", "marker 완료.txt"] {
+    (kind, some(name)) = kind_and_name.cut(' ') else panic("it has a space")
+    if not met.has(name) {
+      text.add("supersede: warning: finished {kind} \"{name}\" matched nothing\n")
+    }
+  }
+
+  text
+}
+
 // Lists everything below t, so that a test sees any hidden file that was left.
 pub fn names_in_tree() -> List<Text> {
   main_host().run_function(() => {

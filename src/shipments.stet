@@ -105,13 +105,16 @@ fn status_of(finished: FinishedNames, name: Str, entries: [Text]) -> Status {
 // Judges the whole tree, by its top and the folders above that.
 fn Tree.status(self, finished: FinishedNames) -> Status {
   for path in @enclosing {
-    // A folder such as /home may only let us pass through it, and then its name has to do.
-    entries = io.list_names(system.any_path(path)) catch io.Error { reason: :denied, .. } { [] }
-    status = status_of(finished, last_name(path), entries)
+    status = status_of(finished, last_name(path), visible_names(path))
     if status is not :open { return status }
   }
 
   :open
+}
+
+// A folder such as /home may only let us pass through it, and then its own name has to do.
+fn visible_names(folder: Str) -> List<Text> {
+  io.list_names(system.any_path(folder)) catch io.Error { reason: :denied, .. } { [] }
 }
 
 // Fails if `folder` is no longer at `path`, or has become part of a finished shipment since the
@@ -142,6 +145,7 @@ fn is_same(first: io.Stat?, second: io.Stat?) -> Bool {
 // - `open_links`: the links that aren't in a shipment, by the file or folder that they lead to.
 // - `failures`: why a folder couldn't be listed, or a link followed. Nothing below such a folder is
 //   in the other lists.
+// - `unmatched`: the history's finished names that matched nothing, and so may be mistyped.
 pub data Survey {
   open: List<Text> = [],
   finished: List<Text> = [],
@@ -149,6 +153,7 @@ pub data Survey {
   linked: Set<Text> = Set(),
   open_links: Map<Text, List<Text>> = Map(),
   failures: List<io.Error> = [],
+  unmatched: FinishedNames = FinishedNames {},
 }
 
 fn Survey.add(edit self, folder: Str, status: Status) {
@@ -159,6 +164,14 @@ fn Survey.add(edit self, folder: Str, status: Status) {
   }
 }
 
+// Removes the patterns that match this name.
+fn cross_off(edit patterns: List<names.Pattern>, name: Str) {
+  if patterns.is_empty() { return }
+
+  folded = names.fold(name)
+  patterns.retain(pattern => not pattern.matches(folded))
+}
+
 // Lists the folders in order of their names, without following links or entering `masters`.
 pub fn Tree.survey(self, finished: FinishedNames, masters: io.Stat) -> Survey {
   // A folder that can't be listed, or a shipment's link that can't be followed, is never passed
@@ -167,10 +180,15 @@ pub fn Tree.survey(self, finished: FinishedNames, masters: io.Stat) -> Survey {
     io.Folder.list never failed and Tree.look_through never failed
   }
 
-  var survey = Survey {}
+  var survey = Survey { unmatched: finished }
   whole = @status(finished)
   if whole is not :open {
     survey.add("", whole)
+    for path in @enclosing {
+      cross_off(edit survey.unmatched.folders, last_name(path))
+      for name in visible_names(path) { cross_off(edit survey.unmatched.markers, name) }
+    }
+
     return survey
   }
 
@@ -190,6 +208,9 @@ pub fn Tree.survey(self, finished: FinishedNames, masters: io.Stat) -> Survey {
     }
 
     for entry in reverse entries {
+      cross_off(edit survey.unmatched.markers, entry.name)
+      if entry.stat.kind is :folder | :link { cross_off(edit survey.unmatched.folders, entry.name) }
+
       if entry.stat.kind is :folder and not entry.stat.is_same_file(masters) {
         pending.push((join(folder, entry.name), is_finished))
       } else if entry.stat.kind is :link {

@@ -7,6 +7,9 @@ fn rules() -> FinishedNames {
   FinishedNames { folders: [names.Pattern("*선적완료*")], markers: [names.Pattern("B-L *.pdf")] }
 }
 
+fn only_markers() -> FinishedNames { FinishedNames { ..rules(), folders: [] } }
+fn only_folders() -> FinishedNames { FinishedNames { ..rules(), markers: [] } }
+
 fn survey_of(top: Path, files: [Str]) -> Survey {
   for file in files { Fs.write_file(file, "x") }
   io.make_folders("t/masters")
@@ -20,14 +23,22 @@ test "a shipment is finished by its name or by a marker, with all that's below i
 }
 
 test "a tree that's inside a finished shipment is finished" {
-  expect survey_of("t/선적완료/docs", ["t/선적완료/docs/x"]) == Survey { finished: [""] }
-  expect survey_of("t/b/docs", ["t/b/docs/x", "t/b/B-L 1.pdf"]) == Survey { finished: [""] }
+  expect survey_of("t/선적완료/docs", ["t/선적완료/docs/x"])
+    == Survey { finished: [""], unmatched: only_markers() }
+  expect survey_of("t/b/docs", ["t/b/docs/x", "t/b/B-L 1.pdf"])
+    == Survey { finished: [""], unmatched: only_folders() }
+}
+
+test "a finished name has matched even if that's inside another shipment" {
+  file = each("t/선적완료/a/B-L 1.pdf", "t/a/B-L 1.pdf/선적완료/x")
+  expect survey_of("t", [file]).unmatched == FinishedNames {}
 }
 
 test "the masters and linked folders aren't entered" {
   io.make_folders("t")
   file_details.make_symlink("/here/elsewhere", "t/link")
-  expect survey_of("t", ["t/masters/old/x", "elsewhere/x"]) == Survey { open: [""] }
+  expect survey_of("t", ["t/masters/old/x", "elsewhere/x"])
+    == Survey { open: [""], unmatched: rules() }
 }
 
 test "a folder that can't be listed might be finished, so nothing below it is open" {
@@ -73,7 +84,8 @@ fn shipped_in_cp949() -> Text {
 
 test "a tree is doubtful if the name of a folder above it may say that it's finished" {
   name = shipped_in_cp949()
-  expect survey_of("t/{name}/US", ["t/{name}/US/x"]) == Survey { doubtful: [("", name)] }
+  expect survey_of("t/{name}/US", ["t/{name}/US/x"])
+    == Survey { doubtful: [("", name)], unmatched: rules() }
 }
 
 test "a doubtful shipment's links are followed, and so is a link that may be named as one" {
@@ -85,6 +97,7 @@ test "a doubtful shipment's links are followed, and so is a link that may be nam
     open: ["", "work", "work/b"],
     doubtful: [(name, name)],
     linked: Set.of(["work/a", "work/b"]),
+    unmatched: rules(),
   }
 }
 

@@ -1,6 +1,10 @@
 // The owner's own examples, run through the real main on a simulated machine.
-import server/scenarios { CommandResult, read_file, run_command, write_file }
+import file_details
+import io
+import system
+import server/scenarios { CommandResult, main_host, read_file, run_command, write_file }
 import ./main
+import ./scene { printed }
 
 const old_sheet = "Snail cream\nWater 70%\n"
 const us_sheet = "Aqua 68%\nSqualane 14%\n"
@@ -29,6 +33,14 @@ fn with_history(lines: Str, files: [(Str, Str)], replaced: [Str] = [], scene: fn
     for (path, text) in masters + files {
       expect read_file(path) == if replaced.has(path) { us_sheet } else { text }
     }
+  })
+}
+
+// Makes a symbolic link at `path`, and the folders above it.
+fn link(path: Str, to: Str) {
+  main_host().run_function(() => {
+    io.make_folders(system.any_path("./{path}".cut_last('/').0))
+    file_details.make_symlink(system.any_path("/here/{to}"), system.any_path(path))
   })
 }
 
@@ -63,5 +75,52 @@ test "no slip in a finished name leaves its shipment open without a word" with s
   with_history("finished {kind} '{slip}' shipped", files, () => {
     message = run_command("m t").stderr
     expect message.contains("\"{slip}\"") and not message.contains("\"shipped\"")
+  })
+}
+
+const shipped = "finished folder shipped"
+
+fn in_doubt(path: Str, signs: Str) -> Text {
+  "unclear   {path}: old.txt, but its market is in doubt: {signs}"
+}
+
+test "a name that rules a market out doesn't get its edition" with scenarios {
+  paths: List<Str> = [
+    "t/Acme/label_US.txt",
+    "t/Acme/label_non-US.txt",
+    "t/US/not signed/a.txt",
+    "t/non-US/a.txt",
+    "t/미국 제외/a.txt",
+    "t/일본외/a.txt",
+    "t/해외_미국/a.txt",
+  ]
+  with_history(shipped, paths.map(path => (path, old_sheet)), () => {
+    expect run_command("m t") == CommandResult {
+      ..printed(1, [
+        "outdated  t/Acme/label_US.txt: old.txt -> us.txt (USA)",
+        in_doubt("t/Acme/label_non-US.txt", `"label_non-US.txt" may exclude USA`),
+        "outdated  t/US/not signed/a.txt: old.txt -> us.txt (USA)",
+        in_doubt("t/non-US/a.txt", `"non-US" may exclude USA`),
+        in_doubt("t/미국 제외/a.txt", `"미국 제외" may exclude USA`),
+        in_doubt("t/일본외/a.txt", `"일본외" may exclude Japan`),
+        "outdated  t/해외_미국/a.txt: old.txt -> us.txt (USA)",
+        "3 outdated, 4 unclear",
+      ]),
+      stderr: "supersede: warning: finished folder \"shipped\" matched nothing\n",
+    }
+  })
+}
+
+test "a name that rules a market out doesn't see its edition through a link" with scenarios {
+  (path, markets) = each(
+    ("non-US/sheet", "USA"),
+    ("US/not for US", "USA"),
+    ("US/except JP/sheet", "Japan"),
+    ("미국 일본 제외/sheet", "USA or Japan"),
+  )
+  with_history(shipped, [("t/US/a.txt", old_sheet)], () => {
+    link("t/{path}", to: "t/US/a.txt")
+    signs = "\"US\" says USA, \"{path}\" may exclude {markets}"
+    expect run_command("--apply m t") == printed(1, [in_doubt("t/US/a.txt", signs), "1 unclear"])
   })
 }

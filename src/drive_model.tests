@@ -13,6 +13,7 @@ import ./scene { marker_in_cp949, text_of, warnings }
 data Name {
   text: Text,
   countries: List<Country> = [],
+  is_negated: Bool = false,
   is_legible: Bool = true,
   is_shipment: Bool = false,  // on a folder, or a link
   is_marker: Bool = false,
@@ -76,6 +77,10 @@ fn Drive.named_in(self, name: Name) -> List<Country> {
   name.countries.filter(country => @story.countries.has(country))
 }
 
+fn Drive.is_excluding(self, name: Name) -> Bool {
+  name.is_negated and not @named_in(name).is_empty()
+}
+
 fn Drive.country_of(self, node: Node) -> Country? {
   copies = @nodes.filter(other => other.is_beside(node) and other.edition() is not none)
   folders = node.line[..node.line.size - 1].map(above => @nodes[above])
@@ -84,6 +89,8 @@ fn Drive.country_of(self, node: Node) -> Country? {
   heeded = copies.filter(other => {
     other.path == node.path or @named_in(other.name).is_empty() or @named_in(node.name).is_empty()
   })
+
+  if (folders + heeded).any(other => @is_excluding(other.name)) { return none }
 
   named = (folders + heeded).flat_map(other => @named_in(other.name))
   editions = heeded.filter_map(other => other.edition())
@@ -115,7 +122,7 @@ fn Drive.names_that_lead_to(self, node: Node) -> List<Name> {
 // Whether some buyer who sees this node through a link may be in another country.
 fn Drive.is_seen_abroad(self, node: Node, country: Country) -> Bool {
   @names_that_lead_to(node).any(name => {
-    not name.is_legible or @named_in(name).any(other => other != country)
+    not name.is_legible or @is_excluding(name) or @named_in(name).any(other => other != country)
   })
 }
 
@@ -167,6 +174,12 @@ fn draw_name(edit rng: Rng, at: Int, is_folder: Bool) -> Name {
     }
     10 if not is_folder => Name { text: "DONE", is_marker: true }
     11 if not is_folder => Name { text: marker_in_cp949(), is_legible: false, is_marker: true }
+    12 => Name {
+      text: ["non-{one.title} {at}", "{at} {one.alias} 제외", "{one.alias} 외 {at}"][at % 3],
+      countries: [one],
+      is_negated: true,
+    }
+    13 => Name { text: "not signed {at}", is_negated: true }
     else => Name { text: "Jerusalem {at}" }
   }
 }

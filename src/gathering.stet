@@ -5,14 +5,19 @@ import ./names
 import ./shipments { Linkage }
 import ./signs { Sign }
 
+// A symbolic link that isn't in a shipment.
+// - `path`: where it is, below the top of the tree.
+// - `location`: the names from the top of the tree down to its own.
+pub data OpenLink { path: Text, location: List<Text> }
+
 // A file whose bytes are exactly those of an edition.
 // - `linkage`: whether a finished shipment links to it.
-// - `open_links`: the paths of the other links through which it can be reached.
+// - `open_links`: the other links through which it can be reached.
 pub data ExactCopy {
   name: Text,
   edition: EditionId,
   linkage: Linkage = :unlinked,
-  open_links: List<Text> = [],
+  open_links: List<OpenLink> = [],
 }
 
 // What's known of a folder.
@@ -32,6 +37,13 @@ pub fn markets_in(catalog: Catalog, name: Str) -> List<Market>? {
   }
 
   found
+}
+
+// Whether a name may be ruling out a market that it mentions.
+pub fn is_excluding(catalog: Catalog, name: Str) -> Bool {
+  markets_in(catalog, name) is some(named)
+    and not named.is_empty()
+    and names.has_excluding_word(name)
 }
 
 spec fn is_named(catalog: Catalog, name: Str) -> Bool {
@@ -147,7 +159,7 @@ pub fn gather_signs(catalog: Catalog, facts: FolderFacts) -> List<List<Sign>> {
 
 // The path of each link to the copy can be read, and mentions no other market.
 pub spec fn links_allow(catalog: Catalog, found: ExactCopy, market: Market) -> Bool {
-  every link in found.open_links { name_allows(catalog, link, market) }
+  every link in found.open_links { name_allows(catalog, link.path, market) }
 }
 
 // Returns a sign that a buyer in some other market sees this copy through a link. A link can only
@@ -156,9 +168,9 @@ pub fn objection(catalog: Catalog, found: ExactCopy, market: Market) -> Sign? {
   claim (result is none) == links_allow(catalog, found, market)
 
   for link in found.open_links {
-    named = markets_in(catalog, link) else return Sign { source: link, allows: [] }
+    named = markets_in(catalog, link.path) else return Sign { source: link.path, allows: [] }
     if named.first_where(other => other != market) is some(other) {
-      return Sign { source: link, allows: [other] }
+      return Sign { source: link.path, allows: [other] }
     }
   }
 

@@ -85,6 +85,15 @@ fn Phrase.begins(self, name_words: [Text]) -> Bool {
 // Returns a name's folded words. One also ends where the script changes, as in "2026미국PO".
 pub fn words(name: Str) -> List<Text> { split_words(name, keeps_stars: false) }
 
+// Whether a name has a word that may turn the rest of it around, as in "non-US" or "미국 제외".
+pub fn has_excluding_word(name: Str) -> Bool {
+  words(name).any(word => {
+    word is "non" | "not" | "except" | "excluding" | "비"
+      or word.contains("제외")
+      or (word.ends_with("외") and not word.ends_with("해외"))
+  })
+}
+
 type CharKind = digit | latin | other_letter
 
 fn kind_of(char: Char) -> CharKind? {

@@ -30,6 +30,25 @@ test "a pattern has to match the whole name" {
   expect not Pattern("shipped").matches(fold("unshipped"))
 }
 
+test has_excluding_word {
+  "NON-US"                   => true
+  "US (not final)"           => true
+  "all except US"            => true
+  "ｅｘｃｌｕｄｉｎｇ_US"    => true
+  "비US"                     => true
+  "미국제외분"               => true
+  "해외제외"                 => true
+  "미국 외"                  => true
+  unicode.nfd("일본외 2026") => true
+  "US notes, Canon"          => false
+  "US exceptions"            => false
+  "미국 비건"                => false
+  "미국 외주"                => false
+  "해외_미국"                => false
+  "미국해외"                 => false
+  ""                         => false
+}
+
 fn may_match(pattern: Str, hex: Str) -> Bool {
   bytes = codec.from_hex(hex) else panic("it's hex")
   Pattern(pattern).may_match(system.decode_file_name(bytes))

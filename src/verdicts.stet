@@ -29,6 +29,10 @@ spec fn suits(catalog: Catalog, edition: Edition, name: Str) -> Bool {
     and every market in named { history.is_current(edition, market) }
 }
 
+spec fn excludes_nothing(catalog: Catalog, location: [Text]) -> Bool {
+  every name in location { not gathering.is_excluding(catalog, name) }
+}
+
 // Returns a verdict for each of `facts.copies`.
 pub fn judge_folder(catalog: Catalog, facts: FolderFacts) -> List<Verdict> {
   require every found in facts.copies { found.edition < catalog.history.editions.size }
@@ -60,7 +64,16 @@ pub fn judge_folder(catalog: Catalog, facts: FolderFacts) -> List<Verdict> {
     if result[at] is :replace(chosen) {
       suits(catalog, editions[chosen.successor], found.name)
         and (every name in facts.location { suits(catalog, editions[chosen.successor], name) })
-        and every link in found.open_links { suits(catalog, editions[chosen.successor], link) }
+        and every link in found.open_links { suits(catalog, editions[chosen.successor], link.path) }
+    }
+  }
+
+  // A file is never replaced if a name on any path to it may rule a market out.
+  claim every at, found in facts.copies {
+    if result[at] is :replace(_) {
+      excludes_nothing(catalog, facts.location)
+        and not gathering.is_excluding(catalog, found.name)
+        and every link in found.open_links { excludes_nothing(catalog, link.location) }
     }
   }
 

@@ -1,6 +1,6 @@
 // Does the work in one folder that isn't in a finished shipment.
 import io
-import ./gathering { ExactCopy, FolderFacts }
+import ./gathering { ExactCopy, FolderFacts, OpenLink }
 import ./masters { Masters }
 import ./report { Event, Outcome }
 import ./shipments { Survey, Tree }
@@ -128,7 +128,8 @@ fn Job.examine_file(
       name,
       edition,
       linkage: @survey.linkage(place),
-      open_links: @survey.open_links_to(place),
+      open_links: @survey.open_links_to(place)
+        .map(link => { OpenLink { path: link, location: @tree.location(link) } }),
     })
   } else if @masters.nearest(file) is some(nearest) {
     events.push(Event { path: folder.name_of(name), outcome: :edited(nearest) })

@@ -20,9 +20,6 @@
 - **Should a shipment that's finished during a run protect what it links to?** It keeps its own files,
   but its symbolic links only count from the next run, which falls short of rule 2. The alternative
   is to search the whole tree again before each replacement.
-- **Is every mention of a market a sign of it?** It is, so `non-EU` and `미국 제외` get the very edition
-  that they rule out. `About us.txt` says US, and `scan_3de4.pdf` says DE, if those are markets'
-  names. The history could list the phrases that don't count.
 - **Should a link from a buyer whose path names no market keep a copy as it is?** It doesn't, even if
   that buyer's other files give a market, so they see whichever edition the copy gets. The
   alternative is to leave every copy that any link leads to.
@@ -39,6 +36,8 @@
 4. A buyer gets the latest edition of the same document for their own market, never another's.
 5. Whatever fails, a copy is the whole old edition or the whole new one, under its own name.
 6. The masters never change, and nothing does unless I ask for it with `--apply`.
+7. A copy is never replaced if an excluding name is in its path, or in the path of a link to it, from
+   the top of the search down.
 
 ## Other rules
 - A history is refused if two editions have the same bytes, one is empty, or one has two successors
@@ -57,6 +56,9 @@
   point to one, since the history may not list every buyer's.
 - A market is unclear below a folder whose name isn't UTF-8, in a folder with an exact copy whose
   name isn't, and beside an unreadable file that has an edition's size.
+- An excluding name counts as one that mentions two markets, so beside `label_non-US`, `label_US` is
+  replaced and `sheet` is unclear. If it's on a link's path, the report quotes that whole path. Its
+  word has to stand apart, so `nonUS` and `비미국` mention no market and exclude none.
 - A name that isn't UTF-8 might be a `finished` one if its ASCII agrees, and it has as many other
   characters in the same places, at one or two bytes each. So in CP949, `메모.txt` might be `완료.txt`.
   Its folder is then spared as a shipment is, and reported as unclear. A name whose bytes happen to

@@ -39,11 +39,14 @@ pub fn markets_in(catalog: Catalog, name: Str) -> List<Market>? {
   found
 }
 
-// Whether a name may be ruling out a market that it mentions.
-pub fn is_excluding(catalog: Catalog, name: Str) -> Bool {
-  markets_in(catalog, name) is some(named)
-    and not named.is_empty()
-    and names.has_excluding_word(name)
+// Returns the markets that a name mentions, if it may be ruling them out.
+fn excluded_by(catalog: Catalog, name: Str) -> List<Market>? {
+  named = try markets_in(catalog, name)
+  if not named.is_empty() and names.has_excluding_word(name) { named } else { none }
+}
+
+pub spec fn is_excluding(catalog: Catalog, name: Str) -> Bool {
+  is_named(catalog, name) and names.has_excluding_word(name)
 }
 
 spec fn is_named(catalog: Catalog, name: Str) -> Bool {
@@ -51,8 +54,12 @@ spec fn is_named(catalog: Catalog, name: Str) -> Bool {
 }
 
 // The name can be read, and mentions no other market.
-spec fn name_allows(catalog: Catalog, name: Str, market: Market) -> Bool {
+spec fn mentions_only(catalog: Catalog, name: Str, market: Market) -> Bool {
   markets_in(catalog, name) is some(named) and every other in named { other == market }
+}
+
+spec fn name_allows(catalog: Catalog, name: Str, market: Market) -> Bool {
+  mentions_only(catalog, name, market) and not is_excluding(catalog, name)
 }
 
 // Neither a copy's name nor its edition speaks against this market.
@@ -157,9 +164,12 @@ pub fn gather_signs(catalog: Catalog, facts: FolderFacts) -> List<List<Sign>> {
   own_signs.map(own => joined(for_all, if own.is_empty() { for_unnamed } else { own }))
 }
 
-// The path of each link to the copy can be read, and mentions no other market.
+// The path of each link to the copy can be read, mentions no other market and excludes none.
 pub spec fn links_allow(catalog: Catalog, found: ExactCopy, market: Market) -> Bool {
-  every link in found.open_links { name_allows(catalog, link.path, market) }
+  every link in found.open_links {
+    mentions_only(catalog, link.path, market)
+      and every name in link.location { not is_excluding(catalog, name) }
+  }
 }
 
 // Returns a sign that a buyer in some other market sees this copy through a link. A link can only
@@ -168,7 +178,13 @@ pub fn objection(catalog: Catalog, found: ExactCopy, market: Market) -> Sign? {
   claim (result is none) == links_allow(catalog, found, market)
 
   for link in found.open_links {
-    named = markets_in(catalog, link.path) else return Sign { source: link.path, allows: [] }
+    named = markets_in(catalog, link.path) else return signs.doubting(link.path, :unreadable)
+    for name in link.location {
+      if excluded_by(catalog, name) is some(markets) {
+        return signs.doubting(link.path, :may_exclude(markets))
+      }
+    }
+
     if named.first_where(other => other != market) is some(other) {
       return Sign { source: link.path, allows: [other] }
     }
@@ -185,11 +201,12 @@ fn signs_of_folder(catalog: Catalog, facts: FolderFacts) -> List<Sign> {
   claim signs.any_points(result) == folder_points(catalog, facts)
 
   var found = List<Sign>()
-  for name in facts.location {
-    add_signs(edit found, signs_in_name(name, markets_in(catalog, name)))
+  for name in facts.location { add_signs(edit found, signs_in_name(catalog, name)) }
+
+  if facts.unreadable.first() is some(name) {
+    add_signs(edit found, [signs.doubting(name, :unreadable)])
   }
 
-  if facts.unreadable.first() is some(name) { add_signs(edit found, signs_in_name(name, none)) }
   found
 }
 
@@ -201,28 +218,29 @@ fn signs_of_copy(catalog: Catalog, found: ExactCopy) -> (List<Sign>, Bool) {
     signs.all_allow(result.0, market) == copy_allows(catalog, found, market)
   }
 
-  named = markets_in(catalog, found.name)
   edition = catalog.history.editions[found.edition]
-  var own = signs_in_name(found.name, named)
+  var own = signs_in_name(catalog, found.name)
   own.push(Sign {
     source: found.name,
     allows: edition.markets,
     is_positive: not edition.is_general,
   })
 
-  (own, named is some(markets) and not markets.is_empty())
+  (own, markets_in(catalog, found.name) is some(markets) and not markets.is_empty())
 }
 
-// What can't be read might have said anything, so it leaves no market certain.
-fn signs_in_name(name: Str, named: List<Market>?) -> List<Sign> {
-  claim signs.any_points(result)
-    == (named is none or named is some(markets) and not markets.is_empty())
+fn signs_in_name(catalog: Catalog, name: Str) -> List<Sign> {
+  claim signs.any_points(result) == (markets_in(catalog, name) is none or is_named(catalog, name))
   claim every market: Market {
-    signs.all_allow(result, market)
-      == (named is some(markets) and every other in markets { other == market })
+    signs.all_allow(result, market) == name_allows(catalog, name, market)
   }
 
-  markets = named else return [Sign { source: name, allows: [] }]
+  // What can't be read might have said anything.
+  markets = markets_in(catalog, name) else return [signs.doubting(name, :unreadable)]
+  if not markets.is_empty() and names.has_excluding_word(name) {
+    return [signs.doubting(name, :may_exclude(markets))]
+  }
+
   markets.map(market => Sign { source: name, allows: [market] })
 }
 
@@ -247,10 +265,6 @@ fn add_signs(edit known: List<Sign>, more: [Sign]) {
   }
 
   for sign in more {
-    if not known.any(
-      other => other.allows == sign.allows and other.is_positive == sign.is_positive
-    ) {
-      known.push(sign)
-    }
+    if not known.any(other => other.says_the_same(sign)) { known.push(sign) }
   }
 }

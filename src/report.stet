@@ -2,7 +2,7 @@
 import io
 import printf
 import ./catalog { Catalog, FinishedNames }
-import ./history { EditionId }
+import ./history { EditionId, Market }
 import ./likeness { Nearest }
 import ./signs { Finding, Sign }
 import ./verdicts { Replacement }
@@ -123,7 +123,15 @@ fn describe_doubt(catalog: Catalog, finding: Finding, evidence: [Sign]) -> Text 
 }
 
 fn describe_sign(catalog: Catalog, sign: Sign) -> Text {
-  if sign.allows.is_empty() { return "\"{sign.source}\" can't be read" }
-  titles = sign.allows.map(market => catalog.markets[market].title)
-  "\"{sign.source}\" says {titles.join(" or ")}"
+  meaning: Text = match sign.doubt {
+    none => "says {either(catalog, sign.allows)}"
+    some(:unreadable) => "can't be read"
+    some(:may_exclude(markets)) => "may exclude {either(catalog, markets)}"
+  }
+
+  "\"{sign.source}\" {meaning}"
+}
+
+fn either(catalog: Catalog, markets: [Market]) -> Text {
+  markets.map(market => catalog.markets[market].title).join(" or ")
 }

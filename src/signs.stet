@@ -6,7 +6,17 @@ import ./history { Market }
 // - `allows`: the markets that it leaves possible.
 // - `is_positive`: it points to those markets, and doesn't only rule out the others. The history
 //   may not list every buyer's market, so ruling out isn't enough to settle one.
-pub data Sign { source: Text, allows: List<Market>, is_positive: Bool = true }
+// - `doubt`: why it allows no market, if that's so.
+pub data Sign { source: Text, allows: List<Market>, is_positive: Bool = true, doubt: Doubt? = none }
+
+pub type Doubt = unreadable | may_exclude(List<Market>)
+
+// Returns a sign that leaves no market certain.
+pub fn doubting(source: Str, take doubt: Doubt) -> Sign { Sign { source, allows: [], doubt } }
+
+pub fn Sign.says_the_same(self, other: Sign) -> Bool {
+  @allows == other.allows and @is_positive == other.is_positive and @doubt == other.doubt
+}
 
 pub type Finding = clear(Market) | no_sign | several | conflict
 

@@ -69,6 +69,14 @@ test "copies that are named for different markets can share a folder" {
   expect outcome("Acme", "a_JP=label-us") == "conflict"
 }
 
+test "a name that may exclude a market counts as one that mentions two" {
+  name = each("non-US", "US_JP")
+  expect outcome("USA/{name}", "a=sheet") == "conflict"
+  expect outcome("USA", "{name}=sheet") == "conflict"
+  expect outcome("USA", "a=sheet {name}=sheet") == "conflict"
+  expect outcome("USA", "a_US=sheet {name}=sheet") == "sheet-us"
+}
+
 test "the market is unclear if a neighbor or a folder's name can't be read" {
   expect outcome("USA", "a=sheet", unreadable: ["b"]) == "conflict"
   japan_in_cp949 = system.decode_file_name([0xc0, 0xcf, 0xba, 0xbb])

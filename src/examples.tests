@@ -124,3 +124,27 @@ test "a name that rules a market out doesn't see its edition through a link" wit
     expect run_command("--apply m t") == printed(1, [in_doubt("t/US/a.txt", signs), "1 unclear"])
   })
 }
+
+const no_market_sign = `"US" says USA, "Sakura/sheet" links to it and names no market`
+
+test "a copy stays if a buyer whose path names no market links to it" with scenarios {
+  with_history(shipped, [("t/US/a.txt", old_sheet), ("t/Sakura/label.txt", jp_sheet)], () => {
+    link("t/Sakura/sheet", to: "t/US/a.txt")
+    expect run_command("--apply m t")
+      == printed(1, [in_doubt("t/US/a.txt", no_market_sign), "1 unclear, 1 current"])
+  })
+}
+
+test "a link that names the copy's market, or is beside it, stops nothing" with scenarios {
+  (tree, path, copy_path) = each(
+    ("t", "t/미국/Nova/sheet", "t/US/a.txt"),
+    ("t", "t/Acme/latest", "t/Acme/a_US.txt"),
+    ("t", "t/latest", "t/a_US.txt"),
+    ("t/US", "t/US/Nova/sheet", "t/US/a.txt"),
+  )
+  with_history(shipped, [(copy_path, old_sheet)], replaced: [copy_path], () => {
+    link(path, to: copy_path)
+    expect run_command("--apply m {tree}")
+      == printed(0, ["replaced  {copy_path}: old.txt -> us.txt (USA)", "1 replaced"])
+  })
+}

@@ -104,14 +104,14 @@ fn Drive.country_of(self, node: Node) -> Country? {
   if possible.size == 1 { possible[0] } else { none }
 }
 
-// Returns the names on the path of each link in the tree by which someone can come to this node.
-fn Drive.names_that_lead_to(self, node: Node) -> List<Name> {
-  var passed = Set.of(node.line), found = List<Name>()
+// Returns each link in the tree by which someone can come to this node.
+fn Drive.links_that_lead_to(self, node: Node) -> List<Node> {
+  var passed = Set.of(node.line), found = List<Node>()
   for _ in @nodes {
     for at, link in @nodes {
       if link.line[0] == 0 and not @is_shortcut(at) and passed.has(@end_of(at)) and passed.add(at) {
         passed.extend(link.line)
-        found.append(link.line.map(above => @nodes[above].name))
+        found.push(link)
       }
     }
   }
@@ -121,8 +121,12 @@ fn Drive.names_that_lead_to(self, node: Node) -> List<Name> {
 
 // Whether some buyer who sees this node through a link may be in another country.
 fn Drive.is_seen_abroad(self, node: Node, country: Country) -> Bool {
-  @names_that_lead_to(node).any(name => {
-    not name.is_legible or @is_excluding(name) or @named_in(name).any(other => other != country)
+  @links_that_lead_to(node).any(link => {
+    names = link.line.map(above => @nodes[above].name)
+    named = names.flat_map(name => @named_in(name))
+    names.any(name => not name.is_legible or @is_excluding(name))
+      or named.any(other => other != country)
+      or (named.is_empty() and not link.is_beside(node))
   })
 }
 
@@ -224,6 +228,15 @@ fn Drive.draw_outside(edit self, edit rng: Rng, folder_count: Int) {
   }
 }
 
+// Adds links to some of the copies that would be replaced, since few others happen to lead to one.
+fn Drive.draw_links_to_copies(edit self, edit rng: Rng, folder_count: Int) {
+  for to in 0..@nodes.size {
+    if @successor_of(@nodes[to]) is none or rng.chance(0.5) { continue }
+
+    _ = @add_plain(rng.below(folder_count), :symbolic_link(to))
+  }
+}
+
 fn draw_drive(seed: Int) -> Drive {
   var rng = random.new(seed)
   story = history_model.draw_story(edit rng)
@@ -241,6 +254,7 @@ fn draw_drive(seed: Int) -> Drive {
 
   if rng.chance(0.05) { drive.closed = rng.between(1, folder_count - 1) }
   drive.draw_outside(edit rng, folder_count)
+  drive.draw_links_to_copies(edit rng, folder_count)
   drive
 }
 
@@ -354,6 +368,8 @@ test "the drives that are drawn often have each case that matters" {
           "held"
         } else if drive.is_seen_abroad(node, country) {
           "seen abroad"
+        } else if not drive.links_that_lead_to(node).is_empty() {
+          "seen at home"
         } else if node.kind is :hard_link(_, _) {
           "hard link replaced"
         } else {
@@ -363,5 +379,5 @@ test "the drives that are drawn often have each case that matters" {
     }
   }
 
-  expect counts.size == 7 and counts.all((_, count) => count >= 10)
+  expect counts.size == 8 and counts.all((_, count) => count >= 10)
 }

@@ -8,7 +8,8 @@ import ./signs { Sign }
 // A symbolic link that isn't in a shipment.
 // - `path`: where it is, below the top of the tree.
 // - `location`: the names from the top of the tree down to its own.
-pub data OpenLink { path: Text, location: List<Text> }
+// - `is_beside`: it's in the same folder as the copy that it leads to.
+pub data OpenLink { path: Text, location: List<Text>, is_beside: Bool }
 
 // A file whose bytes are exactly those of an edition.
 // - `linkage`: whether a finished shipment links to it.

@@ -69,6 +69,10 @@ fn split(path: Str) -> List<Text> {
   path.split('/').filter(name => not name.is_empty()).map(name => Text(name))
 }
 
+pub fn parent(path: Str) -> Str {
+  if path.has('/') { path.cut_last('/').0 } else { "" }
+}
+
 fn last_name(path: Str) -> Str { path.cut_last('/').1 else path }
 
 // Returns the top's own name, or both if it's a link, and then those on the way down to `folder`.

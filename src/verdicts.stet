@@ -29,6 +29,12 @@ spec fn suits(catalog: Catalog, edition: Edition, name: Str) -> Bool {
     and every market in named { history.is_current(edition, market) }
 }
 
+// The name mentions a market in which the edition is current.
+spec fn asks_for(catalog: Catalog, edition: Edition, name: Str) -> Bool {
+  gathering.markets_in(catalog, name) is some(named)
+    and any market in named { history.is_current(edition, market) }
+}
+
 spec fn excludes_nothing(catalog: Catalog, location: [Text]) -> Bool {
   every name in location { not gathering.is_excluding(catalog, name) }
 }
@@ -74,6 +80,16 @@ pub fn judge_folder(catalog: Catalog, facts: FolderFacts) -> List<Verdict> {
       excludes_nothing(catalog, facts.location)
         and not gathering.is_excluding(catalog, found.name)
         and every link in found.open_links { excludes_nothing(catalog, link.location) }
+    }
+  }
+
+  // Whoever sees the new edition from another folder is known to be in a market that it's for.
+  claim every at, found in facts.copies {
+    if result[at] is :replace(chosen) {
+      every link in found.open_links {
+        link.is_beside
+          or any name in link.location { asks_for(catalog, editions[chosen.successor], name) }
+      }
     }
   }
 

@@ -128,8 +128,13 @@ fn Job.examine_file(
       name,
       edition,
       linkage: @survey.linkage(place),
-      open_links: @survey.open_links_to(place)
-        .map(link => { OpenLink { path: link, location: @tree.location(link) } }),
+      open_links: @survey.open_links_to(place).map(link => {
+        OpenLink {
+          path: link,
+          location: @tree.location(link),
+          is_beside: shipments.parent(link) == path,
+        }
+      }),
     })
   } else if @masters.nearest(file) is some(nearest) {
     events.push(Event { path: folder.name_of(name), outcome: :edited(nearest) })

@@ -20,9 +20,6 @@
 - **Should a shipment that's finished during a run protect what it links to?** It keeps its own files,
   but its symbolic links only count from the next run, which falls short of rule 2. The alternative
   is to search the whole tree again before each replacement.
-- **Should a link from a buyer whose path names no market keep a copy as it is?** It doesn't, even if
-  that buyer's other files give a market, so they see whichever edition the copy gets. The
-  alternative is to leave every copy that any link leads to.
 - **Should backups and version control be passed over?** Only MASTERS is. An old edition in
   `미국/.svn`, or one that's named for a market in a backup of MASTERS, is replaced like any copy. A
   `finished folder .svn` line spares it.
@@ -48,9 +45,9 @@
   names that were given and the real ones count.
 - Symbolic links are never followed to a copy, or replaced. A link to a folder above itself, or to
   all of TREE, is only a shortcut, and protects nothing.
-- A link outside the shipments can rule a copy's market out, but can't point to one. It's ignored if
-  it's broken, too deep or closed to this user. The folders outside TREE that it leads to aren't
-  searched.
+- A link outside the shipments can rule a copy's market out, but can't point to one. It leads to a
+  copy if it leads to a folder above it, or to another such link. It's ignored if it's broken, too
+  deep or closed to this user. The folders outside TREE that it leads to aren't searched.
 - Files in finished shipments aren't read, so their edited copies aren't reported.
 - An edition that's for "the rest", with no `for` in its ancestry, can rule a market out but can't
   point to one, since the history may not list every buyer's.

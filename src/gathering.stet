@@ -40,6 +40,10 @@ pub fn markets_in(catalog: Catalog, name: Str) -> List<Market>? {
   found
 }
 
+fn mentions(catalog: Catalog, name: Str, market: Market) -> Bool {
+  markets_in(catalog, name) is some(named) and named.has(market)
+}
+
 // Returns the markets that a name mentions, if it may be ruling them out.
 fn excluded_by(catalog: Catalog, name: Str) -> List<Market>? {
   named = try markets_in(catalog, name)
@@ -165,16 +169,18 @@ pub fn gather_signs(catalog: Catalog, facts: FolderFacts) -> List<List<Sign>> {
   own_signs.map(own => joined(for_all, if own.is_empty() { for_unnamed } else { own }))
 }
 
-// The path of each link to the copy can be read, mentions no other market and excludes none.
+// The path of each link to the copy can be read, mentions no other market and excludes none. And it
+// names this one, unless the link is beside the copy.
 pub spec fn links_allow(catalog: Catalog, found: ExactCopy, market: Market) -> Bool {
   every link in found.open_links {
     mentions_only(catalog, link.path, market)
-      and every name in link.location { not is_excluding(catalog, name) }
+      and (every name in link.location { not is_excluding(catalog, name) })
+      and (link.is_beside or any name in link.location { mentions(catalog, name, market) })
   }
 }
 
-// Returns a sign that a buyer in some other market sees this copy through a link. A link can only
-// object to a market, since it says nothing of the buyer whose folder the copy is in.
+// Returns a sign that a buyer who sees this copy through a link may be in some other market. A link
+// can only object to a market, since it says nothing of the buyer whose folder the copy is in.
 pub fn objection(catalog: Catalog, found: ExactCopy, market: Market) -> Sign? {
   claim (result is none) == links_allow(catalog, found, market)
 
@@ -191,7 +197,11 @@ pub fn objection(catalog: Catalog, found: ExactCopy, market: Market) -> Sign? {
     }
   }
 
-  none
+  stranger = try found.open_links.first_where(link => {
+    not link.is_beside and not link.location.any(name => mentions(catalog, name, market))
+  })
+
+  signs.doubting(stranger.path, :links_from_no_market)
 }
 
 fn signs_of_folder(catalog: Catalog, facts: FolderFacts) -> List<Sign> {

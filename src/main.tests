@@ -289,12 +289,11 @@ test "a copy stays if another market's folder links to it" with scenarios {
   })
 }
 
-test "a link from the same market, from no market or to a closed folder stops nothing"
-    with scenarios {
+test "a link from the same market or to a closed folder stops nothing" with scenarios {
   with_files([("t/US/a", sheet), ("t/Nova/b", sheet), ("private/x", "")], () => {
     main_host().run_function(() => {
       file_details.make_symlink("US/a", "t/for 미국")
-      file_details.make_symlink("../US", "t/Nova/docs")
+      file_details.make_symlink("../US", "t/Nova/US docs")
       file_details.make_symlink("../Nova/b", "t/US/b")
       file_details.make_symlink("../private/x", "t/JP")
       file_details.chmod("private", 0)
@@ -304,6 +303,24 @@ test "a link from the same market, from no market or to a closed folder stops no
       "unclear   t/Nova/b: sheet, but nothing gives its market",
       "replaced  t/US/a: sheet -> sheet-us2 (USA)",
       "1 replaced, 1 unclear",
+    ])
+  })
+}
+
+test "a link that names no market keeps a copy, even by way of a folder or of other links"
+    with scenarios {
+  target = each("../US", "../US/latest", "../미국")
+  with_files([("t/US/a", sheet), ("t/Nova/invoice", ""), ("t/미국/invoice", "")], () => {
+    main_host().run_function(() => {
+      file_details.make_symlink("a", "t/US/latest")
+      file_details.make_symlink("../US/a", "t/미국/a")
+      file_details.make_symlink(system.any_path(target), "t/Nova/docs")
+    })
+
+    expect run_command("--apply m t") == printed(1, [
+      `unclear   t/US/a: sheet, but its market is in doubt: "US" says USA, `
+        + `"Nova/docs" links to it and names no market`,
+      "1 unclear",
     ])
   })
 }

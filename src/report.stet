@@ -127,6 +127,7 @@ fn describe_sign(catalog: Catalog, sign: Sign) -> Text {
     none => "says {either(catalog, sign.allows)}"
     some(:unreadable) => "can't be read"
     some(:may_exclude(markets)) => "may exclude {either(catalog, markets)}"
+    some(:links_from_no_market) => "links to it and names no market"
   }
 
   "\"{sign.source}\" {meaning}"

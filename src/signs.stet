@@ -9,7 +9,7 @@ import ./history { Market }
 // - `doubt`: why it allows no market, if that's so.
 pub data Sign { source: Text, allows: List<Market>, is_positive: Bool = true, doubt: Doubt? = none }
 
-pub type Doubt = unreadable | may_exclude(List<Market>)
+pub type Doubt = unreadable | may_exclude(List<Market>) | links_from_no_market
 
 // Returns a sign that leaves no market certain.
 pub fn doubting(source: Str, take doubt: Doubt) -> Sign { Sign { source, allows: [], doubt } }

@@ -101,7 +101,7 @@ fn judge(catalog: Catalog, found: ExactCopy, evidence: [Sign]) -> Verdict {
   require found.edition < catalog.history.editions.size
 
   // A copy is replaced just when its market is clear, its edition is outdated there, and it's
-  // known that no finished shipment links to it, and no other market's folder was found to.
+  // known that no finished shipment links to it, and no buyer who may be elsewhere was found to.
   claim (result is :replace(_))
     == (found.linkage is :unlinked and any market: Market {
       signs.settle(evidence, market)

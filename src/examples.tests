@@ -148,3 +148,22 @@ test "a link that names the copy's market, or is beside it, stops nothing" with 
       == printed(0, ["replaced  {copy_path}: old.txt -> us.txt (USA)", "1 replaced"])
   })
 }
+
+test "a current edition in another market's folder is misfiled" with scenarios {
+  files: [(Str, Str)] = [
+    ("t/JP/a.txt", us_sheet),
+    ("t/JP/shipped/a.txt", us_sheet),
+    ("t/Nova/a.txt", us_sheet),
+    ("t/Ume/label_US.txt", jp_sheet),
+    ("t/US_JP/a.txt", us_sheet),
+    ("t/non-US/a.txt", jp_sheet),
+  ]
+  with_history(shipped, files, () => {
+    expect run_command(each("--apply m t", "m t")) == printed(1, [
+      "finished  t/JP/shipped: left as it was shipped",
+      "misfiled  t/JP/a.txt: us.txt isn't for Japan",
+      "misfiled  t/Ume/label_US.txt: jp.txt isn't for USA",
+      "2 misfiled, 3 current, 1 finished",
+    ])
+  })
+}

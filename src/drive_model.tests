@@ -140,6 +140,18 @@ fn Drive.successor_of(self, node: Node) -> Int? {
   if latest == edition { none } else { latest }
 }
 
+// Whether a run should report that nothing replaces this copy, but it's not for its buyer.
+fn Drive.is_misfiled(self, node: Node) -> Bool {
+  edition = node.edition() else return false
+  if @is_shipped(node) or node.line.any(above => above == @closed) { return false }
+
+  names = node.line.map(above => @nodes[above].name)
+  [country] = Set.of(names.flat_map(name => @named_in(name))).keys() else return false
+  not names.any(name => @is_excluding(name))
+    and not @story.is_for(edition, country)
+    and @story.countries.all(other => @story.latest(edition, other) == edition)
+}
+
 fn Drive.finished_names_met(self) -> List<Str> {
   var met = List<Str>()
   for node in @nodes {
@@ -306,6 +318,10 @@ fn Drive.run(self, arguments: Str, word: Str) -> Int {
   // Nothing is listed below a top that's itself a shipment.
   meets_closed_folder = @closed is not none and not @is_shipped(@nodes[0])
   expect if meets_closed_folder { result.exit_code == 3 } else { result.exit_code is 0 | 1 }
+
+  misfiled_count = @nodes.count(node => @is_misfiled(node))
+  expect result.stdout.lines().count(line => line.starts_with("misfiled")) == misfiled_count
+  expect misfiled_count == 0 or result.exit_code != 0
   result.stdout.lines().count(line => line.starts_with(word))
 }
 
@@ -353,7 +369,7 @@ test "the drives that are drawn often have each case that matters" {
     for node in drive.nodes {
       edition = node.edition() else continue
       country = drive.country_of(node) else {
-        counts.increment("unclear")
+        counts.increment(if drive.is_misfiled(node) { "misfiled" } else { "unclear" })
         continue
       }
 
@@ -379,5 +395,5 @@ test "the drives that are drawn often have each case that matters" {
     }
   }
 
-  expect counts.size == 8 and counts.all((_, count) => count >= 10)
+  expect counts.size == 9 and counts.all((_, count) => count >= 10)
 }

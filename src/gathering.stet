@@ -111,6 +111,17 @@ pub spec fn facts_point(catalog: Catalog, facts: FolderFacts) -> Bool {
   folder_points(catalog, facts) or any other in facts.copies { copy_points(catalog, other) }
 }
 
+// The names that can be read, of a copy's folders and its own, mention just this market.
+pub spec fn is_filed_under(catalog: Catalog, folders: [Text], name: Str, market: Market) -> Bool {
+  (is_named(catalog, name) or any folder in folders { is_named(catalog, folder) })
+    and may_be_filed_under(catalog, name, market)
+    and every folder in folders { may_be_filed_under(catalog, folder, market) }
+}
+
+spec fn may_be_filed_under(catalog: Catalog, name: Str, market: Market) -> Bool {
+  markets_in(catalog, name) is none or name_allows(catalog, name, market)
+}
+
 // Returns the signs of each copy's market, in the order of `facts.copies`.
 //
 // Every copy is a sign for its neighbors, except that two whose own names give their markets don't

@@ -93,6 +93,16 @@ pub fn judge_folder(catalog: Catalog, facts: FolderFacts) -> List<Verdict> {
     }
   }
 
+  // A copy that passes as current is current in the market that it's filed under, if any.
+  claim every at, found in facts.copies {
+    every market: Market {
+      if result[at] is :current
+          and gathering.is_filed_under(catalog, facts.location, found.name, market) {
+        history.is_current(editions[found.edition], market)
+      }
+    }
+  }
+
   evidence = gathering.gather_signs(catalog, facts)
   List.filled_by(facts.copies.size, at => judge(catalog, facts.copies[at], evidence[at]))
 }

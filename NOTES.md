@@ -23,8 +23,6 @@
 - **Should backups and version control be passed over?** Only MASTERS is. An old edition in
   `미국/.svn`, or one that's named for a market in a backup of MASTERS, is replaced like any copy. A
   `finished folder .svn` line spares it.
-- **Should a current edition in the wrong market be reported?** It isn't, so the latest US sheet in a
-  Japanese buyer's folder counts as current.
 
 ## Rules that must always hold
 1. Only an exact copy of a known old edition is replaced. Nobody's edit is lost.
@@ -56,6 +54,7 @@
 - An excluding name counts as one that mentions two markets, so beside `label_non-US`, `label_US` is
   replaced and `sheet` is unclear. If it's on a link's path, the report quotes that whole path. Its
   word has to stand apart, so `nonUS` and `비미국` mention no market and exclude none.
+- A name that isn't UTF-8 doesn't keep a copy from being `misfiled` by the other names on its path.
 - A name that isn't UTF-8 might be a `finished` one if its ASCII agrees, and it has as many other
   characters in the same places, at one or two bytes each. So in CP949, `메모.txt` might be `완료.txt`.
   Its folder is then spared as a shipment is, and reported as unclear. A name whose bytes happen to

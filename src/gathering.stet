@@ -122,6 +122,34 @@ spec fn may_be_filed_under(catalog: Catalog, name: Str, market: Market) -> Bool 
   markets_in(catalog, name) is none or name_allows(catalog, name, market)
 }
 
+// Returns the one market that each copy's folders and name mention, if there's just one.
+pub fn filed_markets(catalog: Catalog, facts: FolderFacts) -> List<Market?> {
+  claim result.size == facts.copies.size
+  claim every at, found in facts.copies {
+    every market: Market {
+      (result[at] == market) == is_filed_under(catalog, facts.location, found.name, market)
+    }
+  }
+
+  above = legible_signs(catalog, facts.location)
+  facts.copies.map(found => signs.sole_market(joined(above, legible_signs(catalog, [found.name]))))
+}
+
+fn legible_signs(catalog: Catalog, path: [Text]) -> List<Sign> {
+  claim signs.any_points(result) == any name in path { is_named(catalog, name) }
+  claim every market: Market {
+    signs.all_allow(result, market)
+      == every name in path { may_be_filed_under(catalog, name, market) }
+  }
+
+  var found = List<Sign>()
+  for name in path {
+    if names.is_legible(name) { add_signs(edit found, signs_in_name(catalog, name)) }
+  }
+
+  found
+}
+
 // Returns the signs of each copy's market, in the order of `facts.copies`.
 //
 // Every copy is a sign for its neighbors, except that two whose own names give their markets don't

@@ -264,7 +264,8 @@ test "TREE's name is a sign of the market even if it's a link" with scenarios {
     main_host().run_function(() => file_details.make_symlink("disk", "일본"))
     expect run_command("--apply m 일본") == printed(1, [
       `unclear   일본/a: sheet, but its market is in doubt: "일본" says Japan, "b" says USA`,
-      "1 unclear, 1 current",
+      "misfiled  일본/b: label-us isn't for Japan",
+      "1 unclear, 1 misfiled",
     ])
   })
 }

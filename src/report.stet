@@ -13,6 +13,7 @@ pub type Outcome =
   | replaced(Replacement)
   | edited(Nearest)
   | unclear(EditionId, Finding, List<Sign>)
+  | misfiled(EditionId, Market)
   | linked(EditionId)
   | held(EditionId)
   | rescued
@@ -42,6 +43,7 @@ table Kind | exit_code: u8 {
   outdated | 1
   edited   | 1
   unclear  | 1
+  misfiled | 1
   linked   | 1
   held     | 1
   rescued  | 1
@@ -60,6 +62,7 @@ fn Outcome.kind(self) -> Kind {
     :rescued => :rescued
     :edited(_) => :edited
     :unclear(_, _, _) | :doubtful(_) => :unclear
+    :misfiled(_, _) => :misfiled
     :finished => :finished
     :failed(_) => :failed
   }
@@ -99,6 +102,8 @@ fn describe(catalog: Catalog, outcome: Outcome) -> Text? {
     :edited(nearest) => "{nearest.percent}% like {catalog.file_of(nearest.edition)}"
     :unclear(edition, finding, evidence) =>
       "{catalog.file_of(edition)}, but {describe_doubt(catalog, finding, evidence)}"
+    :misfiled(edition, market) =>
+      "{catalog.file_of(edition)} isn't for {catalog.markets[market].title}"
     :linked(edition) => "{catalog.file_of(edition)}, but a finished shipment links to it"
     :held(edition) =>
       "{catalog.file_of(edition)}, but a shipment may link to it from what couldn't be read"

@@ -45,3 +45,9 @@ pub fn find_market(signs: [Sign]) -> Finding {
   market = possible.first() else return :conflict
   if possible.all(other => other == market) { :clear(market) } else { :several }
 }
+
+pub fn sole_market(signs: [Sign]) -> Market? {
+  claim every market: Market { (result == market) == settle(signs, market) }
+
+  if find_market(signs) is :clear(market) { market } else { none }
+}

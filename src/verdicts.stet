@@ -12,7 +12,13 @@ pub type Replacement {
   pub readonly market: Market,
 }
 
-pub type Verdict = current | linked | held | replace(Replacement) | unclear(Finding, List<Sign>)
+pub type Verdict =
+  | current
+  | misfiled(Market)
+  | linked
+  | held
+  | replace(Replacement)
+  | unclear(Finding, List<Sign>)
 
 // Something points to this market, no sign speaks against it, and the same is true of no other.
 spec fn is_clear(catalog: Catalog, facts: FolderFacts, found: ExactCopy, market: Market) -> Bool {
@@ -103,11 +109,22 @@ pub fn judge_folder(catalog: Catalog, facts: FolderFacts) -> List<Verdict> {
     }
   }
 
+  // One that's called misfiled is filed under a market that its edition isn't for.
+  claim every at, found in facts.copies {
+    if result[at] is :misfiled(market) {
+      gathering.is_filed_under(catalog, facts.location, found.name, market)
+        and not editions[found.edition].markets.has(market)
+    }
+  }
+
+  if facts.copies.is_empty() { return [] }
+
   evidence = gathering.gather_signs(catalog, facts)
-  List.filled_by(facts.copies.size, at => judge(catalog, facts.copies[at], evidence[at]))
+  filed = gathering.filed_markets(catalog, facts)
+  List.filled_by(facts.copies.size, at => judge(catalog, facts.copies[at], evidence[at], filed[at]))
 }
 
-fn judge(catalog: Catalog, found: ExactCopy, evidence: [Sign]) -> Verdict {
+fn judge(catalog: Catalog, found: ExactCopy, evidence: [Sign], filed: Market?) -> Verdict {
   require found.edition < catalog.history.editions.size
 
   // A copy is replaced just when its market is clear, its edition is outdated there, and it's
@@ -139,7 +156,24 @@ fn judge(catalog: Catalog, found: ExactCopy, evidence: [Sign]) -> Verdict {
     }
   }
 
-  if catalog.history.editions[found.edition].successors.is_empty() { return :current }
+  // It's misfiled just when nothing replaces its edition, and that isn't for the `filed` market.
+  spec own = catalog.history.editions[found.edition]
+  claim every market: Market {
+    (result == :misfiled(market))
+      == (own.successors.is_empty() and filed == market and not own.markets.has(market))
+  }
+
+  claim if result is :current and not own.successors.is_empty() {
+    any market: Market {
+      signs.settle(evidence, market) and not own.successors.has(market)
+    }
+  }
+
+  edition = catalog.history.editions[found.edition]
+  if edition.successors.is_empty() {
+    if filed is some(wanted) and not edition.markets.has(wanted) { return :misfiled(wanted) }
+    return :current
+  }
 
   finding = signs.find_market(evidence)
   :clear(market) = finding else return :unclear(finding, copy evidence)

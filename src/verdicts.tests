@@ -28,6 +28,7 @@ fn outcome(location: Str, copies: Str, unreadable: [Text] = []) -> Text {
 
   match judge_folder(listed, facts)[0] {
     :current => "current"
+    :misfiled(market) => "misfiled in {listed.markets[market].title}"
     :linked => "linked"
     :held => "held"
     :replace(replacement) => listed.file_of(replacement.successor)
@@ -65,7 +66,7 @@ test "the market is unclear if anything disagrees" {
 test "copies that are named for different markets can share a folder" {
   expect outcome("Acme", "a_US=sheet b_JP=sheet-jp c=sheet") == "sheet-us"
   expect outcome("Acme", "c=sheet a_US=sheet b_JP=sheet") == "conflict"
-  expect outcome("Acme", "a_US=sheet-jp") == "current"
+  expect outcome("Acme", "a_US=sheet-jp") == "misfiled in USA"
   expect outcome("Acme", "a_JP=label-us") == "conflict"
 }
 
@@ -91,6 +92,12 @@ test "the market is unclear if the name of a copy or of its neighbor can't be re
   expect outcome("USA", "a_US=sheet {for_japan_in_cp949}=sheet-jp") == "conflict"
 }
 
-test "an edition that nothing replaces is current anywhere" {
-  expect outcome("Acme", "a=label-na") == "current"
+test "an edition that nothing replaces is current, unless it's filed under another market" {
+  expect outcome(each("Acme", "USA", "Canada", "Japan/US", "non-JP"), "a=label-na") == "current"
+  expect outcome("Acme", "a=label-na b_JP=sheet-jp") == "current"
+  expect outcome("Japan", "a_US=label-na") == "current"
+  expect outcome("Japan/Ume JP", "a_일본=label-na") == "misfiled in Japan"
+
+  illegible = system.decode_file_name([0xc0, 0xfc])
+  expect outcome("Japan/{illegible}", "{illegible}=label-na") == "misfiled in Japan"
 }

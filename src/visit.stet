@@ -102,6 +102,7 @@ fn Job.examine(self, path: Str, folder: io.Folder, edit events: List<Event>) {
   for at, found in facts.copies {
     outcome: Outcome = match judged[at] {
       :current => :current
+      :misfiled(market) => :misfiled(found.edition, market)
       :linked => :linked(found.edition)
       :held => :held(found.edition)
       :replace(replacement) => :outdated(replacement)

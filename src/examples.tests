@@ -167,3 +167,53 @@ test "a current edition in another market's folder is misfiled" with scenarios {
     ])
   })
 }
+
+const with_drive = "finished folder shipped\ndrive ../t"
+
+test "a run on one folder heeds a shipment's link from elsewhere on the drive" with scenarios {
+  with_history(with_drive, [("t/US/a.txt", old_sheet)], () => {
+    link("t/shipped/a.txt", to: each("t/US/a.txt", "t/US"))
+    expect run_command("--apply m t/US") == printed(1, [
+      "linked    t/US/a.txt: old.txt, but a finished shipment links to it",
+      "1 linked",
+    ])
+  })
+}
+
+test "a run on one folder heeds the market that's named above it" with scenarios {
+  files: [(Str, Str)] = [
+    ("t/일본/Sakura/label.txt", us_sheet),
+    ("t/일본/Sakura/sheet.txt", old_sheet),
+  ]
+  with_history(with_drive, files, () => {
+    expect run_command("--apply m t/일본/Sakura") == printed(1, [
+      "misfiled  t/일본/Sakura/label.txt: us.txt isn't for Japan",
+      in_doubt("t/일본/Sakura/sheet.txt", `"일본" says Japan, "label.txt" says USA`),
+      "1 unclear, 1 misfiled",
+    ])
+  })
+}
+
+test "a run on one folder heeds a buyer's link from elsewhere on the drive" with scenarios {
+  with_history(with_drive, [("t/US/a.txt", old_sheet)], () => {
+    link("t/Sakura/sheet", to: "t/US/a.txt")
+    expect run_command("--apply m {each("t", "t/US")}")
+      == printed(1, [in_doubt("t/US/a.txt", no_market_sign), "1 unclear"])
+  })
+}
+
+test "a run on one folder changes and reports nothing else on the drive" with scenarios {
+  paths: List<Str> = [
+    "t/미국/Acme/a.txt", "t/미국/Nova/a.txt", "t/미국/Nova/shipped/a.txt", "t/일본/b.txt",
+  ]
+  with_history(with_drive, paths.map(path => (path, old_sheet)), replaced: [paths[0]], () => {
+    expect run_command("--apply m t/미국/Acme")
+      == printed(0, ["replaced  t/미국/Acme/a.txt: old.txt -> us.txt (USA)", "1 replaced"])
+    expect run_command("m t") == printed(1, [
+      "finished  t/미국/Nova/shipped: left as it was shipped",
+      "outdated  t/미국/Nova/a.txt: old.txt -> us.txt (USA)",
+      "outdated  t/일본/b.txt: old.txt -> jp.txt (Japan)",
+      "2 outdated, 1 current, 1 finished",
+    ])
+  })
+}

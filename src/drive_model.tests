@@ -119,14 +119,16 @@ fn Drive.links_that_lead_to(self, node: Node) -> List<Node> {
   found
 }
 
+fn Drive.speaks_against(self, name: Name, country: Country) -> Bool {
+  not name.is_legible or @is_excluding(name) or @named_in(name).any(other => other != country)
+}
+
 // Whether some buyer who sees this node through a link may be in another country.
 fn Drive.is_seen_abroad(self, node: Node, country: Country) -> Bool {
   @links_that_lead_to(node).any(link => {
     names = link.line.map(above => @nodes[above].name)
-    named = names.flat_map(name => @named_in(name))
-    names.any(name => not name.is_legible or @is_excluding(name))
-      or named.any(other => other != country)
-      or (named.is_empty() and not link.is_beside(node))
+    names.any(name => @speaks_against(name, country))
+      or (names.all(name => @named_in(name).is_empty()) and not link.is_beside(node))
   })
 }
 
@@ -138,6 +140,16 @@ fn Drive.successor_of(self, node: Node) -> Int? {
 
   latest = @story.latest(edition, country)
   if latest == edition { none } else { latest }
+}
+
+// The same for a run with a drive line, whose TREE is the folder or the link at position `tree`.
+fn Drive.successor_from(self, tree: Int, node: Node) -> Int? {
+  successor = try @successor_of(node)
+  country = try @country_of(node)
+  is_spared = not node.line.has(@end_of(tree))
+    or @is_shipped(@nodes[tree])
+    or @nodes[tree].line.any(above => @speaks_against(@nodes[above].name, country))
+  if is_spared { none } else { successor }
 }
 
 // Whether a run should report that nothing replaces this copy, but it's not for its buyer.
@@ -353,6 +365,56 @@ test "runs on any drive report and change just what the model says" (seed: Int, 
   scenarios.run(main.main, autostart: false, () => {
     main_host().edit_disk(disk => disk.supports_swaps = can_swap)
     check_runs(draw_drive(seed))
+  })
+}
+
+// Runs the program with `tree` as TREE, and returns its lines about copies.
+fn Drive.verdicts(self, options: Str, tree: Str) -> List<Text> {
+  @set_closed_mode(0o100)
+  result = run_command("{options} m '{tree}'")
+  @set_closed_mode(0o755)
+  expect result.exit_code != 2 or result.stderr.ends_with("access is denied\n")
+
+  lines =
+    result.stdout.lines().filter(line => line.contains(": ") and not line.starts_with("failed"))
+  expect lines.all(line => line[10..].starts_with(tree))
+  lines.filter(line => line.contains(": e")).map(line => Text(line))
+}
+
+test "a run on part of a drive does just what a run on all of it would do there" (seed: Int)
+    with scenarios {
+  set_time_limit(120s)
+  drive = draw_drive(seed)
+  scenarios.run(main.main, autostart: false, () => {
+    drive.write()
+    write_file("m/history.txt", "{drive.story.text()}drive ../t")
+
+    // A command line here can only be UTF-8.
+    trees = List.filled_by(drive.nodes.size, at => at).filter(at => {
+      end = drive.nodes[drive.end_of(at)]
+      end.kind is :folder
+        and end.line[0] == 0
+        and drive.nodes[at].line.all(above => drive.nodes[above].name.is_legible)
+    })
+
+    whole = drive.verdicts("", "t")
+    for tree in trees {
+      node = drive.nodes[tree]
+      if node.kind is :folder {
+        expect drive.verdicts("", node.path)
+          == whole.filter(line => line[10..].starts_with("{node.path}/"))
+      }
+    }
+
+    var expected = snapshot()
+    for tree in reverse trees {
+      for node in drive.nodes {
+        expected[node.path] = edition_text(drive.successor_from(tree, node) else continue)
+      }
+
+      _ = drive.verdicts("--apply", drive.nodes[tree].path)
+      expect snapshot() == expected
+    }
   })
 }
 

@@ -12,11 +12,6 @@
   colleague's file, unless root runs this, or on a network disk. Such a copy is replaced, since
   otherwise few on a shared drive could be. That falls short of rule 1: an edit is lost if a program
   held the file open throughout, and writes to it afterward.
-- **Should a run on part of the drive look at the rest of it?** It doesn't, which falls short of rules
-  2 and 4. A copy is replaced even if a shipment outside TREE links to it, or has its marker in a
-  folder above TREE that this user may not list. And with `일본/Sakura` as TREE, a stray US label there
-  gets its neighbors the US edition, where a run from the top calls them unclear. The history could
-  name the drive's top, so that every run searched from there.
 - **Should a shipment that's finished during a run protect what it links to?** It keeps its own files,
   but its symbolic links only count from the next run, which falls short of rule 2. The alternative
   is to search the whole tree again before each replacement.
@@ -33,19 +28,26 @@
 6. The masters never change, and nothing does unless I ask for it with `--apply`.
 7. A copy is never replaced if an excluding name is in its path, or in the path of a link to it, from
    the top of the search down.
+8. With a `drive` line, a run on part of the drive never replaces a copy that a run on all of it
+   would leave, and changes nothing outside TREE.
 
 ## Other rules
 - A history is refused if two editions have the same bytes, one is empty, or one has two successors
   in the same market. To go back to an earlier edition, list it once, after the one it now replaces.
 - MASTERS may be inside TREE, and is then passed over. TREE may not be inside MASTERS.
-- Folders above TREE can make all of it a finished shipment, but say nothing of its market. One that
-  this user may not list is judged by its name alone. If TREE's path goes through a link, both the
-  names that were given and the real ones count.
+- Folders above the top of the search can make all of it a finished shipment, but say nothing of its
+  market. One that this user may not list is judged by its name alone. If the path of TREE or of the
+  drive goes through a link, both the names that were given and the real ones count.
+- With a `drive` line, the names on TREE's given path count from where it first comes to the drive.
+  What `failed` outside TREE is shown by its absolute path. If that's a folder above TREE, none of
+  TREE's copies is reported, just as in a run on the whole drive.
+- If all of TREE is in a finished shipment, nothing is searched. So a preview warns of every
+  `finished` name that doesn't match at TREE or above it.
 - Symbolic links are never followed to a copy, or replaced. A link to a folder above itself, or to
-  all of TREE, is only a shortcut, and protects nothing.
+  all that's searched, is only a shortcut, and protects nothing.
 - A link outside the shipments can rule a copy's market out, but can't point to one. It leads to a
   copy if it leads to a folder above it, or to another such link. It's ignored if it's broken, too
-  deep or closed to this user. The folders outside TREE that it leads to aren't searched.
+  deep or closed to this user. The folders that it leads to outside the search aren't listed.
 - Files in finished shipments aren't read, so their edited copies aren't reported.
 - An edition that's for "the rest", with no `for` in its ancestry, can rule a market out but can't
   point to one, since the history may not list every buyer's.

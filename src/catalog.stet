@@ -1,4 +1,5 @@
-// Reads history.txt, which lists the markets, what marks a finished shipment, and the editions.
+// Reads history.txt, which lists the markets, what marks a finished shipment, and the editions, and
+// may say where the drive begins.
 import shlex
 import ./history { Conflict, EditionId, History, Market }
 import ./names { Pattern, Phrase }
@@ -10,7 +11,13 @@ pub data MarketNames { title: Text, phrases: List<Phrase> }
 // something whose name is among `markers`.
 pub data FinishedNames { folders: List<Pattern> = [], markers: List<Pattern> = [] }
 
-pub data Catalog { markets: List<MarketNames>, finished: FinishedNames, history: History }
+// `drive` is the path of the drive's top, which is absolute or from the masters' folder.
+pub data Catalog {
+  markets: List<MarketNames>,
+  finished: FinishedNames,
+  drive: Text?,
+  history: History,
+}
 
 // `line_number` is none if the mistake is that a line is missing.
 pub data Mistake { line_number: Int?, message: Text }
@@ -22,6 +29,7 @@ fn bad_line(message: Str) -> BadLine { BadLine { message } }
 pub fn parse(text: Str) -> Catalog {
   var markets = List<MarketNames>(), finished = FinishedNames {}
   var edition_lines = List<(Int, List<Text>)>()
+  var drive: Text? = none
   for index, line in text.lines() {
     {
       words = shlex.split(line, skip_comments: true) else fail bad_line("a quote is left open")
@@ -30,9 +38,11 @@ pub fn parse(text: Str) -> Catalog {
         ["market", _, ..] => markets.push(parse_market(words[1..], markets))
         ["finished", "folder", _, ..] => finished.folders.append(parse_patterns(words[2..]))
         ["finished", "marker", _, ..] => finished.markers.append(parse_patterns(words[2..]))
+        ["drive", _] if drive is not none => fail bad_line("there can only be one \"drive\" line")
+        ["drive", path] => drive = path
         ["edition", _, ..] => edition_lines.push((index + 1, copy words[1..]))
         else => fail bad_line(
-          "expected market NAME, finished folder NAME, finished marker NAME or edition FILE"
+          "expected market NAME, finished folder NAME, finished marker NAME, drive PATH or edition FILE"
         )
       }
     } catch e {
@@ -46,7 +56,7 @@ pub fn parse(text: Str) -> Catalog {
   if finished.folders.is_empty() and finished.markers.is_empty() { fail missing_line("finished") }
   if edition_lines.is_empty() { fail missing_line("edition") }
 
-  var catalog = Catalog { history: History(markets.size), markets, finished }
+  var catalog = Catalog { history: History(markets.size), markets, finished, drive }
   for (line_number, words) in edition_lines {
     catalog.add_edition(words[0], words[1..]) catch e {
       fail Mistake { line_number, message: e.message }

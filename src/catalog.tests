@@ -34,13 +34,16 @@ test "each mistake is reported with its line" {
       "edition a replaces first\nedition b for USA replaces first",
       "6: first is already replaced by a in the same market",
     ),
-    (
-      "finished shipped",
-      "5: expected market NAME, finished folder NAME, finished marker NAME or edition FILE",
-    ),
+    ("drive ../t\ndrive ../t", "6: there can only be one \"drive\" line"),
+    ("finished shipped", unknown_line),
+    ("drive", unknown_line),
+    ("drive /srv/our drive", unknown_line),
   )
   expect mistake_in(head + lines) == expected
 }
+
+const unknown_line =
+  "5: expected market NAME, finished folder NAME, finished marker NAME, drive PATH or edition FILE"
 
 test "a history has to have a market, a rule for finished shipments and an edition" {
   keyword = each("market", "finished", "edition")

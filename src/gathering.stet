@@ -6,8 +6,8 @@ import ./shipments { Linkage }
 import ./signs { Sign }
 
 // A symbolic link that isn't in a shipment.
-// - `path`: where it is, below the top of the tree.
-// - `location`: the names from the top of the tree down to its own.
+// - `path`: where it is, below the top of the search.
+// - `location`: the names from the top of the search down to its own.
 // - `is_beside`: it's in the same folder as the copy that it leads to.
 pub data OpenLink { path: Text, location: List<Text>, is_beside: Bool }
 
@@ -22,9 +22,18 @@ pub data ExactCopy {
 }
 
 // What's known of a folder.
-// - `location`: the names of the folders from the top of the tree down to this one.
+// - `location`: the names of the folders from the top of the search down to this one.
+// - `given_names`: any other names on the path that was given as TREE. They can only object to a
+//   market, or a run on part of the drive could replace a copy that a run on all of it would leave.
 // - `unreadable`: the files that may be exact copies, but couldn't be read.
-pub data FolderFacts { location: List<Text>, copies: List<ExactCopy>, unreadable: List<Text> = [] }
+pub data FolderFacts {
+  location: List<Text>,
+  given_names: List<Text> = [],
+  copies: List<ExactCopy>,
+  unreadable: List<Text> = [],
+}
+
+pub fn FolderFacts.folders(self) -> List<Text> { @location + @given_names }
 
 // Returns the markets that a name mentions, or none if it can't be read. An old Windows program may
 // have written 일본 in another encoding.
@@ -81,9 +90,12 @@ spec fn copy_points(catalog: Catalog, found: ExactCopy) -> Bool {
     or catalog.history.editions.get(found.edition) is some(edition) and not edition.is_general
 }
 
+pub spec fn path_allows(catalog: Catalog, path: [Text], market: Market) -> Bool {
+  every name in path { name_allows(catalog, name, market) }
+}
+
 spec fn folder_allows(catalog: Catalog, facts: FolderFacts, market: Market) -> Bool {
-  facts.unreadable.is_empty()
-    and every name in facts.location { name_allows(catalog, name, market) }
+  facts.unreadable.is_empty() and path_allows(catalog, facts.location, market)
 }
 
 spec fn folder_points(catalog: Catalog, facts: FolderFacts) -> Bool {
@@ -127,11 +139,11 @@ pub fn filed_markets(catalog: Catalog, facts: FolderFacts) -> List<Market?> {
   claim result.size == facts.copies.size
   claim every at, found in facts.copies {
     every market: Market {
-      (result[at] == market) == is_filed_under(catalog, facts.location, found.name, market)
+      (result[at] == market) == is_filed_under(catalog, facts.folders(), found.name, market)
     }
   }
 
-  above = legible_signs(catalog, facts.location)
+  above = legible_signs(catalog, facts.folders())
   facts.copies.map(found => signs.sole_market(joined(above, legible_signs(catalog, [found.name]))))
 }
 
@@ -250,12 +262,24 @@ fn signs_of_folder(catalog: Catalog, facts: FolderFacts) -> List<Sign> {
 
   claim signs.any_points(result) == folder_points(catalog, facts)
 
-  var found = List<Sign>()
-  for name in facts.location { add_signs(edit found, signs_in_name(catalog, name)) }
-
+  var found = signs_of_path(catalog, facts.location)
   if facts.unreadable.first() is some(name) {
     add_signs(edit found, [signs.doubting(name, :unreadable)])
   }
+
+  found
+}
+
+pub fn signs_of_path(catalog: Catalog, path: [Text]) -> List<Sign> {
+  claim every market: Market {
+    signs.all_allow(result, market) == path_allows(catalog, path, market)
+  }
+
+  claim signs.any_points(result)
+    == any name in path { markets_in(catalog, name) is none or is_named(catalog, name) }
+
+  var found = List<Sign>()
+  for name in path { add_signs(edit found, signs_in_name(catalog, name)) }
 
   found
 }

@@ -7,7 +7,7 @@ import io
 import system
 import ./masters { BadMasters }
 import ./report { Report }
-import ./shipments { Tree }
+import ./shipments { BadDrive, Tree }
 import ./swapping
 import ./visit { Job }
 
@@ -58,7 +58,9 @@ fn prepare(options: Options) -> Job {
     fail BadMasters { message: "TREE can't be inside MASTERS, since nothing there may change" }
   }
 
-  tree = if options.apply { Tree.open_to_edit(top) } else { Tree.open_to_read(top) }
+  var tree = if options.apply { Tree.open_to_edit(top) } else { Tree.open_to_read(top) }
+  if originals.catalog.drive is some(drive) { tree = tree.on_drive(drive, originals.folder) }
+
   masters_stat = originals.folder.stat() else fail originals.folder.error("", :missing)
   survey = tree.survey(originals.catalog.finished, masters_stat)
   Job { masters: originals, tree, survey }
@@ -99,6 +101,7 @@ fn main() -> u8 {
   run(options) catch e {
     match e {
       BadMasters(problem) => report_error(2, problem.message)
+      BadDrive(problem) => report_error(2, problem.message)
       io.Error(cause) => report_error(2, cause.unquoted())
       OutputLost(lost) => report_error(3, "stopped, since the report was lost: {lost.cause.reason}")
     }

@@ -5,29 +5,81 @@ import system
 import ./catalog { FinishedNames }
 import ./names
 
-// These are all absolute paths.
-// - `given_path`: the way to `top` that the user gave, which may go through links.
+// Where the search begins, which is the top of TREE itself if the history names no drive. Paths
+// that aren't absolute are below this, which is itself "".
+// - `given_path`: the absolute way to `top` that the user gave, which may go through links.
 // - `real_path`: the way with no links in it.
-// - `enclosing`: the top and each folder on the given way to it, and those that any of them is in.
+type Drive { top: io.Folder, given_path: Text, real_path: Text }
+
+fn Drive.new(take top: io.Folder) -> Drive {
+  Drive { given_path: made_absolute(top.name), real_path: resolved(top.name), top }
+}
+
+// Returns the top's own name, or both if it's a link, and then those on the way down to `folder`.
+fn Drive.location(self, folder: Str) -> List<Text> {
+  var location = split(join(last_name(@given_path), last_name(@real_path)))
+  location.dedup()
+  location + split(folder)
+}
+
+// Returns the names on an absolute path, from where it first comes to the drive.
+fn Drive.names_on(self, path: Str) -> List<Text> {
+  for at, folder in way_to(path) {
+    if path_within(@real_path, resolved(folder)) is not none { return copy split(path)[at..] }
+  }
+
+  []
+}
+
+// The part of the drive that may change.
+// - `place`: where `top` is in the drive.
+// - `given_names`: the names that are only on the way to it that the user gave, as a link's is.
+// - `enclosing`: the absolute path of each folder on the given ways to both tops, and of those that
+//   any of them is in.
 pub type Tree {
-  pub readonly top: io.Folder,
-  given_path: Text,
-  real_path: Text,
+  top: io.Folder,
+  drive: Drive,
+  place: Text,
+  pub readonly given_names: List<Text> = [],
   enclosing: Set<Text>,
 }
 
-pub fn Tree.open_to_read(path: Path) -> Tree { Tree(io.Folder.open_to_read(path)) }
-pub fn Tree.open_to_edit(path: Path) -> Tree { Tree(io.Folder.open_to_edit(path)) }
+pub data BadDrive { message: Text }
 
-fn Tree.new(take top: io.Folder) -> Tree {
-  given_path = made_absolute(top.name)
-  var enclosing = Set<Text>()
-  for folder in way_to(given_path) {
-    enclosing.add(folder)
-    enclosing.extend(way_to(resolved(folder)))
+pub fn Tree.open_to_read(path: Path) -> Tree { Tree(io.Folder.open_to_read(path), path) }
+pub fn Tree.open_to_edit(path: Path) -> Tree { Tree(io.Folder.open_to_edit(path), path) }
+
+fn Tree.new(take top: io.Folder, path: Path) -> Tree {
+  drive = Drive(io.Folder.open_to_read(path))
+  Tree { top, place: "", enclosing: folders_around(drive.given_path), drive }
+}
+
+// Returns this tree as a part of the drive at `path`, which is absolute or from `masters`.
+pub fn Tree.on_drive(take self, path: Str, masters: io.Folder) -> Tree {
+  // The way that MASTERS was given mustn't lend the drive a name.
+  absolute = if path.starts_with("/") { Text(path) } else { "{resolved(masters.name)}/{path}" }
+  drive = Drive(io.Folder.open_to_read(system.any_path(made_absolute(absolute)))) catch e {
+    fail BadDrive { message: "drive {path}: {e.reason}" }
   }
 
-  Tree { real_path: resolved(top.name), top, given_path, enclosing }
+  place = path_within(drive.real_path, @drive.real_path) else fail BadDrive {
+    message: "TREE has to be in the history's drive, which is {drive.real_path}",
+  }
+
+  location = drive.location(place)
+  given_names = drive.names_on(@drive.given_path).filter(name => not location.has(name))
+  enclosing = @enclosing.union(folders_around(drive.given_path))
+  Tree { top: take @top, drive, place, given_names, enclosing }
+}
+
+fn folders_around(given_path: Str) -> Set<Text> {
+  var folders = Set<Text>()
+  for folder in way_to(given_path) {
+    folders.add(folder)
+    folders.extend(way_to(resolved(folder)))
+  }
+
+  folders
 }
 
 fn resolved(path: Str) -> Text { io.real_path(system.any_path(path)) }
@@ -55,12 +107,21 @@ fn way_to(path: Str) -> List<Text> {
   List.filled_by(parts.size, at => root + parts[..at + 1].join("/"))
 }
 
-// Opens a folder below the top, without following any link.
-pub fn Tree.with_folder<T: Owned>(self, path: Str, f: fn(io.Folder) -> T fails io.Error) -> T {
-  if path.is_empty() { f(@top) } else { f(@top.subfolder(path)) }
+fn Tree.has(self, path: Str) -> Bool { path_within(@place, path) is not none }
+
+fn Tree.below_top(self, path: Str) -> Text {
+  path_within(@place, path) else panic("only the tree's own folders are visited")
 }
 
-// Joins a name to a path below the top, which is itself "".
+// Returns a path in the tree as the user would type it.
+pub fn Tree.name_of(self, path: Str) -> Text { @top.name_of(@below_top(path)) }
+
+// Opens a folder in the tree, without following any link.
+pub fn Tree.with_folder<T: Owned>(self, path: Str, f: fn(io.Folder) -> T fails io.Error) -> T {
+  if path == @place { f(@top) } else { f(@top.subfolder(@below_top(path))) }
+}
+
+// Joins a name to a folder's path, which may be "".
 pub fn join(folder: Str, name: Str) -> Text {
   if folder.is_empty() { name } else { "{folder}/{name}" }
 }
@@ -75,12 +136,7 @@ pub fn parent(path: Str) -> Str {
 
 fn last_name(path: Str) -> Str { path.cut_last('/').1 else path }
 
-// Returns the top's own name, or both if it's a link, and then those on the way down to `folder`.
-pub fn Tree.location(self, folder: Str) -> List<Text> {
-  var location = split(join(last_name(@given_path), last_name(@real_path)))
-  location.dedup()
-  location + split(folder)
-}
+pub fn Tree.location(self, path: Str) -> List<Text> { @drive.location(path) }
 
 fn is_among(name: Str, patterns: [names.Pattern]) -> Bool {
   folded = names.fold(name)
@@ -127,21 +183,21 @@ pub fn Tree.check_still_open(self, finished: FinishedNames, path: Str, folder: i
   if @status(finished) is not :open { fail @top.error("", :changed) }
 
   var below = ""
-  for name in split(path) {
+  for name in split(@below_top(path)) {
     below = join(below, name)
     if status_of(finished, name, @top.list_names(below)) is not :open {
       fail @top.error(below, :changed)
     }
   }
 
-  if not is_same(@top.stat(path), folder.stat()) { fail @top.error(path, :changed) }
+  if not is_same(@top.stat(below), folder.stat()) { fail @top.error(below, :changed) }
 }
 
 fn is_same(first: io.Stat?, second: io.Stat?) -> Bool {
   first is some(one) and second is some(other) and one.is_same_file(other)
 }
 
-// What's in a tree, each as a path below its top.
+// What's on the drive. The first three lists only have the tree's folders.
 // - `open`: the folders that aren't in a finished shipment.
 // - `finished`: the outermost finished shipments.
 // - `doubtful`: the outermost folders that may be ones, each with the name that couldn't be read.
@@ -160,6 +216,10 @@ pub data Survey {
   unmatched: FinishedNames = FinishedNames {},
 }
 
+fn Survey.is_empty(self) -> Bool {
+  @open.is_empty() and @finished.is_empty() and @doubtful.is_empty() and @failures.is_empty()
+}
+
 fn Survey.add(edit self, folder: Str, status: Status) {
   match status {
     :open => @open.push(folder)
@@ -176,7 +236,7 @@ fn cross_off(edit patterns: List<names.Pattern>, name: Str) {
   patterns.retain(pattern => not pattern.matches(folded))
 }
 
-// Lists the folders in order of their names, without following links or entering `masters`.
+// Lists the drive's folders in order of their names, without following links or entering `masters`.
 pub fn Tree.survey(self, finished: FinishedNames, masters: io.Stat) -> Survey {
   // A folder that can't be listed, or a shipment's link that can't be followed, is never passed
   // over.
@@ -187,7 +247,7 @@ pub fn Tree.survey(self, finished: FinishedNames, masters: io.Stat) -> Survey {
   var survey = Survey { unmatched: finished }
   whole = @status(finished)
   if whole is not :open {
-    survey.add("", whole)
+    survey.add(@place, whole)
     for path in @enclosing {
       cross_off(edit survey.unmatched.folders, last_name(path))
       for name in visible_names(path) { cross_off(edit survey.unmatched.markers, name) }
@@ -199,15 +259,15 @@ pub fn Tree.survey(self, finished: FinishedNames, masters: io.Stat) -> Survey {
   var shipped_links = List<Text>()
   var pending: List<(Text, Bool)> = [("", false)]
   while pending.pop() is some((folder, is_below_shipment)) {
-    entries = @top.list(folder) catch e {
-      survey.failures.push(e)
+    entries = @drive.top.list(folder) catch e {
+      survey.failures.push(@as_typed(e))
       continue
     }
 
     var is_finished = is_below_shipment
     if not is_below_shipment {
       status = status_of(finished, last_name(folder), entries.map(entry => entry.name))
-      survey.add(folder, status)
+      if @has(folder) { survey.add(folder, status) }
       is_finished = status is not :open
     }
 
@@ -226,7 +286,17 @@ pub fn Tree.survey(self, finished: FinishedNames, masters: io.Stat) -> Survey {
   }
 
   @follow_links(shipped_links, edit survey)
+
+  // A disk that ignores case may list the tree under another spelling, which mustn't pass for
+  // having no copies.
+  if survey.is_empty() { survey.failures.push(@top.error("", :missing)) }
   survey
+}
+
+// If an error is about a part of the tree, this names it as the user would.
+fn Tree.as_typed(self, cause: io.Error) -> io.Error {
+  below = path_within(@drive.top.name_of(@place), cause.path) else return cause
+  io.Error { ..cause, path: @top.name_of(below) }
 }
 
 // Whether replacing a file would change what a finished shipment's symbolic link shows.
@@ -274,7 +344,7 @@ fn Tree.note_open_link(self, link: Str, edit survey: Survey) {
     return
   }
 
-  below = path_below(@real_path, target else return) else return
+  below = path_below(@drive.real_path, target else return) else return
   survey.open_links.get_or_insert(below, []).push(link)
 }
 
@@ -294,7 +364,7 @@ pub fn Survey.open_links_to(self, path: Str) -> List<Text> {
 }
 
 // Notes where the `shipped` links lead, and then the links in any folder that they lead to. That's
-// searched even if it's outside the tree or among the masters, since its links may lead back.
+// searched even if it's outside the drive or among the masters, since its links may lead back.
 fn Tree.follow_links(self, shipped: [Text], edit survey: Survey) {
   var pending = shipped.reversed().map(link => @absolute(link)), seen = Set<Text>()
   while pending.pop() is some(path) {
@@ -314,13 +384,13 @@ fn Tree.look_through(self, path: Str, edit pending: List<Text>, edit survey: Sur
       if entry.stat.kind is :folder | :link { pending.push("{path}/{entry.name}") }
     }
   } else if kind is :link and @target_of(path) is some(target) {
-    if path_below(@real_path, target) is some(below) { survey.linked.add(below) }
+    if path_below(@drive.real_path, target) is some(below) { survey.linked.add(below) }
     pending.push(target)
   }
 }
 
 // Returns the absolute path at which a link ends up, or none if that's nowhere. It's also none for
-// a link to a folder above itself or to the whole tree, which is only a shortcut.
+// a link to a folder above itself or to the whole drive, which is only a shortcut.
 fn Tree.target_of(self, link: Str) -> Text? {
   target = resolved(link) catch io.Error(e) {
     // A loop is `invalid`, but so is a path that's too long, which other programs can still follow.
@@ -356,9 +426,20 @@ fn kind_at(path: Str) -> system.FileKind? {
   file_details.metadata(system.any_path(path), follow: false)?.kind
 }
 
-fn Tree.absolute(self, path: Str) -> Text { "{@real_path.trim_suffix("/")}/{path}" }
+fn Tree.absolute(self, path: Str) -> Text { "{@drive.real_path.trim_suffix("/")}/{path}" }
 
 // Returns the rest of an absolute path that's below `folder`.
 fn path_below(folder: Str, path: Str) -> Text? {
   Text(try path.strip_prefix("{folder.trim_suffix("/")}/"))
+}
+
+// The same for paths that may not be absolute, and it's "" for the folder itself.
+fn path_within(folder: Str, path: Str) -> Text? {
+  if path == folder {
+    ""
+  } else if folder.is_empty() {
+    Text(path)
+  } else {
+    path_below(folder, path)
+  }
 }

@@ -159,3 +159,12 @@ test "a tree is judged by the folders on its path, whichever of them are links" 
   expect survey_of(top, []).finished == if is_finished { [""] } else { [] }
   expect Tree.open_to_read(top).location("").has(folders[2])
 }
+
+test "a tree that the search of its drive never comes to is a failure" {
+  for folder in ["t/US", "m"] { io.make_folders(system.any_path(folder)) }
+  tree = Tree.open_to_read("t/US").on_drive("../t", io.Folder.open_to_read("m"))
+
+  // It's passed over here because it's taken for the masters, as a second mount of them would be.
+  survey = tree.survey(rules(), io.stat("t/US") else panic("it was just made"))
+  expect survey.open.is_empty() and survey.failures.map(failure => failure.path) == ["t/US"]
+}

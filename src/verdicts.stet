@@ -56,6 +56,7 @@ pub fn judge_folder(catalog: Catalog, facts: FolderFacts) -> List<Verdict> {
     (result[at] is :replace(_))
       == (found.linkage is :unlinked and any market: Market {
         is_clear(catalog, facts, found, market)
+          and gathering.path_allows(catalog, facts.given_names, market)
           and gathering.links_allow(catalog, found, market)
           and editions[found.edition].successors.has(market)
       })
@@ -75,7 +76,7 @@ pub fn judge_folder(catalog: Catalog, facts: FolderFacts) -> List<Verdict> {
   claim every at, found in facts.copies {
     if result[at] is :replace(chosen) {
       suits(catalog, editions[chosen.successor], found.name)
-        and (every name in facts.location { suits(catalog, editions[chosen.successor], name) })
+        and (every name in facts.folders() { suits(catalog, editions[chosen.successor], name) })
         and every link in found.open_links { suits(catalog, editions[chosen.successor], link.path) }
     }
   }
@@ -83,7 +84,7 @@ pub fn judge_folder(catalog: Catalog, facts: FolderFacts) -> List<Verdict> {
   // A file is never replaced if a name on any path to it may rule a market out.
   claim every at, found in facts.copies {
     if result[at] is :replace(_) {
-      excludes_nothing(catalog, facts.location)
+      excludes_nothing(catalog, facts.folders())
         and not gathering.is_excluding(catalog, found.name)
         and every link in found.open_links { excludes_nothing(catalog, link.location) }
     }
@@ -103,7 +104,7 @@ pub fn judge_folder(catalog: Catalog, facts: FolderFacts) -> List<Verdict> {
   claim every at, found in facts.copies {
     every market: Market {
       if result[at] is :current
-          and gathering.is_filed_under(catalog, facts.location, found.name, market) {
+          and gathering.is_filed_under(catalog, facts.folders(), found.name, market) {
         history.is_current(editions[found.edition], market)
       }
     }
@@ -112,7 +113,7 @@ pub fn judge_folder(catalog: Catalog, facts: FolderFacts) -> List<Verdict> {
   // One that's called misfiled is filed under a market that its edition isn't for.
   claim every at, found in facts.copies {
     if result[at] is :misfiled(market) {
-      gathering.is_filed_under(catalog, facts.location, found.name, market)
+      gathering.is_filed_under(catalog, facts.folders(), found.name, market)
         and not editions[found.edition].markets.has(market)
     }
   }
@@ -120,11 +121,22 @@ pub fn judge_folder(catalog: Catalog, facts: FolderFacts) -> List<Verdict> {
   if facts.copies.is_empty() { return [] }
 
   evidence = gathering.gather_signs(catalog, facts)
+  given = gathering.signs_of_path(catalog, facts.given_names)
   filed = gathering.filed_markets(catalog, facts)
-  List.filled_by(facts.copies.size, at => judge(catalog, facts.copies[at], evidence[at], filed[at]))
+  List.filled_by(
+    facts.copies.size,
+    at => judge(catalog, facts.copies[at], evidence[at], given, filed[at]),
+  )
 }
 
-fn judge(catalog: Catalog, found: ExactCopy, evidence: [Sign], filed: Market?) -> Verdict {
+// The `given` signs can object to a market, but can't help to settle one.
+fn judge(
+  catalog: Catalog,
+  found: ExactCopy,
+  evidence: [Sign],
+  given: [Sign],
+  filed: Market?,
+) -> Verdict {
   require found.edition < catalog.history.editions.size
 
   // A copy is replaced just when its market is clear, its edition is outdated there, and it's
@@ -132,6 +144,7 @@ fn judge(catalog: Catalog, found: ExactCopy, evidence: [Sign], filed: Market?) -
   claim (result is :replace(_))
     == (found.linkage is :unlinked and any market: Market {
       signs.settle(evidence, market)
+        and signs.all_allow(given, market)
         and gathering.links_allow(catalog, found, market)
         and catalog.history.editions[found.edition].successors.has(market)
     })
@@ -142,6 +155,7 @@ fn judge(catalog: Catalog, found: ExactCopy, evidence: [Sign], filed: Market?) -
       and chosen.outdated == found.edition
       and chosen.successor < catalog.history.editions.size
       and signs.settle(evidence, chosen.market)
+      and signs.all_allow(given, chosen.market)
       and gathering.links_allow(catalog, found, chosen.market)
       and history.leads_to(catalog.history.editions, chosen.market, found.edition, chosen.successor)
       and history.is_current(catalog.history.editions[chosen.successor], chosen.market)
@@ -165,7 +179,9 @@ fn judge(catalog: Catalog, found: ExactCopy, evidence: [Sign], filed: Market?) -
 
   claim if result is :current and not own.successors.is_empty() {
     any market: Market {
-      signs.settle(evidence, market) and not own.successors.has(market)
+      signs.settle(evidence, market)
+        and signs.all_allow(given, market)
+        and not own.successors.has(market)
     }
   }
 
@@ -177,6 +193,10 @@ fn judge(catalog: Catalog, found: ExactCopy, evidence: [Sign], filed: Market?) -
 
   finding = signs.find_market(evidence)
   :clear(market) = finding else return :unclear(finding, copy evidence)
+  if given.first_where(sign => not sign.allows.has(market)) is some(sign) {
+    return :unclear(:conflict, evidence + [sign])
+  }
+
   successor = catalog.history.latest(found.edition, market)
   if successor == found.edition { return :current }
   if gathering.objection(catalog, found, market) is some(sign) {

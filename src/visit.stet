@@ -11,9 +11,9 @@ pub data Job { masters: Masters, tree: Tree, survey: Survey }
 
 // Returns an event for each folder that won't be visited.
 pub fn Job.survey_events(self) -> List<Event> {
-  @survey.finished.map(path => Event { path: @tree.top.name_of(path), outcome: :finished })
+  @survey.finished.map(path => Event { path: @tree.name_of(path), outcome: :finished })
     + @survey.doubtful.map(((path, name)) => {
-      Event { path: @tree.top.name_of(path), outcome: :doubtful(name) }
+      Event { path: @tree.name_of(path), outcome: :doubtful(name) }
     })
     + @survey.failures.map(cause => report.failure(cause.path, cause))
 }
@@ -62,7 +62,7 @@ fn Job.in_folder(
 ) -> List<Event> {
   var events = List<Event>()
   @tree.with_folder(path, folder => work(folder, edit events)) catch cause {
-    events.push(report.failure(@tree.top.name_of(path), cause))
+    events.push(report.failure(@tree.name_of(path), cause))
   }
 
   events.sort_by(event => event.path[..])
@@ -84,7 +84,12 @@ fn Job.examine(self, path: Str, folder: io.Folder, edit events: List<Event>) {
   proved require events.is_empty()
   claim every event in events { @is_unlinked(path, event) }
 
-  var facts = FolderFacts { location: @tree.location(path), copies: [] }
+  var facts = FolderFacts {
+    location: @tree.location(path),
+    given_names: @tree.given_names,
+    copies: [],
+  }
+
   for entry in folder.list() {
     invariant every found in facts.copies { @has_true_linkage(path, found) }
 

@@ -84,5 +84,18 @@ expect_text '1 replaced, 2 unclear'
 for copy in marked/a marked/docs/a "named/$for_japan"; do cmp drive/masters/old "old/미국/$copy"; done
 cmp drive/masters/new old/미국/open/a
 
+# With a drive line, a run on one folder heeds the rest of the drive, and changes none of it.
+mkdir -p whole/미국/Acme whole/미국/Nova whole/shipped
+cp -r drive/masters whole/masters
+echo 'drive ..' >> whole/masters/history.txt
+for copy in Acme/a Acme/shown Nova/a; do cp drive/masters/old "whole/미국/$copy"; done
+ln -s ../미국/Acme/shown whole/shipped/a
+expect_exit 1 --apply whole/masters whole/미국/Acme
+expect_text '1 replaced, 1 linked'
+cmp drive/masters/new whole/미국/Acme/a
+cmp drive/masters/old whole/shipped/a
+cmp drive/masters/old whole/미국/Nova/a
+expect_exit 2 --apply whole/masters old
+
 expect_exit 0 --help
 expect_text usage

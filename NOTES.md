@@ -1,23 +1,10 @@
 # Notes
 
 ## Open questions
-- **Does a copy with an unclear market stay even if every market has the same successor?** SPEC.md
-  makes no exception, so it stays, and is reported.
-- **Which wins when a copy's location and its neighbors disagree?** Neither. The market is unclear.
-- **What makes a shipment finished?** SPEC.md doesn't say. The history names the folders and the
-  marker files that do, and one that names none is refused.
-- **Should one folder that can't be listed stop every replacement?** It does, even if it's only
-  `lost+found`. It may hold a shipment that links to any copy, and rule 2 comes first.
-- **Should a copy be replaced if Linux won't say whether it's open for writing?** It won't for a
-  colleague's file, unless root runs this, or on a network disk. Such a copy is replaced, since
-  otherwise few on a shared drive could be. That falls short of rule 1: an edit is lost if a program
-  held the file open throughout, and writes to it afterward.
-- **Should a shipment that's finished during a run protect what it links to?** It keeps its own files,
-  but its symbolic links only count from the next run, which falls short of rule 2. The alternative
-  is to search the whole tree again before each replacement.
-- **Should backups and version control be passed over?** Only MASTERS is. An old edition in
-  `미국/.svn`, or one that's named for a market in a backup of MASTERS, is replaced like any copy. A
-  `finished folder .svn` line spares it.
+- **With a `drive` line, may TREE's given name settle a market?** It may only rule one out. If `US` is
+  a link to `Acme`, whose market is unclear, a run on `US` would otherwise break rule 8.
+- **Does rule 7 cover a link to a folder above itself,** such as `US/non-US/up -> ..`? It doesn't,
+  since that's only a shortcut, unless TREE is given by way of it and the history has a `drive` line.
 
 ## Rules that must always hold
 1. Only an exact copy of a known old edition is replaced. Nobody's edit is lost.
@@ -32,6 +19,15 @@
    would leave, and changes nothing outside TREE.
 
 ## Other rules
+- A copy whose market is unclear stays even if every market has the same successor. If its location
+  and its neighbors disagree, neither wins.
+- Only the folders and markers that the history names make a shipment finished.
+- One folder that can't be listed stops every replacement, even if it's only `lost+found`.
+- A copy is replaced if Linux won't say whether it's open for writing, since otherwise few on a shared
+  drive could be. The owner accepts this limit to rule 1.
+- A shipment's symbolic links only count from the first run that begins after it's finished. The owner
+  accepts this limit to rule 2.
+- Only MASTERS is passed over, and not backups or version control.
 - A history is refused if two editions have the same bytes, one is empty, or one has two successors
   in the same market. To go back to an earlier edition, list it once, after the one it now replaces.
 - MASTERS may be inside TREE, and is then passed over. TREE may not be inside MASTERS.
@@ -48,6 +44,8 @@
 - A link outside the shipments can rule a copy's market out, but can't point to one. It leads to a
   copy if it leads to a folder above it, or to another such link. It's ignored if it's broken, too
   deep or closed to this user. The folders that it leads to outside the search aren't listed.
+- A full-width comma in a `finished` name is refused like any other. A name that isn't UTF-8 never
+  counts as its match, so the preview still warns of it.
 - Files in finished shipments aren't read, so their edited copies aren't reported.
 - An edition that's for "the rest", with no `for` in its ancestry, can rule a market out but can't
   point to one, since the history may not list every buyer's.

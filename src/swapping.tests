@@ -220,7 +220,7 @@ test "a copy stays if the user may not change its folder" with scenarios {
   })
 }
 
-// Linux tells nobody else. NOTES.md asks the owner whether such a copy should be replaced.
+// Linux tells nobody else. README.md gives this limit.
 test "only root and a copy's owner notice that it's open for writing" with scenarios {
   (user, is_noticed) = each((0, true), (colleague, true), (me, false))
   with_copy(Access { user: colleague, group: my_group, mode: 0o664 }, user, () => {

@@ -37,6 +37,7 @@
 - With a `drive` line, the names on TREE's given path count from where it first comes to the drive.
   What `failed` outside TREE is shown by its absolute path. If that's a folder above TREE, none of
   TREE's copies is reported, just as in a run on the whole drive.
+- `--apply` fails with "access is denied" if TREE is given by way of a link that's inside TREE.
 - If all of TREE is in a finished shipment, nothing is searched. So a preview warns of every
   `finished` name that doesn't match at TREE or above it.
 - Symbolic links are never followed to a copy, or replaced. A link to a folder above itself, or to

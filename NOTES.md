@@ -1,22 +1,24 @@
 # Notes
 
 ## Open questions
-- **With a `drive` line, may TREE's given name settle a market?** It may only rule one out. If `US` is
-  a link to `Acme`, whose market is unclear, a run on `US` would otherwise break rule 8.
-- **Does rule 7 cover a link to a folder above itself,** such as `US/non-US/up -> ..`? It doesn't,
-  since that's only a shortcut, unless TREE is given by way of it and the history has a `drive` line.
+- **What should an undo call a copy whose folder only may be finished,** by a name that isn't UTF-8?
+  Its summary has no `unclear`, and `finished` would hide a wrong edition. So it's `held`, unread.
 
 ## Rules that must always hold
-1. Only an exact copy of a known old edition is replaced. Nobody's edit is lost.
+1. Only an exact copy of a known old edition is given a successor. Nobody's edit is lost.
 2. Files in finished shipments keep their bytes, even if they're linked to a copy that's updated.
-3. A copy whose market is unclear stays as it is.
-4. A buyer gets the latest edition of the same document for their own market, never another's.
+3. A copy whose market is unclear is given no successor.
+4. A successor is the latest edition of the same document for the buyer's own market, never another's.
 5. Whatever fails, a copy is the whole old edition or the whole new one, under its own name.
 6. The masters never change, and nothing does unless I ask for it with `--apply`.
-7. A copy is never replaced if an excluding name is in its path, or in the path of a link to it, from
-   the top of the search down.
+7. A copy is given no successor if an excluding name is in its path, or in the path of a link to it,
+   from the top of the search down. A link to a folder above itself, such as `US/non-US/up -> ..`,
+   doesn't count, unless TREE is given by way of it and the history has a `drive` line.
 8. With a `drive` line, a run on part of the drive never replaces a copy that a run on all of it
-   would leave, and changes nothing outside TREE.
+   would leave, and changes nothing outside TREE but its record.
+9. With a `records` line, every replaced copy is in its run's record, even after a crash or a power cut.
+10. An undo only changes a file that has exactly the bytes that the run gave it, and gives it exactly
+    those that it had before. Rules 2, 5 and 6 hold for an undo too, and markets play no part in it.
 
 ## Other rules
 - A copy whose market is unclear stays even if every market has the same successor. If its location
@@ -35,6 +37,7 @@
   market. One that this user may not list is judged by its name alone. If the path of TREE or of the
   drive goes through a link, both the names that were given and the real ones count.
 - With a `drive` line, the names on TREE's given path count from where it first comes to the drive.
+  They can rule a market out but can't settle one, or a link `US -> Acme` would break rule 8.
   What `failed` outside TREE is shown by its absolute path. If that's a folder above TREE, none of
   TREE's copies is reported, just as in a run on the whole drive.
 - `--apply` fails with "access is denied" if TREE is given by way of a link that's inside TREE.
@@ -74,3 +77,17 @@
   are compared by their bytes, so a picture or a PDF that was compressed again, or a text that was
   saved in another encoding, may not be noticed.
 - Runs at the same time take turns at each folder, by a lock on it, and wait as long as that takes.
+- The `records` folder is judged by its real path. It may be above MASTERS or the drive. If this user
+  may not write there, a preview still works, and an apply reports each outdated copy as `failed`.
+- A record's name is a number from 1 up, with no sign or leading zero, and then `.txt`. So `007.txt` is
+  one of the other files. If the highest record is removed, its number is used again.
+- A record's times are in UTC. Its last line says that the run ended. If that's missing, as after a
+  crash, an undo passes over whatever follows the last whole entry. Any other damage is refused.
+- An undo goes by bytes alone. So it restores a listed copy that has NEW's bytes, even if it got them
+  from a later run, or by hand.
+- An undo orders paths by their bytes, and prints its lines when it's done. Like any run, it first
+  reports what `failed` in the search, and its preview warns of `finished` names that matched nothing.
+- To an undo, a copy whose folder is now part of MASTERS is `changed`, and one that can't be read is
+  `failed`. It only clears away hidden files in the folders of the record's copies.
+- If an undo is killed, a hidden file may hold NEW. If that's no longer in the history, other runs
+  report it as `rescued`, until the undo is run again.

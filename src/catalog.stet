@@ -1,5 +1,5 @@
 // Reads history.txt, which lists the markets, what marks a finished shipment, and the editions, and
-// may say where the drive begins.
+// may say where the drive begins and where runs are recorded.
 import shlex
 import ./history { Conflict, EditionId, History, Market }
 import ./names { Pattern, Phrase }
@@ -11,11 +11,13 @@ pub data MarketNames { title: Text, phrases: List<Phrase> }
 // something whose name is among `markers`.
 pub data FinishedNames { folders: List<Pattern> = [], markers: List<Pattern> = [] }
 
-// `drive` is the path of the drive's top, which is absolute or from the masters' folder.
+// `drive` is the path of the drive's top, and `records` that of the folder where runs are recorded.
+// Each is absolute or from the masters' folder.
 pub data Catalog {
   markets: List<MarketNames>,
   finished: FinishedNames,
   drive: Text?,
+  records: Text?,
   history: History,
 }
 
@@ -29,7 +31,7 @@ fn bad_line(message: Str) -> BadLine { BadLine { message } }
 pub fn parse(text: Str) -> Catalog {
   var markets = List<MarketNames>(), finished = FinishedNames {}
   var edition_lines = List<(Int, List<Text>)>()
-  var drive: Text? = none
+  var drive: Text? = none, records: Text? = none
   for index, line in text.lines() {
     {
       words = shlex.split(line, skip_comments: true) else fail bad_line("a quote is left open")
@@ -40,9 +42,13 @@ pub fn parse(text: Str) -> Catalog {
         ["finished", "marker", _, ..] => finished.markers.append(parse_patterns(words[2..]))
         ["drive", _] if drive is not none => fail bad_line("there can only be one \"drive\" line")
         ["drive", path] => drive = path
+        ["records", _] if records is not none =>
+          fail bad_line("there can only be one \"records\" line")
+        ["records", path] => records = path
         ["edition", _, ..] => edition_lines.push((index + 1, copy words[1..]))
         else => fail bad_line(
-          "expected market NAME, finished folder NAME, finished marker NAME, drive PATH or edition FILE"
+          "expected market NAME, finished folder NAME, finished marker NAME, drive PATH, "
+            + "records PATH or edition FILE"
         )
       }
     } catch e {
@@ -56,7 +62,12 @@ pub fn parse(text: Str) -> Catalog {
   if finished.folders.is_empty() and finished.markers.is_empty() { fail missing_line("finished") }
   if edition_lines.is_empty() { fail missing_line("edition") }
 
-  var catalog = Catalog { history: History(markets.size), markets, finished, drive }
+  // A record's paths are from the drive's top.
+  if records is not none and drive is none {
+    fail Mistake { line_number: none, message: "a \"records\" line needs a \"drive\" line" }
+  }
+
+  var catalog = Catalog { history: History(markets.size), markets, finished, drive, records }
   for (line_number, words) in edition_lines {
     catalog.add_edition(words[0], words[1..]) catch e {
       fail Mistake { line_number, message: e.message }

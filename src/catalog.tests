@@ -35,6 +35,9 @@ test "each mistake is reported with its line" {
       "6: first is already replaced by a in the same market",
     ),
     ("drive ../t\ndrive ../t", "6: there can only be one \"drive\" line"),
+    ("records a\ndrive ../t\nrecords a", "7: there can only be one \"records\" line"),
+    ("records ../r", "0: a \"records\" line needs a \"drive\" line"),
+    ("records", unknown_line),
     ("finished shipped", unknown_line),
     ("drive", unknown_line),
     ("drive /srv/our drive", unknown_line),
@@ -43,7 +46,8 @@ test "each mistake is reported with its line" {
 }
 
 const unknown_line =
-  "5: expected market NAME, finished folder NAME, finished marker NAME, drive PATH or edition FILE"
+  "5: expected market NAME, finished folder NAME, finished marker NAME, drive PATH, "
+    + "records PATH or edition FILE"
 
 test "a history has to have a market, a rule for finished shipments and an edition" {
   keyword = each("market", "finished", "edition")

@@ -1,10 +1,7 @@
 // The owner's own examples, run through the real main on a simulated machine.
-import file_details
-import io
-import system
-import server/scenarios { CommandResult, main_host, read_file, run_command, write_file }
+import server/scenarios { CommandResult, read_file, run_command, write_file }
 import ./main
-import ./scene { printed }
+import ./scene { link, printed, refused, set_mode }
 
 const old_sheet = "Snail cream\nWater 70%\n"
 const us_sheet = "Aqua 68%\nSqualane 14%\n"
@@ -34,22 +31,6 @@ fn with_history(lines: Str, files: [(Str, Str)], replaced: [Str] = [], scene: fn
       expect read_file(path) == if replaced.has(path) { us_sheet } else { text }
     }
   })
-}
-
-// Makes a symbolic link at `path`, and the folders above it.
-fn link(path: Str, to: Str) {
-  main_host().run_function(() => {
-    io.make_folders(system.any_path("./{path}".cut_last('/').0))
-    file_details.make_symlink(system.any_path("/here/{to}"), system.any_path(path))
-  })
-}
-
-fn set_mode(path: Str, mode: Int) {
-  main_host().run_function(() => file_details.chmod(system.any_path(path), mode))
-}
-
-fn refused(message: Str) -> CommandResult {
-  CommandResult { exit_code: 2, stderr: "supersede: {message}\n" }
 }
 
 test "a comma between finished names is refused" with scenarios {

@@ -6,6 +6,7 @@ import cores
 import io
 import system
 import ./masters { BadMasters }
+import ./records { BadRecords, Records }
 import ./report { Report }
 import ./shipments { BadDrive, Tree }
 import ./swapping
@@ -61,9 +62,14 @@ fn prepare(options: Options) -> Job {
   var tree = if options.apply { Tree.open_to_edit(top) } else { Tree.open_to_read(top) }
   if originals.catalog.drive is some(drive) { tree = tree.on_drive(drive, originals.folder) }
 
+  var record_folder: Records? = none
+  if originals.catalog.records is some(line) {
+    record_folder = records.find(line, originals.folder, tree)
+  }
+
   masters_stat = originals.folder.stat() else fail originals.folder.error("", :missing)
   survey = tree.survey(originals.catalog.finished, masters_stat)
-  Job { masters: originals, tree, survey }
+  Job { masters: originals, tree, survey, records: record_folder }
 }
 
 fn run(options: Options) -> u8 {
@@ -102,6 +108,7 @@ fn main() -> u8 {
     match e {
       BadMasters(problem) => report_error(2, problem.message)
       BadDrive(problem) => report_error(2, problem.message)
+      BadRecords(problem) => report_error(2, problem.message)
       io.Error(cause) => report_error(2, cause.unquoted())
       OutputLost(lost) => report_error(3, "stopped, since the report was lost: {lost.cause.reason}")
     }

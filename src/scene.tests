@@ -1,4 +1,5 @@
 // The masters and the helpers for tests that run the real main on a simulated machine.
+import file_details
 import io
 import system
 import server/scenarios { CommandResult, main_host, write_file }
@@ -44,6 +45,20 @@ pub fn with_files(files: [(Str, Str)], scene: fn()) {
   })
 }
 
+// The same, with t as the drive, and its runs recorded in r.
+pub fn with_records(files: [(Str, Str)], scene: fn()) {
+  with_files(files, () => {
+    write_file("m/history.txt", "{history_text}\ndrive ../t\nrecords ../r\n")
+    main_host().run_function(() => io.make_folders("r"))
+    scene()
+  })
+}
+
+pub fn edit_history(from: Str, to: Str) {
+  expect text_of("m/history.txt").contains(from)
+  write_file("m/history.txt", text_of("m/history.txt").replace(from, to))
+}
+
 pub fn printed(exit_code: Int, lines: [Str]) -> CommandResult {
   CommandResult { exit_code, stdout: lines.join("\n") + "\n" }
 }
@@ -74,3 +89,19 @@ pub fn names_in_tree() -> List<Text> {
 
 // Unlike `read_file`, this follows links, and finds a file by any of its names.
 pub fn text_of(path: Path) -> Text { main_host().run_function(() => io.read_text(path)) }
+
+// Makes a symbolic link at `path`, and the folders above it.
+pub fn link(path: Str, to: Str) {
+  main_host().run_function(() => {
+    io.make_folders(system.any_path("./{path}".cut_last('/').0))
+    file_details.make_symlink(system.any_path("/here/{to}"), system.any_path(path))
+  })
+}
+
+pub fn set_mode(path: Str, mode: Int) {
+  main_host().run_function(() => file_details.chmod(system.any_path(path), mode))
+}
+
+pub fn refused(message: Str) -> CommandResult {
+  CommandResult { exit_code: 2, stderr: "supersede: {message}\n" }
+}

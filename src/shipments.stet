@@ -56,8 +56,7 @@ fn Tree.new(take top: io.Folder, path: Path) -> Tree {
 
 // Returns this tree as a part of the drive at `path`, which is absolute or from `masters`.
 pub fn Tree.on_drive(take self, path: Str, masters: io.Folder) -> Tree {
-  // The way that MASTERS was given mustn't lend the drive a name.
-  absolute = if path.starts_with("/") { Text(path) } else { "{resolved(masters.name)}/{path}" }
+  absolute = from_masters(masters, path)
   drive = Drive(io.Folder.open_to_read(system.any_path(made_absolute(absolute)))) catch e {
     fail BadDrive { message: "drive {path}: {e.reason}" }
   }
@@ -70,6 +69,16 @@ pub fn Tree.on_drive(take self, path: Str, masters: io.Folder) -> Tree {
   given_names = drive.names_on(@drive.given_path).filter(name => not location.has(name))
   enclosing = @enclosing.union(folders_around(drive.given_path))
   Tree { top: take @top, drive, place, given_names, enclosing }
+}
+
+// Makes a path in the history absolute.
+pub fn from_masters(masters: io.Folder, path: Str) -> Text {
+  // The way that MASTERS was given mustn't lend the drive a name.
+  if path.starts_with("/") { Text(path) } else { "{resolved(masters.name)}/{path}" }
+}
+
+pub fn Tree.is_on_drive(self, real_path: Str) -> Bool {
+  path_within(@drive.real_path, real_path) is not none
 }
 
 fn folders_around(given_path: Str) -> Set<Text> {

@@ -2,12 +2,13 @@
 import io
 import ./gathering { ExactCopy, FolderFacts, OpenLink }
 import ./masters { Masters }
+import ./records { Records }
 import ./report { Event, Outcome }
 import ./shipments { Survey, Tree }
 import ./swapping
 import ./verdicts
 
-pub data Job { masters: Masters, tree: Tree, survey: Survey }
+pub data Job { masters: Masters, tree: Tree, survey: Survey, records: Records? }
 
 // Returns an event for each folder that won't be visited.
 pub fn Job.survey_events(self) -> List<Event> {

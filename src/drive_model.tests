@@ -142,8 +142,8 @@ fn Drive.successor_of(self, node: Node) -> Int? {
   if latest == edition { none } else { latest }
 }
 
-// Whether the way from this node to its end has a link that's inside that end. The runtime lets
-// nothing be changed by such a path.
+// Whether the way from this node to its end has a link that's inside that end. Nothing is
+// changed by such a path.
 fn Drive.passes_through_itself(self, at: Int) -> Bool {
   :symbolic_link(to) = @nodes[at].kind else return false
   @nodes[at].line.has(@end_of(at)) or @passes_through_itself(to)

@@ -290,7 +290,9 @@ test "a finished name that matches elsewhere on the drive isn't warned of" with 
 test "nothing is replaced if TREE is given by way of a link that's inside it" with scenarios {
   with_history(each(shipped, with_drive), [("t/US/a.txt", old_sheet)], () => {
     link("t/US/self", to: "t/US")
-    expect run_command("--apply m t/US/self")
-      == printed(3, ["failed    t/US/self: access is denied", "1 failed"])
+    link("docs", to: "t/US/self")
+    tree = each("t/US/self", "docs")
+    expect run_command("--apply m {tree}")
+      == printed(3, ["failed    {tree}: access is denied", "1 failed"])
   })
 }

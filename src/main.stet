@@ -34,6 +34,13 @@ claim never uses files except [
   swapping.sweep,
 ]
 
+// Every change is made through an open folder, which no path or link can lead out of.
+claim before io.Folder.open_to_edit(path) {
+  any cli.read<Options>(_, _, _, _, _) returned options {
+    options.apply and path.bytes == options.tree.path().bytes
+  }
+}
+
 // The cores share this many folders at a time, and then those folders' lines are printed.
 const folders_per_batch = 64
 

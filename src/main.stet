@@ -6,13 +6,14 @@ import cores
 import io
 import system
 import ./masters { BadMasters }
-import ./records { BadRecords, Records }
+import ./records { BadRecords, Progress, Recording, Records }
 import ./report { Report }
 import ./shipments { BadDrive, Tree }
 import ./swapping
 import ./visit { Job }
 
-// No file is ever opened for writing or saved over, so its other hard links keep their bytes.
+// No file but the run's own record is ever opened for writing or saved over, so its other hard
+// links keep their bytes.
 claim never uses files except [
   files.read,
   io.Folder.open_to_edit,
@@ -22,6 +23,7 @@ claim never uses files except [
   io.Folder.swap,
   io.Folder.remove,
   io.Folder.sync,
+  Records.add_line,
 ]
 
 // Only these two, whose claims say when they may, can move or remove a file.
@@ -32,12 +34,16 @@ claim never uses files except [
   io.Folder.sync,
   swapping.swap_in,
   swapping.sweep,
+  Records.add_line,
 ]
 
 // Every change is made through an open folder, which no path or link can lead out of.
+// With --apply, TREE is opened to edit, and so is the folder that was found for the records.
 claim before io.Folder.open_to_edit(path) {
   any cli.read<Options>(_, _, _, _, _) returned options {
-    options.apply and path.bytes == options.tree.path().bytes
+    options.apply
+      and (path.bytes == options.tree.path().bytes
+        or any records.find(_, _, _) returned found { path.bytes == found.path.bytes })
   }
 }
 
@@ -81,8 +87,8 @@ fn prepare(options: Options) -> Job {
 
 fn run(options: Options) -> u8 {
   // Nothing changes without --apply.
-  claim if not options.apply { Job.update never called }
-  claim never uses files except [files.read, io.Folder.open_to_edit, Job.update]
+  claim if not options.apply { Job.update never called and Records.finish never called }
+  claim never uses files except [files.read, io.Folder.open_to_edit, Job.update, Records.finish]
 
   job = prepare(options)
   if not options.apply {
@@ -91,14 +97,20 @@ fn run(options: Options) -> u8 {
 
   var results = Report.new()
   print(results.add(job.masters.catalog, job.survey_events()))
-  for batch in job.survey.open.chunks(folders_per_batch) {
-    visits = if options.apply {
-      cores.map(batch, path => job.update(path))
-    } else {
-      cores.map(batch, path => job.preview(path))
+  with Recording = Progress.new() {
+    for batch in job.survey.open.chunks(folders_per_batch) {
+      visits = if options.apply {
+        cores.map(batch, path => job.update(path))
+      } else {
+        cores.map(batch, path => job.preview(path))
+      }
+
+      for events in visits { print(results.add(job.masters.catalog, events)) }
     }
 
-    for events in visits { print(results.add(job.masters.catalog, events)) }
+    if options.apply and job.records is some(kept) and kept.finish() is some(number) {
+      print("recorded as run {number}\n")
+    }
   }
 
   print(results.summary())

@@ -1,5 +1,6 @@
 // The folder of master files, and how a copy of one is recognized.
 import io
+import json { Json }
 import sha256 { Sha256 }
 import system
 import ./catalog { Catalog }
@@ -11,6 +12,8 @@ const history_file = "history.txt"
 
 // Stands for a file's bytes, so that artwork of any size needn't be held in memory.
 pub data Contents { size: Int, digest: [u8; 32] }
+
+pub Contents is Json { digest as "sha256" }
 
 // Passes a file's bytes to `each_chunk`, and returns what they were.
 fn read_through<E>(file: io.File, each_chunk: fn([u8]) fails E | io.Error) -> Contents {

@@ -1,20 +1,41 @@
 // The folder in which each apply leaves a record of what it replaced.
+//
+// A record has a heading, a line of JSON for each copy, and a last line if the run got to its end.
+// Each line is on the disk before the next is written, so a crash can only tear the last one.
 import io
+import json { Json }
 import system
+import ./masters { Contents }
 import ./shipments { Tree }
 
+const heading = "supersede set out to replace these copies at "
+const ending = "The run ended at "
+
+// One copy, by its path from the drive's top. The history may later rename or drop an edition, so
+// an undo goes by the contents.
+pub data Entry {
+  path: Text,
+  market: Text,
+  old_edition: Text,
+  new_edition: Text,
+  old_contents: Contents,
+  new_contents: Contents,
+}
+
+pub Entry is Json { is_saved = true }
+
 // `path` has no links in it, so one that's changed during a run can't lead a record elsewhere.
-pub type Records { path: Path }
+pub type Records { pub readonly path: Path }
 
 pub data BadRecords { message: Text }
 
 // Finds the folder that the history's records line names.
-pub fn find(line: Str, masters: io.Folder, tree: Tree) -> Records {
+pub fn find(line: Str, masters_folder: io.Folder, tree: Tree) -> Records {
   {
-    real_path = io.real_path(system.any_path(shipments.from_masters(masters, line)))
+    real_path = io.real_path(system.any_path(shipments.from_masters(masters_folder, line)))
     path = system.any_path(real_path)
     if io.stat(path)?.kind != :folder { fail io.error(path, :not_folder) }
-    if tree.is_on_drive(real_path) or io.is_within(path, system.any_path(masters.name)) {
+    if tree.is_on_drive(real_path) or io.is_within(path, system.any_path(masters_folder.name)) {
       fail BadRecords { message: "records {line}: it has to be outside MASTERS and the drive" }
     }
 
@@ -22,4 +43,83 @@ pub fn find(line: Str, masters: io.Folder, tree: Tree) -> Records {
   } catch io.Error(cause) {
     fail BadRecords { message: "records {line}: {cause.reason}" }
   }
+}
+
+// This run's record, and how many of its bytes are known to be on the disk.
+pub data Written { number: Int, size: Int }
+
+// The cores share this, and only change it while they have the folder's lock.
+pub type Progress { so_far: Written? = none }
+
+pub fn Progress.new() -> Progress { Progress {} }
+fn Progress.written(self) -> Written? { @so_far }
+fn Progress.note(edit self, written: Written) { @so_far = written }
+
+pub locked port Recording = Progress { written, note }
+
+// Adds a copy to this run's record, which it begins if there's none yet.
+pub fn Records.add(self, entry: Entry) { @add_line(line_for(entry)) }
+
+fn line_for(entry: Entry) -> Text { "{json.encode(entry)}\n" }
+
+// Ends this run's record and returns its number, if it has one.
+pub fn Records.finish(self) -> Int? {
+  written = try Recording.written()
+
+  // Without this line, it's like the record of a run that was killed, and has every copy too.
+  @add_line("{ending}{Clock.now()}\n") catch _ {}
+  written.number
+}
+
+fn Records.add_line(self, line: Str) {
+  claim never uses files except [
+    files.read,
+    io.Folder.open_to_edit,
+    io.Folder.lock,
+    io.Folder.save_new,
+    io.Folder.open_appender,
+    io.Appender.add,
+    io.Appender.sync,
+  ]
+
+  // It only succeeds once the line has been written and then synced.
+  claim if succeeds { io.Appender.sync returned _ }
+  claim before io.Appender.sync(_) {
+    any io.Appender.add(_, added) returned _ { added == line.bytes }
+  }
+
+  folder = io.Folder.open_to_edit(@path)
+  _lock = folder.lock()
+  written = Recording.written() else begin(folder)
+  Recording.note(written)
+
+  name = name_of(written.number)
+  var record = folder.open_appender(name)
+
+  // What follows a torn line couldn't be read, and what follows a failed sync may be lost.
+  if record.size != written.size { fail folder.error(name, :changed) }
+  record.add(line)
+  record.sync()
+  Recording.note(Written { ..written, size: record.size })
+}
+
+// Saves a record that has only its heading, under the next number.
+fn begin(folder: io.Folder) -> Written {
+  text = "{heading}{Clock.now()}\n"
+  var number = folder.list_names().filter_map(name => number_of(name)).max() else 0
+  loop {
+    number = number.checked_add(1) else fail folder.error(name_of(number), :too_large)
+
+    // The folder's lock may not reach other machines, whose runs may want the same number.
+    folder.save_new(name_of(number), text) catch io.Error { reason: :exists, .. } { continue }
+
+    return Written { number, size: text.size }
+  }
+}
+
+fn name_of(number: Int) -> Text { "{number}.txt" }
+
+fn number_of(name: Str) -> Int? {
+  number = try name.trim_suffix(".txt").to_int()
+  if number > 0 and name == name_of(number) { number } else { none }
 }

@@ -2,11 +2,11 @@
 import io
 import ./gathering { ExactCopy, FolderFacts, OpenLink }
 import ./masters { Masters }
-import ./records { Records }
+import ./records { Entry, Records }
 import ./report { Event, Outcome }
 import ./shipments { Survey, Tree }
 import ./swapping
-import ./verdicts
+import ./verdicts { Replacement }
 
 pub data Job { masters: Masters, tree: Tree, survey: Survey, records: Records? }
 
@@ -34,12 +34,25 @@ pub fn Job.update(self, path: Str) -> List<Event> {
     @survey.rules_out_links(shipments.join(path, chosen.name))
   }
 
+  // With a records line, it's in the record first, with the contents that it has and those it gets.
+  claim before swapping.swap_in(replacement: chosen) {
+    @records is none
+      or any Records.add(_, entry) returned _ {
+        entry.path == shipments.join(path, chosen.name)
+          and entry.old_contents == @masters.contents[chosen.outdated]
+          and entry.new_contents == @masters.contents[chosen.successor]
+      }
+  }
+
   @in_folder(path, (folder, edit events) => {
     _lock = @tree.lock(folder)
     @examine(path, folder, edit events)
     for edit event in events {
       :outdated(replacement) = copy event.outcome else continue
-      swapping.swap_in(@masters, @tree, path, folder, replacement) catch cause {
+      {
+        if @records is some(kept) { kept.add(@entry_for(path, replacement)) }
+        swapping.swap_in(@masters, @tree, path, folder, replacement)
+      } catch cause {
         event = report.failure(event.path, cause)
         continue
       }
@@ -52,6 +65,18 @@ pub fn Job.update(self, path: Str) -> List<Event> {
     // This also covers an earlier run that was killed before its sync.
     if not events.is_empty() { folder.sync() }
   })
+}
+
+fn Job.entry_for(self, path: Str, replacement: Replacement) -> Entry {
+  catalog = @masters.catalog
+  Entry {
+    path: shipments.join(path, replacement.name),
+    market: catalog.markets[replacement.market].title,
+    old_edition: catalog.file_of(replacement.outdated),
+    new_edition: catalog.file_of(replacement.successor),
+    old_contents: @masters.contents[replacement.outdated],
+    new_contents: @masters.contents[replacement.successor],
+  }
 }
 
 // Returns the events that `work` adds, in order of their paths, even if it goes on to fail.

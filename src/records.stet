@@ -123,3 +123,39 @@ fn number_of(name: Str) -> Int? {
   number = try name.trim_suffix(".txt").to_int()
   if number > 0 and name == name_of(number) { number } else { none }
 }
+
+// Returns the copies that a run recorded.
+pub fn Records.read(self, number: Int) -> List<Entry> {
+  name = name_of(number)
+  bytes = io.Folder.open_to_read(@path).read(name) catch cause {
+    fail BadRecords { message: "can't undo run {number}: {cause.unquoted()}" }
+  }
+
+  parse(bytes) catch Damage(damage) {
+    place = "line {damage.line_number} of {@path.display()}/{name}"
+    fail BadRecords { message: "can't undo run {number}: {place} can't be read" }
+  }
+}
+
+data Damage { line_number: Int }
+
+// It takes bytes, since a crash may have torn the record in the middle of a character.
+fn parse(record: [u8]) -> List<Entry> {
+  (first, rest) = record.cut('\n')
+  if not first.starts_with(heading) { fail Damage { line_number: 1 } }
+
+  lines = (rest else []).trim_end().split('\n').list()
+  decoded = lines.map(line => entry_in(line))
+
+  // A line that a crash tore is about a copy that hadn't been replaced yet.
+  has_ended = lines.last() is some(last) and last.starts_with(ending)
+  whole = decoded.find_last_where(entry => entry is not none) else -1
+  count = if has_ended { lines.size - 1 } else { whole + 1 }
+
+  var entries = List<Entry>()
+  for at, entry in decoded[..count] { entries.push(entry else fail Damage { line_number: at + 2 }) }
+
+  entries
+}
+
+fn entry_in(line: [u8]) -> Entry? { json.try_decode<Entry>(try line.utf8()) }

@@ -1,7 +1,8 @@
 // Runs the real main on a simulated machine, with a records line in the history.
-import server/scenarios { main_host, run_command, write_file }
+import tasks
+import server/scenarios { main_host, power_loss, read_file_bytes, run_command, write_file }
 import ./scene {
-  edit_history, link, printed, refused, set_mode, sheet, sheet_us2, text_of, with_records,
+  edit_history, link, printed, refused, set_mode, sheet, sheet_jp, sheet_us2, text_of, with_records,
 }
 
 fn names_in_records() -> List<Text> { main_host().run_function(() => io.list_names("r")) }
@@ -94,5 +95,94 @@ test "the records may be behind a link, or above the drive, and MASTERS may be i
     main_host().run_function(() => io.rename("m", "t/m"))
     expect run_command("--apply t/m t").exit_code == 0
     expect text_of(system.any_path(record)).contains("US/a")
+  })
+}
+
+fn record_of(entries: [Entry]) -> Text {
+  "{heading}noon\n" + entries.map(entry => line_for(entry)).join("")
+}
+
+const last_line = "The run ended at one\n"
+
+test "a record reads back, whatever is in its names" (entries: List<Entry>, has_ended: Bool) {
+  expect parse(record_of(entries) + if has_ended { last_line } else { "" }) == entries
+}
+
+fn entry_at(path: Str) -> Entry {
+  contents = Contents { size: 1, digest: [0; 32] }
+  Entry {
+    path,
+    market: "USA",
+    old_edition: "a",
+    new_edition: "b",
+    old_contents: contents,
+    new_contents: contents,
+  }
+}
+
+test "a record that's torn anywhere in its last line gives the entries before that" {
+  whole = [entry_at("US/a\n{ending}"), entry_at("미국/\"b\"")]
+  line = each(line_for(entry_at("일본/c")), Text(last_line))
+  torn = line.bytes[..each(0..line.size - 1)]
+  junk = each("", "\0\0\0\n", "older\nbytes")
+  expect parse(concat([record_of(whole), torn, junk])) == whole
+}
+
+test "other damage is refused, with its line" {
+  record = record_of([entry_at("US/a"), entry_at("US/b")])
+  (damaged, line_number) = each(
+    (Text(""), 1),
+    (Text("Records of past runs\n"), 1),
+    (record.replace(`"US/a"`, "US/a"), 2),
+    (record.replace(`"US/b"`, "US/b") + last_line, 3),
+  )
+  expect parse(damaged) fails Damage(damage) and damage.line_number == line_number
+}
+
+// Returns the paths in each record, in order of the records' names.
+fn recorded_paths() -> List<List<Text>> {
+  names_in_records().filter(name => number_of(name) is not none).map(name => {
+    parse(read_file_bytes("r/{name}") else panic("it was listed")).map(entry => entry.path)
+  })
+}
+
+test "whatever fails, each copy that was replaced is in the record" with scenarios {
+  set_time_limit(120s)
+  paths: List<Str> = ["JP/a", "US/a", "US/b"]
+  with_records([("t/JP/a", sheet), ("t/US/a", sheet), ("t/US/b", sheet)], () => {
+    main_host().run_function(() => io.sync_tree("."))
+    result = simulate(() => run_command("--apply m t"))
+    replaced = paths.filter(path => text_of(system.any_path("t/{path}")) != sheet)
+    power_loss()
+
+    expect result.exit_code != 0 or replaced == paths
+    if not replaced.is_empty() {
+      expect recorded_paths().any(record => replaced.all(path => record.has(path)))
+    }
+  })
+}
+
+test "runs at the same time get different numbers, and each records just its own copies"
+    with scenarios {
+  set_time_limit(120s)
+  with_records([("t/US/a", sheet), ("t/US/b", sheet), ("t/JP/a", sheet), ("t/a_JP", sheet)], () => {
+    tops = ["t", "t/JP", "t/US"]
+    results =
+      simulate(only: [], () => tasks.map_index(3, at => run_command("--apply m {tops[at]}")))
+    expect results.all(result => result.exit_code == 0)
+    expect text_of("t/US/b") == sheet_us2 and text_of("t/JP/a") == sheet_jp
+
+    var numbers = List<Int>()
+    for result in results {
+      lines = result.stdout.lines()
+      replaced = lines.filter_map(line => (try line.strip_prefix("replaced  t/")).cut(':').0)
+      if replaced.is_empty() { continue }
+
+      number = lines[lines.size - 2].trim_prefix("recorded as run ").to_int() else panic("it says")
+      expect recorded_paths()[number - 1].sorted() == replaced.map(path => Text(path)).sorted()
+      numbers.push_unique(number)
+    }
+
+    expect recorded_paths().size == numbers.size and recorded_paths().sum(paths => paths.size) == 4
   })
 }

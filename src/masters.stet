@@ -59,6 +59,25 @@ fn contents_of(file: io.File) -> Contents {
   file.fail_if_changed(() => read_through(file, _ => {}))
 }
 
+// Returns which of the `candidates` the file has, if any. They needn't be in the history.
+pub fn identify(file: io.File, candidates: [Contents]) -> Contents? {
+  claim if succeeds and result is some(found) {
+    candidates.has(found) and any contents_of(_) returned hashed { hashed == found }
+  }
+
+  // If the file holds still, all of its bytes have that size and SHA-256.
+  claim never uses files except [files.read]
+  claim every bytes: List<u8> {
+    if succeeds and io.holds(file.name, bytes) and result is some(found) { describes(found, bytes) }
+  }
+
+  size = file.size()
+  if not candidates.any(candidate => candidate.size == size) { return none }
+
+  found = contents_of(file)
+  if candidates.has(found) { found } else { none }
+}
+
 // `contents` has an item for each edition.
 pub type Masters {
   pub readonly folder: io.Folder,

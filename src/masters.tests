@@ -66,3 +66,11 @@ test "reading an edition fails if it has changed since it was loaded, even into 
   io.save("m/two", each("water 70%", "water 72%", "water 71%!", ""))
   expect masters.read_edition(1, _ => {}) fails io.Error { path: "m/two", reason: :changed, .. }
 }
+
+test "a file is identified by its contents, even if they aren't an edition's" {
+  io.save("other", "water 72%")
+  known = [contents_of(io.open("m/one")), contents_of(io.open("other"))]
+  (text, expected) = each(("water 72%", some(known[1])), ("water 71%", none), ("water", none))
+  io.save("copy", text)
+  expect identify(io.open("copy"), known) == expected
+}

@@ -7,7 +7,8 @@
 // - .swap: a whole successor, or else whatever had the copy's name when they traded.
 import file_details
 import io
-import ./masters { Masters }
+import ./history { EditionId }
+import ./masters { Contents, Masters, identify }
 import ./shipments { Tree }
 import ./verdicts { Replacement }
 
@@ -33,43 +34,52 @@ fn is_token(text: Str) -> Bool {
   text.size == token_digits and text.bytes.all(digit => digit.to_digit(16) is not none)
 }
 
+// Permission to give the copy `name` the bytes of `successor`, if it has the `expected` contents.
+pub type Trade {
+  pub readonly name: Text,
+  pub readonly expected: Contents,
+  pub readonly successor: EditionId,
+}
+
+pub fn Trade.replacing(masters: Masters, replacement: Replacement) -> Trade {
+  Trade {
+    name: replacement.name,
+    expected: masters.contents[replacement.outdated],
+    successor: replacement.successor,
+  }
+}
+
 // The successor was read out in full, and a draft was written and then given this name.
-spec fn holds_successor(name: Str, replacement: Replacement) -> Bool {
-  Masters.read_edition(edition: replacement.successor) returned _
+spec fn holds_successor(name: Str, trade: Trade) -> Bool {
+  Masters.read_edition(edition: trade.successor) returned _
     and any io.Folder.stage_with(at: draft) returned _ {
       io.Folder.rename(from: draft, to: name) returned _
     }
 }
 
 // Replaces a copy in `folder`, which is at `path` in the tree. Call `sweep` afterward.
-pub fn swap_in(
-  masters: Masters,
-  tree: Tree,
-  path: Str,
-  folder: io.Folder,
-  replacement: Replacement,
-) {
+pub fn swap_in(masters: Masters, tree: Tree, path: Str, folder: io.Folder, trade: Trade) {
   // Nothing takes the copy's name until it's been checked, and so has its shipment.
   claim before io.Folder.swap(_, _, to, _) {
-    to == replacement.name
-      and check_untouched(name: replacement.name, replacement: replacement) returned _
+    to == trade.name
+      and check_untouched(name: trade.name, expected: trade.expected) returned _
       and Tree.check_still_open(path: path) returned _
   }
 
   claim before io.Folder.rename(_, _, to, _, _) {
     to.ends_with(Hidden.traded.suffix) and to.starts_with(hidden_prefix)
-      or (to == replacement.name
-        and check_untouched(name: replacement.name, replacement: replacement) returned _
+      or (to == trade.name
+        and check_untouched(name: trade.name, expected: trade.expected) returned _
         and Tree.check_still_open(path: path) returned _)
   }
 
   // What takes the name is the one draft, whose bytes came from one reading of the chosen
   // successor.
   claim Masters.read_edition.calls.size <= 1 and io.Folder.stage_with.calls.size <= 1
-  claim before io.Folder.swap(_, from, _, _) { holds_successor(from, replacement) }
+  claim before io.Folder.swap(_, from, _, _) { holds_successor(from, trade) }
   claim before io.Folder.rename(_, from, to, _, _) {
     to.ends_with(Hidden.traded.suffix) and to.starts_with(hidden_prefix)
-      or holds_successor(from, replacement)
+      or holds_successor(from, trade)
   }
 
   // The copy is never moved away or removed. All that's removed is the old edition, once it has the
@@ -77,16 +87,16 @@ pub fn swap_in(
   claim before io.Folder.rename(_, from, _, _, _) { from.starts_with(hidden_prefix) }
   claim before io.Folder.remove(_, removed, _) {
     removed.starts_with(hidden_prefix)
-      and check_untouched(name: removed, replacement: replacement) returned _
+      and check_untouched(name: removed, expected: trade.expected) returned _
   }
 
   // It only reports success once that has happened.
   claim if succeeds {
-    io.Folder.swap(to: replacement.name) returned true and io.Folder.swap.calls.size == 1
-      or io.Folder.rename(to: replacement.name) returned _
+    io.Folder.swap(to: trade.name) returned true and io.Folder.swap.calls.size == 1
+      or io.Folder.rename(to: trade.name) returned _
   }
 
-  name = replacement.name
+  name = trade.name
 
   // A folder's lock may not reach other machines, so no two runs use the same names.
   stem = "{hidden_prefix}{Random.below(1 << 60).hex(token_digits)}"
@@ -94,7 +104,7 @@ pub fn swap_in(
   traded = "{stem}{Hidden.traded.suffix}"
 
   folder.stage_with(name, at: draft, durable: false, fill: add => {
-    masters.read_edition(replacement.successor, add)
+    masters.read_edition(trade.successor, add)
   })
 
   // The system narrows the mode if this user can't keep the group, which would lock colleagues out.
@@ -105,7 +115,7 @@ pub fn swap_in(
   folder.rename(draft, traded)  // This also syncs the contents.
 
   checked = folder.stat(name)
-  check_untouched(masters, folder, name, replacement)
+  check_untouched(folder, name, trade.expected)
   tree.check_still_open(masters.catalog.finished, path, folder)
   if not folder.swap(traded, name) {
     // This disk can't trade names, as NFS can't, so a last look has to do.
@@ -115,7 +125,7 @@ pub fn swap_in(
   }
 
   // Someone may have saved the copy since the check, and then it goes back.
-  check_untouched(masters, folder, traded, replacement) catch cause {
+  check_untouched(folder, traded, trade.expected) catch cause {
     _ = folder.swap(traded, name)
     fail folder.error(name, cause.reason)
   }
@@ -129,16 +139,14 @@ fn permissions_of(folder: io.Folder, name: Str) -> Int {
   metadata.mode & 0o777
 }
 
-// Fails unless the file is still exactly the outdated edition, and nobody is about to write to it.
-fn check_untouched(masters: Masters, folder: io.Folder, name: Str, replacement: Replacement) {
+// Fails unless the file still has exactly these contents, and nobody is about to write to it.
+fn check_untouched(folder: io.Folder, name: Str, expected: Contents) {
   claim if succeeds {
-    any Masters.recognize(_, _) returned edition { edition == replacement.outdated }
+    any identify(_, _) returned found { found == expected }
   }
 
   if folder.is_open_for_writing(name) == true { fail folder.error(name, :busy) }
-  if masters.recognize(folder.open(name)) != replacement.outdated {
-    fail folder.error(name, :changed)
-  }
+  if identify(folder.open(name), [expected]) is none { fail folder.error(name, :changed) }
 }
 
 // Whether a hidden file has nothing in it but what the masters have.

@@ -5,7 +5,7 @@ import ./masters { Masters }
 import ./records { Entry, Records }
 import ./report { Event, Outcome }
 import ./shipments { Survey, Tree }
-import ./swapping
+import ./swapping { Trade }
 import ./verdicts { Replacement }
 
 pub data Job { masters: Masters, tree: Tree, survey: Survey, records: Records? }
@@ -30,16 +30,16 @@ pub fn Job.preview(self, path: Str) -> List<Event> {
 // Replaces the folder's outdated copies.
 pub fn Job.update(self, path: Str) -> List<Event> {
   // No copy is touched if a shipment was found to link to it, or if the survey missed anything.
-  claim before swapping.swap_in(replacement: chosen) {
+  claim before swapping.swap_in(trade: chosen) {
     @survey.rules_out_links(shipments.join(path, chosen.name))
   }
 
   // With a records line, it's in the record first, with the contents that it has and those it gets.
-  claim before swapping.swap_in(replacement: chosen) {
+  claim before swapping.swap_in(trade: chosen) {
     @records is none
       or any Records.add(_, entry) returned _ {
         entry.path == shipments.join(path, chosen.name)
-          and entry.old_contents == @masters.contents[chosen.outdated]
+          and entry.old_contents == chosen.expected
           and entry.new_contents == @masters.contents[chosen.successor]
       }
   }
@@ -51,7 +51,7 @@ pub fn Job.update(self, path: Str) -> List<Event> {
       :outdated(replacement) = copy event.outcome else continue
       {
         if @records is some(kept) { kept.add(@entry_for(path, replacement)) }
-        swapping.swap_in(@masters, @tree, path, folder, replacement)
+        swapping.swap_in(@masters, @tree, path, folder, Trade.replacing(@masters, replacement))
       } catch cause {
         event = report.failure(event.path, cause)
         continue

@@ -158,7 +158,7 @@ fn fill(edit sample: Sample, file: io.File, text: List<u8>?) {
 // If this is false, no file of that size is an exact copy.
 pub fn Masters.has_edition_of_size(self, size: Int) -> Bool { @by_size.has(size) }
 
-fn Masters.edition_with(self, contents: Contents) -> EditionId? {
+pub fn Masters.edition_with(self, contents: Contents) -> EditionId? {
   claim if result is some(edition) { @contents[edition] == contents }
 
   for edition in try @by_size.get(contents.size) {

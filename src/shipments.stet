@@ -179,7 +179,7 @@ fn may_be_among(name: Str, patterns: [names.Pattern]) -> Bool {
 
 // A folder is `doubtful` if this name, which isn't UTF-8, may say that it's a finished shipment.
 // It's then spared just as one is.
-type Status = open | finished | doubtful(name: Text)
+pub type Status = open | finished | doubtful(name: Text)
 
 // Judges a folder by its own name and entries, and not by the folders above it.
 fn status_of(finished: FinishedNames, name: Str, entries: [Text]) -> Status {

@@ -1,4 +1,4 @@
-// supersede [--apply] MASTERS TREE
+// supersede [--apply] [--undo N] MASTERS TREE
 //
 // Finds the copies of outdated master files in a tree, whatever they're called, and replaces them.
 import cli
@@ -10,6 +10,7 @@ import ./records { BadRecords, Progress, Recording, Records }
 import ./report { Report }
 import ./shipments { BadDrive, Tree }
 import ./swapping
+import ./undoing
 import ./visit { Job }
 
 // No file but the run's own record is ever opened for writing or saved over, so its other hard
@@ -53,11 +54,12 @@ const folders_per_batch = 64
 // Finds copies of outdated master files, and replaces each with its successor.
 data Options {
   apply: Bool,        // replace the copies, and don't just list them
+  undo: Int?,         // give back what the copies had before run N
   masters: cli.File,  // the folder with history.txt and every edition
   tree: cli.File,     // the folder to search
-}
+} where not (apply and undo is not none), "an undo can only be previewed"
 
-Options is cli.Cli { masters as "MASTERS", tree as "TREE" }
+Options is cli.Cli { undo as "--undo N", masters as "MASTERS", tree as "TREE" }
 
 data OutputLost { cause: io.Error }
 
@@ -91,15 +93,28 @@ fn run(options: Options) -> u8 {
   claim never uses files except [files.read, io.Folder.open_to_edit, Job.update, Records.finish]
 
   job = prepare(options)
-  if not options.apply {
-    for warning in report.warnings(job.survey.unmatched) { io.print_error("supersede: {warning}") }
+  results = if options.undo is some(number) {
+    undo(job, number, options.apply)
+  } else {
+    replace_copies(job, options.apply)
   }
+
+  print(results.summary())
+  results.exit_code()
+}
+
+fn warn_of_unmatched_names(job: Job) {
+  for warning in report.warnings(job.survey.unmatched) { io.print_error("supersede: {warning}") }
+}
+
+fn replace_copies(job: Job, apply: Bool) -> Report {
+  if not apply { warn_of_unmatched_names(job) }
 
   var results = Report.new()
   print(results.add(job.masters.catalog, job.survey_events()))
   with Recording = Progress.new() {
     for batch in job.survey.open.chunks(folders_per_batch) {
-      visits = if options.apply {
+      visits = if apply {
         cores.map(batch, path => job.update(path))
       } else {
         cores.map(batch, path => job.preview(path))
@@ -108,13 +123,30 @@ fn run(options: Options) -> u8 {
       for events in visits { print(results.add(job.masters.catalog, events)) }
     }
 
-    if options.apply and job.records is some(kept) and kept.finish() is some(number) {
+    if apply and job.records is some(kept) and kept.finish() is some(number) {
       print("recorded as run {number}\n")
     }
   }
 
-  print(results.summary())
-  results.exit_code()
+  results
+}
+
+fn undo(job: Job, number: Int, apply: Bool) -> Report {
+  kept = job.records
+    else fail BadRecords { message: "can't undo run {number}: the history has no \"records\" line" }
+
+  folders = undoing.folders_of(job, kept.read(number))
+  if not apply { warn_of_unmatched_names(job) }
+
+  var results = Report.new()
+  print(results.add(job.masters.catalog, job.survey_failures()))
+  visits = cores.map(folders, listed => undoing.preview(job, listed))
+
+  // One folder's paths may sort among another's.
+  var events = visits.join([])
+  events.sort_by(event => event.path[..])
+  print(results.add(job.masters.catalog, events))
+  results
 }
 
 fn report_error(exit_code: u8, message: Str) -> u8 {

@@ -4,6 +4,7 @@ import printf
 import ./catalog { Catalog, FinishedNames }
 import ./history { EditionId, Market }
 import ./likeness { Nearest }
+import ./reversals { Reversal }
 import ./signs { Finding, Sign }
 import ./verdicts { Replacement }
 
@@ -14,12 +15,17 @@ pub type Outcome =
   | edited(Nearest)
   | unclear(EditionId, Finding, List<Sign>)
   | misfiled(EditionId, Market)
-  | linked(EditionId)
-  | held(EditionId)
+  | linked(edition: Text)
+  | held(edition: Text)
   | rescued
   | finished
   | doubtful(name: Text)
   | failed(Text)
+  // Only an undo has these.
+  | original
+  | undoable(Reversal)
+  | changed(edition: Text)
+  | maybe_finished(name: Text)
 
 // `path` is the file or folder as the user would type it.
 pub data Event { path: Text, outcome: Outcome }
@@ -41,6 +47,8 @@ pub fn warnings(unmatched: FinishedNames) -> List<Text> {
 table Kind | exit_code: u8 {
   replaced | 0
   outdated | 1
+  undoable | 1
+  changed  | 1
   edited   | 1
   unclear  | 1
   misfiled | 1
@@ -49,6 +57,7 @@ table Kind | exit_code: u8 {
   rescued  | 1
   failed   | 3
   current  | 0
+  original | 0
   finished | 0
 }
 
@@ -58,13 +67,16 @@ fn Outcome.kind(self) -> Kind {
     :outdated(_) => :outdated
     :replaced(_) => :replaced
     :linked(_) => :linked
-    :held(_) => :held
+    :held(_) | :maybe_finished(_) => :held
     :rescued => :rescued
     :edited(_) => :edited
     :unclear(_, _, _) | :doubtful(_) => :unclear
     :misfiled(_, _) => :misfiled
     :finished => :finished
     :failed(_) => :failed
+    :original => :original
+    :undoable(_) => :undoable
+    :changed(_) => :changed
   }
 }
 
@@ -97,20 +109,22 @@ pub fn Report.exit_code(self) -> u8 { @counts.keys().map(kind => kind.exit_code)
 
 fn describe(catalog: Catalog, outcome: Outcome) -> Text? {
   match outcome {
-    :current => none
+    :current | :original => none
     :outdated(replacement) | :replaced(replacement) => describe_replacement(catalog, replacement)
     :edited(nearest) => "{nearest.percent}% like {catalog.file_of(nearest.edition)}"
     :unclear(edition, finding, evidence) =>
       "{catalog.file_of(edition)}, but {describe_doubt(catalog, finding, evidence)}"
     :misfiled(edition, market) =>
       "{catalog.file_of(edition)} isn't for {catalog.markets[market].title}"
-    :linked(edition) => "{catalog.file_of(edition)}, but a finished shipment links to it"
-    :held(edition) =>
-      "{catalog.file_of(edition)}, but a shipment may link to it from what couldn't be read"
+    :linked(edition) => "{edition}, but a finished shipment links to it"
+    :held(edition) => "{edition}, but a shipment may link to it from what couldn't be read"
     :rescued => "someone saved this over a copy while it was being replaced"
     :finished => "left as it was shipped"
     :doubtful(name) => "it may be a finished shipment, but \"{name}\" can't be read"
     :failed(reason) => reason
+    :undoable(reversal) => "{reversal.entry.new_edition} -> {reversal.entry.old_edition}"
+    :changed(edition) => "it's no longer {edition}"
+    :maybe_finished(name) => "it may be in a finished shipment, but \"{name}\" can't be read"
   }
 }
 

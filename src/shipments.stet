@@ -130,7 +130,7 @@ fn way_to(path: Str) -> List<Text> {
   List.filled_by(parts.size, at => root + parts[..at + 1].join("/"))
 }
 
-fn Tree.has(self, path: Str) -> Bool { path_within(@place, path) is not none }
+pub fn Tree.has(self, path: Str) -> Bool { path_within(@place, path) is not none }
 
 fn Tree.below_top(self, path: Str) -> Text {
   path_within(@place, path) else panic("only the tree's own folders are visited")
@@ -164,7 +164,7 @@ pub fn parent(path: Str) -> Str {
   if path.has('/') { path.cut_last('/').0 } else { "" }
 }
 
-fn last_name(path: Str) -> Str { path.cut_last('/').1 else path }
+pub fn last_name(path: Str) -> Str { path.cut_last('/').1 else path }
 
 pub fn Tree.location(self, path: Str) -> List<Text> { @drive.location(path) }
 
@@ -256,6 +256,27 @@ fn Survey.add(edit self, folder: Str, status: Status) {
     :finished => @finished.push(folder)
     :doubtful(name) => @doubtful.push((folder, name))
   }
+}
+
+// The status of each of the tree's folders that's in a survey's lists.
+pub type Statuses { by_folder: Map<Text, Status> }
+
+pub fn Survey.statuses(self) -> Statuses {
+  var by_folder = Map<Text, Status>()
+  for folder in @open { by_folder[folder] = :open }
+  for folder in @finished { by_folder[folder] = :finished }
+  for (folder, name) in @doubtful { by_folder[folder] = :doubtful(name) }
+
+  Statuses { by_folder }
+}
+
+// Returns the status of the shipment that a folder is in, or else its own, if it was listed.
+pub fn Statuses.of(self, folder: Str) -> Status? {
+  for above in [Text("")] + way_to(folder) {
+    if @by_folder.get(above) is some(status) and status is not :open { return status }
+  }
+
+  @by_folder.get(folder)
 }
 
 // Removes the patterns that match this name.

@@ -16,14 +16,22 @@ pub fn Job.survey_events(self) -> List<Event> {
     + @survey.doubtful.map(((path, name)) => {
       Event { path: @tree.name_of(path), outcome: :doubtful(name) }
     })
-    + @survey.failures.map(cause => report.failure(cause.path, cause))
+    + @survey_failures()
+}
+
+pub fn Job.survey_failures(self) -> List<Event> {
+  @survey.failures.map(cause => report.failure(cause.path, cause))
 }
 
 // Says what would become of the folder's files.
 pub fn Job.preview(self, path: Str) -> List<Event> {
   @in_folder(path, (folder, edit events) => {
     @examine(path, folder, edit events)
-    each_hidden_file(folder, edit events, name => swapping.is_disposable(@masters, folder, name))
+    each_hidden_file(
+      folder,
+      edit events,
+      name => swapping.is_disposable(@masters, folder, name, []),
+    )
   })
 }
 
@@ -60,7 +68,7 @@ pub fn Job.update(self, path: Str) -> List<Event> {
       event.outcome = :replaced(replacement)
     }
 
-    each_hidden_file(folder, edit events, name => swapping.sweep(@masters, folder, name))
+    each_hidden_file(folder, edit events, name => swapping.sweep(@masters, folder, name, []))
 
     // This also covers an earlier run that was killed before its sync.
     if not events.is_empty() { folder.sync() }
@@ -133,8 +141,8 @@ fn Job.examine(self, path: Str, folder: io.Folder, edit events: List<Event>) {
     outcome: Outcome = match judged[at] {
       :current => :current
       :misfiled(market) => :misfiled(found.edition, market)
-      :linked => :linked(found.edition)
-      :held => :held(found.edition)
+      :linked => :linked(@masters.catalog.file_of(found.edition))
+      :held => :held(@masters.catalog.file_of(found.edition))
       :replace(replacement) => :outdated(replacement)
       :unclear(finding, signs) => :unclear(found.edition, finding, signs)
     }
@@ -173,7 +181,7 @@ fn Job.examine_file(
 }
 
 // Reports each of this program's hidden files for which `can_go` returns false.
-fn each_hidden_file(
+pub fn each_hidden_file(
   folder: io.Folder,
   edit events: List<Event>,
   can_go: fn(Str) -> Bool fails io.Error,

@@ -1,0 +1,112 @@
+// Undoes a recorded run, one folder at a time.
+import io
+import ./masters { Contents }
+import ./records { Entry }
+import ./report { Event, Outcome }
+import ./reversals { CopyFacts }
+import ./shipments { Status }
+import ./swapping
+import ./visit { Job }
+
+// A folder in the tree, and the record's entries for the copies that were in it.
+pub data Listed { path: Text, status: Status?, entries: List<Entry> }
+
+// Returns the folders in the tree that have some of these entries.
+pub fn folders_of(job: Job, entries: [Entry]) -> List<Listed> {
+  by_folder = entries.group_by(entry => Text(shipments.parent(entry.path)))
+  statuses = job.survey.statuses()
+  by_folder.filter_map((path, its_entries) => {
+    if not job.tree.has(path) { return none }
+    Listed { path, status: statuses.of(path), entries: its_entries }
+  })
+}
+
+// Says what would become of the folder's recorded copies.
+pub fn preview(job: Job, listed: Listed) -> List<Event> {
+  // What's in a shipment isn't read.
+  if listed.status is some(:finished | :doubtful(_)) { return unread_events(job, listed) }
+
+  in_folder(job, listed, (folder, edit events) => {
+    events = examine(job, listed, folder)
+    visit.each_hidden_file(folder, edit events, name => {
+      swapping.is_disposable(job.masters, folder, name, listed.undone())
+    })
+  })
+}
+
+// Returns the contents that the run gave these copies.
+fn Listed.undone(self) -> List<Contents> { @entries.map(entry => entry.new_contents) }
+
+// Returns the events that `work` adds. If it fails before there are any, each copy gets one.
+fn in_folder(
+  job: Job,
+  listed: Listed,
+  work: fn(io.Folder, edit List<Event>) fails io.Error,
+) -> List<Event> {
+  var events = List<Event>()
+  job.tree.with_folder(listed.path, folder => work(folder, edit events)) catch cause {
+    if not events.is_empty() {
+      events.push(report.failure(job.tree.name_of(listed.path), cause))
+    } else if is_gone(cause) {
+      events = unread_events(job, listed)
+    } else {
+      events = listed.entries.map(entry => report.failure(job.tree.name_of(entry.path), cause))
+    }
+  }
+
+  events
+}
+
+// A symbolic link is never followed, so what's behind one counts as gone too.
+fn is_gone(cause: io.Error) -> Bool { cause.reason is :missing | :not_folder | :link }
+
+fn unread_events(job: Job, listed: Listed) -> List<Event> {
+  listed.entries.map(entry => event_for(job, listed, entry, none))
+}
+
+fn examine(job: Job, listed: Listed, folder: io.Folder) -> List<Event> {
+  // A disk that ignores case would also open a file that's been renamed, and linked to by that
+  // name.
+  files = Map.of(folder.list(), found => (found.name, found.stat))
+
+  var events = List<Event>()
+  for entry in listed.entries {
+    name = shipments.last_name(entry.path)
+    contents = contents_of(folder, name, files.get(name), entry) catch cause {
+      events.push(report.failure(job.tree.name_of(entry.path), cause))
+      continue
+    }
+
+    events.push(event_for(job, listed, entry, contents))
+  }
+
+  events
+}
+
+// Returns the entry's old or new contents, if the copy is a plain file that has one of them.
+fn contents_of(folder: io.Folder, name: Str, stat: io.Stat?, entry: Entry) -> Contents? {
+  candidates = [entry.old_contents, entry.new_contents]
+  found = try stat
+  if found.kind is not :file or candidates.all(other => other.size != found.size) { return none }
+
+  masters.identify(folder.open(name), candidates) catch cause {
+    if is_gone(cause) { none } else { fail cause }
+  }
+}
+
+fn event_for(job: Job, listed: Listed, entry: Entry, contents: Contents?) -> Event {
+  place = shipments.join(listed.path, shipments.last_name(entry.path))
+  facts = CopyFacts { status: listed.status, contents, linkage: job.survey.linkage(place) }
+  outcome: Outcome = match reversals.judge(job.masters, entry, facts) {
+    :finished => :finished
+    :maybe_finished(name) => :maybe_finished(name)
+    :original => :original
+    :changed => :changed(entry.new_edition)
+    :edition_lost => :failed("the history no longer has {entry.old_edition}")
+    :linked => :linked(entry.new_edition)
+    :held => :held(entry.new_edition)
+    :restore(reversal) => :undoable(reversal)
+  }
+
+  Event { path: job.tree.name_of(place), outcome }
+}

@@ -57,7 +57,7 @@ data Options {
   undo: Int?,         // give back what the copies had before run N
   masters: cli.File,  // the folder with history.txt and every edition
   tree: cli.File,     // the folder to search
-} where not (apply and undo is not none), "an undo can only be previewed"
+}
 
 Options is cli.Cli { undo as "--undo N", masters as "MASTERS", tree as "TREE" }
 
@@ -89,8 +89,20 @@ fn prepare(options: Options) -> Job {
 
 fn run(options: Options) -> u8 {
   // Nothing changes without --apply.
-  claim if not options.apply { Job.update never called and Records.finish never called }
-  claim never uses files except [files.read, io.Folder.open_to_edit, Job.update, Records.finish]
+  claim if not options.apply {
+    Job.update never called and Records.finish never called and undoing.restore never called
+  }
+
+  claim never uses files except [
+    files.read,
+    io.Folder.open_to_edit,
+    Job.update,
+    Records.finish,
+    undoing.restore,
+  ]
+
+  // An undo isn't recorded.
+  claim if options.undo is not none { Records.add_line never called }
 
   job = prepare(options)
   results = if options.undo is some(number) {
@@ -140,7 +152,11 @@ fn undo(job: Job, number: Int, apply: Bool) -> Report {
 
   var results = Report.new()
   print(results.add(job.masters.catalog, job.survey_failures()))
-  visits = cores.map(folders, listed => undoing.preview(job, listed))
+  visits = if apply {
+    cores.map(folders, listed => undoing.restore(job, listed))
+  } else {
+    cores.map(folders, listed => undoing.preview(job, listed))
+  }
 
   // One folder's paths may sort among another's.
   var events = visits.join([])

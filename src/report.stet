@@ -24,6 +24,7 @@ pub type Outcome =
   // Only an undo has these.
   | original
   | undoable(Reversal)
+  | restored(Reversal)
   | changed(edition: Text)
   | maybe_finished(name: Text)
 
@@ -46,6 +47,7 @@ pub fn warnings(unmatched: FinishedNames) -> List<Text> {
 // The kinds of outcome, in the summary's order. A run exits with the highest code that it met.
 table Kind | exit_code: u8 {
   replaced | 0
+  restored | 0
   outdated | 1
   undoable | 1
   changed  | 1
@@ -76,6 +78,7 @@ fn Outcome.kind(self) -> Kind {
     :failed(_) => :failed
     :original => :original
     :undoable(_) => :undoable
+    :restored(_) => :restored
     :changed(_) => :changed
   }
 }
@@ -122,7 +125,8 @@ fn describe(catalog: Catalog, outcome: Outcome) -> Text? {
     :finished => "left as it was shipped"
     :doubtful(name) => "it may be a finished shipment, but \"{name}\" can't be read"
     :failed(reason) => reason
-    :undoable(reversal) => "{reversal.entry.new_edition} -> {reversal.entry.old_edition}"
+    :undoable(reversal) | :restored(reversal) =>
+      "{reversal.entry.new_edition} -> {reversal.entry.old_edition}"
     :changed(edition) => "it's no longer {edition}"
     :maybe_finished(name) => "it may be in a finished shipment, but \"{name}\" can't be read"
   }

@@ -1,4 +1,4 @@
-// The only code that changes files.
+// The only code that changes the tree. In an undo, a copy's successor is the edition that it had.
 //
 // A copy is never written in place, since a finished shipment may be a hard link to it. Its
 // successor is written beside it, and the two then trade names in one step. A crash can leave a
@@ -9,6 +9,7 @@ import file_details
 import io
 import ./history { EditionId }
 import ./masters { Contents, Masters, identify }
+import ./reversals { Reversal }
 import ./shipments { Tree }
 import ./verdicts { Replacement }
 
@@ -46,6 +47,14 @@ pub fn Trade.replacing(masters: Masters, replacement: Replacement) -> Trade {
     name: replacement.name,
     expected: masters.contents[replacement.outdated],
     successor: replacement.successor,
+  }
+}
+
+pub fn Trade.reversing(reversal: Reversal) -> Trade {
+  Trade {
+    name: shipments.last_name(reversal.entry.path),
+    expected: reversal.entry.new_contents,
+    successor: reversal.edition,
   }
 }
 

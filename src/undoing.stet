@@ -5,7 +5,7 @@ import ./records { Entry }
 import ./report { Event, Outcome }
 import ./reversals { CopyFacts }
 import ./shipments { Status }
-import ./swapping
+import ./swapping { Trade }
 import ./visit { Job }
 
 // A folder in the tree, and the record's entries for the copies that were in it.
@@ -32,6 +32,50 @@ pub fn preview(job: Job, listed: Listed) -> List<Event> {
       swapping.is_disposable(job.masters, folder, name, listed.undone())
     })
   })
+}
+
+// Gives the folder's recorded copies back what they had.
+pub fn restore(job: Job, listed: Listed) -> List<Event> {
+  // Nothing changes in a folder that the search didn't find to be open, not even a hidden file.
+  claim if listed.status != :open {
+    swapping.swap_in never called and swapping.sweep never called
+  }
+
+  // A copy is only traded as its entry says, and not if a shipment may link to it.
+  claim before swapping.swap_in(path: path, trade: chosen) {
+    path == listed.path and any entry in listed.entries { reverses(job, path, chosen, entry) }
+  }
+
+  if listed.status != :open { return preview(job, listed) }
+
+  in_folder(job, listed, (folder, edit events) => {
+    _lock = job.tree.lock(folder)
+    events = examine(job, listed, folder)
+    for edit event in events {
+      :undoable(reversal) = copy event.outcome else continue
+      trade = Trade.reversing(reversal)
+      swapping.swap_in(job.masters, job.tree, listed.path, folder, trade) catch cause {
+        event = report.failure(event.path, cause)
+        continue
+      }
+
+      event.outcome = :restored(reversal)
+    }
+
+    visit.each_hidden_file(folder, edit events, name => {
+      swapping.sweep(job.masters, folder, name, listed.undone())
+    })
+
+    // This also covers an earlier undo that was killed before its sync.
+    folder.sync()
+  })
+}
+
+spec fn reverses(job: Job, path: Str, trade: Trade, entry: Entry) -> Bool {
+  trade.name == shipments.last_name(entry.path)
+    and trade.expected == entry.new_contents
+    and job.masters.contents.get(trade.successor) == entry.old_contents
+    and job.survey.rules_out_links(shipments.join(path, trade.name))
 }
 
 // Returns the contents that the run gave these copies.

@@ -39,14 +39,7 @@ claim never uses files except [
 ]
 
 // Every change is made through an open folder, which no path or link can lead out of.
-// With --apply, TREE is opened to edit, and so is the folder that was found for the records.
-claim before io.Folder.open_to_edit(path) {
-  any cli.read<Options>(_, _, _, _, _) returned options {
-    options.apply
-      and (path.bytes == options.tree.path().bytes
-        or any records.find(_, _, _) returned found { path.bytes == found.path.bytes })
-  }
-}
+claim never uses io.Folder.open_to_edit except [run]
 
 // The cores share this many folders at a time, and then those folders' lines are printed.
 const folders_per_batch = 64
@@ -100,6 +93,13 @@ fn run(options: Options) -> u8 {
     Records.finish,
     undoing.restore,
   ]
+
+  // With it, TREE is opened to edit, and so is the folder that was found for the records.
+  claim before io.Folder.open_to_edit(path) {
+    options.apply
+      and (path.bytes == options.tree.path().bytes
+        or any records.find(_, _, _) returned found { path.bytes == found.path.bytes })
+  }
 
   // An undo isn't recorded.
   claim if options.undo is not none { Records.add_line never called }

@@ -58,9 +58,19 @@ fn Progress.note(edit self, written: Written) { @so_far = written }
 pub locked port Recording = Progress { written, note }
 
 // Adds a copy to this run's record, which it begins if there's none yet.
-pub fn Records.add(self, entry: Entry) { @add_line(line_for(entry)) }
+pub fn Records.add(self, entry: Entry) {
+  claim if succeeds {
+    any Records.add_line(_, line) returned _ { json.means(line, entry) }
+  }
 
-fn line_for(entry: Entry) -> Text { "{json.encode(entry)}\n" }
+  @add_line(line_for(entry))
+}
+
+fn line_for(entry: Entry) -> Text {
+  claim json.means(result, entry)
+
+  "{json.encode(entry)}\n"
+}
 
 // Ends this run's record and returns its number, if it has one.
 pub fn Records.finish(self) -> Int? {
@@ -158,4 +168,10 @@ fn parse(record: [u8]) -> List<Entry> {
   entries
 }
 
-fn entry_in(line: [u8]) -> Entry? { json.try_decode<Entry>(try line.utf8()) }
+fn entry_in(line: [u8]) -> Entry? {
+  claim every entry: Entry {
+    if line.utf8() is some(text) and json.means(text, entry) { result == entry }
+  }
+
+  json.try_decode<Entry>(try line.utf8())
+}

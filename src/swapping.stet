@@ -43,6 +43,9 @@ pub type Trade {
 }
 
 pub fn Trade.replacing(masters: Masters, replacement: Replacement) -> Trade {
+  claim result.name == replacement.name and result.successor == replacement.successor
+  claim result.expected == masters.contents[replacement.outdated]
+
   Trade {
     name: replacement.name,
     expected: masters.contents[replacement.outdated],

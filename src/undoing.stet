@@ -1,5 +1,6 @@
 // Undoes a recorded run, one folder at a time.
 import io
+import ./history { EditionId }
 import ./masters { Contents }
 import ./records { Entry }
 import ./report { Event, Outcome }
@@ -74,8 +75,19 @@ pub fn restore(job: Job, listed: Listed) -> List<Event> {
 spec fn reverses(job: Job, path: Str, trade: Trade, entry: Entry) -> Bool {
   trade.name == shipments.last_name(entry.path)
     and trade.expected == entry.new_contents
-    and job.masters.contents.get(trade.successor) == entry.old_contents
-    and job.survey.rules_out_links(shipments.join(path, trade.name))
+    and can_restore(job, path, entry, trade.successor)
+}
+
+// This edition has the entry's old contents, and no shipment can be linked to its copy.
+spec fn can_restore(job: Job, path: Str, entry: Entry, edition: EditionId) -> Bool {
+  job.masters.contents.get(edition) == entry.old_contents
+    and job.survey.rules_out_links(shipments.join(path, shipments.last_name(entry.path)))
+}
+
+spec fn is_justified(job: Job, listed: Listed, event: Event) -> Bool {
+  if event.outcome is :undoable(chosen) {
+    listed.entries.has(chosen.entry) and can_restore(job, listed.path, chosen.entry, chosen.edition)
+  }
 }
 
 // Returns the contents that the run gave these copies.
@@ -109,6 +121,10 @@ fn unread_events(job: Job, listed: Listed) -> List<Event> {
 }
 
 fn examine(job: Job, listed: Listed, folder: io.Folder) -> List<Event> {
+  claim if succeeds {
+    every event in result { is_justified(job, listed, event) }
+  }
+
   // A disk that ignores case would also open a file that's been renamed, and linked to by that
   // name.
   files = Map.of(folder.list(), found => (found.name, found.stat))
@@ -139,6 +155,8 @@ fn contents_of(folder: io.Folder, name: Str, stat: io.Stat?, entry: Entry) -> Co
 }
 
 fn event_for(job: Job, listed: Listed, entry: Entry, contents: Contents?) -> Event {
+  claim if listed.entries.has(entry) { is_justified(job, listed, result) }
+
   place = shipments.join(listed.path, shipments.last_name(entry.path))
   facts = CopyFacts { status: listed.status, contents, linkage: job.survey.linkage(place) }
   outcome: Outcome = match reversals.judge(job.masters, entry, facts) {

@@ -1,9 +1,12 @@
 // Runs the real main on a simulated machine, to undo what an earlier run recorded.
+import file_details
+import sim
 import system
-import server/scenarios { main_host, run_command, write_file }
+import tasks
+import server/scenarios { CommandResult, main_host, power_loss, run_command, write_file }
 import ./scene {
-  edit_history, link, marker_in_cp949, previewed, refused, set_mode, sheet, sheet_us2, text_of,
-  with_records,
+  edit_history, link, marker_in_cp949, names_in_tree, previewed, printed, refused, set_mode, sheet,
+  sheet_us, sheet_us2, text_of, with_records,
 }
 
 // Runs a scene after run 1 has replaced a copy of `sheet` at each of these paths.
@@ -104,5 +107,180 @@ test "an undo is refused without a record that can be read" with scenarios {
     if number == 1 { edit_history("records ../r", "") }
 
     expect run_command("--undo {number} m t") == refused("can't undo run {number}: {reason}")
+  })
+}
+
+fn restored(path: Str) -> Text { "restored  {path}: sheet-us2 -> sheet" }
+
+fn drop_new_edition() { edit_history("edition sheet-us2 replaces sheet-us", "") }
+
+test "a copy gets its bytes and keeps its mode, whatever has become of names and markets"
+    with scenarios {
+  after_run(["t/US/a"], () => {
+    move("m/sheet", "m/first")
+    write_file("m/sheet", "another document")
+    write_file(
+      "m/history.txt",
+      "market Japan\nfinished marker X\ndrive ../t\nrecords ../r\nedition sheet\nedition first",
+    )
+    link("t/non-Japan/a", to: "t/US/a")
+    set_mode("t/US/a", 0o440)
+
+    expect run_command("--apply --undo 1 m t") == printed(0, [restored("t/US/a"), "1 restored"])
+    expect text_of("t/US/a") == sheet
+    expect main_host().run_function(() => file_details.metadata("t/US/a", false)?.mode) == 0o440
+  })
+}
+
+test "a copy that a later run replaced again is changed, until that run is undone" with scenarios {
+  after_run(["t/US/a"], () => {
+    write_file("m/sheet-us3", "a third edition")
+    edit_history("drive", "edition sheet-us3 replaces sheet-us2\ndrive")
+    expect run_command("--apply m t").exit_code == 0
+
+    expect run_command("--apply --undo 1 m t") == printed(1, [changed("t/US/a"), "1 changed"])
+    expect run_command("--apply --undo 2 m t").exit_code == 0
+    expect run_command("--apply --undo 1 m t") == printed(0, [restored("t/US/a"), "1 restored"])
+    expect text_of("t/US/a") == sheet
+  })
+}
+
+test "a copy that has become a master isn't restored" with scenarios {
+  after_run(["t/US/sheet-us2"], () => {
+    edit_history("drive ../t\nrecords ../r", "drive ..\nrecords ../../r")
+    move("t/US", "gone")
+    move("m", "t/US")
+    leftover = "t/US/.supersede-0000000000000001.new"
+    write_file(leftover, "")
+
+    expect run_command("--apply --undo 1 t/US t")
+      == printed(1, [changed("t/US/sheet-us2"), "1 changed"])
+    expect text_of("t/US/sheet-us2") == sheet_us2 and names_in_tree().has(leftover[2..])
+  })
+}
+
+test "a copy that someone has open for writing isn't restored" with scenarios {
+  after_run(["t/US/a"], () => {
+    file = main_host().run_function(() => io.open_to_write("t/US/a"))
+    expect run_command("--apply --undo 1 m t")
+      == printed(3, ["failed    t/US/a: it's busy", "1 failed"])
+    expect text_of(system.any_path(file.name)) == sheet_us2 and names_in_tree() == ["US/a"]
+  })
+}
+
+test "an undo removes what a crash left, unless it holds someone's edit" with scenarios {
+  after_run(["t/US/a"], () => {
+    drop_new_edition()
+    write_file("t/US/a", sheet)
+    write_file("t/US/.supersede-0000000000000001.swap", sheet_us2)
+    write_file("t/US/.supersede-0000000000000002.swap", "an edit")
+    lines: List<Str> = [
+      "rescued   t/US/.supersede-0000000000000002.swap: "
+        + "someone saved this over a copy while it was being replaced",
+      "1 rescued, 1 original",
+    ]
+    expect run_command("--undo 1 m t") == previewed(1, lines) and names_in_tree().size == 3
+    expect run_command("--apply --undo 1 m t") == printed(1, lines)
+    expect names_in_tree() == ["US/.supersede-0000000000000002.swap", "US/a"]
+  })
+}
+
+test "whatever fails in an undo, the copy is whole, and the next finishes the work" with scenarios {
+  set_time_limit(120s)
+  after_run(["t/US/a"], () => {
+    drop_new_edition()
+    can_swap = each(true, false)
+    main_host().edit_disk(disk => disk.supports_swaps = can_swap)
+    main_host().run_function(() => {
+      io.make_folders("t/shipped")
+      file_details.make_hard_link("t/US/a", "t/shipped/a")
+      io.sync_tree(".")
+    })
+
+    result = simulate(() => run_command("--apply --undo 1 m t"))
+    if result.exit_code == 0 { power_loss() }
+    expect text_of("t/US/a") == sheet or (text_of("t/US/a") == sheet_us2 and result.exit_code != 0)
+
+    expect run_command("--apply --undo 1 m t").exit_code == 0
+    expect text_of("t/US/a") == sheet and text_of("t/shipped/a") == sheet_us2
+    expect names_in_tree() == ["US/a", "shipped/a"]
+  })
+}
+
+test "whatever fails in an apply, undoing its record gives back all that it replaced"
+    with scenarios {
+  set_time_limit(120s)
+  with_records([("t/US/a", sheet), ("t/미국/b", sheet_us)], () => {
+    main_host().run_function(() => io.sync_tree("."))
+    _ = simulate(() => run_command("--apply m t"))
+    power_loss()
+
+    for name in main_host().run_function(() => io.list_names("r")) {
+      number = name.trim_suffix(".txt").to_int() else continue
+      expect run_command("--apply --undo {number} m t").exit_code == 0
+    }
+
+    expect text_of("t/US/a") == sheet and text_of("t/미국/b") == sheet_us
+  })
+}
+
+const most_operations = 220
+
+// Undoes run 1, and has `meanwhile` happen before each of the undo's file operations in turn.
+// Returns none if the undo ended first.
+fn interrupted_by<T>(meanwhile: concurrent fn() -> T) -> T? {
+  operation = each(1..=most_operations)
+  (_, seen) = sim.pause_at_file_operation(
+    operation,
+    1m,
+    () => run_command("--apply --undo 1 m t"),
+    _ => meanwhile(),
+  )
+  if operation == most_operations { expect seen is none }  // So no operation was left out.
+  seen
+}
+
+test "an edit that's saved at any moment of an undo is kept" with scenarios {
+  set_time_limit(120s)
+  after_run(["t/US/a"], () => {
+    edited = sheet_us2.replace("70.0", "69.9")
+    is_in_place = each(true, false)
+    _ = interrupted_by(() => main_host().run_function(() => {
+      if is_in_place {
+        file = io.open_to_write("t/US/a")
+        file.resize(0)
+        file.add(edited)
+      } else {
+        io.save("t/US/a", edited)
+      }
+    })) else return
+
+    expect text_of("t/US/a") == edited and names_in_tree() == ["US/a"]
+  })
+}
+
+test "a shipment that's finished while the old edition is being written keeps its bytes"
+    with scenarios {
+  set_time_limit(120s)
+  after_run(["t/US/a"], () => {
+    is_in_time = interrupted_by(() => {
+      write_file("t/DONE", "")
+      text_of("t/US/a") == sheet_us2 and not names_in_tree().any(name => name.ends_with(".swap"))
+    }) else return
+
+    if is_in_time { expect text_of("t/US/a") == sheet_us2 }
+  })
+}
+
+test "undos at the same time restore each copy once, beside an apply" with scenarios {
+  set_time_limit(120s)
+  after_run(["t/US/a", "t/US/b", "t/US/Acme/a"], () => {
+    write_file("t/JP/a", sheet)
+    commands = ["--apply --undo 1 m t", "--apply --undo 1 m t/US", "--apply m t/JP"]
+    results = simulate(only: [], () => tasks.map_index(3, at => run_command(commands[at])))
+    expect results.all(result => result.exit_code == 0)
+    expect results.sum(result => result.stdout.count("restored  t/")) == 3
+    expect results[2].stdout.ends_with("recorded as run 2\n1 replaced\n")
+    expect [text_of("t/US/a"), text_of("t/US/b"), text_of("t/US/Acme/a")].all(text => text == sheet)
   })
 }

@@ -296,8 +296,12 @@ fn draw_drive(seed: Int) -> Drive {
 fn Drive.write(self) {
   write_file("m/history.txt", @story.text())
   for edition in 0..@story.size() { write_file("m/e{edition}", edition_text(edition)) }
+  write_nodes(@nodes, @nodes)
+}
+
+fn write_nodes(nodes: [Node], all: [Node]) {
   main_host().run_function(() => {
-    for node in @nodes {
+    for node in nodes {
       path = system.any_path(node.path)
       match node.kind {
         :folder => io.make_folders(path)
@@ -305,7 +309,7 @@ fn Drive.write(self) {
         :edited(edition) => io.save(path, edition_text(edition).replace("Water", "Aqua."))
         :hard_link(_, to) => file_details.make_hard_link(system.any_path(to), path)
         :symbolic_link(to) =>
-          file_details.make_symlink(system.any_path("/here/{@nodes[to].path}"), path)
+          file_details.make_symlink(system.any_path("/here/{all[to].path}"), path)
       }
     }
   })
@@ -422,6 +426,71 @@ test "a run on part of a drive does just what a run on all of it would do there"
       }
 
       _ = drive.verdicts("--apply", drive.nodes[tree].path)
+      expect snapshot() == expected
+    }
+  })
+}
+
+// Returns the drive as it is some time after a run, with more links, and perhaps a new shipment or
+// a closed folder.
+fn Drive.draw_later(self, edit rng: Rng) -> Drive {
+  var later = copy self
+  folders = @nodes.filter(node => node.kind is :folder and node.line[0] == 0)
+  for to, node in @nodes {
+    if @successor_of(node) is none or rng.chance(0.5) { continue }
+
+    folder = folders[rng.below(folders.size)]
+    _ = later.add_plain(folder.line[folder.line.size - 1], :symbolic_link(to))
+  }
+
+  marked = folders[rng.below(folders.size)]
+  path = "{marked.path}/DONE"
+  if rng.chance(0.5) and @nodes.all(node => node.path != path) {
+    name = Name { text: "DONE", is_marker: true }
+    later.nodes.push(Node { name, kind: :edited(0), path, line: marked.line + [later.nodes.size] })
+  }
+
+  if rng.chance(0.05) { later.closed = rng.between(1, folders.size - 1) }
+  later
+}
+
+test "an undo gives back just what the run took, where nothing has happened to it since" (seed: Int)
+    with scenarios {
+  set_time_limit(120s)
+  var rng = random.new(seed)
+  drive = Drive { ..draw_drive(seed), closed: none }
+  replaced = drive.nodes.filter(node => drive.successor_of(node) is not none)
+  if replaced.is_empty() { return }
+
+  later = drive.draw_later(edit rng)
+  var edited = List<Text>()
+  for node in replaced {
+    if rng.chance(0.2) { edited.push(node.path) }
+  }
+
+  scenarios.run(main.main, autostart: false, () => {
+    drive.write()
+    write_file("m/history.txt", "{drive.story.text()}drive ../t\nrecords ../r")
+    write_file("r/README.txt", "")
+    expect drive.run("--apply m t", "replaced") == replaced.size
+
+    write_nodes(later.nodes[drive.nodes.size..], later.nodes)
+    for path in edited { write_file(path, "an edit") }
+
+    var expected = snapshot()
+    _ = later.verdicts("--undo 1", "t")
+    expect snapshot() == expected
+
+    // A replaced copy's folders all have legible names. The last of these is the whole tree.
+    for tree in reverse replaced[0].line[..replaced[0].line.size - 1] {
+      for node in replaced {
+        is_spared = edited.has(node.path) or later.is_shown(node) or later.closed is not none
+        if node.line.has(tree) and not is_spared {
+          expected[node.path] = edition_text(node.edition() else panic("it's an exact copy"))
+        }
+      }
+
+      _ = later.verdicts("--apply --undo 1", drive.nodes[tree].path)
       expect snapshot() == expected
     }
   })

@@ -15,14 +15,14 @@ DEVELOPMENT_NOTICE = (
     " (said once an hour)\n"
 )
 rng = random.Random(1)
-expected = {}
+written, expected = {}, {}
 
 
 def write(path, contents, afterward=None):
     os.makedirs(os.path.dirname(path), exist_ok=True)
     with open(path, "wb") as file:
         file.write(contents)
-    expected[path] = afterward or contents
+    written[path], expected[path] = contents, afterward or contents
 
 
 def revised(contents):
@@ -31,6 +31,8 @@ def revised(contents):
 
 
 history = [f"market {market}" for market in MARKETS] + ["finished folder 선적완료"]
+history += ["drive ../t", "records ../r"]
+os.mkdir("r")
 for product in range(PRODUCTS + 1):
     size = 64 << 20 if product == PRODUCTS else 300_000 if product % 10 == 0 else 5000
     write(f"m/{product}", rng.randbytes(size))
@@ -50,24 +52,37 @@ for buyer in range(BUYERS):
         old, new = expected[f"m/{product}"], expected[f"m/{product}-{market}"]
         write(f"{folder}/copy {at}", old, afterward=new)
         os.link(f"{folder}/copy {at}", f"{folder}/선적완료/copy {at}")
-        expected[f"{folder}/선적완료/copy {at}"] = old
+        written[f"{folder}/선적완료/copy {at}"] = expected[f"{folder}/선적완료/copy {at}"] = old
     source = f"{products[0]}-{market}"
     write(f"{folder}/edited", expected[f"m/{source}"] + b"a note")
     edits.add((f"{folder}/edited", source))
     for at in range(20):
         write(f"{folder}/mail/{at}", rng.randbytes(rng.randrange(10_000)))
 
-started = time.monotonic()
-run = subprocess.run([os.environ["PROGRAM"], "--apply", "m", "t"], capture_output=True, text=True)
-print(f"{len(expected)} files in {time.monotonic() - started:.1f} s")
 
-*lines, summary = run.stdout.splitlines()
+def apply(*options, exit_code):
+    started = time.monotonic()
+    command = [os.environ["PROGRAM"], "--apply", *options, "m", "t"]
+    run = subprocess.run(command, capture_output=True, text=True)
+    print(f"{len(expected)} files in {time.monotonic() - started:.1f} s")
+    assert (run.returncode, run.stderr.replace(DEVELOPMENT_NOTICE, "")) == (exit_code, ""), run.stderr
+    return run.stdout.splitlines()
+
+
+def check_files(wanted):
+    for top in "m", "t":
+        for folder, _, names in os.walk(top):
+            for name in names:
+                with open(f"{folder}/{name}", "rb") as file:
+                    assert file.read() == wanted.pop(file.name), file.name
+    assert not wanted
+
+
+*lines, recorded, summary = apply(exit_code=1)
 assert summary == f"{BUYERS * 5 + 1} replaced, {BUYERS} edited, {BUYERS} finished", summary
-assert (run.returncode, run.stderr.replace(DEVELOPMENT_NOTICE, "")) == (1, ""), run.stderr
+assert recorded == "recorded as run 1", recorded
 assert edits == {(s[10:].split(":")[0], s.split()[-1]) for s in lines if s.startswith("edited")}
-for top in "m", "t":
-    for folder, _, names in os.walk(top):
-        for name in names:
-            with open(f"{folder}/{name}", "rb") as file:
-                assert file.read() == expected.pop(file.name), file.name
-assert not expected
+check_files(dict(expected))
+
+assert apply("--undo", "1", exit_code=0)[-1] == f"{BUYERS * 5 + 1} restored"
+check_files(written)

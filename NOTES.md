@@ -85,6 +85,7 @@
   crash, an undo passes over whatever follows the last whole entry. Any other damage is refused.
 - An undo goes by bytes alone. So it restores a listed copy that has NEW's bytes, even if it got them
   from a later run, or by hand.
+- An undo goes by TREE's real path, so a TREE that's been moved has none of a record's copies.
 - An undo orders paths by their bytes, and prints its lines when it's done. Like any run, it first
   reports what `failed` in the search, and its preview warns of `finished` names that matched nothing.
 - To an undo, a copy whose folder is now part of MASTERS is `changed`, and one that can't be read is

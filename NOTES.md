@@ -81,8 +81,8 @@
   may not write there, a preview still works, and an apply reports each outdated copy as `failed`.
 - A record's name is a number from 1 up, with no sign or leading zero, and then `.txt`. So `007.txt` is
   one of the other files. If the highest record is removed, its number is used again.
-- A record's times are in UTC. Its last line says that the run ended. If that's missing, as after a
-  crash, an undo passes over whatever follows the last whole entry. Any other damage is refused.
+- A record's last line says that the run ended. If that's missing, as after a crash, an undo passes
+  over whatever follows the last whole entry. Any other line that can't be read has the undo refused.
 - An undo goes by bytes alone. So it restores a listed copy that has NEW's bytes, even if it got them
   from a later run, or by hand.
 - An undo goes by TREE's real path, so a TREE that's been moved has none of a record's copies.

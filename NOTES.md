@@ -1,8 +1,12 @@
 # Notes
 
 ## Open questions
-- **What should an undo call a copy whose folder only may be finished,** by a name that isn't UTF-8?
-  Its summary has no `unclear`, and `finished` would hide a wrong edition. So it's `held`, unread.
+- **Should a skipped folder that can't be listed hold the copies elsewhere?** It may hide a shipment
+  that links to one, so by rule 2 it does. Nothing there may get a line, so it isn't `failed`. If a
+  copy is `held`, a warning on standard error names the folder.
+- **Should a symbolic link in a skipped folder keep the copy that it leads to?** It counts as it would
+  anywhere else. So a shipment's link keeps the copy, and any other can only make it unclear. If the
+  copy is replaced, the link isn't changed, but it shows the new edition.
 
 ## Rules that must always hold
 1. Only an exact copy of a known old edition is given a successor. Nobody's edit is lost.
@@ -19,6 +23,11 @@
 9. With a `records` line, every replaced copy is in its run's record, even after a crash or a power cut.
 10. An undo only changes a file that has exactly the bytes that the run gave it, and gives it exactly
     those that it had before. Rules 2, 5 and 6 hold for an undo too, and markets play no part in it.
+11. Only an undo changes anything in a skipped folder.
+12. A folder is skipped only if its own name matches, or that of a folder between it and the top of
+    the search.
+13. Only TREE and the records' folder are opened for changes. The owner allows `may edit anything`
+    only so long as that stays proved.
 
 ## Other rules
 - A copy whose market is unclear stays even if every market has the same successor. If its location
@@ -29,7 +38,12 @@
   drive could be. The owner accepts this limit to rule 1.
 - A shipment's symbolic links only count from the first run that begins after it's finished. The owner
   accepts this limit to rule 2.
-- Only MASTERS is passed over, and not backups or version control.
+- A skipped folder is still listed, though its files aren't read. So a `finished` name that only
+  matches there isn't warned of, and a skipped folder that's named as a marker finishes its parent.
+- A symbolic link with a `skip` name skips nothing, even if TREE is given by way of it.
+- If all of TREE is skipped, what `failed` elsewhere on the drive isn't reported either.
+- A folder that's given a `skip` name during a run has its remaining copies `failed`. The run still
+  clears away its hidden files there.
 - A history is refused if two editions have the same bytes, one is empty, or one has two successors
   in the same market. To go back to an earlier edition, list it once, after the one it now replaces.
 - MASTERS may be inside TREE, and is then passed over. TREE may not be inside MASTERS.
@@ -40,7 +54,6 @@
   They can rule a market out but can't settle one, or a link `US -> Acme` would break rule 8.
   What `failed` outside TREE is shown by its absolute path. If that's a folder above TREE, none of
   TREE's copies is reported, just as in a run on the whole drive.
-- `--apply` fails with "access is denied" if TREE is given by way of a link that's inside TREE.
 - If all of TREE is in a finished shipment, nothing is searched. So a preview warns of every
   `finished` name that doesn't match at TREE or above it.
 - Symbolic links are never followed to a copy, or replaced. A link to a folder above itself, or to
@@ -88,6 +101,7 @@
 - An undo goes by TREE's real path, so a TREE that's been moved has none of a record's copies.
 - An undo orders paths by their bytes, and prints its lines when it's done. Like any run, it first
   reports what `failed` in the search, and its preview warns of `finished` names that matched nothing.
+- To an undo, a copy whose folder only may be finished, by a name that isn't UTF-8, is `held`, unread.
 - To an undo, a copy whose folder is now part of MASTERS is `changed`, and one that can't be read is
   `failed`. It only clears away hidden files in the folders of the record's copies.
 - If an undo is killed, a hidden file may hold NEW. If that's no longer in the history, other runs

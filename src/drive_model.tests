@@ -142,13 +142,6 @@ fn Drive.successor_of(self, node: Node) -> Int? {
   if latest == edition { none } else { latest }
 }
 
-// Whether the way from this node to its end has a link that's inside that end. Nothing is
-// changed by such a path.
-fn Drive.passes_through_itself(self, at: Int) -> Bool {
-  :symbolic_link(to) = @nodes[at].kind else return false
-  @nodes[at].line.has(@end_of(at)) or @passes_through_itself(to)
-}
-
 // Returns the successor in a run with a drive line, whose TREE is the folder or the link at
 // position `tree`.
 fn Drive.successor_from(self, tree: Int, node: Node) -> Int? {
@@ -156,7 +149,6 @@ fn Drive.successor_from(self, tree: Int, node: Node) -> Int? {
   country = try @country_of(node)
   is_spared = not node.line.has(@end_of(tree))
     or @is_shipped(@nodes[tree])
-    or @passes_through_itself(tree)
     or @nodes[tree].line.any(above => @speaks_against(@nodes[above].name, country))
   if is_spared { none } else { successor }
 }

@@ -287,12 +287,15 @@ test "a finished name that matches elsewhere on the drive isn't warned of" with 
   })
 }
 
-test "nothing is replaced if TREE is given by way of a link that's inside it" with scenarios {
-  with_history(each(shipped, with_drive), [("t/US/a.txt", old_sheet)], () => {
+test "an apply does what its preview says if TREE is given by way of a link that's inside it"
+    with scenarios {
+  path = "t/US/a.txt"
+  with_history(each(shipped, with_drive), [(path, old_sheet)], replaced: [path], () => {
     link("t/US/self", to: "t/US")
     link("docs", to: "t/US/self")
     tree = each("t/US/self", "docs")
-    expect run_command("--apply m {tree}")
-      == printed(3, ["failed    {tree}: access is denied", "1 failed"])
+    details = "{tree}/a.txt: old.txt -> us.txt (USA)"
+    expect run_command("m {tree}").stdout == "outdated  {details}\n1 outdated\n"
+    expect run_command("--apply m {tree}") == printed(0, ["replaced  {details}", "1 replaced"])
   })
 }

@@ -36,14 +36,12 @@ fn Drive.names_on(self, path: Str) -> List<Text> {
 // - `given_names`: the names that are only on the way to it that the user gave, as a link's is.
 // - `enclosing`: the absolute path of each folder on the given ways to both tops, and of those that
 //   any of them is in.
-// - `is_through_itself`: it was given by way of a link that's inside it.
 pub type Tree {
   top: io.Folder,
   drive: Drive,
   place: Text,
   pub readonly given_names: List<Text> = [],
   enclosing: Set<Text>,
-  is_through_itself: Bool,
 }
 
 pub data BadDrive { message: Text }
@@ -53,18 +51,7 @@ pub fn Tree.open_to_edit(path: Path) -> Tree { Tree(io.Folder.open_to_edit(path)
 
 fn Tree.new(take top: io.Folder, path: Path) -> Tree {
   drive = Drive(io.Folder.open_to_read(path))
-  enclosing = folders_around(drive.given_path)
-  is_through_itself = uses_link_in(drive.real_path, drive.given_path)
-  Tree { top, place: "", enclosing, is_through_itself, drive }
-}
-
-// Whether following an absolute path takes a link that's in `folder`, or below it.
-fn uses_link_in(folder: Str, path: Str) -> Bool {
-  way_to(path).any(step => {
-    kind_at(step) == :link
-      and (path_within(folder, resolved("{parent(step)}/")) is not none
-        or uses_link_in(folder, next_after(step)))
-  })
+  Tree { top, place: "", enclosing: folders_around(drive.given_path), drive }
 }
 
 // Returns this tree as a part of the drive at `path`, which is absolute or from `masters`.
@@ -81,8 +68,7 @@ pub fn Tree.on_drive(take self, path: Str, masters: io.Folder) -> Tree {
   location = drive.location(place)
   given_names = drive.names_on(@drive.given_path).filter(name => not location.has(name))
   enclosing = @enclosing.union(folders_around(drive.given_path))
-  is_through_itself = @is_through_itself
-  Tree { top: take @top, drive, place, given_names, enclosing, is_through_itself }
+  Tree { top: take @top, drive, place, given_names, enclosing }
 }
 
 // Makes a path in the history absolute.
@@ -142,13 +128,6 @@ pub fn Tree.name_of(self, path: Str) -> Text { @top.name_of(@below_top(path)) }
 // Opens a folder in the tree, without following any link.
 pub fn Tree.with_folder<T: Owned>(self, path: Str, f: fn(io.Folder) -> T fails io.Error) -> T {
   if path == @place { f(@top) } else { f(@top.subfolder(@below_top(path))) }
-}
-
-// Waits for this run's turn to change one of the tree's folders. It's that folder that's locked,
-// because another run may have been given a different top.
-pub fn Tree.lock(self, folder: io.Folder) -> io.Lock {
-  if @is_through_itself { fail folder.error("", :denied) }
-  folder.lock()
 }
 
 // Joins a name to a folder's path, which may be "".

@@ -50,7 +50,7 @@ pub fn restore(job: Job, listed: Listed) -> List<Event> {
   if listed.status != :open { return preview(job, listed) }
 
   in_folder(job, listed, (folder, edit events) => {
-    _lock = job.tree.lock(folder)
+    _lock = folder.lock()
     events = examine(job, listed, folder)
     for edit event in events {
       :undoable(reversal) = copy event.outcome else continue

@@ -132,6 +132,18 @@ test "a copy gets its bytes and keeps its mode, whatever has become of names and
   })
 }
 
+test "an undo does what its preview says if TREE is given by way of a link that's inside it"
+    with scenarios {
+  after_run(["t/US/Acme/a"], () => {
+    link("t/US/Acme/up", to: "t/US")
+    path = "t/US/Acme/up/Acme/a"
+    expect run_command("--undo 1 m t/US/Acme/up") == previewed(1, [undoable(path), "1 undoable"])
+    expect run_command("--apply --undo 1 m t/US/Acme/up")
+      == printed(0, [restored(path), "1 restored"])
+    expect text_of("t/US/Acme/a") == sheet
+  })
+}
+
 test "a copy that a later run replaced again is changed, until that run is undone" with scenarios {
   after_run(["t/US/a"], () => {
     write_file("m/sheet-us3", "a third edition")

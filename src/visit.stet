@@ -53,7 +53,8 @@ pub fn Job.update(self, path: Str) -> List<Event> {
   }
 
   @in_folder(path, (folder, edit events) => {
-    _lock = @tree.lock(folder)
+    // It's the folder that's locked, because another run may have been given a different top.
+    _lock = folder.lock()
     @examine(path, folder, edit events)
     for edit event in events {
       :outdated(replacement) = copy event.outcome else continue

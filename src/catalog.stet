@@ -1,5 +1,5 @@
 // Reads history.txt, which lists the markets, what marks a finished shipment, and the editions, and
-// may say where the drive begins and where runs are recorded.
+// may say which folders are skipped, where the drive begins and where runs are recorded.
 import shlex
 import ./history { Conflict, EditionId, History, Market }
 import ./names { Pattern, Phrase }
@@ -11,11 +11,13 @@ pub data MarketNames { title: Text, phrases: List<Phrase> }
 // something whose name is among `markers`.
 pub data FinishedNames { folders: List<Pattern> = [], markers: List<Pattern> = [] }
 
-// `drive` is the path of the drive's top, and `records` that of the folder where runs are recorded.
-// Each is absolute or from the masters' folder.
+// `skipped` has the names of the folders that only an undo may change. `drive` is the path of the
+// drive's top, and `records` that of the folder where runs are recorded. Each is absolute or from
+// the masters' folder.
 pub data Catalog {
   markets: List<MarketNames>,
   finished: FinishedNames,
+  skipped: List<Pattern>,
   drive: Text?,
   records: Text?,
   history: History,
@@ -29,7 +31,7 @@ data BadLine { message: Text }
 fn bad_line(message: Str) -> BadLine { BadLine { message } }
 
 pub fn parse(text: Str) -> Catalog {
-  var markets = List<MarketNames>(), finished = FinishedNames {}
+  var markets = List<MarketNames>(), finished = FinishedNames {}, skipped = List<Pattern>()
   var edition_lines = List<(Int, List<Text>)>()
   var drive: Text? = none, records: Text? = none
   for index, line in text.lines() {
@@ -40,6 +42,7 @@ pub fn parse(text: Str) -> Catalog {
         ["market", _, ..] => markets.push(parse_market(words[1..], markets))
         ["finished", "folder", _, ..] => finished.folders.append(parse_patterns(words[2..]))
         ["finished", "marker", _, ..] => finished.markers.append(parse_patterns(words[2..]))
+        ["skip", "folder", _, ..] => skipped.append(parse_patterns(words[2..]))
         ["drive", _] if drive is not none => fail bad_line("there can only be one \"drive\" line")
         ["drive", path] => drive = path
         ["records", _] if records is not none =>
@@ -47,8 +50,8 @@ pub fn parse(text: Str) -> Catalog {
         ["records", path] => records = path
         ["edition", _, ..] => edition_lines.push((index + 1, copy words[1..]))
         else => fail bad_line(
-          "expected market NAME, finished folder NAME, finished marker NAME, drive PATH, "
-            + "records PATH or edition FILE"
+          "expected market NAME, finished folder NAME, finished marker NAME, skip folder NAME, "
+            + "drive PATH, records PATH or edition FILE"
         )
       }
     } catch e {
@@ -67,7 +70,15 @@ pub fn parse(text: Str) -> Catalog {
     fail Mistake { line_number: none, message: "a \"records\" line needs a \"drive\" line" }
   }
 
-  var catalog = Catalog { history: History(markets.size), markets, finished, drive, records }
+  var catalog = Catalog {
+    history: History(markets.size),
+    markets,
+    finished,
+    skipped,
+    drive,
+    records,
+  }
+
   for (line_number, words) in edition_lines {
     catalog.add_edition(words[0], words[1..]) catch e {
       fail Mistake { line_number, message: e.message }
@@ -98,7 +109,7 @@ fn parse_market(words: [Text], earlier: [MarketNames]) -> MarketNames {
 }
 
 fn parse_patterns(words: [Text]) -> List<Pattern> {
-  // These slips would match nothing, and so leave their shipments unprotected.
+  // These slips would match nothing, and so leave their folders unprotected.
   if words.first_where(word => word.is_blank() or word.has('/')) is some(word) {
     fail bad_line("\"{word}\" has to be a single name, with no slash")
   }

@@ -23,6 +23,8 @@ test "each mistake is reported with its line" {
     ("market usa", "5: usa is already a market"),
     ("market EU *", "5: \"*\" has no letters or digits"),
     ("finished folder done/", "5: \"done/\" has to be a single name, with no slash"),
+    ("skip folder old/", "5: \"old/\" has to be a single name, with no slash"),
+    ("skip folder ''", "5: \"\" has to be a single name, with no slash"),
     ("edition first", "5: first is already an edition"),
     ("edition a for Mars", "5: Mars isn't a market"),
     ("edition a replaces a", "5: a isn't an earlier edition"),
@@ -39,6 +41,8 @@ test "each mistake is reported with its line" {
     ("records ../r", "0: a \"records\" line needs a \"drive\" line"),
     ("records", unknown_line),
     ("finished shipped", unknown_line),
+    ("skip folder", unknown_line),
+    ("skip marker .svn", unknown_line),
     ("drive", unknown_line),
     ("drive /srv/our drive", unknown_line),
   )
@@ -46,8 +50,8 @@ test "each mistake is reported with its line" {
 }
 
 const unknown_line =
-  "5: expected market NAME, finished folder NAME, finished marker NAME, drive PATH, "
-    + "records PATH or edition FILE"
+  "5: expected market NAME, finished folder NAME, finished marker NAME, skip folder NAME, "
+    + "drive PATH, records PATH or edition FILE"
 
 test "a history has to have a market, a rule for finished shipments and an edition" {
   keyword = each("market", "finished", "edition")
@@ -61,11 +65,11 @@ test "no order of words makes the parser panic" (lines: List<List<u8>>) {
   _ = mistake_in(head + text)
 }
 
-test "a finished name is refused just when it has a comma, for which ? can stand" {
-  kind = each("folder", "marker")
+test "a finished or skip name is refused just when it has a comma, for which ? can stand" {
+  kind = each("finished folder", "finished marker", "skip folder")
   sign = each(",\u{ff0c}\u{fe50};._".char_list())
   name = each("{sign}", "sent{sign}", "{sign}sent", "Acme{sign} Inc")
   is_comma = sign is ',' | '\u{ff0c}' | '\u{fe50}'
-  expect mistake_in("{head}finished {kind} done '{name}'").starts_with("5: \"{name}\"") == is_comma
+  expect mistake_in("{head}{kind} done '{name}'").starts_with("5: \"{name}\"") == is_comma
   expect Pattern(name.replace("{sign}", "?")).matches(names.fold(name))
 }

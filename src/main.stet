@@ -125,7 +125,7 @@ fn replace_copies(job: Job, apply: Bool) -> Report {
   var results = Report.new()
   print(results.add(job.masters.catalog, job.survey_events()))
   with Recording = Progress.new() {
-    for batch in job.survey.open.chunks(folders_per_batch) {
+    for batch in job.folders_to_visit().chunks(folders_per_batch) {
       visits = if apply {
         cores.map(batch, path => job.update(path))
       } else {

@@ -25,6 +25,11 @@ pub fn Pattern.matches(self, folded_name: Str) -> Bool {
   glob.matches_wildcard(@folded, folded_name)
 }
 
+pub fn is_among(name: Str, patterns: [Pattern]) -> Bool {
+  folded = fold(name)
+  patterns.any(pattern => pattern.matches(folded))
+}
+
 // Stands for any character outside ASCII.
 const unknown_char = '\u{fffd}'
 

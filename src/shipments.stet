@@ -3,7 +3,7 @@ import file_details
 import io
 import system
 import ./catalog { FinishedNames }
-import ./names
+import ./names { is_among }
 
 // Where the search begins, which is the top of TREE itself if the history names no drive. Paths
 // that aren't absolute are below this, which is itself "".
@@ -146,11 +146,6 @@ pub fn parent(path: Str) -> Str {
 pub fn last_name(path: Str) -> Str { path.cut_last('/').1 else path }
 
 pub fn Tree.location(self, path: Str) -> List<Text> { @drive.location(path) }
-
-fn is_among(name: Str, patterns: [names.Pattern]) -> Bool {
-  folded = names.fold(name)
-  patterns.any(pattern => pattern.matches(folded))
-}
 
 fn may_be_among(name: Str, patterns: [names.Pattern]) -> Bool {
   not names.is_legible(name) and patterns.any(pattern => pattern.may_match(name))

@@ -1,21 +1,26 @@
-// Does the work in one folder that isn't in a finished shipment.
+// Does the work in one folder that isn't skipped, or in a finished shipment.
 import io
 import ./gathering { ExactCopy, FolderFacts, OpenLink }
 import ./masters { Masters }
 import ./records { Entry, Records }
 import ./report { Event, Outcome }
 import ./shipments { Survey, Tree }
+import ./skipping
 import ./swapping { Trade }
 import ./verdicts { Replacement }
 
 pub data Job { masters: Masters, tree: Tree, survey: Survey, records: Records? }
 
-// Returns an event for each folder that won't be visited.
+fn Job.skips(self, folder: Str) -> Bool { skipping.is_skipped(@masters.catalog.skipped, folder) }
+
+pub fn Job.folders_to_visit(self) -> List<Text> { @survey.open.filter(path => not @skips(path)) }
+
+// Returns an event for each folder that won't be visited, unless it's skipped.
 pub fn Job.survey_events(self) -> List<Event> {
-  @survey.finished.map(path => Event { path: @tree.name_of(path), outcome: :finished })
-    + @survey.doubtful.map(((path, name)) => {
-      Event { path: @tree.name_of(path), outcome: :doubtful(name) }
-    })
+  finished = @survey.finished.filter(path => not @skips(path))
+  doubtful = @survey.doubtful.filter(((path, _)) => not @skips(path))
+  finished.map(path => Event { path: @tree.name_of(path), outcome: :finished })
+    + doubtful.map(((path, name)) => Event { path: @tree.name_of(path), outcome: :doubtful(name) })
     + @survey_failures()
 }
 

@@ -119,6 +119,12 @@ fn warn_of_unmatched_names(job: Job) {
   for warning in report.warnings(job.survey.unmatched) { io.print_error("supersede: {warning}") }
 }
 
+fn warn_of_skipped_failures(job: Job) {
+  for failure in job.skipped_failures() {
+    io.print_error("supersede: {report.warning_of_skipped(failure.cause)}")
+  }
+}
+
 fn replace_copies(job: Job, apply: Bool) -> Report {
   if not apply { warn_of_unmatched_names(job) }
 
@@ -140,6 +146,7 @@ fn replace_copies(job: Job, apply: Bool) -> Report {
     }
   }
 
+  if results.has_held_copies() { warn_of_skipped_failures(job) }
   results
 }
 
@@ -151,7 +158,7 @@ fn undo(job: Job, number: Int, apply: Bool) -> Report {
   if not apply { warn_of_unmatched_names(job) }
 
   var results = Report.new()
-  print(results.add(job.masters.catalog, job.survey_failures()))
+  print(results.add(job.masters.catalog, visit.failure_events(job.survey.failures)))
   visits = if apply {
     cores.map(folders, listed => undoing.restore(job, listed))
   } else {

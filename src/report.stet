@@ -44,6 +44,10 @@ pub fn warnings(unmatched: FinishedNames) -> List<Text> {
     + unmatched.markers.map(name => "warning: finished marker \"{name.text}\" matched nothing")
 }
 
+pub fn warning_of_skipped(cause: io.Error) -> Text {
+  printf.replace_control_chars("warning: a skipped folder holds copies back: {cause.unquoted()}")
+}
+
 // The kinds of outcome, in the summary's order. A run exits with the highest code that it met.
 table Kind | exit_code: u8 {
   replaced | 0
@@ -107,6 +111,8 @@ pub fn Report.summary(self) -> Text {
   parts = Kind.all.filter_map(kind => "{try @counts.get(kind)} {kind.name}")
   if parts.is_empty() { "no copies found\n" } else { "{parts.join(", ")}\n" }
 }
+
+pub fn Report.has_held_copies(self) -> Bool { @counts.has(:held) }
 
 pub fn Report.exit_code(self) -> u8 { @counts.keys().map(kind => kind.exit_code).max() else 0 }
 

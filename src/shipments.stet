@@ -39,7 +39,7 @@ fn Drive.names_on(self, path: Str) -> List<Text> {
 pub type Tree {
   top: io.Folder,
   drive: Drive,
-  place: Text,
+  pub readonly place: Text,
   pub readonly given_names: List<Text> = [],
   enclosing: Set<Text>,
 }
@@ -201,14 +201,17 @@ fn is_same(first: io.Stat?, second: io.Stat?) -> Bool {
   first is some(one) and second is some(other) and one.is_same_file(other)
 }
 
+// Why a folder couldn't be listed, or a link followed. `folder` is that one, or the one that the
+// link is in, and is none if that's outside the drive.
+pub data Failure { folder: Text?, cause: io.Error }
+
 // What's on the drive. The first three lists only have the tree's folders.
 // - `open`: the folders that aren't in a finished shipment.
 // - `finished`: the outermost finished shipments.
 // - `doubtful`: the outermost folders that may be ones, each with the name that couldn't be read.
 // - `linked`: the files and folders that a finished shipment shows through a symbolic link.
 // - `open_links`: the links that aren't in a shipment, by the file or folder that they lead to.
-// - `failures`: why a folder couldn't be listed, or a link followed. Nothing below such a folder is
-//   in the other lists.
+// - `failures`: nothing below a folder that couldn't be listed is in the other lists.
 // - `unmatched`: the history's finished names that matched nothing, and so may be mistyped.
 pub data Survey {
   open: List<Text> = [],
@@ -216,12 +219,17 @@ pub data Survey {
   doubtful: List<(Text, Text)> = [],
   linked: Set<Text> = Set(),
   open_links: Map<Text, List<Text>> = Map(),
-  failures: List<io.Error> = [],
+  failures: List<Failure> = [],
   unmatched: FinishedNames = FinishedNames {},
 }
 
-fn Survey.is_empty(self) -> Bool {
-  @open.is_empty() and @finished.is_empty() and @doubtful.is_empty() and @failures.is_empty()
+// Whether it says nothing of the tree at `place`, not even why it couldn't come there.
+fn Survey.has_missed(self, place: Str) -> Bool {
+  is_explained = @failures.any(failure => {
+    failure.folder is some(folder) and path_within(folder, place) is not none
+  })
+
+  @open.is_empty() and @finished.is_empty() and @doubtful.is_empty() and not is_explained
 }
 
 fn Survey.add(edit self, folder: Str, status: Status) {
@@ -285,7 +293,7 @@ pub fn Tree.survey(self, finished: FinishedNames, masters: io.Stat) -> Survey {
   var pending: List<(Text, Bool)> = [("", false)]
   while pending.pop() is some((folder, is_below_shipment)) {
     entries = @drive.top.list(folder) catch e {
-      survey.failures.push(@as_typed(e))
+      survey.failures.push(Failure { folder, cause: @as_typed(e) })
       continue
     }
 
@@ -314,7 +322,10 @@ pub fn Tree.survey(self, finished: FinishedNames, masters: io.Stat) -> Survey {
 
   // A disk that ignores case may list the tree under another spelling, which mustn't pass for
   // having no copies.
-  if survey.is_empty() { survey.failures.push(@top.error("", :missing)) }
+  if survey.has_missed(@place) {
+    survey.failures.push(Failure { folder: @place, cause: @top.error("", :missing) })
+  }
+
   survey
 }
 
@@ -365,7 +376,10 @@ fn Survey.is_linked(self, path: Str) -> Bool {
 fn Tree.note_open_link(self, link: Str, edit survey: Survey) {
   target = @target_of(@absolute(link)) catch e {
     // A broken link, or one into somebody's private folder, shouldn't hold every copy.
-    if e.reason is not :denied | :invalid { survey.failures.push(e) }
+    if e.reason is not :denied | :invalid {
+      survey.failures.push(Failure { folder: parent(link), cause: e })
+    }
+
     return
   }
 
@@ -395,8 +409,16 @@ fn Tree.follow_links(self, shipped: [Text], edit survey: Survey) {
   while pending.pop() is some(path) {
     if not seen.add(path) { continue }
 
-    @look_through(path, edit pending, edit survey) catch e { survey.failures.push(e) }
+    @look_through(path, edit pending, edit survey) catch cause {
+      survey.failures.push(Failure { folder: @folder_at(path), cause })
+    }
   }
+}
+
+// Returns the drive's folder that's at an absolute path, or else the one that holds what's there.
+fn Tree.folder_at(self, path: Str) -> Text? {
+  kind = kind_at(path) catch _ { none }
+  path_within(@drive.real_path, if kind == :folder { path } else { parent(path) })
 }
 
 // Notes where a link leads, or adds the links and folders in a folder to `pending`.

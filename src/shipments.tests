@@ -46,7 +46,7 @@ test "a folder that can't be listed might be finished, so nothing below it is op
   file_details.chmod("t/a", 0o300)
   survey = survey_of("t", ["t/c/x"])
   expect survey.open == ["", "c"]
-  expect survey.failures.map(failure => failure.path) == ["t/a"]
+  expect survey.failures.map(failure => failure.cause.path) == ["t/a"]
 }
 
 test "a location begins with the top's own name" {
@@ -166,5 +166,13 @@ test "a tree that the search of its drive never comes to is a failure" {
 
   // It's passed over here because it's taken for the masters, as a second mount of them would be.
   survey = tree.survey(rules(), io.stat("t/US") else panic("it was just made"))
-  expect survey.open.is_empty() and survey.failures.map(failure => failure.path) == ["t/US"]
+  expect survey.open.is_empty() and survey.failures.map(failure => failure.cause.path) == ["t/US"]
+}
+
+test "a failure elsewhere on the drive doesn't explain a tree that the search never comes to" {
+  for folder in ["t/US", "t/backup", "m"] { io.make_folders(system.any_path(folder)) }
+  file_details.chmod("t/backup", 0)
+  tree = Tree.open_to_read("t/US").on_drive("../t", io.Folder.open_to_read("m"))
+  survey = tree.survey(rules(), io.stat("t/US") else panic("it was just made"))
+  expect survey.failures.map(failure => failure.cause.path) == ["/here/t/backup", "t/US"]
 }

@@ -4,7 +4,7 @@ import ./gathering { ExactCopy, FolderFacts, OpenLink }
 import ./masters { Masters }
 import ./records { Entry, Records }
 import ./report { Event, Outcome }
-import ./shipments { Survey, Tree }
+import ./shipments { Failure, Survey, Tree }
 import ./skipping
 import ./swapping { Trade }
 import ./verdicts { Replacement }
@@ -12,6 +12,11 @@ import ./verdicts { Replacement }
 pub data Job { masters: Masters, tree: Tree, survey: Survey, records: Records? }
 
 fn Job.skips(self, folder: Str) -> Bool { skipping.is_skipped(@masters.catalog.skipped, folder) }
+
+fn Job.skips_failure(self, failure: Failure) -> Bool {
+  // If the whole tree is skipped, it has no copies for a failure elsewhere to hold.
+  @skips(@tree.place) or (failure.folder is some(folder) and @skips(folder))
+}
 
 pub fn Job.folders_to_visit(self) -> List<Text> { @survey.open.filter(path => not @skips(path)) }
 
@@ -21,11 +26,16 @@ pub fn Job.survey_events(self) -> List<Event> {
   doubtful = @survey.doubtful.filter(((path, _)) => not @skips(path))
   finished.map(path => Event { path: @tree.name_of(path), outcome: :finished })
     + doubtful.map(((path, name)) => Event { path: @tree.name_of(path), outcome: :doubtful(name) })
-    + @survey_failures()
+    + failure_events(@survey.failures.filter(failure => not @skips_failure(failure)))
 }
 
-pub fn Job.survey_failures(self) -> List<Event> {
-  @survey.failures.map(cause => report.failure(cause.path, cause))
+// These get no line, but hold the copies as any failure does.
+pub fn Job.skipped_failures(self) -> List<Failure> {
+  @survey.failures.filter(failure => @skips_failure(failure))
+}
+
+pub fn failure_events(failures: [Failure]) -> List<Event> {
+  failures.map(failure => report.failure(failure.cause.path, failure.cause))
 }
 
 // Says what would become of the folder's files.

@@ -1,0 +1,157 @@
+// Runs the real main on a simulated machine, where skipped folders meet shipments, links and
+// failures.
+import file_details
+import server/scenarios { CommandResult, main_host, run_command, write_file }
+import ./scene {
+  edit_history, link, marker_in_cp949, names_in_tree, previewed, printed, set_mode, sheet,
+  sheet_us2, text_of, with_records,
+}
+
+// Runs a scene in which t is the drive, and folders that are called backup are skipped.
+fn with_backups(files: [(Str, Str)], scene: fn()) {
+  with_records(files, () => {
+    edit_history("drive", "skip folder backup\ndrive")
+    scene()
+  })
+}
+
+fn replaced(path: Str) -> CommandResult {
+  printed(0, ["replaced  {path}: sheet -> sheet-us2 (USA)", "recorded as run 1", "1 replaced"])
+}
+
+test "nothing in a skipped folder is read, reported or cleared away" with scenarios {
+  files: [(Str, Str)] = [
+    ("t/US/backup/.supersede-0000000000000001.new", ""),
+    ("t/US/backup/.supersede-0000000000000002.swap", "an edit"),
+    ("t/US/backup/1/DONE", ""),
+    ("t/US/backup/2/{marker_in_cp949()}", ""),
+    ("t/US/backup/closed", sheet),
+  ]
+  with_backups(files, () => {
+    set_mode("t/US/backup/closed", 0)
+    expect run_command("m t") == previewed(0, ["no copies found"], met: ["DONE"])
+    expect run_command("--apply m t") == printed(0, ["no copies found"])
+    expect names_in_tree().size == files.size
+  })
+}
+
+test "a backup's hard link keeps its bytes when the copy is replaced" with scenarios {
+  with_backups([("t/US/backup/a", sheet)], () => {
+    main_host().run_function(() => file_details.make_hard_link("t/US/backup/a", "t/US/a"))
+    expect run_command("--apply m t") == replaced("t/US/a")
+    expect text_of("t/US/backup/a") == sheet
+  })
+}
+
+test "a shipment keeps what it links to, even from a skipped folder or by way of one"
+    with scenarios {
+  with_backups([("t/US/a", sheet), ("t/backup/1/DONE", "")], () => {
+    link("t/US/backup/a", to: "t/US/a")
+    link(each("t/backup/shipped/a", "t/backup/1/a", "t/shipped"), to: each("t/US/a", "t/US/backup"))
+    expect run_command("--apply m {each("t", "t/US")}")
+      == printed(1, ["linked    t/US/a: sheet, but a finished shipment links to it", "1 linked"])
+  })
+}
+
+test "a link from a skipped folder can still rule a copy's market out" with scenarios {
+  (path, meaning) = each(("non-US/backup/a", "may exclude USA"), ("backup/JP/a", "says Japan"))
+  with_backups([("t/US/a", sheet)], () => {
+    link("t/{path}", to: "t/US/a")
+    signs = "\"US\" says USA, \"{path}\" {meaning}"
+    expect run_command("--apply m t")
+      == printed(1, ["unclear   t/US/a: sheet, but its market is in doubt: {signs}", "1 unclear"])
+  })
+}
+
+test "a skipped folder that's named as a marker still finishes its parent" with scenarios {
+  with_backups([("t/US/a", sheet), ("t/US/DONE/a", sheet)], () => {
+    edit_history("backup", "DONE")
+    expect run_command("--apply m t")
+      == printed(0, ["finished  t/US: left as it was shipped", "1 finished"])
+  })
+}
+
+test "only the real names below the drive's top skip a folder" with scenarios {
+  with_backups([("t/US/a", sheet)], () => {
+    edit_history("skip folder backup", "skip folder backup t here")
+    tree = each("backup", "t/미국/backup", "t/US/backup/up")
+    link(tree, to: "t/US")
+    expect run_command("--apply m {tree}") == replaced("{tree}/a")
+  })
+}
+
+test "a TREE that's really in a skipped folder has no copies, whatever else is so" with scenarios {
+  with_backups([("t/US/backup/1/a", sheet), ("t/JP/a", sheet)], () => {
+    link("t/US/docs", to: "t/US/backup/1")
+    write_file(each("t/US/invoice", "t/US/DONE", "t/US/backup/1/DONE"), "")
+    set_mode(each("t/JP", "t/US"), each(0o755, 0o100))
+    expect run_command("--apply m {each("t/US/backup", "t/US/backup/1", "t/US/docs")}")
+      == printed(0, ["no copies found"])
+  })
+}
+
+const held_line =
+  "held      t/US/a: sheet, but a shipment may link to it from what couldn't be read"
+
+fn held_back_by(path: Str) -> CommandResult {
+  stderr = "supersede: warning: a skipped folder holds copies back: {path}: access is denied\n"
+  CommandResult { ..printed(1, [held_line, "1 held"]), stderr }
+}
+
+test "a skipped folder that can't be listed gets no line, but may hide a shipment's link"
+    with scenarios {
+  with_backups([("t/US/a", sheet)], () => {
+    link("t/backup/shipped/a", to: "t/US/a")
+    closed = each("t/backup", "t/backup/shipped")
+    set_mode(closed, 0o100)
+    expect run_command("--apply m t") == held_back_by(closed)
+    expect run_command("--apply m t/US") == held_back_by("/here/{closed}")
+    expect text_of("t/backup/shipped/a") == sheet
+
+    write_file("t/US/a", sheet_us2)
+    expect run_command("--apply m t") == printed(0, ["1 current"])
+  })
+}
+
+test "a shipment's link that can't be followed only gets a line outside the skipped folders"
+    with scenarios {
+  with_backups([("t/US/a", sheet), ("private/a", "")], () => {
+    (path, is_skipped) = each(("t/JP/backup/shipped/a", true), ("t/JP/shipped/backup", false))
+    link(path, to: "private/a")
+    set_mode("private", 0)
+    expect run_command("--apply m t/US")
+      == if is_skipped {
+        held_back_by("/here/{path}")
+      } else {
+        printed(3, ["failed    /here/{path}: access is denied", held_line, "1 held, 1 failed"])
+      }
+  })
+}
+
+test "a closed folder that's skipped gets no line even if a shipment links to it" with scenarios {
+  with_backups([("t/US/a", sheet), ("t/backup/a", sheet)], () => {
+    link("t/shipped", to: "t/backup")
+    set_mode("t/backup", 0o100)
+    result = run_command("--apply m t")
+    expect result.exit_code == 1 and result.stdout == "{held_line}\n1 held\n"
+  })
+}
+
+test "an undo reports what failed in a skipped folder, and works in a TREE that's skipped"
+    with scenarios {
+  with_records([("t/US/backup/a", sheet), ("t/backup/invoice", "")], () => {
+    expect run_command("--apply m t") == replaced("t/US/backup/a")
+    edit_history("drive", "skip folder backup\ndrive")
+
+    set_mode("t/backup", 0o100)
+    expect run_command("--apply --undo 1 m t") == printed(3, [
+      "failed    t/backup: access is denied",
+      "held      t/US/backup/a: sheet-us2, but a shipment may link to it from what couldn't be read",
+      "1 held, 1 failed",
+    ])
+
+    set_mode("t/backup", 0o755)
+    expect run_command("--apply --undo 1 m t/US/backup")
+      == printed(0, ["restored  t/US/backup/a: sheet-us2 -> sheet", "1 restored"])
+  })
+}

@@ -194,7 +194,8 @@ pub fn Tree.check_still_open(self, finished: FinishedNames, path: Str, folder: i
     }
   }
 
-  if not is_same(@top.stat(below), folder.stat()) { fail @top.error(below, :changed) }
+  // This goes from the drive's top, since the tree's own may have been renamed as a backup.
+  if not is_same(@drive.top.stat(path), folder.stat()) { fail @top.error(below, :changed) }
 }
 
 fn is_same(first: io.Stat?, second: io.Stat?) -> Bool {

@@ -1,6 +1,8 @@
 // Runs the real main on a simulated machine, where skipped folders meet shipments, links and
 // failures.
 import file_details
+import io
+import sim
 import server/scenarios { CommandResult, main_host, run_command, write_file }
 import ./scene {
   edit_history, link, marker_in_cp949, names_in_tree, previewed, printed, set_mode, sheet,
@@ -153,5 +155,34 @@ test "an undo reports what failed in a skipped folder, and works in a TREE that'
     set_mode("t/backup", 0o755)
     expect run_command("--apply --undo 1 m t/US/backup")
       == printed(0, ["restored  t/US/backup/a: sheet-us2 -> sheet", "1 restored"])
+  })
+}
+
+const most_operations = 260
+
+test "a folder that becomes a backup while a successor is being written keeps its bytes"
+    with scenarios {
+  set_time_limit(120s)
+  with_backups([("t/US/Acme/a", sheet)], () => {
+    command = "--apply m {each("t", "t/US/Acme")}"
+    operation = each(1..=most_operations)
+    (_, is_in_time) = sim.pause_at_file_operation(
+      operation,
+      1m,
+      () => run_command(command),
+      _ => {
+        is_early = text_of("t/US/Acme/a") == sheet
+          and not names_in_tree().any(name => name.ends_with(".swap"))
+        main_host().run_function(() => {
+          io.rename("t/US/Acme", "t/US/backup")
+          io.make_folders("t/US/Acme")
+        })
+
+        is_early
+      },
+    )
+
+    if operation == most_operations { expect is_in_time is none }  // So none was left out.
+    if is_in_time == true { expect text_of("t/US/backup/a") == sheet }
   })
 }

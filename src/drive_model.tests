@@ -1,5 +1,6 @@
 // Compares whole runs with a plain model, on generated histories and on generated trees that have
-// links, illegible names and closed folders. The model calls none of the program's code.
+// links, illegible names, and closed and skipped folders. The model calls none of the program's
+// code.
 import file_details
 import io
 import random { Rng }
@@ -31,8 +32,8 @@ type Kind =
 // top is at position 0, and a line that begins anywhere else is outside the tree.
 data Node { name: Name, kind: Kind, path: Text, line: List<Int> }
 
-// `closed` is a folder that can't be listed.
-data Drive { story: Story, nodes: List<Node>, closed: Int? = none }
+// `closed` is a folder that can't be listed. The skip lines name the `backups`, of whatever kind.
+data Drive { story: Story, nodes: List<Node>, closed: Int? = none, backups: List<Int> = [] }
 
 fn edition_text(edition: Int) -> Text { "Snail cream\nWater\nGlycerin\nEdition {edition}\n" }
 
@@ -50,6 +51,12 @@ fn Drive.is_shipped(self, node: Node) -> Bool {
   node.line.any(above => {
     @nodes[above].kind is :folder | :symbolic_link(_) and @nodes[above].name.is_shipment
       or @nodes.any(other => other.name.is_marker and other.line[other.line.size - 2] == above)
+  })
+}
+
+fn Drive.is_skipped(self, node: Node) -> Bool {
+  node.line[1..].any(above => {
+    @backups.has(above) and @nodes[above].kind is :folder and @nodes[above].name.is_legible
   })
 }
 
@@ -136,6 +143,7 @@ fn Drive.is_seen_abroad(self, node: Node, country: Country) -> Bool {
 fn Drive.successor_of(self, node: Node) -> Int? {
   edition = try node.edition()
   country = try @country_of(node)
+  if @is_skipped(node) { return none }
   if @closed is not none or @is_shown(node) or @is_seen_abroad(node, country) { return none }
 
   latest = @story.latest(edition, country)
@@ -156,7 +164,8 @@ fn Drive.successor_from(self, tree: Int, node: Node) -> Int? {
 // Whether a run should report that nothing replaces this copy, but it's not for its buyer.
 fn Drive.is_misfiled(self, node: Node) -> Bool {
   edition = node.edition() else return false
-  if @is_shipped(node) or node.line.any(above => above == @closed) { return false }
+  if @is_shipped(node) or @is_skipped(node) { return false }
+  if node.line.any(above => above == @closed) { return false }
 
   names = node.line.map(above => @nodes[above].name)
   [country] = Set.of(names.flat_map(name => @named_in(name))).keys() else return false
@@ -280,13 +289,30 @@ fn draw_drive(seed: Int) -> Drive {
   if rng.chance(0.05) { drive.closed = rng.between(1, folder_count - 1) }
   drive.draw_outside(edit rng, folder_count)
   drive.draw_links_to_copies(edit rng, folder_count)
+  if rng.chance(0.5) {
+    for at in 0..drive.nodes.size {
+      if rng.chance(0.25) { drive.backups.push(at) }
+    }
+  }
+
   drive
 }
 
 // ---- Running the program on it
 
+fn Drive.history(self) -> Text {
+  var text = @story.text()
+  for at in @backups {
+    name = @nodes[at].name
+    pattern = if name.is_legible { name.text.replace(",", "?") } else { "* {at}" }
+    text.add("skip folder '{pattern}'\n")
+  }
+
+  text
+}
+
 fn Drive.write(self) {
-  write_file("m/history.txt", @story.text())
+  write_file("m/history.txt", @history())
   for edition in 0..@story.size() { write_file("m/e{edition}", edition_text(edition)) }
   write_nodes(@nodes, @nodes)
 }
@@ -330,10 +356,17 @@ fn Drive.run(self, arguments: Str, word: Str) -> Int {
   @set_closed_mode(0o100)
   result = run_command(arguments)
   @set_closed_mode(0o755)
-  expect result.stderr == if word == "outdated" { warnings(@finished_names_met()) } else { "" }
+  (usual, about_held) = result.stderr.cut_text("supersede: warning: a skipped folder holds")
+  expect usual == if word == "outdated" { warnings(@finished_names_met()) } else { "" }
+
+  closed_is_skipped = @closed is some(closed) and @is_skipped(@nodes[closed])
+  expect (about_held is not none) == (closed_is_skipped and result.stdout.contains(" held"))
+  for node in @nodes {
+    if @is_skipped(node) { expect not result.stdout.contains(" {node.path}: ") }
+  }
 
   // Nothing is listed below a top that's itself a shipment.
-  meets_closed_folder = @closed is not none and not @is_shipped(@nodes[0])
+  meets_closed_folder = @closed is not none and not closed_is_skipped and not @is_shipped(@nodes[0])
   expect if meets_closed_folder { result.exit_code == 3 } else { result.exit_code is 0 | 1 }
 
   misfiled_count = @nodes.count(node => @is_misfiled(node))
@@ -392,7 +425,7 @@ test "a run on part of a drive does just what a run on all of it would do there"
   drive = draw_drive(seed)
   scenarios.run(main.main, autostart: false, () => {
     drive.write()
-    write_file("m/history.txt", "{drive.story.text()}drive ../t")
+    write_file("m/history.txt", "{drive.history()}drive ../t")
 
     // A command line here can only be UTF-8.
     trees = List.filled_by(drive.nodes.size, at => at).filter(at => {
@@ -450,7 +483,8 @@ test "an undo gives back just what the run took, where nothing has happened to i
     with scenarios {
   set_time_limit(120s)
   var rng = random.new(seed)
-  drive = Drive { ..draw_drive(seed), closed: none }
+  drawn = draw_drive(seed)
+  drive = Drive { ..drawn, closed: none, backups: [] }
   replaced = drive.nodes.filter(node => drive.successor_of(node) is not none)
   if replaced.is_empty() { return }
 
@@ -466,6 +500,8 @@ test "an undo gives back just what the run took, where nothing has happened to i
     write_file("r/README.txt", "")
     expect drive.run("--apply m t", "replaced") == replaced.size
 
+    // Any skip lines only come after the run, and make no difference.
+    write_file("m/history.txt", "{drawn.history()}drive ../t\nrecords ../r")
     write_nodes(later.nodes[drive.nodes.size..], later.nodes)
     for path in edited { write_file(path, "an edit") }
 
@@ -508,7 +544,9 @@ test "the drives that are drawn often have each case that matters" {
       if drive.story.latest(edition, country) == edition { continue }
 
       counts.increment(
-        if drive.is_shipped(node) {
+        if drive.is_skipped(node) {
+          "skipped"
+        } else if drive.is_shipped(node) {
           "shipped"
         } else if drive.is_shown(node) {
           "linked"
@@ -527,5 +565,31 @@ test "the drives that are drawn often have each case that matters" {
     }
   }
 
-  expect counts.size == 9 and counts.all((_, count) => count >= 10)
+  expect counts.size == 10 and counts.all((_, count) => count >= 10)
+}
+
+test "runs follow the model where a skipped folder is closed, or links to a copy" with scenarios {
+  set_time_limit(120s)
+  is_closed = each(true, false)
+  var found_count = 0
+  for seed in 0..2000 {
+    drive = draw_drive(seed)
+    is_wanted = if is_closed {
+      drive.closed is some(closed) and drive.is_skipped(drive.nodes[closed])
+    } else {
+      drive.nodes.any(node => {
+        node.edition() is not none
+          and not drive.is_skipped(node)
+          and drive.links_that_lead_to(node).any(link => drive.is_skipped(link))
+      })
+    }
+
+    if not is_wanted { continue }
+
+    scenarios.run(main.main, autostart: false, () => check_runs(drive))
+    found_count += 1
+    if found_count == 10 { break }
+  }
+
+  expect found_count == 10
 }

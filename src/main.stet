@@ -101,6 +101,10 @@ fn run(options: Options) -> u8 {
         or any records.find(_, _, _) returned found { path.bytes == found.path.bytes })
   }
 
+  // Only an undo changes anything in a skipped folder.
+  claim if options.undo is none { undoing.restore never called }
+  claim before Job.update(job, path) { not job.skips(path) }
+
   // An undo isn't recorded.
   claim if options.undo is not none { Records.add_line never called }
 

@@ -11,14 +11,21 @@ import ./verdicts { Replacement }
 
 pub data Job { masters: Masters, tree: Tree, survey: Survey, records: Records? }
 
-fn Job.skips(self, folder: Str) -> Bool { skipping.is_skipped(@masters.catalog.skipped, folder) }
+pub fn Job.skips(self, folder: Str) -> Bool {
+  skipping.is_skipped(@masters.catalog.skipped, folder)
+}
 
 fn Job.skips_failure(self, failure: Failure) -> Bool {
   // If the whole tree is skipped, it has no copies for a failure elsewhere to hold.
   @skips(@tree.place) or (failure.folder is some(folder) and @skips(folder))
 }
 
-pub fn Job.folders_to_visit(self) -> List<Text> { @survey.open.filter(path => not @skips(path)) }
+pub fn Job.folders_to_visit(self) -> List<Text> {
+  claim every path in result { not @skips(path) }
+  claim every path in @survey.open { result.has(path) or @skips(path) }
+
+  @survey.open.filter(path => not @skips(path))
+}
 
 // Returns an event for each folder that won't be visited, unless it's skipped.
 pub fn Job.survey_events(self) -> List<Event> {

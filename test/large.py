@@ -31,7 +31,7 @@ def revised(contents):
 
 
 history = [f"market {market}" for market in MARKETS] + ["finished folder 선적완료"]
-history += ["drive ../t", "records ../r"]
+history += ["drive ../t", "records ../r", "skip folder .svn *백업*"]
 os.mkdir("r")
 for product in range(PRODUCTS + 1):
     size = 64 << 20 if product == PRODUCTS else 300_000 if product % 10 == 0 else 5000
@@ -53,6 +53,7 @@ for buyer in range(BUYERS):
         write(f"{folder}/copy {at}", old, afterward=new)
         os.link(f"{folder}/copy {at}", f"{folder}/선적완료/copy {at}")
         written[f"{folder}/선적완료/copy {at}"] = expected[f"{folder}/선적완료/copy {at}"] = old
+    write(f"{folder}/2025 백업/copy", expected[f"m/{products[0]}"])
     source = f"{products[0]}-{market}"
     write(f"{folder}/edited", expected[f"m/{source}"] + b"a note")
     edits.add((f"{folder}/edited", source))

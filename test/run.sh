@@ -97,5 +97,24 @@ cmp drive/masters/old whole/shipped/a
 cmp drive/masters/old whole/미국/Nova/a
 expect_exit 2 --apply whole/masters old
 
+# Backups are skipped, even if TREE is given by way of a link inside itself. A name that isn't UTF-8
+# is no backup's, and a shipment in one still keeps what it links to.
+mkdir -p kept/미국/Acme/.svn kept/미국/백업/shipped "kept/미국/백업 $for_japan" records
+cp -r drive/masters kept/masters
+printf 'drive ..\nrecords ../../records\nskip folder .svn 백업*\n' >> kept/masters/history.txt
+for copy in Acme/a Acme/shown Acme/.svn/a 백업/a "백업 $for_japan/a"; do
+  cp drive/masters/old "kept/미국/$copy"
+done
+ln -s ../../Acme/shown kept/미국/백업/shipped/link
+ln -s .. kept/미국/Acme/up
+expect_exit 1 --apply kept/masters kept/미국/Acme/up
+expect_text 'replaced  kept/미국/Acme/up/Acme/a: old -> new (USA)'
+expect_text '1 replaced, 1 unclear, 1 linked'
+cmp drive/masters/new kept/미국/Acme/a
+expect_exit 0 --apply kept/masters kept/미국/백업
+expect_text 'no copies found'
+expect_exit 0 --apply --undo 1 kept/masters kept/미국/Acme/up
+for copy in Acme/a Acme/.svn/a 백업/a 백업/shipped/link; do cmp drive/masters/old "kept/미국/$copy"; done
+
 expect_exit 0 --help
 expect_text usage

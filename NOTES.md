@@ -33,7 +33,7 @@
 - A copy whose market is unclear stays even if every market has the same successor. If its location
   and its neighbors disagree, neither wins.
 - Only the folders and markers that the history names make a shipment finished.
-- One folder that can't be listed stops every replacement, even if it's only `lost+found`.
+- One folder that can't be listed stops every replacement, even if it's only `lost+found`, or skipped.
 - A copy is replaced if Linux won't say whether it's open for writing, since otherwise few on a shared
   drive could be. The owner accepts this limit to rule 1.
 - A shipment's symbolic links only count from the first run that begins after it's finished. The owner

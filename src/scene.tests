@@ -98,6 +98,10 @@ pub fn link(path: Str, to: Str) {
   })
 }
 
+pub fn move(from: Str, to: Str) {
+  main_host().run_function(() => io.rename(system.any_path(from), system.any_path(to)))
+}
+
 pub fn set_mode(path: Str, mode: Int) {
   main_host().run_function(() => file_details.chmod(system.any_path(path), mode))
 }

@@ -5,8 +5,8 @@ import system
 import tasks
 import server/scenarios { CommandResult, main_host, power_loss, run_command, write_file }
 import ./scene {
-  edit_history, link, marker_in_cp949, names_in_tree, previewed, printed, refused, set_mode, sheet,
-  sheet_us, sheet_us2, text_of, with_records,
+  edit_history, link, marker_in_cp949, move, names_in_tree, previewed, printed, refused, set_mode,
+  sheet, sheet_us, sheet_us2, text_of, with_records,
 }
 
 // Runs a scene after run 1 has replaced a copy of `sheet` at each of these paths.
@@ -16,10 +16,6 @@ fn after_run(paths: [Str], scene: fn()) {
     expect run_command("--apply m t").stdout.ends_with("run 1\n{paths.size} replaced\n")
     scene()
   })
-}
-
-fn move(from: Str, to: Str) {
-  main_host().run_function(() => io.rename(system.any_path(from), system.any_path(to)))
 }
 
 fn undoable(path: Str) -> Text { "undoable  {path}: sheet-us2 -> sheet" }

@@ -1,19 +1,86 @@
 // Runs the real main on a simulated machine, while somebody renames folders.
 import io
-import server/scenarios { main_host, start_command, wait }
-import ./scene { move, sheet, text_of, with_files }
+import system
+import server/scenarios { CommandResult, main_host, run_command, start_command, wait }
+import ./scene { edit_history, link, move, sheet, text_of, with_files, with_records }
+
+fn make_folder(path: Str) {
+  main_host().run_function(() => io.make_folders(system.any_path(path)))
+}
+
+// Has `meanwhile` happen while a command waits for its turn at `folder`.
+fn run_delayed_at(folder: Str, command: Str, meanwhile: fn()) -> CommandResult {
+  lock = main_host().run_function(() => io.lock(system.any_path("{folder}/")))
+  process = start_command(command)
+  wait(1s)
+  meanwhile()
+  _ = take lock
+
+  exit_code = process.wait_for_exit(1m) else panic("the lock was let go")
+  CommandResult { exit_code, stdout: process.stdout(), stderr: process.stderr() }
+}
 
 test "a TREE that's renamed as a shipment and made again keeps its bytes" with scenarios {
   with_files([("t/Acme_US/a", sheet)], () => {
-    lock = main_host().run_function(() => io.lock("t/Acme_US/"))
-    process = start_command("--apply m t/Acme_US")
-    wait(1s)
-    move("t/Acme_US", "t/Acme_US 선적완료")
-    main_host().run_function(() => io.make_folders("t/Acme_US"))
-    _ = take lock
+    result = run_delayed_at("t/Acme_US", "--apply m t/Acme_US", () => {
+      move("t/Acme_US", "t/Acme_US 선적완료")
+      make_folder("t/Acme_US")
+    })
 
-    exit_code = process.wait_for_exit(1m)
     expect text_of("t/Acme_US 선적완료/a") == sheet
-    expect exit_code == 3 and process.stdout().ends_with("\n1 failed\n")
+    expect result.exit_code == 3 and result.stdout.ends_with("\n1 failed\n")
+  })
+}
+
+type Run = apply | apply_on_drive | undo
+
+// Runs a scene with the options of a run that sets out to change each of these copies.
+fn with_run(run: Run, drive: Str, copies: [Str], scene: fn(Str)) {
+  with_records(copies.map(path => (path, sheet)), () => {
+    edit_history("drive ../t", "drive ../{drive}")
+    match run {
+      :apply => edit_history("drive ../{drive}\nrecords ../r", "")
+      :apply_on_drive => {}
+      :undo => expect run_command("--apply m {drive}").exit_code == 0
+    }
+
+    scene(if run is :undo { "--apply --undo 1" } else { "--apply" })
+  })
+}
+
+test "whichever folder above a copy becomes a shipment during a run, the copy keeps its bytes"
+    with scenarios {
+  set_time_limit(120s)
+  home = "nas/t/Acme/US"
+  with_run(each(Run.all), "nas/t", ["{home}/a"], options => {
+    before = text_of(system.any_path("{home}/a"))
+    tree = each("nas/t", "nas/t/Acme", home)
+    folder = each("nas", "nas/t", "nas/t/Acme", home)
+    shipment = each("{folder} 선적완료", "{folder}-sent/shipped/17")
+    left_behind = each("nothing", "folders", "link")
+    result = run_delayed_at(home, "{options} m {tree}", () => {
+      make_folder("{folder}-sent/shipped")
+      move(folder, shipment)
+      if left_behind == "folders" { make_folder(home) }
+      if left_behind == "link" { link(folder, to: shipment) }
+    })
+
+    expect text_of(system.any_path("{shipment}{home.trim_prefix(folder)}/a")) == before
+    expect result.exit_code == 3 and result.stdout.ends_with("\n1 failed\n")
+  })
+}
+
+test "a copy keeps its bytes if the link that TREE was given by becomes a shipment" with scenarios {
+  with_run(each(Run.all), "t", ["t/US/a"], options => {
+    before = text_of("t/US/a")
+    link("orders/US", to: "t/US")
+    folder = each("orders", "orders/US")
+    result = run_delayed_at("t/US", "{options} m orders/US", () => {
+      move(folder, "{folder} 선적완료")
+      make_folder("orders/US")
+    })
+
+    expect text_of("t/US/a") == before
+    expect result.exit_code == 3 and result.stdout.ends_with("\n1 failed\n")
   })
 }

@@ -15,6 +15,15 @@ fn Drive.new(take top: io.Folder) -> Drive {
   Drive { given_path: made_absolute(top.name), real_path: resolved(top.name), top }
 }
 
+// Whether both paths still lead to `top`, and the real one still has no link in it.
+fn Drive.is_in_place(self) -> Bool {
+  resolved(@given_path) == @real_path and leads_to(@real_path, @top)
+}
+
+fn leads_to(path: Str, folder: io.Folder) -> Bool {
+  is_same(io.stat(system.any_path(path)), folder.stat())
+}
+
 // Returns the top's own name, or both if it's a link, and then those on the way down to `folder`.
 fn Drive.location(self, folder: Str) -> List<Text> {
   var location = split(join(last_name(@given_path), last_name(@real_path)))
@@ -33,13 +42,15 @@ fn Drive.names_on(self, path: Str) -> List<Text> {
 
 // The part of the drive that may change.
 // - `place`: where `top` is in the drive.
-// - `given_names`: the names that are only on the way to it that the user gave, as a link's is.
+// - `given_path`: the absolute way to it that the user gave.
+// - `given_names`: the names that are only on that way, as a link's is.
 // - `enclosing`: the absolute path of each folder on the given ways to both tops, and of those that
 //   any of them is in.
 pub type Tree {
   top: io.Folder,
   drive: Drive,
   pub readonly place: Text,
+  given_path: Text,
   pub readonly given_names: List<Text> = [],
   enclosing: Set<Text>,
 }
@@ -51,7 +62,8 @@ pub fn Tree.open_to_edit(path: Path) -> Tree { Tree(io.Folder.open_to_edit(path)
 
 fn Tree.new(take top: io.Folder, path: Path) -> Tree {
   drive = Drive(io.Folder.open_to_read(path))
-  Tree { top, place: "", enclosing: folders_around(drive.given_path), drive }
+  given_path = drive.given_path
+  Tree { top, place: "", given_path, enclosing: folders_around(given_path), drive }
 }
 
 // Returns this tree as a part of the drive at `path`, which is absolute or from `masters`.
@@ -66,9 +78,9 @@ pub fn Tree.on_drive(take self, path: Str, masters: io.Folder) -> Tree {
   }
 
   location = drive.location(place)
-  given_names = drive.names_on(@drive.given_path).filter(name => not location.has(name))
+  given_names = drive.names_on(@given_path).filter(name => not location.has(name))
   enclosing = @enclosing.union(folders_around(drive.given_path))
-  Tree { top: take @top, drive, place, given_names, enclosing }
+  Tree { top: take @top, drive, place, given_path: @given_path, given_names, enclosing }
 }
 
 // Makes a path in the history absolute.
@@ -194,7 +206,8 @@ pub fn Tree.check_still_open(self, finished: FinishedNames, path: Str, folder: i
     }
   }
 
-  // This goes from the drive's top, since the tree's own may have been renamed as a backup.
+  // Those names say nothing of `folder` if it, or any above it, has made way for another.
+  if not (@drive.is_in_place() and leads_to(@given_path, @top)) { fail @top.error("", :changed) }
   if not is_same(@drive.top.stat(path), folder.stat()) { fail @top.error(below, :changed) }
 }
 

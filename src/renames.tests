@@ -1,5 +1,6 @@
 // Runs the real main on a simulated machine, while somebody renames folders.
 import io
+import sim
 import system
 import server/scenarios { CommandResult, main_host, run_command, start_command, wait }
 import ./scene { edit_history, link, move, sheet, text_of, with_files, with_records }
@@ -82,5 +83,30 @@ test "a copy keeps its bytes if the link that TREE was given by becomes a shipme
 
     expect text_of("t/US/a") == before
     expect result.exit_code == 3 and result.stdout.ends_with("\n1 failed\n")
+  })
+}
+
+const most_operations = 320
+
+// Has `meanwhile` happen just before this one of a command's file operations. Returns none if the
+// command ended first.
+fn run_paused_at(operation: Int, command: Str, meanwhile: concurrent fn()) -> CommandResult? {
+  (result, seen) =
+    sim.pause_at_file_operation(operation, 1m, () => run_command(command), _ => meanwhile())
+  if operation == most_operations { expect seen is none }  // So no operation was left out.
+  if seen is none { none } else { result }
+}
+
+test "a shipment that's renamed during the search keeps what its link shows" with scenarios {
+  set_time_limit(120s)
+  with_files([("t/US/a", sheet)], () => {
+    link("t/US/PO1 선적완료/a", to: "t/US/a")
+    result = run_paused_at(each(1..=most_operations), "--apply m t", () => {
+      move("t/US/PO1 선적완료", "t/US/PO1 선적완료 paid")
+    }) else return
+
+    expect text_of("t/US/PO1 선적완료 paid/a") == sheet
+    expect result.stdout.contains("linked    t/US/a:")
+      or result.stdout.contains("held      t/US/a:")
   })
 }

@@ -1,9 +1,10 @@
 // Runs the real main on a simulated machine, while somebody renames folders.
+import file_details
 import io
 import sim
 import system
-import server/scenarios { CommandResult, main_host, run_command, start_command, wait }
-import ./scene { edit_history, link, move, sheet, text_of, with_files, with_records }
+import server/scenarios { CommandResult, main_host, run_command, start_command, wait, write_file }
+import ./scene { edit_history, link, move, sheet, sheet_us2, text_of, with_files, with_records }
 
 fn make_folder(path: Str) {
   main_host().run_function(() => io.make_folders(system.any_path(path)))
@@ -86,7 +87,7 @@ test "a copy keeps its bytes if the link that TREE was given by becomes a shipme
   })
 }
 
-const most_operations = 320
+const most_operations = 420
 
 // Has `meanwhile` happen just before this one of a command's file operations. Returns none if the
 // command ended first.
@@ -108,5 +109,96 @@ test "a shipment that's renamed during the search keeps what its link shows" wit
     expect text_of("t/US/PO1 선적완료 paid/a") == sheet
     expect result.stdout.contains("linked    t/US/a:")
       or result.stdout.contains("held      t/US/a:")
+  })
+}
+
+// The search may go by the folders' times, so it has to meet both new ones and old ones.
+fn let_time_pass() { wait(each(0s, 1m)) }
+
+// A shipment shows t/US/a through the link at `path`, and then `from` is moved to `to`. The search
+// comes to t/A first, and to t/Z last. Both t/A/marked and the folder `archive` are shipments.
+table Move   | path: Str            | from: Str         | to: Str {
+  shipment   | "t/Z/선적완료/a"     | "t/Z/선적완료"    | "t/Z/선적완료 paid"
+  above      | "t/A/Acme/shipped/a" | "t/A/Acme"        | "t/A/Acme 2026"
+  below      | "t/A/marked/docs/a"  | "t/A/marked/docs" | "t/A/marked/sent"
+  link       | "t/A/marked/a"       | "t/A/marked/a"    | "t/A/marked/b"
+  backward   | "t/Z/shipped/a"      | "t/Z/shipped"     | "t/A/shipped"
+  forward    | "t/A/shipped/a"      | "t/A/shipped"     | "t/Z/shipped"
+  outside    | "archive/17/docs/a"  | "archive/17/docs" | "archive/17/sent"
+  outside_up | "archive/17/docs/a"  | "archive/17/docs" | "archive/docs"
+}
+
+test "whatever is moved at any moment of a run, a shipment's link shows the same bytes"
+    with scenarios {
+  set_time_limit(120s)
+  moved = each(Move.all)
+  with_run(each(Run.apply, :undo), "t", ["t/US/a"], options => {
+    before = text_of("t/US/a")
+    for path in ["t/A/marked/DONE", "t/Z/invoice", "archive/invoice"] { write_file(path, "") }
+    link("t/US/shipped", to: "archive")
+    link(moved.path, to: "t/US/a")
+    is_made_again = moved is :shipment | :above and each(true, false)
+    let_time_pass()
+    result = run_paused_at(each(1..=most_operations), "{options} m t", () => {
+      move(moved.from, moved.to)
+      if is_made_again { make_folder(moved.from) }
+    }) else return
+
+    expect text_of(system.any_path(moved.path.replace(moved.from, moved.to))) == before
+    expect result.stdout.contains("linked    t/US/a:")
+      or result.stdout.contains("held      t/US/a:")
+  })
+}
+
+test "a shipment keeps what it shows if its buyer's folder takes another's name during a run"
+    with scenarios {
+  set_time_limit(120s)
+  (first, second) = each(("t/US/A", "t/US/B"), ("t/US/B", "t/US/A"))
+  with_run(each(Run.apply, :undo), "t", ["{first}/a", "{second}/a"], options => {
+    before = text_of("t/US/A/a")
+    make_folder("{second}/shipped")
+    main_host().run_function(() => {
+      file_details.make_symlink("../a", system.any_path("{second}/shipped/a"))
+    })
+
+    write_file("{first}/a", "an edit")
+    let_time_pass()
+    _ = run_paused_at(each(1..=most_operations), "{options} m t", () => {
+      move(first, "{first} 2026")
+      move(second, first)
+    }) else return
+
+    expect text_of(system.any_path("{first}/shipped/a")) == before
+  })
+}
+
+test "another market's link keeps its copy, whenever its folder is moved" with scenarios {
+  set_time_limit(120s)
+  with_files([("t/US/a", sheet), ("t/A/invoice", "")], () => {
+    link("t/Z/JP/a", to: "t/US/a")
+    to = each("t/Z/JP 2026", "t/A/JP")
+    let_time_pass()
+    _ = run_paused_at(each(1..=most_operations), "--apply m t", () => move("t/Z/JP", to))
+      else return
+
+    expect text_of(system.any_path("{to}/a")) == sheet
+  })
+}
+
+test "a colleague who saves a file or makes a folder during a run holds nothing back"
+    with scenarios {
+  set_time_limit(120s)
+  with_run(each(Run.apply, :undo), "t", ["t/US/a"], options => {
+    for path in ["t/US/b", "t/shipped/b"] { write_file(path, "an invoice") }
+    link("t/shipped/link", to: "t/US/b")
+    path = each("t/US/b", "t/shipped/b", "t/new/b")
+    let_time_pass()
+    result = run_paused_at(each(1..=most_operations), "{options} m t", () => {
+      make_folder(path.cut_last('/').0)
+      main_host().run_function(() => io.save(system.any_path(path), "a new invoice"))
+    }) else return
+
+    expect result.exit_code == 0
+    expect text_of("t/US/a") == if options == "--apply" { sheet_us2 } else { sheet }
   })
 }

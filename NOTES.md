@@ -10,8 +10,8 @@
 
 ## Rules that must always hold
 1. Only an exact copy of a known old edition is given a successor. Nobody's edit is lost.
-2. Files in finished shipments keep their bytes, even if they're linked to a copy that's updated, or
-   the shipment is renamed during a run.
+2. A finished shipment keeps its bytes and what its links show, even if it's linked to a copy that's
+   updated, or is renamed during a run.
 3. A copy whose market is unclear is given no successor.
 4. A successor is the latest edition of the same document for the buyer's own market, never another's.
 5. Whatever fails, a copy is the whole old edition or the whole new one, under its own name.
@@ -45,6 +45,7 @@
 - If all of TREE is skipped, what `failed` elsewhere on the drive isn't reported either.
 - If the given path of TREE or of the drive stops leading to it during a run, as when a link on it is
   renamed or changed, the remaining copies are `failed`.
+- If another folder takes the place of one that was searched, its outdated copies are `failed`.
 - A folder that's given a `skip` name during a run has its remaining copies `failed`. The run still
   clears away its hidden files there.
 - A history is refused if two editions have the same bytes, one is empty, or one has two successors

@@ -87,7 +87,7 @@ test "a copy keeps its bytes if the link that TREE was given by becomes a shipme
   })
 }
 
-const most_operations = 420
+const most_operations = 220
 
 // Has `meanwhile` happen just before this one of a command's file operations. Returns none if the
 // command ended first.

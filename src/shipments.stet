@@ -193,9 +193,15 @@ fn visible_names(folder: Str) -> List<Text> {
   io.list_names(system.any_path(folder)) catch io.Error { reason: :denied, .. } { [] }
 }
 
-// Fails if `folder` is no longer at `path`, or has become part of a finished shipment since the
-// survey, which in a large tree may have been a while ago.
-pub fn Tree.check_still_open(self, finished: FinishedNames, path: Str, folder: io.Folder) {
+// Fails unless `folder` is the one that the survey found at `path`, and is still there and outside
+// the finished shipments. In a large tree, the survey may have been a while ago.
+pub fn Tree.check_still_open(
+  self,
+  finished: FinishedNames,
+  survey: Survey,
+  path: Str,
+  folder: io.Folder,
+) {
   if @status(finished) is not :open { fail @top.error("", :changed) }
 
   var below = ""
@@ -208,7 +214,12 @@ pub fn Tree.check_still_open(self, finished: FinishedNames, path: Str, folder: i
 
   // Those names say nothing of `folder` if it, or any above it, has made way for another.
   if not (@drive.is_in_place() and leads_to(@given_path, @top)) { fail @top.error("", :changed) }
-  if not is_same(@drive.top.stat(path), folder.stat()) { fail @top.error(below, :changed) }
+
+  opened = folder.stat()
+  surveyed = survey.stats.get(@absolute(path))
+  if not (is_same(@drive.top.stat(path), opened) and is_same(surveyed, opened)) {
+    fail @top.error(below, :changed)
+  }
 }
 
 fn is_same(first: io.Stat?, second: io.Stat?) -> Bool {
@@ -227,6 +238,7 @@ pub data Failure { folder: Text?, cause: io.Error }
 // - `open_links`: the links that aren't in a shipment, by the file or folder that they lead to.
 // - `failures`: nothing below a folder that couldn't be listed is in the other lists.
 // - `unmatched`: the history's finished names that matched nothing, and so may be mistyped.
+// - `stats`: how each folder was before it was listed, even outside the drive, by absolute path.
 pub data Survey {
   open: List<Text> = [],
   finished: List<Text> = [],
@@ -235,6 +247,24 @@ pub data Survey {
   open_links: Map<Text, List<Text>> = Map(),
   failures: List<Failure> = [],
   unmatched: FinishedNames = FinishedNames {},
+  stats: Map<Text, io.Stat> = Map(),
+}
+
+// Whether a folder may have had its entries changed since a search `began`.
+fn Survey.may_be_stale(self, began: Moment) -> Bool {
+  // One that had only just changed can change again and keep its time, for up to 2 seconds on FAT.
+  recently = system.FileTime.of(began - 3s)
+  @stats.any((path, before) => {
+    before.modified >= recently or (io.stat(system.any_path(path)) catch _ { none }) != before
+  })
+}
+
+fn Survey.add_links_of(edit self, other: Survey) {
+  @linked.add_all(other.linked)
+  for target, links in other.open_links {
+    edit known = @open_links.get_or_insert(target, [])
+    if known != links { known.extend(links) }
+  }
 }
 
 // Whether it says nothing of the tree at `place`, not even why it couldn't come there.
@@ -291,9 +321,9 @@ pub fn Tree.survey(self, finished: FinishedNames, masters: io.Stat) -> Survey {
     io.Folder.list never failed and Tree.look_through never failed
   }
 
-  var survey = Survey { unmatched: finished }
   whole = @status(finished)
   if whole is not :open {
+    var survey = Survey { unmatched: finished }
     survey.add(@place, whole)
     for path in @enclosing {
       cross_off(edit survey.unmatched.folders, last_name(path))
@@ -303,7 +333,25 @@ pub fn Tree.survey(self, finished: FinishedNames, masters: io.Stat) -> Survey {
     return survey
   }
 
-  var shipped_links = List<Text>()
+  began = Clock.now()
+  first = @search(finished, masters)
+  if not first.failures.is_empty() or not first.may_be_stale(began) { return first }
+
+  // A search can miss a folder that's moved while it runs, and not notice. But one move can't hide
+  // a link from two searches. If it was only a file that was saved, they find the same.
+  var second = @search(finished, masters)
+  second.add_links_of(first)
+  second
+}
+
+fn Tree.search(self, finished: FinishedNames, masters: io.Stat) -> Survey {
+  claim if succeeds and result.failures.is_empty() {
+    io.Folder.list never failed and Tree.look_through never failed
+  }
+
+  var survey = Survey { unmatched: finished }, shipped_links = List<Text>()
+  survey.stats[@absolute("")] = @drive.top.stat() else fail @drive.top.error("", :missing)
+
   var pending: List<(Text, Bool)> = [("", false)]
   while pending.pop() is some((folder, is_below_shipment)) {
     entries = @drive.top.list(folder) catch e {
@@ -323,7 +371,9 @@ pub fn Tree.survey(self, finished: FinishedNames, masters: io.Stat) -> Survey {
       if entry.stat.kind is :folder | :link { cross_off(edit survey.unmatched.folders, entry.name) }
 
       if entry.stat.kind is :folder and not entry.stat.is_same_file(masters) {
-        pending.push((join(folder, entry.name), is_finished))
+        below = join(folder, entry.name)
+        survey.stats[@absolute(below)] = entry.stat
+        pending.push((below, is_finished))
       } else if entry.stat.kind is :link {
         is_shipped = is_finished or status_of(finished, entry.name, []) is not :open
         link = join(folder, entry.name)
@@ -435,18 +485,22 @@ fn Tree.folder_at(self, path: Str) -> Text? {
   path_within(@drive.real_path, if kind == :folder { path } else { parent(path) })
 }
 
-// Notes where a link leads, or adds the links and folders in a folder to `pending`.
+// Notes where a link leads, or adds the links and folders in a folder to `pending`. It fails if
+// that's gone since it was listed, since it may only have been renamed.
 fn Tree.look_through(self, path: Str, edit pending: List<Text>, edit survey: Survey) {
   claim if succeeds { io.list never failed and Tree.target_of never failed }
 
-  kind = kind_at(path) else return
-  if kind is :folder {
-    for entry in reverse io.list(system.any_path(path)) {
+  place = system.any_path(path)
+  if kind_at(path) == :folder {
+    _ = survey.stats.get_or_insert(path, io.stat(place) else fail io.error(place, :missing))
+    for entry in reverse io.list(place) {
       if entry.stat.kind is :folder | :link { pending.push("{path}/{entry.name}") }
     }
-  } else if kind is :link and @target_of(path) is some(target) {
+  } else if @target_of(path) is some(target) {
     if path_below(@drive.real_path, target) is some(below) { survey.linked.add(below) }
-    pending.push(target)
+    if kind_at(target) == :folder { pending.push(target) }
+  } else if kind_at(path) is none {
+    fail io.error(place, :missing)
   }
 }
 

@@ -10,11 +10,12 @@ fn rules() -> FinishedNames {
 fn only_markers() -> FinishedNames { FinishedNames { ..rules(), folders: [] } }
 fn only_folders() -> FinishedNames { FinishedNames { ..rules(), markers: [] } }
 
+// It leaves out the folders' stats, which renames.tests tries.
 fn survey_of(top: Path, files: [Str]) -> Survey {
   for file in files { Fs.write_file(file, "x") }
   io.make_folders("t/masters")
   masters = io.stat("t/masters") else panic("it was just made")
-  Tree.open_to_read(top).survey(rules(), masters)
+  Survey { ..Tree.open_to_read(top).survey(rules(), masters), stats: Map() }
 }
 
 test "a shipment is finished by its name or by a marker, with all that's below it" {

@@ -10,7 +10,7 @@ import io
 import ./history { EditionId }
 import ./masters { Contents, Masters, identify }
 import ./reversals { Reversal }
-import ./shipments { Tree }
+import ./shipments { Survey, Tree }
 import ./verdicts { Replacement }
 
 const hidden_prefix = ".supersede-"
@@ -70,7 +70,14 @@ spec fn holds_successor(name: Str, trade: Trade) -> Bool {
 }
 
 // Replaces a copy in `folder`, which is at `path` in the tree. Call `sweep` afterward.
-pub fn swap_in(masters: Masters, tree: Tree, path: Str, folder: io.Folder, trade: Trade) {
+pub fn swap_in(
+  masters: Masters,
+  tree: Tree,
+  survey: Survey,
+  path: Str,
+  folder: io.Folder,
+  trade: Trade,
+) {
   // Nothing takes the copy's name until it's been checked, and so has its shipment.
   claim before io.Folder.swap(_, _, to, _) {
     to == trade.name
@@ -128,7 +135,7 @@ pub fn swap_in(masters: Masters, tree: Tree, path: Str, folder: io.Folder, trade
 
   checked = folder.stat(name)
   check_untouched(folder, name, trade.expected)
-  tree.check_still_open(masters.catalog.finished, path, folder)
+  tree.check_still_open(masters.catalog.finished, survey, path, folder)
   if not folder.swap(traded, name) {
     // This disk can't trade names, as NFS can't, so a last look has to do.
     if folder.stat(name) != checked { fail folder.error(name, :changed) }

@@ -55,7 +55,7 @@ pub fn restore(job: Job, listed: Listed) -> List<Event> {
     for edit event in events {
       :undoable(reversal) = copy event.outcome else continue
       trade = Trade.reversing(reversal)
-      swapping.swap_in(job.masters, job.tree, listed.path, folder, trade) catch cause {
+      swapping.swap_in(job.masters, job.tree, job.survey, listed.path, folder, trade) catch cause {
         event = report.failure(event.path, cause)
         continue
       }

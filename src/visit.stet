@@ -82,7 +82,8 @@ pub fn Job.update(self, path: Str) -> List<Event> {
       :outdated(replacement) = copy event.outcome else continue
       {
         if @records is some(kept) { kept.add(@entry_for(path, replacement)) }
-        swapping.swap_in(@masters, @tree, path, folder, Trade.replacing(@masters, replacement))
+        trade = Trade.replacing(@masters, replacement)
+        swapping.swap_in(@masters, @tree, @survey, path, folder, trade)
       } catch cause {
         event = report.failure(event.path, cause)
         continue

@@ -61,6 +61,9 @@ fn print(text: Str) {
 }
 
 fn prepare(options: Options) -> Job {
+  // No buyer gets a master that Linux said was still being written.
+  claim if succeeds and options.undo is none { masters.seemed_whole(result.masters) }
+
   originals = masters.load(options.masters.path())
   top = options.tree.path()
   if io.is_within(top, options.masters.path()) {

@@ -97,6 +97,14 @@ spec fn was_read(path: Str, contents: Contents) -> Bool {
   }
 }
 
+// Linux was asked whether each edition's file is open for writing, and never said that one was.
+pub spec fn seemed_whole(masters: Masters) -> Bool {
+  (every edition in masters.catalog.history.editions {
+    io.Folder.is_open_for_writing(path: edition.file) returned _
+  })
+    and every io.Folder.is_open_for_writing(_, _) returned answer { answer != true }
+}
+
 pub fn load(path: Path) -> Masters {
   // Each edition stands for what was read from its own file.
   claim if succeeds {

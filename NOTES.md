@@ -29,6 +29,7 @@
     the search.
 13. Only TREE and the records' folder are opened for changes. The owner allows `may edit anything`
     only so long as that stays proved.
+14. No buyer gets a master that Linux said was still open for writing.
 
 ## Other rules
 - A copy whose market is unclear stays even if every market has the same successor. If its location
@@ -50,6 +51,8 @@
   clears away its hidden files there.
 - A history is refused if two editions have the same bytes, one is empty, or one has two successors
   in the same market. To go back to an earlier edition, list it once, after the one it now replaces.
+- Any edition that's open for writing refuses an apply, even an old one that no copy needs.
+  `history.txt` and the other files in MASTERS may be open.
 - MASTERS may be inside TREE, and is then passed over. TREE may not be inside MASTERS.
 - Folders above the top of the search can make all of it a finished shipment, but say nothing of its
   market. One that this user may not list is judged by its name alone. If the path of TREE or of the

@@ -64,7 +64,7 @@ fn prepare(options: Options) -> Job {
   // No buyer gets a master that Linux said was still being written.
   claim if succeeds and options.undo is none { masters.seemed_whole(result.masters) }
 
-  originals = masters.load(options.masters.path())
+  originals = masters.load(options.masters.path(), is_for_undo: options.undo is not none)
   top = options.tree.path()
   if io.is_within(top, options.masters.path()) {
     fail BadMasters { message: "TREE can't be inside MASTERS, since nothing there may change" }

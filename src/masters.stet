@@ -101,11 +101,13 @@ spec fn was_read(path: Str, contents: Contents) -> Bool {
 pub spec fn seemed_whole(masters: Masters) -> Bool {
   (every edition in masters.catalog.history.editions {
     io.Folder.is_open_for_writing(path: edition.file) returned _
-  })
-    and every io.Folder.is_open_for_writing(_, _) returned answer { answer != true }
+  }) and every io.Folder.is_open_for_writing(_, _) returned answer { answer != true }
 }
 
-pub fn load(path: Path) -> Masters {
+// An undo knows the checksum of each edition that it needs, so it can't be fooled by a part of one.
+pub fn load(path: Path, is_for_undo: Bool = false) -> Masters {
+  claim if succeeds and not is_for_undo { seemed_whole(result) }
+
   // Each edition stands for what was read from its own file.
   claim if succeeds {
     result.contents.size == result.catalog.history.editions.size
@@ -124,13 +126,13 @@ pub fn load(path: Path) -> Masters {
   for at, edition in listed.history.editions {
     invariant identical(masters.catalog, listed) and masters.contents.size == at
 
-    masters.add(edition.file)
+    masters.add(edition.file, is_for_undo)
   }
 
   masters
 }
 
-fn Masters.add(edit self, file: Str) {
+fn Masters.add(edit self, file: Str, is_for_undo: Bool) {
   claim identical(@catalog, old @catalog)
   claim if succeeds {
     @contents.size == old @contents.size + 1
@@ -138,8 +140,12 @@ fn Masters.add(edit self, file: Str) {
       and was_read(file, @contents[@contents.size - 1])
   }
 
+  // An upload may end or begin while the file is being read.
   opened = @folder.open(file)
+  if not is_for_undo { check_closed(@folder, file) }
   contents = contents_of(opened)
+  if not is_for_undo { check_closed(@folder, file) }
+
   if contents.size == 0 {
     fail BadMasters { message: "{file} is empty, so every empty file would be a copy of it" }
   }
@@ -156,6 +162,13 @@ fn Masters.add(edit self, file: Str) {
   var sample = Sample.for_edition(text?.size else contents.size)
   fill(edit sample, opened, text)
   @index.add(sample)
+}
+
+fn check_closed(folder: io.Folder, file: Str) {
+  if folder.is_open_for_writing(file) == true {
+    path = folder.name_of(file)
+    fail BadMasters { message: "{path} is open for writing, so it may not be whole yet" }
+  }
 }
 
 // An office document is compared by its `text`, and any other file by its bytes.

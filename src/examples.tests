@@ -1,4 +1,5 @@
 // The owner's own examples, run through the real main on a simulated machine.
+import unicode
 import server/scenarios { CommandResult, read_file, run_command, write_file }
 import ./main
 import ./scene { link, printed, refused, set_mode }
@@ -9,10 +10,16 @@ const jp_sheet = "カタツムリ\n水 68%\n"
 
 // Runs a scene among these files, with `lines` in the history. None of the files may change, except
 // that those in `replaced` have to end up as the US edition.
-fn with_history(lines: Str, files: [(Str, Str)], replaced: [Str] = [], scene: fn()) {
+fn with_history(
+  lines: Str,
+  files: [(Str, Str)],
+  replaced: [Str] = [],
+  japan: Str = "일본*",
+  scene: fn(),
+) {
   history = """
     market USA US 미국*
-    market Japan JP 일본*
+    market Japan JP {japan}
     {lines}
     edition old.txt
     edition us.txt for USA replaces old.txt
@@ -297,5 +304,62 @@ test "an apply does what its preview says if TREE is given by way of a link that
     details = "{tree}/a.txt: old.txt -> us.txt (USA)"
     expect run_command("m {tree}").stdout == "outdated  {details}\n1 outdated\n"
     expect run_command("--apply m {tree}") == printed(0, ["replaced  {details}", "1 replaced"])
+  })
+}
+
+const finished_folders = "finished folder shipped *선적완료*"
+
+test "a lone Hangul letter after a finished name doesn't hide it" with scenarios {
+  shipments: List<Text> = [
+    "t/US/PO1 선적완료ㄳ",
+    "t/US/PO2 선적완료ㄺ",
+    "t/US/PO3 {unicode.nfd("선적완료")}ㄳ",
+  ]
+  paths = shipments.map(shipment => "{shipment}/a.txt") + ["t/US/PO4/a.txt"]
+  files = paths.map(path => (path[..], old_sheet))
+  with_history(finished_folders, files, replaced: ["t/US/PO4/a.txt"], scene: () => {
+    expect run_command("--apply m t") == printed(0, [
+      "finished  {shipments[0]}: left as it was shipped",
+      "finished  {shipments[1]}: left as it was shipped",
+      "finished  {shipments[2]}: left as it was shipped",
+      "replaced  t/US/PO4/a.txt: old.txt -> us.txt (USA)",
+      "1 replaced, 3 finished",
+    ])
+  })
+}
+
+test "a lone Hangul letter doesn't hide a marker, a backup or a market" with scenarios {
+  lines = "{finished_folders}\nfinished marker *완료*.txt\nskip folder *옛자료*"
+  files: [(Str, Str)] = [
+    ("t/US/PO1/a.txt", old_sheet),
+    ("t/US/PO1/완료ㄳ.txt", "Sent\n"),
+    ("t/US/옛자료ㄳ/a.txt", old_sheet),
+    ("t/오사카ㄳ/a.txt", old_sheet),
+  ]
+  with_history(lines, files, japan: "오사카*", scene: () => {
+    expect CommandResult { ..run_command("m t"), stderr: "" } == printed(1, [
+      "finished  t/US/PO1: left as it was shipped",
+      "outdated  t/오사카ㄳ/a.txt: old.txt -> jp.txt (Japan)",
+      "1 outdated, 1 finished",
+    ])
+  })
+}
+
+test "a symbol after a market's name doesn't hide it" with scenarios {
+  files: [(Str, Str)] = [
+    ("t/JP№1/a.txt", old_sheet),
+    ("t/US/JP™/a.txt", old_sheet),
+    ("t/US/JapanⅡ/a.txt", old_sheet),
+    ("t/ＪＰ/a.txt", old_sheet),
+  ]
+  with_history(finished_folders, files, () => {
+    doubt = `old.txt, but its market is in doubt: "US" says USA`
+    expect CommandResult { ..run_command("m t"), stderr: "" } == printed(1, [
+      "outdated  t/JP№1/a.txt: old.txt -> jp.txt (Japan)",
+      "unclear   t/US/JP™/a.txt: {doubt}, \"JP™\" says Japan",
+      "unclear   t/US/JapanⅡ/a.txt: {doubt}, \"JapanⅡ\" says Japan",
+      "outdated  t/ＪＰ/a.txt: old.txt -> jp.txt (Japan)",
+      "2 outdated, 2 unclear",
+    ])
   })
 }

@@ -90,3 +90,55 @@ test "a name in another encoding may match itself" (code: u8) {
   char = Char(0x21 + code % 94)
   expect may_match("완료_{char}_", "bfcfb7e15f{Int(char).hex(2)}5f")
 }
+
+// Returns each character outside ASCII in Unicode's first two planes, which have all its symbols.
+fn all_chars() -> List<Char> {
+  List.filled_by(0x2_0000 - 0x80, at => at + 0x80).filter_map(code => Char.of(u32(code)))
+}
+
+// An accent, a letter of a Mac's Hangul or a half-width voicing mark belongs to what's before it.
+fn is_part_of_another(char: Char) -> Bool {
+  unicode.category(char).label.starts_with("M") or char is '\u{1100}'..='\u{11ff}' | 'ﾞ' | 'ﾟ'
+}
+
+test "no character of its own hides the name beside it" {
+  set_time_limit(120s)
+  name = each(Text("선적완료"), unicode.nfd("선적완료"), Text("sale"))
+  patterns = [Pattern("*{name}*")]
+  expect all_chars().filter(char => {
+    not is_part_of_another(char) and not is_among("{char}{name}{char}", patterns)
+  }) == []
+}
+
+test "only a letter or a digit can hide the word beside it" {
+  set_time_limit(120s)
+  others = all_chars().filter(char => {
+    not (unicode.is_letter(char) or unicode.is_digit(char) or is_part_of_another(char))
+      and unicode.category(char) is not :unassigned | :private_use
+  })
+
+  word = each("JP", "ＪＰ", "오사카", "日本", "82")
+  expect others.filter(char => not has("{word}{char}", word) or not has("{char}{word}", word)) == []
+  expect others.filter(char => not has_excluding_word("US non{char}")) == []
+}
+
+test "a lone Hangul letter is one character, at either width" {
+  letters = all_chars().filter(char => char is 'ㄱ'..='ㅣ' | 'ﾡ'..='ﾾ')
+  for letter in letters {
+    expect is_among("완료{letter}", [Pattern("완료?")])
+    for other in letters {
+      expect is_among("완료{letter}", [Pattern("완료{other}")])
+        == (unicode.nfkd("{letter}") == unicode.nfkd("{other}"))
+    }
+  }
+}
+
+test "symbols that spell a name still match it" {
+  (name, phrase) = each(("ⓊⓈ", "US"), ("Zone Ⅱ", "Zone II"), ("EUⅡ", "EUⅡ"), ("\u{2f47}本", "日本"))
+  expect has(name, phrase)
+}
+
+test "a symbol on the end of a word doesn't make up another" {
+  (name, phrase) = each(("Acme™", "TM"), ("PO№1", "NO"), ("EUⅠ", "EUⅡ"))
+  expect not has(name, phrase)
+}

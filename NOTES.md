@@ -78,6 +78,9 @@
 - An excluding name counts as one that mentions two markets, so beside `label_non-US`, `label_US` is
   replaced and `sheet` is unclear. If it's on a link's path, the report quotes that whole path. Its
   word has to stand apart, so `nonUS` and `비미국` mention no market and exclude none.
+- A symbol also parts a word from what's after it, as in `ⓒJP`. And it still counts as the letters that
+  it stands for, so `ⓊⓈ` mentions `US`, and `EUⅡ` both `EU` and `EUII`. A lone Hangul letter doesn't end
+  a word, so `미국ㄳ` needs `미국*`.
 - A name that isn't UTF-8 doesn't keep a copy from being `misfiled` by the other names on its path.
 - A name that isn't UTF-8 might be a `finished` one if its ASCII agrees, and it has as many other
   characters in the same places, at one or two bytes each. So in CP949, `메모.txt` might be `완료.txt`.

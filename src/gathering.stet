@@ -40,10 +40,10 @@ pub fn FolderFacts.folders(self) -> List<Text> { @location + @given_names }
 pub fn markets_in(catalog: Catalog, name: Str) -> List<Market>? {
   if not names.is_legible(name) { return none }
 
-  words = names.words(name)
+  readings = names.readings(name)
   var found = List<Market>()
   for market, called in catalog.markets {
-    if called.phrases.any(phrase => phrase.is_in(words)) { found.push(market) }
+    if called.phrases.any(phrase => phrase.is_in(readings)) { found.push(market) }
   }
 
   found

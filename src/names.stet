@@ -7,7 +7,28 @@ import unicode
 pub fn fold(name: Str) -> Text {
   // Nearly every name is ASCII and whole Hangul syllables, which need none of Unicode's tables.
   is_plain = name.chars.all(char => char is ' '..='~' | '가'..='힣')
-  if is_plain { name.trim().lower_ascii() } else { unicode.name_key(unicode.nfkc(name)) }
+  if is_plain { name.trim().lower_ascii() } else { unicode.name_key(respelled(name)) }
+}
+
+// This is NFKC, which gives full-width letters and the like their usual forms, except that it would
+// also make one syllable of 료ㄳ.
+fn respelled(name: Str) -> Text {
+  var done = "", pending = ""
+  for char in name.chars {
+    if lone_final(char) is some(letter) {
+      done.add("{unicode.nfkc(replace(edit pending, ""))}{letter}")
+    } else {
+      pending.push_char(char)
+    }
+  }
+
+  done + unicode.nfkc(pending)
+}
+
+// If this is a lone Hangul letter that NFKC takes for a syllable's last, returns it at full width.
+fn lone_final(char: Char) -> Char? {
+  letter = if char is 'ﾡ'..='ﾾ' { try Char.of(u32(Int(char) - Int('ﾡ') + Int('ㄱ'))) } else { char }
+  if letter is 'ㄳ' | 'ㄵ' | 'ㄶ' | 'ㄺ'..='ㄿ' { letter } else { none }
 }
 
 // Whether a name from a listing is valid UTF-8 on the disk.
@@ -71,9 +92,11 @@ pub fn Phrase.parse(text: Str) -> Phrase? {
   Phrase { words: parts.map(word => Pattern(word)) }
 }
 
-pub fn Phrase.is_in(self, name_words: [Text]) -> Bool {
-  for start in 0..name_words.size - @words.size + 1 {
-    if @begins(name_words[start..]) { return true }
+pub fn Phrase.is_in(self, name_readings: [List<Text>]) -> Bool {
+  for name_words in name_readings {
+    for start in 0..name_words.size - @words.size + 1 {
+      if @begins(name_words[start..]) { return true }
+    }
   }
 
   false
@@ -88,11 +111,31 @@ fn Phrase.begins(self, name_words: [Text]) -> Bool {
 }
 
 // Returns a name's folded words. One also ends where the script changes, as in "2026미국PO".
-pub fn words(name: Str) -> List<Text> { split_words(name, keeps_stars: false) }
+fn words(name: Str) -> List<Text> { split_words(name, keeps_stars: false) }
+
+// Returns a name's words. Folding turns some symbols into letters, which suits ⓊⓈ but not JP™, so a
+// name that has any is also read with gaps in their place.
+pub fn readings(name: Str) -> List<List<Text>> {
+  if not name.chars.any(char => is_symbol(char)) { return [words(name)] }
+
+  var with_gaps = ""
+  for char in name.chars {
+    with_gaps.push_char(if is_symbol(char) { ' ' } else { char })
+  }
+
+  [words(name), words(with_gaps)]
+}
+
+// Whether it's a sign or a numeral outside ASCII, such as ™, № or Ⅱ.
+fn is_symbol(char: Char) -> Bool {
+  Int(char) >= 0x80
+    and (unicode.is_punctuation_or_symbol(char)
+      or unicode.category(char) is :letter_number | :other_number)
+}
 
 // Whether a name has a word that may turn the rest of it around, as in "non-US" or "미국 제외".
 pub fn has_excluding_word(name: Str) -> Bool {
-  words(name).any(word => {
+  readings(name).join([]).any(word => {
     word is "non" | "not" | "except" | "excluding" | "비"
       or word.contains("제외")
       or (word.ends_with("외") and not word.ends_with("해외"))

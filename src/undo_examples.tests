@@ -4,7 +4,7 @@ import io
 import system
 import server/scenarios { CommandResult, main_host, run_command, write_file }
 import ./main
-import ./scene { link, printed, refused, text_of }
+import ./scene { edit_history, link, printed, refused, text_of }
 
 const old_sheet = "Snail cream\nWater 70%\n"
 const us_sheet = "Aqua 68%\nSqualane 14%\n"
@@ -163,5 +163,36 @@ test "a second apply replaces nothing, and so isn't recorded" with scenarios {
   after_mistake(() => {
     expect run_command("--apply m t") == printed(0, ["5 current"])
     expect names_in_records() == ["1.txt", "README.txt"]
+  })
+}
+
+test "an undo is refused while the drive line leads to another folder" with scenarios {
+  scenarios.run(main.main, autostart: false, () => {
+    write_history(corrected_editions)
+    write_file("m/old.txt", old_sheet)
+    write_file("m/us.txt", us_sheet)
+    write_file("m/jp.txt", jp_sheet)
+    write_file("r/README.txt", "Records of past runs\n")
+    write_file("t/US/a.txt", old_sheet)
+    for path in ["t/US/US/a.txt", "t2/US/a.txt"] { write_file(path, us_sheet) }
+    expect run_command("--apply m t/US") == printed(0, [
+      "replaced  t/US/a.txt: old.txt -> us.txt (USA)",
+      "recorded as run 1",
+      "1 replaced, 1 current",
+    ])
+
+    for (options, drive) in [("", "t/US"), ("--apply", "t/US"), ("--apply", "t2")] {
+      write_history(corrected_editions)
+      edit_history("drive ../t", "drive ../{drive}")
+      expect run_command("{options} --undo 1 m {drive}") == refused(
+        "can't undo run 1: its drive was /here/t, but the history's drive is /here/{drive}"
+      )
+    }
+
+    edit_history("drive ../t2", "drive ../t/US/..")
+    expect run_command("--apply --undo 1 m t")
+      == printed(0, ["restored  t/US/a.txt: us.txt -> old.txt", "1 restored"])
+    expect text_of("t/US/a.txt") == old_sheet
+    expect text_of("t/US/US/a.txt") == us_sheet and text_of("t2/US/a.txt") == us_sheet
   })
 }

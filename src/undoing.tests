@@ -3,6 +3,7 @@ import file_details
 import sim
 import system
 import tasks
+import unicode
 import server/scenarios { CommandResult, main_host, power_loss, run_command, write_file }
 import ./scene {
   edit_history, link, marker_in_cp949, move, names_in_tree, previewed, printed, refused, set_mode,
@@ -290,5 +291,56 @@ test "undos at the same time restore each copy once, beside an apply" with scena
     expect results.sum(result => result.stdout.count("restored  t/")) == 3
     expect results[2].stdout.ends_with("recorded as run 2\n1 replaced\n")
     expect [text_of("t/US/a"), text_of("t/US/b"), text_of("t/US/Acme/a")].all(text => text == sheet)
+  })
+}
+
+// Each of these folders can be the drive, by way of the link `drive`.
+fn drives() -> List<Text> {
+  cp949 = system.decode_file_name([0xc0, 0xcf])
+  ["t", "t/US", "t2", "T", "x/t", "t ", "t\" at \n", "미국", unicode.nfd("미국"), "{cp949}/t"]
+}
+
+fn point_drive_at(folder: Str) {
+  main_host().run_function(() => io.remove("drive"))
+  link("drive", to: folder)
+}
+
+test "a run is undone on the folder that was its drive, and on no other" with scenarios {
+  set_time_limit(120s)
+  with_records([], () => {
+    edit_history("drive ../t", "drive ../drive")
+    (first, second) = (each(drives()), each(drives()))
+    main_host().run_function(() => {
+      for drive in drives() {
+        io.make_folders(system.any_path("{drive}/US"))
+        io.save(system.any_path("{drive}/US/a"), if drive == first { sheet } else { sheet_us2 })
+      }
+    })
+
+    point_drive_at(first)
+    expect run_command("--apply m drive").exit_code == 0
+    point_drive_at(second)
+    expect run_command("--undo 1 m drive").exit_code == if first == second { 1 } else { 2 }
+    expect run_command("--apply --undo 1 m drive").exit_code == if first == second { 0 } else { 2 }
+    for drive in drives() {
+      is_restored = drive == first and drive == second
+      expect text_of(system.any_path("{drive}/US/a")) == if is_restored { sheet } else { sheet_us2 }
+    }
+  })
+}
+
+test "a record from before they gave their drive is undone on today's" with scenarios {
+  after_run(["t/US/a"], () => {
+    (_, some(rest)) = text_of("r/1.txt").cut('\n') else panic("it has a heading")
+    write_file(
+      "r/1.txt",
+      "supersede set out to replace these copies at 2027-01-08T09:00:00Z\n{rest}",
+    )
+    drive = each("t", "moved")
+    if drive != "t" { move("t", drive) }
+
+    edit_history("drive ../t", "drive ../{drive}")
+    expect run_command("--apply --undo 1 m {drive}")
+      == printed(0, [restored("{drive}/US/a"), "1 restored"])
   })
 }

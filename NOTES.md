@@ -30,6 +30,7 @@
 13. Only TREE and the records' folder are opened for changes. The owner allows `may edit anything`
     only so long as that stays proved.
 14. No buyer gets a master that Linux said was still open for writing.
+15. A record that gives its drive is never undone on another.
 
 ## Other rules
 - A copy whose market is unclear stays even if every market has the same successor. If its location
@@ -108,6 +109,7 @@
   over whatever follows the last whole entry. Any other line that can't be read has the undo refused.
 - An undo goes by bytes alone. So it restores a listed copy that has NEW's bytes, even if it got them
   from a later run, or by hand.
+- A drive is known by its real path alone, so a new folder at the same path counts as the same drive.
 - An undo goes by TREE's real path, so a TREE that's been moved has none of a record's copies.
 - An undo orders paths by their bytes, and prints its lines when it's done. Like any run, it first
   reports what `failed` in the search, and its preview warns of `finished` names that matched nothing.

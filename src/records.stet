@@ -1,14 +1,16 @@
 // The folder in which each apply leaves a record of what it replaced.
 //
-// A record has a heading, a line of JSON for each copy, and a last line if the run got to its end.
-// Each line is on the disk before the next is written, so a crash can only tear the last one.
+// A record has a heading that gives its drive, a line of JSON for each copy, and a last line if the
+// run got to its end. Each line is on the disk before the next is written, so a crash can only tear
+// the last one.
 import io
 import json { Json }
 import system
 import ./masters { Contents }
 import ./shipments { Tree }
 
-const heading = "supersede set out to replace these copies at "
+const heading = "supersede set out to replace these copies on the drive "
+const heading_without_drive = "supersede set out to replace these copies at "  // in older records
 const ending = "The run ended at "
 
 // One copy, by its path from the drive's top. The history may later rename or drop an edition, so
@@ -25,7 +27,8 @@ pub data Entry {
 pub Entry is Json { is_saved = true }
 
 // `path` has no links in it, so one that's changed during a run can't lead a record elsewhere.
-pub type Records { pub readonly path: Path }
+// `drive` is the real path of today's drive.
+pub type Records { pub readonly path: Path, pub readonly drive: Text }
 
 pub data BadRecords { message: Text }
 
@@ -39,7 +42,7 @@ pub fn find(line: Str, masters_folder: io.Folder, tree: Tree) -> Records {
       fail BadRecords { message: "records {line}: it has to be outside MASTERS and the drive" }
     }
 
-    Records { path }
+    Records { path, drive: tree.drive_path() }
   } catch io.Error(cause) {
     fail BadRecords { message: "records {line}: {cause.reason}" }
   }
@@ -100,7 +103,7 @@ fn Records.add_line(self, line: Str) {
 
   folder = io.Folder.open_to_edit(@path)
   _lock = folder.lock()
-  written = Recording.written() else begin(folder)
+  written = Recording.written() else begin(folder, @drive)
   Recording.note(written)
 
   name = name_of(written.number)
@@ -114,8 +117,8 @@ fn Records.add_line(self, line: Str) {
 }
 
 // Saves a record that has only its heading, under the next number.
-fn begin(folder: io.Folder) -> Written {
-  text = "{heading}{Clock.now()}\n"
+fn begin(folder: io.Folder, drive: Text) -> Written {
+  text = "{heading}{json.encode(drive)} at {Clock.now()}\n"
   var number = folder.list_names().filter_map(name => number_of(name)).max() else 0
   loop {
     number = number.checked_add(1) else fail folder.error(name_of(number), :too_large)
@@ -134,25 +137,43 @@ fn number_of(name: Str) -> Int? {
   if number > 0 and name == name_of(number) { number } else { none }
 }
 
-// Returns the copies that a run recorded.
+// Returns the copies that a run recorded, unless that was on another drive.
 pub fn Records.read(self, number: Int) -> List<Entry> {
+  claim if succeeds {
+    any parse(_) returned record {
+      record.entries == result and (record.drive is none or record.drive == @drive)
+    }
+  }
+
   name = name_of(number)
   bytes = io.Folder.open_to_read(@path).read(name) catch cause {
     fail BadRecords { message: "can't undo run {number}: {cause.unquoted()}" }
   }
 
-  parse(bytes) catch Damage(damage) {
+  record = parse(bytes) catch Damage(damage) {
     place = "line {damage.line_number} of {@path.display()}/{name}"
     fail BadRecords { message: "can't undo run {number}: {place} can't be read" }
   }
+
+  if record.drive is some(drive) and drive != @drive {
+    reason = "its drive was {drive}, but the history's drive is {@drive}"
+    fail BadRecords { message: "can't undo run {number}: {reason}" }
+  }
+
+  record.entries
 }
+
+data Record { drive: Text?, entries: List<Entry> }
 
 data Damage { line_number: Int }
 
 // It takes bytes, since a crash may have torn the record in the middle of a character.
-fn parse(record: [u8]) -> List<Entry> {
+fn parse(record: [u8]) -> Record {
   (first, rest) = record.cut('\n')
-  if not first.starts_with(heading) { fail Damage { line_number: 1 } }
+  drive = drive_in(first)
+  if drive is none and not first.starts_with(heading_without_drive) {
+    fail Damage { line_number: 1 }
+  }
 
   lines = (rest else []).trim_end().split('\n').list()
   decoded = lines.map(line => entry_in(line))
@@ -165,7 +186,13 @@ fn parse(record: [u8]) -> List<Entry> {
   var entries = List<Entry>()
   for at, entry in decoded[..count] { entries.push(entry else fail Damage { line_number: at + 2 }) }
 
-  entries
+  Record { drive, entries }
+}
+
+fn drive_in(first_line: [u8]) -> Text? {
+  rest = try first_line.strip_prefix(heading)
+  quoted = rest[..(try rest.find_last('"')) + 1]
+  json.try_decode<Text>(try quoted.utf8())
 }
 
 fn entry_in(line: [u8]) -> Entry? {

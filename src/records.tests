@@ -28,7 +28,7 @@ test "the records have to be in a folder outside the masters and the drive" with
   })
 }
 
-test "a record gives the time, and each copy's path on the drive, market and editions"
+test "a record gives its drive, the time, and each copy's path on the drive, market and editions"
     with scenarios {
   with_records([("t/미국/Acme/전성분", sheet), ("t/미국/b", sheet_us2), ("t/JP/a", sheet)], () => {
     expect run_command("--apply m t/미국") == printed(0, [
@@ -40,7 +40,8 @@ test "a record gives the time, and each copy's path on the drive, market and edi
     record = text_of("r/1.txt")
     [first, entry, last] = record.lines() else panic("it has three lines")
     minute = "{Clock.now()}".first_bytes("2027-01-09T02:15".size)
-    expect first.starts_with("{heading}{minute}") and last.starts_with("{ending}{minute}")
+    expect first.starts_with("{heading}\"/here/t\" at {minute}")
+      and last.starts_with("{ending}{minute}")
     expect entry.starts_with(
       `{"path":"미국/Acme/전성분","market":"USA","old_edition":"sheet","new_edition":"sheet-us2",`
     )
@@ -99,13 +100,14 @@ test "the records may be behind a link, or above the drive, and MASTERS may be i
 }
 
 fn record_of(entries: [Entry]) -> Text {
-  "{heading}noon\n" + entries.map(entry => line_for(entry)).join("")
+  "{heading}\"/t\" at noon\n" + entries.map(entry => line_for(entry)).join("")
 }
 
 const last_line = "The run ended at one\n"
 
 test "a record reads back, whatever is in its names" (entries: List<Entry>, has_ended: Bool) {
-  expect parse(record_of(entries) + if has_ended { last_line } else { "" }) == entries
+  expect parse(record_of(entries) + if has_ended { last_line } else { "" })
+    == Record { drive: "/t", entries }
 }
 
 fn entry_at(path: Str) -> Entry {
@@ -125,7 +127,7 @@ test "a record that's torn anywhere in its last line gives the entries before th
   line = each(line_for(entry_at("일본/c")), Text(last_line))
   torn = line.bytes[..each(0..line.size - 1)]
   junk = each("", "\0\0\0\n", "older\nbytes")
-  expect parse(concat([record_of(whole), torn, junk])) == whole
+  expect parse(concat([record_of(whole), torn, junk])).entries == whole
 }
 
 test "other damage is refused, with its line" {
@@ -133,6 +135,7 @@ test "other damage is refused, with its line" {
   (damaged, line_number) = each(
     (Text(""), 1),
     (Text("Records of past runs\n"), 1),
+    (record.replace(`"/t"`, each("", "/t", `"/t`, `/t"`, `"/"t"`)), 1),
     (record.replace(`"US/a"`, "US/a"), 2),
     (record.replace(`"US/b"`, "US/b") + last_line, 3),
   )
@@ -142,7 +145,7 @@ test "other damage is refused, with its line" {
 // Returns the paths in each record, in order of the records' names.
 fn recorded_paths() -> List<List<Text>> {
   names_in_records().filter(name => number_of(name) is not none).map(name => {
-    parse(read_file_bytes("r/{name}") else panic("it was listed")).map(entry => entry.path)
+    parse(read_file_bytes("r/{name}") else panic("it was listed")).entries.map(entry => entry.path)
   })
 }
 

@@ -89,6 +89,8 @@ pub fn from_masters(masters: io.Folder, path: Str) -> Text {
   if path.starts_with("/") { Text(path) } else { "{resolved(masters.name)}/{path}" }
 }
 
+pub fn Tree.drive_path(self) -> Str { @drive.real_path }
+
 pub fn Tree.is_on_drive(self, real_path: Str) -> Bool {
   path_within(@drive.real_path, real_path) is not none
 }

@@ -329,6 +329,19 @@ test "a run is undone on the folder that was its drive, and on no other" with sc
   })
 }
 
+test "a run is undone on a drive that has moved, once its record says so" with scenarios {
+  after_run(["t/US/a"], () => {
+    move("t", "새 드라이브")
+    link("t", to: "새 드라이브")
+    expect run_command("--apply --undo 1 m t") == refused(
+      "can't undo run 1: its drive was /here/t, but the history's drive is /here/새 드라이브"
+    )
+
+    write_file("r/1.txt", text_of("r/1.txt").replace("/here/t", "/here/새 드라이브"))
+    expect run_command("--apply --undo 1 m t") == printed(0, [restored("t/US/a"), "1 restored"])
+  })
+}
+
 test "a record from before they gave their drive is undone on today's" with scenarios {
   after_run(["t/US/a"], () => {
     (_, some(rest)) = text_of("r/1.txt").cut('\n') else panic("it has a heading")

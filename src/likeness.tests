@@ -113,3 +113,33 @@ test "how alike two files are doesn't depend on their size" {
 
   expect nearest_to(index, document(kind, 2, size)) is none
 }
+
+const black: [u8] = [0, 0, 0]
+const pink: [u8] = [250, 190, 200]
+const white: [u8] = [255, 255, 255]
+
+// Returns an uncompressed picture, each of whose squares has one of the colors at random.
+fn checkered(seed: Int, colors: [List<u8>], width: Int, height: Int, square: Int) -> List<u8> {
+  var rng = random.new(seed), picture = concat(["P6 {width} {height} 255\n"])
+  for _ in 0..height / square {
+    var row = List<u8>()
+    for _ in 0..width / square {
+      color = colors[rng.below(colors.size)]
+      for _ in 0..square { row.extend(color) }
+    }
+
+    for _ in 0..square { picture.extend(row) }
+  }
+
+  picture
+}
+
+test "a label in two flat colors is like its own edition, and an unrelated one like none" {
+  set_time_limit(120s)
+  colors: List<List<u8>> = [black, each(pink, white)]
+  labels = [1, 2, 3].map(seed => checkered(seed, colors, 1200, 900, 4))
+  index = index_of(labels[..2])
+  expect nearest_to(index, overwritten(labels[0], labels[0].size - 3, "\u{1}\u{1}\u{1}"))?.edition
+    == 0
+  expect nearest_to(index, labels[2]) is none
+}

@@ -143,3 +143,108 @@ test "a label in two flat colors is like its own edition, and an unrelated one l
     == 0
   expect nearest_to(index, labels[2]) is none
 }
+
+type Design = squares | lettering | bars | box | bands
+
+// Returns a label's rows, with the number of each pixel's color. Each seed gives another label.
+fn draw(design: Design, seed: Int, width: Int, height: Int, scale: Int) -> List<List<u8>> {
+  var rng = random.new(seed)
+  marks = List.filled_by(width * height, _ => u8(rng.below(256)))
+  font = noise(0, 26 * 48)
+  (left, top) = (1 + rng.below(width / 3), 1 + rng.below(height / 3))
+  List.filled_by(height, y => List.filled_by(width, x => {
+    (across, down) = (x / scale, y / scale)
+    match design {
+      :squares => marks[down * width + across] % 2
+      :lettering => if across % 6 == 5 or down % 8 == 7 {
+        0
+      } else {
+        letter = Int(marks[down / 8 * width + across / 6]) % 26
+        font[letter * 48 + down % 8 * 6 + across % 6] % 2
+      }
+      :bars => marks[across] % 2
+      :box => if left <= x < width - top and top <= y < height - left { 1 } else { 0 }
+      :bands => marks[down] % 2
+    }
+  }))
+}
+
+fn painted(rows: [List<u8>], colors: [List<u8>]) -> List<u8> {
+  var picture = concat(["A picture of {rows[0].size} by {rows.size}\n"])
+  for row in rows {
+    for pixel in row { picture.extend(colors[pixel]) }
+  }
+
+  picture
+}
+
+fn check_artwork(design: Design, seed: Int) {
+  var rng = random.new(seed)
+  pixel_size = [1, 3, 4, 6][rng.below(4)]
+  colors = [0, 1, 2].map(at => List.filled_by(pixel_size, _ => u8(at * 80 + 14 + rng.below(80))))
+  (width, height, scale) = (300 + rng.below(300), 300 + rng.below(100), 1 + rng.below(5))
+  [first, second, other] = [1, 2, 3].map(
+    _ => draw(design, rng.below(1 << 40), width, height, scale)
+  ) else panic("there are three")
+
+  // The next edition only has a small mark added.
+  var next = copy first
+  for y in 100..120 {
+    for x in 0..8 { next[y][y + x] = 2 }
+  }
+
+  editions = [first, second, next]
+  index = index_of(editions.map(rows => painted(rows, colors)))
+  for source, rows in editions {
+    var edited = copy rows
+    edited[rng.below(height)][rng.below(width)] = 2
+    note = if rng.chance(0.5) { "A buyer's note\n" } else { "" }
+    nearest = nearest_to(index, concat([note, painted(edited, colors)]))
+    expect nearest?.edition == source and (nearest?.percent else 0) < 100
+  }
+
+  // Two labels with a box or with bands may well be mostly the same.
+  if design is not :box | :bands { expect nearest_to(index, painted(other, colors)) is none }
+}
+
+test "any flat artwork is like its own edition once a pixel is changed, and like no other" (
+  design: Design,
+  seed: Int,
+) {
+  set_time_limit(120s)
+  check_artwork(design, seed)
+}
+
+test "artwork whose color changes at nearly every pixel is traced too" {
+  check_artwork(:squares, -3)
+}
+
+test "artwork is traced whichever two colors it has, even if their bytes are alike" {
+  set_time_limit(120s)
+  levels: [u8] = [0, '\r', 255]
+  width = each(1, 2)
+  colors = [each(0..27), each(0..27)].map(color => {
+    [1, 3, 9].flat_map(place => List.filled(width, levels[color / place % 3]))
+  })
+
+  if colors[0] >= colors[1] { return }
+
+  labels = [1, 2].map(seed => checkered(seed, colors, 120, 120, 3))
+  index = index_of(labels[..1])
+  nearest = nearest_to(index, overwritten(labels[0], labels[0].size / 2, "dot"))
+  expect (nearest?.percent else 0) >= 90 and nearest_to(index, labels[1]) is none
+}
+
+test "line endings make no difference in a large file that's flat" {
+  rows = draw(:squares, 1, 300, 300, 4)
+  text = rows
+    .map(row => row.map(pixel => if pixel == 0 { Text(" ") } else { Text("#") }).join(""))
+    .join("\n")
+  nearest = nearest_to(index_of([copy text.bytes]), text.replace("\n", "\r\n"), each(1, 4096))
+  expect (nearest?.percent else 0) >= 99
+}
+
+test "a flat picture under 32 KB keeps its percentage, even beside a larger edition" {
+  edition = checkered(1, [black, white], 100, 120, 1)
+  expect nearest_to(index_of([edition]), edition[..28_000]) == Nearest { edition: 0, percent: 79 }
+}

@@ -97,6 +97,9 @@
   over twice the other's size. Line endings don't count, so an edited copy can be "100% like" one.
   Each edit also costs the bytes around it, about 16 in a file under 32 KB and 64 in a larger one, so
   a file with changes closer together than that may not be noticed.
+- Uncompressed artwork in flat colors, from 32 KB up, is compared by where its colors change, and so
+  is any other file that's as repetitive. An edit there costs the next 20 or so changes of color. A
+  blank background counts for little, and the likeness is at most 99%.
 - Excel, Word, OpenDocument and .hwpx files are compared by their text, up to 64 MiB of it. Others
   are compared by their bytes, so a picture or a PDF that was compressed again, or a text that was
   saved in another encoding, may not be noticed.

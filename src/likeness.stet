@@ -7,7 +7,10 @@
 // A large file is cut in two ways. Its long pieces notice even one edit, and so tell close editions
 // apart, but many small edits spoil them all. Those leave most short pieces whole, so it also keeps
 // a selection of these, picked by their hashes so that every file picks the same ones.
+//
+// Neither way suits a large edition that's flat, so that's compared by its outline.
 import ./history { EditionId }
+import ./outlines { Outline }
 
 // A file that's less alike than this is taken for another document.
 const min_likeness = 0.5
@@ -23,6 +26,8 @@ fn grain_for(size: Int) -> Grain {
   while (size >> grain) > 4096 { grain += 3 }
   grain
 }
+
+fn is_small(size: Int) -> Bool { grain_for(size) == finest_grain }
 
 // Shorter pieces than these would be found in any large document of the same kind.
 const selection_grain: Grain = 5
@@ -89,24 +94,35 @@ fn Cutter.cut(edit self) {
 fn Cutter.weight(self) -> Int { @pieces.values().sum() }
 
 // Takes in one file's bytes, by each method that it will be compared by.
-pub type Sample { size: Int, cutters: List<Cutter> }
+pub type Sample { size: Int, cutters: List<Cutter>, outline: Outline?, is_edition: Bool = false }
 
 pub fn Sample.for_edition(size: Int) -> Sample {
-  Sample { size, cutters: methods_for(size).map(method => Cutter { method }) }
+  Sample {
+    size,
+    cutters: methods_for(size).map(method => Cutter { method }),
+    outline: if is_small(size) { none } else { Outline(size) },
+    is_edition: true,
+  }
 }
 
 pub fn Sample.add(edit self, bytes: [u8]) {
   for edit cutter in @cutters { cutter.add(bytes) }
+  if edit @outline is some(outline) {
+    outline.add(bytes)
+    if @is_edition and not outline.is_flat() { @outline = none }
+  }
 }
 
 // One edition, as one method cuts it.
 data Cutting { edition: EditionId, size: Int, method: Method, weight: Int }
 
-// `holders` gives the positions of the cuttings that have each piece.
+// `holders` gives the positions of the cuttings that have each piece, and `outlines` has the
+// editions that are large and flat.
 pub type Index {
   edition_count: Size = 0,
   cuttings: List<Cutting> = [],
   holders: Map<u64, List<Size>> = Map(),
+  outlines: Map<EditionId, Outline> = Map(),
 }
 
 pub data Nearest { edition: EditionId, percent: Int }
@@ -129,28 +145,41 @@ pub fn Index.add(edit self, take sample: Sample) {
     })
   }
 
+  if sample.outline is some(outline) { @outlines[@edition_count] = outline }
   @edition_count += 1
 }
 
 // A file that's over twice an edition's size, or under half, isn't taken for a copy of it.
 fn are_comparable(size: Int, other: Int) -> Bool { size / 2 <= other and other / 2 <= size }
 
+// A small file is always compared by its pieces.
+fn goes_by_outline(size: Int, edition: Outline) -> Bool {
+  not is_small(size) and are_comparable(size, edition.size)
+}
+
+fn Index.goes_by_pieces(self, size: Int, cutting: Cutting) -> Bool {
+  are_comparable(size, cutting.size) and (is_small(size) or not @outlines.has(cutting.edition))
+}
+
 // Returns an empty sample for a file of this size, or none if it can't be like any edition.
 pub fn Index.sample_for(self, size: Int) -> Sample? {
   var methods = List<Method>()
   for cutting in @cuttings {
-    if are_comparable(size, cutting.size) { methods.push_unique(cutting.method) }
+    if @goes_by_pieces(size, cutting) { methods.push_unique(cutting.method) }
   }
 
-  if methods.is_empty() { return none }
-  Sample { size, cutters: methods.map(method => Cutter { method }) }
+  needs_outline = @outlines.any((_, edition) => goes_by_outline(size, edition))
+  if methods.is_empty() and not needs_outline { return none }
+
+  outline = if needs_outline { some(Outline(size)) } else { none }
+  Sample { size, cutters: methods.map(method => Cutter { method }), outline }
 }
 
-// The share of pieces that a file has in common with an edition, by each method.
-data Score { of_all: F64 = 0.0, of_selection: F64 = 0.0 }
+// The share that a file has in common with an edition, by each method.
+data Score { of_all: F64 = 0.0, of_selection: F64 = 0.0, of_outline: F64 = 0.0 }
 
-// A selection can't show that nothing differs.
-fn Score.likeness(self) -> F64 { max(@of_all, min(@of_selection, 0.99)) }
+// Neither a selection nor an outline can show that nothing differs.
+fn Score.likeness(self) -> F64 { max(@of_all, min(max(@of_selection, @of_outline), 0.99)) }
 
 fn Index.scores(self, take sample: Sample) -> List<Score> {
   var scores = List.filled(@edition_count, Score {})
@@ -165,10 +194,18 @@ fn Index.scores(self, take sample: Sample) -> List<Score> {
     for at, cutting in @cuttings {
       if shared[at] > 0
           and cutting.method == cutter.method
-          and are_comparable(sample.size, cutting.size) {
+          and @goes_by_pieces(sample.size, cutting) {
         edit score = scores[cutting.edition]
         share = F64(shared[at]) / F64(max(total, cutting.weight))
         if cutter.method.selects { score.of_selection = share } else { score.of_all = share }
+      }
+    }
+  }
+
+  if sample.outline is some(own) {
+    for edition, outline in @outlines {
+      if goes_by_outline(sample.size, outline) {
+        scores[edition].of_outline = own.share_with(outline)
       }
     }
   }
@@ -182,7 +219,7 @@ pub fn Index.nearest(self, take sample: Sample) -> Nearest? {
   var best: Nearest? = none, best_rank = 0.0
   for edition, score in @scores(sample) {
     // Close editions often have the same selection, and then the long pieces decide.
-    rank = score.likeness() + score.of_all
+    rank = score.likeness() + score.of_all + score.of_outline
     if score.likeness() >= min_likeness and rank >= best_rank {
       percent = (score.likeness() * 100.0).floor().to_int() else panic("a score is from 0 to 1")
       (best, best_rank) = (Nearest { edition, percent }, rank)

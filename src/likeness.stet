@@ -107,8 +107,11 @@ pub fn Sample.for_edition(size: Int) -> Sample {
 
 pub fn Sample.add(edit self, bytes: [u8]) {
   for edit cutter in @cutters { cutter.add(bytes) }
-  if edit @outline is some(outline) {
-    outline.add(bytes)
+
+  // Most editions soon show that they aren't flat, and then need no outline.
+  for part in bytes.chunks(1024) {
+    edit outline = @outline else return
+    outline.add(part)
     if @is_edition and not outline.is_flat() { @outline = none }
   }
 }

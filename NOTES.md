@@ -1,12 +1,7 @@
 # Notes
 
 ## Open questions
-- **Should a skipped folder that can't be listed hold the copies elsewhere?** It may hide a shipment
-  that links to one, so by rule 2 it does. Nothing there may get a line, so it isn't `failed`. If a
-  copy is `held`, a warning on standard error names the folder.
-- **Should a symbolic link in a skipped folder keep the copy that it leads to?** It counts as it would
-  anywhere else. So a shipment's link keeps the copy, and any other can only make it unclear. If the
-  copy is replaced, the link isn't changed, but it shows the new edition.
+There are none.
 
 ## Rules that must always hold
 1. Only an exact copy of a known old edition is given a successor. Nobody's edit is lost.
@@ -43,6 +38,8 @@
   accepts this limit to rule 2.
 - A skipped folder is still listed, though its files aren't read. So a `finished` name that only
   matches there isn't warned of, and a skipped folder that's named as a marker finishes its parent.
+- A symbolic link in a skipped folder counts as it would anywhere else. If the copy that it leads to is
+  replaced, the link isn't changed, but it shows the new edition.
 - A symbolic link with a `skip` name skips nothing, even if TREE is given by way of it.
 - If all of TREE is skipped, what `failed` elsewhere on the drive isn't reported either.
 - If the given path of TREE or of the drive stops leading to it during a run, as when a link on it is

@@ -1,4 +1,6 @@
 # Reviews
+Each review says what was so at its commit. Of their bugs, two are still open: the first review's bug 2
+(lines that end in CR alone), and the second's bug 4 (editions on either side of 32 KB, 256 KB or 2 MB).
 
 ## 2027-01-09, at 0c97d78
 I read the code and ran the built program as root on a local disk. I tried odd names (CP949, a Mac's

@@ -1,9 +1,10 @@
 // The tree of buyers' folders, and which parts of it are finished shipments.
-import file_details
 import io
 import system
 import ./catalog { FinishedNames }
+import ./disk { is_loop, is_same, kind_at, leads_to, made_absolute, resolved, visible_names }
 import ./names { is_among }
+import ./paths { join, last_name, parent, split, way_to }
 
 // Where the search begins, which is the top of TREE itself if the history names no drive. Paths
 // that aren't absolute are below this, which is itself "".
@@ -20,10 +21,6 @@ fn Drive.is_in_place(self) -> Bool {
   resolved(@given_path) == @real_path and leads_to(@real_path, @top)
 }
 
-fn leads_to(path: Str, folder: io.Folder) -> Bool {
-  is_same(io.stat(system.any_path(path)), folder.stat())
-}
-
 // Returns the top's own name, or both if it's a link, and then those on the way down to `folder`.
 fn Drive.location(self, folder: Str) -> List<Text> {
   var location = split(join(last_name(@given_path), last_name(@real_path)))
@@ -34,7 +31,7 @@ fn Drive.location(self, folder: Str) -> List<Text> {
 // Returns the names on an absolute path, from where it first comes to the drive.
 fn Drive.names_on(self, path: Str) -> List<Text> {
   for at, folder in way_to(path) {
-    if path_within(@real_path, resolved(folder)) is not none { return copy split(path)[at..] }
+    if paths.within(@real_path, resolved(folder)) is not none { return copy split(path)[at..] }
   }
 
   []
@@ -73,7 +70,7 @@ pub fn Tree.on_drive(take self, path: Str, masters: io.Folder) -> Tree {
     fail BadDrive { message: "drive {path}: {e.reason}" }
   }
 
-  place = path_within(drive.real_path, @drive.real_path) else fail BadDrive {
+  place = paths.within(drive.real_path, @drive.real_path) else fail BadDrive {
     message: "TREE has to be in the history's drive, which is {drive.real_path}",
   }
 
@@ -92,7 +89,7 @@ pub fn from_masters(masters: io.Folder, path: Str) -> Text {
 pub fn Tree.drive_path(self) -> Str { @drive.real_path }
 
 pub fn Tree.is_on_drive(self, real_path: Str) -> Bool {
-  path_within(@drive.real_path, real_path) is not none
+  paths.within(@drive.real_path, real_path) is not none
 }
 
 fn folders_around(given_path: Str) -> Set<Text> {
@@ -105,35 +102,10 @@ fn folders_around(given_path: Str) -> Set<Text> {
   folders
 }
 
-fn resolved(path: Str) -> Text { io.real_path(system.any_path(path)) }
-
-// Returns an absolute path with no . or .. in it, and keeps the links that it goes through.
-fn made_absolute(path: Str) -> Text {
-  var way = split(if path.starts_with("/") { "" } else { resolved(".") })
-  for name in split(path) {
-    if name == ".." {
-      left = "/{way.join("/")}"
-      if kind_at(left) == :link { way = split(resolved(left)) }
-      _ = way.pop()
-    } else if name != "." {
-      way.push(name)
-    }
-  }
-
-  "/{way.join("/")}"
-}
-
-// For a/b, returns a and a/b. For /a/b, it's /a and /a/b.
-fn way_to(path: Str) -> List<Text> {
-  root = if path.starts_with("/") { "/" } else { "" }
-  parts = split(path)
-  List.filled_by(parts.size, at => root + parts[..at + 1].join("/"))
-}
-
-pub fn Tree.has(self, path: Str) -> Bool { path_within(@place, path) is not none }
+pub fn Tree.has(self, path: Str) -> Bool { paths.within(@place, path) is not none }
 
 fn Tree.below_top(self, path: Str) -> Text {
-  path_within(@place, path) else panic("only the tree's own folders are visited")
+  paths.within(@place, path) else panic("only the tree's own folders are visited")
 }
 
 // Returns a path in the tree as the user would type it.
@@ -143,21 +115,6 @@ pub fn Tree.name_of(self, path: Str) -> Text { @top.name_of(@below_top(path)) }
 pub fn Tree.with_folder<T: Owned>(self, path: Str, f: fn(io.Folder) -> T fails io.Error) -> T {
   if path == @place { f(@top) } else { f(@top.subfolder(@below_top(path))) }
 }
-
-// Joins a name to a folder's path, which may be "".
-pub fn join(folder: Str, name: Str) -> Text {
-  if folder.is_empty() { name } else { "{folder}/{name}" }
-}
-
-fn split(path: Str) -> List<Text> {
-  path.split('/').filter(name => not name.is_empty()).map(name => Text(name))
-}
-
-pub fn parent(path: Str) -> Str {
-  if path.has('/') { path.cut_last('/').0 } else { "" }
-}
-
-pub fn last_name(path: Str) -> Str { path.cut_last('/').1 else path }
 
 pub fn Tree.location(self, path: Str) -> List<Text> { @drive.location(path) }
 
@@ -190,11 +147,6 @@ fn Tree.status(self, finished: FinishedNames) -> Status {
   :open
 }
 
-// A folder such as /home may only let us pass through it, and then its own name has to do.
-fn visible_names(folder: Str) -> List<Text> {
-  io.list_names(system.any_path(folder)) catch io.Error { reason: :denied, .. } { [] }
-}
-
 // Fails unless `folder` is the one that the survey found at `path`, and is still there and outside
 // the finished shipments. In a large tree, the survey may have been a while ago.
 pub fn Tree.check_still_open(
@@ -222,10 +174,6 @@ pub fn Tree.check_still_open(
   if not (is_same(@drive.top.stat(path), opened) and is_same(surveyed, opened)) {
     fail @top.error(below, :changed)
   }
-}
-
-fn is_same(first: io.Stat?, second: io.Stat?) -> Bool {
-  first is some(one) and second is some(other) and one.is_same_file(other)
 }
 
 // Why a folder couldn't be listed, or a link followed. `folder` is that one, or the one that the
@@ -272,7 +220,7 @@ fn Survey.add_links_of(edit self, other: Survey) {
 // Whether it says nothing of the tree at `place`, not even why it couldn't come there.
 fn Survey.has_missed(self, place: Str) -> Bool {
   is_explained = @failures.any(failure => {
-    failure.folder is some(folder) and path_within(folder, place) is not none
+    failure.folder is some(folder) and paths.within(folder, place) is not none
   })
 
   @open.is_empty() and @finished.is_empty() and @doubtful.is_empty() and not is_explained
@@ -397,7 +345,7 @@ fn Tree.search(self, finished: FinishedNames, masters: io.Stat) -> Survey {
 
 // If an error is about a part of the tree, this names it as the user would.
 fn Tree.as_typed(self, cause: io.Error) -> io.Error {
-  below = path_within(@drive.top.name_of(@place), cause.path) else return cause
+  below = paths.within(@drive.top.name_of(@place), cause.path) else return cause
   io.Error { ..cause, path: @top.name_of(below) }
 }
 
@@ -432,8 +380,8 @@ fn Survey.is_linked(self, path: Str) -> Bool {
       target.size <= rest.size or not is_at_or_below(path, target)
     }
 
-    (parent, some(_)) = rest.cut_last('/') else return false
-    rest = parent
+    (above, some(_)) = rest.cut_last('/') else return false
+    rest = above
   }
 
   true
@@ -449,7 +397,7 @@ fn Tree.note_open_link(self, link: Str, edit survey: Survey) {
     return
   }
 
-  below = path_below(@drive.real_path, target else return) else return
+  below = paths.within(@drive.real_path, target else return) else return
   survey.open_links.get_or_insert(below, []).push(link)
 }
 
@@ -484,7 +432,7 @@ fn Tree.follow_links(self, shipped: [Text], edit survey: Survey) {
 // Returns the drive's folder that's at an absolute path, or else the one that holds what's there.
 fn Tree.folder_at(self, path: Str) -> Text? {
   kind = kind_at(path) catch _ { none }
-  path_within(@drive.real_path, if kind == :folder { path } else { parent(path) })
+  paths.within(@drive.real_path, if kind == :folder { path } else { parent(path) })
 }
 
 // Notes where a link leads, or adds the links and folders in a folder to `pending`. It fails if
@@ -499,7 +447,7 @@ fn Tree.look_through(self, path: Str, edit pending: List<Text>, edit survey: Sur
       if entry.stat.kind is :folder | :link { pending.push("{path}/{entry.name}") }
     }
   } else if @target_of(path) is some(target) {
-    if path_below(@drive.real_path, target) is some(below) { survey.linked.add(below) }
+    if paths.within(@drive.real_path, target) is some(below) { survey.linked.add(below) }
     if kind_at(target) == :folder { pending.push(target) }
   } else if kind_at(path) is none {
     fail io.error(place, :missing)
@@ -518,50 +466,9 @@ fn Tree.target_of(self, link: Str) -> Text? {
     fail e
   }
 
-  is_shortcut = [link, @absolute("")].any(path => path_below(target, path) is not none)
+  holder = "{parent(link)}/"
+  is_shortcut = [holder, @absolute("")].any(folder => paths.within(target, folder) is not none)
   if is_shortcut { none } else { target }
 }
 
-// Linux gives up on a path after this many links.
-const max_links = 40
-
-// Whether a link only ever leads to another link.
-fn is_loop(link: Str) -> Bool {
-  var path = Text(link)
-  for _ in 0..=max_links {
-    if kind_at(path) != :link { return false }
-
-    path = next_after(path)
-  }
-
-  true
-}
-
-// Returns the absolute path that a link holds, which may have more links in it.
-fn next_after(link: Str) -> Text {
-  next = system.decode_file_name(file_details.link_target(system.any_path(link)))
-  folder = resolved("{link.cut_last('/').0}/")
-  if next.starts_with("/") { next } else { "{folder}/{next}" }
-}
-
-fn kind_at(path: Str) -> system.FileKind? {
-  file_details.metadata(system.any_path(path), follow: false)?.kind
-}
-
 fn Tree.absolute(self, path: Str) -> Text { "{@drive.real_path.trim_suffix("/")}/{path}" }
-
-// Returns the rest of an absolute path that's below `folder`.
-fn path_below(folder: Str, path: Str) -> Text? {
-  Text(try path.strip_prefix("{folder.trim_suffix("/")}/"))
-}
-
-// The same for paths that may not be absolute, and it's "" for the folder itself.
-fn path_within(folder: Str, path: Str) -> Text? {
-  if path == folder {
-    ""
-  } else if folder.is_empty() {
-    Text(path)
-  } else {
-    path_below(folder, path)
-  }
-}

@@ -2,7 +2,7 @@
 //
 // They're still surveyed. A shipment or a buyer may link from one to a copy that isn't skipped.
 import ./names { Pattern }
-import ./shipments
+import ./paths
 
 spec fn is_skip_name(patterns: [Pattern], name: Str) -> Bool {
   names.is_legible(name) and any pattern in patterns { pattern.matches(names.fold(name)) }
@@ -24,7 +24,7 @@ pub fn is_skipped(patterns: [Pattern], folder: Str) -> Bool {
 pub proof fn skips_all_below_and_no_more(patterns: [Pattern], above: Str, name: Str) {
   require not name.is_empty() and not name.has('/')
   claim not is_skipped(patterns, "")
-  claim is_skipped(patterns, shipments.join(above, name))
+  claim is_skipped(patterns, paths.join(above, name))
     == (is_skipped(patterns, above) or is_skip_name(patterns, name))
 
   parts_join(above, '/', name)

@@ -9,6 +9,7 @@ import file_details
 import io
 import ./history { EditionId }
 import ./masters { Contents, Masters, identify }
+import ./paths
 import ./reversals { Reversal }
 import ./shipments { Survey, Tree }
 import ./verdicts { Replacement }
@@ -55,7 +56,7 @@ pub fn Trade.replacing(masters: Masters, replacement: Replacement) -> Trade {
 
 pub fn Trade.reversing(reversal: Reversal) -> Trade {
   Trade {
-    name: shipments.last_name(reversal.entry.path),
+    name: paths.last_name(reversal.entry.path),
     expected: reversal.entry.new_contents,
     successor: reversal.edition,
   }

@@ -2,6 +2,7 @@
 import io
 import ./history { EditionId }
 import ./masters { Contents }
+import ./paths
 import ./records { Entry }
 import ./report { Event, Outcome }
 import ./reversals { CopyFacts }
@@ -14,7 +15,7 @@ pub data Listed { path: Text, status: Status?, entries: List<Entry> }
 
 // Returns the folders in the tree that have some of these entries.
 pub fn folders_of(job: Job, entries: [Entry]) -> List<Listed> {
-  by_folder = entries.group_by(entry => Text(shipments.parent(entry.path)))
+  by_folder = entries.group_by(entry => Text(paths.parent(entry.path)))
   statuses = job.survey.statuses()
   by_folder.filter_map((path, its_entries) => {
     if not job.tree.has(path) { return none }
@@ -73,7 +74,7 @@ pub fn restore(job: Job, listed: Listed) -> List<Event> {
 }
 
 spec fn reverses(job: Job, path: Str, trade: Trade, entry: Entry) -> Bool {
-  trade.name == shipments.last_name(entry.path)
+  trade.name == paths.last_name(entry.path)
     and trade.expected == entry.new_contents
     and can_restore(job, path, entry, trade.successor)
 }
@@ -81,7 +82,7 @@ spec fn reverses(job: Job, path: Str, trade: Trade, entry: Entry) -> Bool {
 // This edition has the entry's old contents, and no shipment can be linked to its copy.
 spec fn can_restore(job: Job, path: Str, entry: Entry, edition: EditionId) -> Bool {
   job.masters.contents.get(edition) == entry.old_contents
-    and job.survey.rules_out_links(shipments.join(path, shipments.last_name(entry.path)))
+    and job.survey.rules_out_links(paths.join(path, paths.last_name(entry.path)))
 }
 
 spec fn is_justified(job: Job, listed: Listed, event: Event) -> Bool {
@@ -131,7 +132,7 @@ fn examine(job: Job, listed: Listed, folder: io.Folder) -> List<Event> {
 
   var events = List<Event>()
   for entry in listed.entries {
-    name = shipments.last_name(entry.path)
+    name = paths.last_name(entry.path)
     contents = contents_of(folder, name, files.get(name), entry) catch cause {
       events.push(report.failure(job.tree.name_of(entry.path), cause))
       continue
@@ -157,7 +158,7 @@ fn contents_of(folder: io.Folder, name: Str, stat: io.Stat?, entry: Entry) -> Co
 fn event_for(job: Job, listed: Listed, entry: Entry, contents: Contents?) -> Event {
   claim if listed.entries.has(entry) { is_justified(job, listed, result) }
 
-  place = shipments.join(listed.path, shipments.last_name(entry.path))
+  place = paths.join(listed.path, paths.last_name(entry.path))
   facts = CopyFacts { status: listed.status, contents, linkage: job.survey.linkage(place) }
   outcome: Outcome = match reversals.judge(job.masters, entry, facts) {
     :finished => :finished

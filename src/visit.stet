@@ -2,6 +2,7 @@
 import io
 import ./gathering { ExactCopy, FolderFacts, OpenLink }
 import ./masters { Masters }
+import ./paths
 import ./records { Entry, Records }
 import ./report { Event, Outcome }
 import ./shipments { Failure, Survey, Tree }
@@ -61,14 +62,14 @@ pub fn Job.preview(self, path: Str) -> List<Event> {
 pub fn Job.update(self, path: Str) -> List<Event> {
   // No copy is touched if a shipment was found to link to it, or if the survey missed anything.
   claim before swapping.swap_in(trade: chosen) {
-    @survey.rules_out_links(shipments.join(path, chosen.name))
+    @survey.rules_out_links(paths.join(path, chosen.name))
   }
 
   // With a records line, it's in the record first, with the contents that it has and those it gets.
   claim before swapping.swap_in(trade: chosen) {
     @records is none
       or any Records.add(_, entry) returned _ {
-        entry.path == shipments.join(path, chosen.name)
+        entry.path == paths.join(path, chosen.name)
           and entry.old_contents == chosen.expected
           and entry.new_contents == @masters.contents[chosen.successor]
       }
@@ -102,7 +103,7 @@ pub fn Job.update(self, path: Str) -> List<Event> {
 fn Job.entry_for(self, path: Str, replacement: Replacement) -> Entry {
   catalog = @masters.catalog
   Entry {
-    path: shipments.join(path, replacement.name),
+    path: paths.join(path, replacement.name),
     market: catalog.markets[replacement.market].title,
     old_edition: catalog.file_of(replacement.outdated),
     new_edition: catalog.file_of(replacement.successor),
@@ -128,13 +129,11 @@ fn Job.in_folder(
 
 // If this event calls for a replacement, no shipment can be linked to that copy.
 spec fn Job.is_unlinked(self, path: Str, event: Event) -> Bool {
-  if event.outcome is :outdated(chosen) {
-    @survey.rules_out_links(shipments.join(path, chosen.name))
-  }
+  if event.outcome is :outdated(chosen) { @survey.rules_out_links(paths.join(path, chosen.name)) }
 }
 
 spec fn Job.has_true_linkage(self, path: Str, found: ExactCopy) -> Bool {
-  found.linkage is not :unlinked or @survey.rules_out_links(shipments.join(path, found.name))
+  found.linkage is not :unlinked or @survey.rules_out_links(paths.join(path, found.name))
 }
 
 fn Job.examine(self, path: Str, folder: io.Folder, edit events: List<Event>) {
@@ -186,7 +185,7 @@ fn Job.examine_file(
 ) {
   file = folder.open(name)
   if @masters.recognize(file) is some(edition) {
-    place = shipments.join(path, name)
+    place = paths.join(path, name)
     facts.copies.push(ExactCopy {
       name,
       edition,
@@ -195,7 +194,7 @@ fn Job.examine_file(
         OpenLink {
           path: link,
           location: @tree.location(link),
-          is_beside: shipments.parent(link) == path,
+          is_beside: paths.parent(link) == path,
         }
       }),
     })

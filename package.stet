@@ -7,5 +7,5 @@ limits src/main.stet
   // The history says where the records are, and it can't count as a config, since MASTERS may be
   // inside TREE. So the claims in src/main.stet say which folders are opened to edit.
   may edit anything
-  only src/shipments, src/records may use io.Folder.open_to_edit
+  only src/tree, src/records may use io.Folder.open_to_edit
   only src/swapping may use io.Folder.stage_with, io.Folder.rename, io.Folder.swap, io.Folder.remove

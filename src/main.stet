@@ -8,8 +8,9 @@ import system
 import ./masters { BadMasters }
 import ./records { BadRecords, Progress, Recording, Records }
 import ./report { Report }
-import ./shipments { BadDrive, Tree }
+import ./shipments
 import ./swapping
+import ./tree { BadDrive, Tree }
 import ./undoing
 import ./visit { Job }
 
@@ -75,11 +76,11 @@ fn prepare(options: Options) -> Job {
 
   var record_folder: Records? = none
   if originals.catalog.records is some(line) {
-    record_folder = records.find(line, originals.folder, tree)
+    record_folder = records.find(line, originals.folder, tree.drive)
   }
 
   masters_stat = originals.folder.stat() else fail originals.folder.error("", :missing)
-  survey = tree.survey(originals.catalog.finished, masters_stat)
+  survey = shipments.survey_drive(tree, originals.catalog.finished, masters_stat)
   Job { masters: originals, tree, survey, records: record_folder }
 }
 

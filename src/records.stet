@@ -7,7 +7,7 @@ import io
 import json { Json }
 import system
 import ./masters { Contents }
-import ./shipments { Tree }
+import ./tree { Drive, from_masters }
 
 const heading = "supersede set out to replace these copies on the drive "
 const heading_without_drive = "supersede set out to replace these copies at "  // in older records
@@ -33,16 +33,17 @@ pub type Records { pub readonly path: Path, pub readonly drive: Text }
 pub data BadRecords { message: Text }
 
 // Finds the folder that the history's records line names.
-pub fn find(line: Str, masters_folder: io.Folder, tree: Tree) -> Records {
+pub fn find(line: Str, masters_folder: io.Folder, drive: Drive) -> Records {
   {
-    real_path = io.real_path(system.any_path(shipments.from_masters(masters_folder, line)))
+    real_path = io.real_path(system.any_path(from_masters(masters_folder, line)))
     path = system.any_path(real_path)
     if io.stat(path)?.kind != :folder { fail io.error(path, :not_folder) }
-    if tree.is_on_drive(real_path) or io.is_within(path, system.any_path(masters_folder.name)) {
+    is_on_drive = drive.place_of(real_path) is not none
+    if is_on_drive or io.is_within(path, system.any_path(masters_folder.name)) {
       fail BadRecords { message: "records {line}: it has to be outside MASTERS and the drive" }
     }
 
-    Records { path, drive: tree.drive_path() }
+    Records { path, drive: drive.real_path }
   } catch io.Error(cause) {
     fail BadRecords { message: "records {line}: {cause.reason}" }
   }

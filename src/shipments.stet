@@ -2,121 +2,10 @@
 import io
 import system
 import ./catalog { FinishedNames }
-import ./disk { is_loop, is_same, kind_at, leads_to, made_absolute, resolved, visible_names }
+import ./disk { is_loop, is_same, kind_at, resolved, visible_names }
 import ./names { is_among }
-import ./paths { join, last_name, parent, split, way_to }
-
-// Where the search begins, which is the top of TREE itself if the history names no drive. Paths
-// that aren't absolute are below this, which is itself "".
-// - `given_path`: the absolute way to `top` that the user gave, which may go through links.
-// - `real_path`: the way with no links in it.
-type Drive { top: io.Folder, given_path: Text, real_path: Text }
-
-fn Drive.new(take top: io.Folder) -> Drive {
-  Drive { given_path: made_absolute(top.name), real_path: resolved(top.name), top }
-}
-
-// Whether both paths still lead to `top`, and the real one still has no link in it.
-fn Drive.is_in_place(self) -> Bool {
-  resolved(@given_path) == @real_path and leads_to(@real_path, @top)
-}
-
-// Returns the top's own name, or both if it's a link, and then those on the way down to `folder`.
-fn Drive.location(self, folder: Str) -> List<Text> {
-  var location = split(join(last_name(@given_path), last_name(@real_path)))
-  location.dedup()
-  location + split(folder)
-}
-
-// Returns the names on an absolute path, from where it first comes to the drive.
-fn Drive.names_on(self, path: Str) -> List<Text> {
-  for at, folder in way_to(path) {
-    if paths.within(@real_path, resolved(folder)) is not none { return copy split(path)[at..] }
-  }
-
-  []
-}
-
-// The part of the drive that may change.
-// - `place`: where `top` is in the drive.
-// - `given_path`: the absolute way to it that the user gave.
-// - `given_names`: the names that are only on that way, as a link's is.
-// - `enclosing`: the absolute path of each folder on the given ways to both tops, and of those that
-//   any of them is in.
-pub type Tree {
-  top: io.Folder,
-  drive: Drive,
-  pub readonly place: Text,
-  given_path: Text,
-  pub readonly given_names: List<Text> = [],
-  enclosing: Set<Text>,
-}
-
-pub data BadDrive { message: Text }
-
-pub fn Tree.open_to_read(path: Path) -> Tree { Tree(io.Folder.open_to_read(path), path) }
-pub fn Tree.open_to_edit(path: Path) -> Tree { Tree(io.Folder.open_to_edit(path), path) }
-
-fn Tree.new(take top: io.Folder, path: Path) -> Tree {
-  drive = Drive(io.Folder.open_to_read(path))
-  given_path = drive.given_path
-  Tree { top, place: "", given_path, enclosing: folders_around(given_path), drive }
-}
-
-// Returns this tree as a part of the drive at `path`, which is absolute or from `masters`.
-pub fn Tree.on_drive(take self, path: Str, masters: io.Folder) -> Tree {
-  absolute = from_masters(masters, path)
-  drive = Drive(io.Folder.open_to_read(system.any_path(made_absolute(absolute)))) catch e {
-    fail BadDrive { message: "drive {path}: {e.reason}" }
-  }
-
-  place = paths.within(drive.real_path, @drive.real_path) else fail BadDrive {
-    message: "TREE has to be in the history's drive, which is {drive.real_path}",
-  }
-
-  location = drive.location(place)
-  given_names = drive.names_on(@given_path).filter(name => not location.has(name))
-  enclosing = @enclosing.union(folders_around(drive.given_path))
-  Tree { top: take @top, drive, place, given_path: @given_path, given_names, enclosing }
-}
-
-// Makes a path in the history absolute.
-pub fn from_masters(masters: io.Folder, path: Str) -> Text {
-  // The way that MASTERS was given mustn't lend the drive a name.
-  if path.starts_with("/") { Text(path) } else { "{resolved(masters.name)}/{path}" }
-}
-
-pub fn Tree.drive_path(self) -> Str { @drive.real_path }
-
-pub fn Tree.is_on_drive(self, real_path: Str) -> Bool {
-  paths.within(@drive.real_path, real_path) is not none
-}
-
-fn folders_around(given_path: Str) -> Set<Text> {
-  var folders = Set<Text>()
-  for folder in way_to(given_path) {
-    folders.add(folder)
-    folders.extend(way_to(resolved(folder)))
-  }
-
-  folders
-}
-
-pub fn Tree.has(self, path: Str) -> Bool { paths.within(@place, path) is not none }
-
-fn Tree.below_top(self, path: Str) -> Text {
-  paths.within(@place, path) else panic("only the tree's own folders are visited")
-}
-
-// Returns a path in the tree as the user would type it.
-pub fn Tree.name_of(self, path: Str) -> Text { @top.name_of(@below_top(path)) }
-
-// Opens a folder in the tree, without following any link.
-pub fn Tree.with_folder<T: Owned>(self, path: Str, f: fn(io.Folder) -> T fails io.Error) -> T {
-  if path == @place { f(@top) } else { f(@top.subfolder(@below_top(path))) }
-}
-
-pub fn Tree.location(self, path: Str) -> List<Text> { @drive.location(path) }
+import ./paths { join, last_name, parent, way_to }
+import ./tree { Drive, Tree }
 
 fn may_be_among(name: Str, patterns: [names.Pattern]) -> Bool {
   not names.is_legible(name) and patterns.any(pattern => pattern.may_match(name))
@@ -138,8 +27,8 @@ fn status_of(finished: FinishedNames, name: Str, entries: [Text]) -> Status {
 }
 
 // Judges the whole tree, by its top and the folders above that.
-fn Tree.status(self, finished: FinishedNames) -> Status {
-  for path in @enclosing {
+fn status_of_tree(finished: FinishedNames, tree: Tree) -> Status {
+  for path in tree.enclosing {
     status = status_of(finished, last_name(path), visible_names(path))
     if status is not :open { return status }
   }
@@ -149,30 +38,28 @@ fn Tree.status(self, finished: FinishedNames) -> Status {
 
 // Fails unless `folder` is the one that the survey found at `path`, and is still there and outside
 // the finished shipments. In a large tree, the survey may have been a while ago.
-pub fn Tree.check_still_open(
-  self,
+pub fn check_still_open(
+  tree: Tree,
   finished: FinishedNames,
   survey: Survey,
   path: Str,
   folder: io.Folder,
 ) {
-  if @status(finished) is not :open { fail @top.error("", :changed) }
+  if status_of_tree(finished, tree) is not :open { fail tree.error(tree.place, :changed) }
 
-  var below = ""
-  for name in split(@below_top(path)) {
-    below = join(below, name)
-    if status_of(finished, name, @top.list_names(below)) is not :open {
-      fail @top.error(below, :changed)
+  for below in tree.way_down_to(path) {
+    if status_of(finished, last_name(below), tree.list_names(below)) is not :open {
+      fail tree.error(below, :changed)
     }
   }
 
   // Those names say nothing of `folder` if it, or any above it, has made way for another.
-  if not (@drive.is_in_place() and leads_to(@given_path, @top)) { fail @top.error("", :changed) }
+  if not tree.is_in_place() { fail tree.error(tree.place, :changed) }
 
   opened = folder.stat()
-  surveyed = survey.stats.get(@absolute(path))
-  if not (is_same(@drive.top.stat(path), opened) and is_same(surveyed, opened)) {
-    fail @top.error(below, :changed)
+  surveyed = survey.stats.get(tree.drive.absolute(path))
+  if not (is_same(tree.drive.top.stat(path), opened) and is_same(surveyed, opened)) {
+    fail tree.error(path, :changed)
   }
 }
 
@@ -264,18 +151,18 @@ fn cross_off(edit patterns: List<names.Pattern>, name: Str) {
 }
 
 // Lists the drive's folders in order of their names, without following links or entering `masters`.
-pub fn Tree.survey(self, finished: FinishedNames, masters: io.Stat) -> Survey {
+pub fn survey_drive(tree: Tree, finished: FinishedNames, masters: io.Stat) -> Survey {
   // A folder that can't be listed, or a shipment's link that can't be followed, is never passed
   // over.
   claim if succeeds and result.failures.is_empty() {
-    io.Folder.list never failed and Tree.look_through never failed
+    io.Folder.list never failed and look_through never failed
   }
 
-  whole = @status(finished)
+  whole = status_of_tree(finished, tree)
   if whole is not :open {
     var survey = Survey { unmatched: finished }
-    survey.add(@place, whole)
-    for path in @enclosing {
+    survey.add(tree.place, whole)
+    for path in tree.enclosing {
       cross_off(edit survey.unmatched.folders, last_name(path))
       for name in visible_names(path) { cross_off(edit survey.unmatched.markers, name) }
     }
@@ -284,35 +171,36 @@ pub fn Tree.survey(self, finished: FinishedNames, masters: io.Stat) -> Survey {
   }
 
   began = Clock.now()
-  first = @search(finished, masters)
+  first = walk_once(tree, finished, masters)
   if not first.failures.is_empty() or not first.may_be_stale(began) { return first }
 
   // A search can miss a folder that's moved while it runs, and not notice. But one move can't hide
   // a link from two searches. If it was only a file that was saved, they find the same.
-  var second = @search(finished, masters)
+  var second = walk_once(tree, finished, masters)
   second.add_links_of(first)
   second
 }
 
-fn Tree.search(self, finished: FinishedNames, masters: io.Stat) -> Survey {
+fn walk_once(tree: Tree, finished: FinishedNames, masters: io.Stat) -> Survey {
   claim if succeeds and result.failures.is_empty() {
-    io.Folder.list never failed and Tree.look_through never failed
+    io.Folder.list never failed and look_through never failed
   }
 
+  drive = tree.drive
   var survey = Survey { unmatched: finished }, shipped_links = List<Text>()
-  survey.stats[@absolute("")] = @drive.top.stat() else fail @drive.top.error("", :missing)
+  survey.stats[drive.absolute("")] = drive.top.stat() else fail drive.top.error("", :missing)
 
   var pending: List<(Text, Bool)> = [("", false)]
   while pending.pop() is some((folder, is_below_shipment)) {
-    entries = @drive.top.list(folder) catch e {
-      survey.failures.push(Failure { folder, cause: @as_typed(e) })
+    entries = drive.top.list(folder) catch e {
+      survey.failures.push(Failure { folder, cause: tree.as_typed(e) })
       continue
     }
 
     var is_finished = is_below_shipment
     if not is_below_shipment {
       status = status_of(finished, last_name(folder), entries.map(entry => entry.name))
-      if @has(folder) { survey.add(folder, status) }
+      if tree.has(folder) { survey.add(folder, status) }
       is_finished = status is not :open
     }
 
@@ -322,31 +210,25 @@ fn Tree.search(self, finished: FinishedNames, masters: io.Stat) -> Survey {
 
       if entry.stat.kind is :folder and not entry.stat.is_same_file(masters) {
         below = join(folder, entry.name)
-        survey.stats[@absolute(below)] = entry.stat
+        survey.stats[drive.absolute(below)] = entry.stat
         pending.push((below, is_finished))
       } else if entry.stat.kind is :link {
         is_shipped = is_finished or status_of(finished, entry.name, []) is not :open
         link = join(folder, entry.name)
-        if is_shipped { shipped_links.push(link) } else { @note_open_link(link, edit survey) }
+        if is_shipped { shipped_links.push(link) } else { note_open_link(drive, link, edit survey) }
       }
     }
   }
 
-  @follow_links(shipped_links, edit survey)
+  follow_links(drive, shipped_links, edit survey)
 
   // A disk that ignores case may list the tree under another spelling, which mustn't pass for
   // having no copies.
-  if survey.has_missed(@place) {
-    survey.failures.push(Failure { folder: @place, cause: @top.error("", :missing) })
+  if survey.has_missed(tree.place) {
+    survey.failures.push(Failure { folder: tree.place, cause: tree.error(tree.place, :missing) })
   }
 
   survey
-}
-
-// If an error is about a part of the tree, this names it as the user would.
-fn Tree.as_typed(self, cause: io.Error) -> io.Error {
-  below = paths.within(@drive.top.name_of(@place), cause.path) else return cause
-  io.Error { ..cause, path: @top.name_of(below) }
 }
 
 // Whether replacing a file would change what a finished shipment's symbolic link shows.
@@ -387,8 +269,8 @@ fn Survey.is_linked(self, path: Str) -> Bool {
   true
 }
 
-fn Tree.note_open_link(self, link: Str, edit survey: Survey) {
-  target = @target_of(@absolute(link)) catch e {
+fn note_open_link(drive: Drive, link: Str, edit survey: Survey) {
+  target = target_of(drive, drive.absolute(link)) catch e {
     // A broken link, or one into somebody's private folder, shouldn't hold every copy.
     if e.reason is not :denied | :invalid {
       survey.failures.push(Failure { folder: parent(link), cause: e })
@@ -397,7 +279,7 @@ fn Tree.note_open_link(self, link: Str, edit survey: Survey) {
     return
   }
 
-  below = paths.within(@drive.real_path, target else return) else return
+  below = drive.place_of(target else return) else return
   survey.open_links.get_or_insert(below, []).push(link)
 }
 
@@ -418,27 +300,27 @@ pub fn Survey.open_links_to(self, path: Str) -> List<Text> {
 
 // Notes where the `shipped` links lead, and then the links in any folder that they lead to. That's
 // searched even if it's outside the drive or among the masters, since its links may lead back.
-fn Tree.follow_links(self, shipped: [Text], edit survey: Survey) {
-  var pending = shipped.reversed().map(link => @absolute(link)), seen = Set<Text>()
+fn follow_links(drive: Drive, shipped: [Text], edit survey: Survey) {
+  var pending = shipped.reversed().map(link => drive.absolute(link)), seen = Set<Text>()
   while pending.pop() is some(path) {
     if not seen.add(path) { continue }
 
-    @look_through(path, edit pending, edit survey) catch cause {
-      survey.failures.push(Failure { folder: @folder_at(path), cause })
+    look_through(drive, path, edit pending, edit survey) catch cause {
+      survey.failures.push(Failure { folder: folder_at(drive, path), cause })
     }
   }
 }
 
 // Returns the drive's folder that's at an absolute path, or else the one that holds what's there.
-fn Tree.folder_at(self, path: Str) -> Text? {
+fn folder_at(drive: Drive, path: Str) -> Text? {
   kind = kind_at(path) catch _ { none }
-  paths.within(@drive.real_path, if kind == :folder { path } else { parent(path) })
+  drive.place_of(if kind == :folder { path } else { parent(path) })
 }
 
 // Notes where a link leads, or adds the links and folders in a folder to `pending`. It fails if
 // that's gone since it was listed, since it may only have been renamed.
-fn Tree.look_through(self, path: Str, edit pending: List<Text>, edit survey: Survey) {
-  claim if succeeds { io.list never failed and Tree.target_of never failed }
+fn look_through(drive: Drive, path: Str, edit pending: List<Text>, edit survey: Survey) {
+  claim if succeeds { io.list never failed and target_of never failed }
 
   place = system.any_path(path)
   if kind_at(path) == :folder {
@@ -446,8 +328,8 @@ fn Tree.look_through(self, path: Str, edit pending: List<Text>, edit survey: Sur
     for entry in reverse io.list(place) {
       if entry.stat.kind is :folder | :link { pending.push("{path}/{entry.name}") }
     }
-  } else if @target_of(path) is some(target) {
-    if paths.within(@drive.real_path, target) is some(below) { survey.linked.add(below) }
+  } else if target_of(drive, path) is some(target) {
+    if drive.place_of(target) is some(below) { survey.linked.add(below) }
     if kind_at(target) == :folder { pending.push(target) }
   } else if kind_at(path) is none {
     fail io.error(place, :missing)
@@ -456,7 +338,7 @@ fn Tree.look_through(self, path: Str, edit pending: List<Text>, edit survey: Sur
 
 // Returns the absolute path at which a link ends up, or none if that's nowhere. It's also none for
 // a link to a folder above itself or to the whole drive, which is only a shortcut.
-fn Tree.target_of(self, link: Str) -> Text? {
+fn target_of(drive: Drive, link: Str) -> Text? {
   target = resolved(link) catch io.Error(e) {
     // A loop is `invalid`, but so is a path that's too long, which other programs can still follow.
     if e.reason is :missing | :not_folder or (e.reason is :invalid and is_loop(link)) {
@@ -467,8 +349,6 @@ fn Tree.target_of(self, link: Str) -> Text? {
   }
 
   holder = "{parent(link)}/"
-  is_shortcut = [holder, @absolute("")].any(folder => paths.within(target, folder) is not none)
+  is_shortcut = [holder, drive.absolute("")].any(folder => paths.within(target, folder) is not none)
   if is_shortcut { none } else { target }
 }
-
-fn Tree.absolute(self, path: Str) -> Text { "{@drive.real_path.trim_suffix("/")}/{path}" }

@@ -15,7 +15,7 @@ fn survey_of(top: Path, files: [Str]) -> Survey {
   for file in files { Fs.write_file(file, "x") }
   io.make_folders("t/masters")
   masters = io.stat("t/masters") else panic("it was just made")
-  Survey { ..Tree.open_to_read(top).survey(rules(), masters), stats: Map() }
+  Survey { ..survey_drive(Tree.open_to_read(top), rules(), masters), stats: Map() }
 }
 
 test "a shipment is finished by its name or by a marker, with all that's below it" {
@@ -48,11 +48,6 @@ test "a folder that can't be listed might be finished, so nothing below it is op
   survey = survey_of("t", ["t/c/x"])
   expect survey.open == ["", "c"]
   expect survey.failures.map(failure => failure.cause.path) == ["t/a"]
-}
-
-test "a location begins with the top's own name" {
-  io.make_folders("all/미국")
-  expect Tree.open_to_read("all/미국/.").location("Acme/2026") == ["미국", "Acme", "2026"]
 }
 
 test "what a shipment's links show is found, however many links lead there" {
@@ -158,7 +153,7 @@ test "a tree is judged by the folders on its path, whichever of them are links" 
   io.make_folders(system.any_path("{path}/below"))
   top = system.any_path(path + each("", "/", "/.", "/below/.."))
   expect survey_of(top, []).finished == if is_finished { [""] } else { [] }
-  expect Tree.open_to_read(top).location("").has(folders[2])
+  expect Tree.open_to_read(top).drive.location("").has(folders[2])
 }
 
 test "a tree that the search of its drive never comes to is a failure" {
@@ -166,7 +161,7 @@ test "a tree that the search of its drive never comes to is a failure" {
   tree = Tree.open_to_read("t/US").on_drive("../t", io.Folder.open_to_read("m"))
 
   // It's passed over here because it's taken for the masters, as a second mount of them would be.
-  survey = tree.survey(rules(), io.stat("t/US") else panic("it was just made"))
+  survey = survey_drive(tree, rules(), io.stat("t/US") else panic("it was just made"))
   expect survey.open.is_empty() and survey.failures.map(failure => failure.cause.path) == ["t/US"]
 }
 
@@ -174,6 +169,6 @@ test "a failure elsewhere on the drive doesn't explain a tree that the search ne
   for folder in ["t/US", "t/backup", "m"] { io.make_folders(system.any_path(folder)) }
   file_details.chmod("t/backup", 0)
   tree = Tree.open_to_read("t/US").on_drive("../t", io.Folder.open_to_read("m"))
-  survey = tree.survey(rules(), io.stat("t/US") else panic("it was just made"))
+  survey = survey_drive(tree, rules(), io.stat("t/US") else panic("it was just made"))
   expect survey.failures.map(failure => failure.cause.path) == ["/here/t/backup", "t/US"]
 }

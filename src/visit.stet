@@ -5,9 +5,10 @@ import ./masters { Masters }
 import ./paths
 import ./records { Entry, Records }
 import ./report { Event, Outcome }
-import ./shipments { Failure, Survey, Tree }
+import ./shipments { Failure, Survey }
 import ./skipping
 import ./swapping { Trade }
+import ./tree { Tree }
 import ./verdicts { Replacement }
 
 pub data Job { masters: Masters, tree: Tree, survey: Survey, records: Records? }
@@ -141,7 +142,7 @@ fn Job.examine(self, path: Str, folder: io.Folder, edit events: List<Event>) {
   claim every event in events { @is_unlinked(path, event) }
 
   var facts = FolderFacts {
-    location: @tree.location(path),
+    location: @tree.drive.location(path),
     given_names: @tree.given_names,
     copies: [],
   }
@@ -193,7 +194,7 @@ fn Job.examine_file(
       open_links: @survey.open_links_to(place).map(link => {
         OpenLink {
           path: link,
-          location: @tree.location(link),
+          location: @tree.drive.location(link),
           is_beside: paths.parent(link) == path,
         }
       }),

@@ -2,8 +2,8 @@
 import ./catalog { Catalog }
 import ./history { EditionId, Market }
 import ./names
-import ./shipments { Linkage }
 import ./signs { Sign }
+import ./survey { Linkage }
 
 // A symbolic link that isn't in a shipment.
 // - `path`: where it is, below the top of the search.

@@ -8,7 +8,7 @@ import system
 import ./masters { BadMasters }
 import ./records { BadRecords, Progress, Recording, Records }
 import ./report { Report }
-import ./shipments
+import ./search
 import ./swapping
 import ./tree { BadDrive, Tree }
 import ./undoing
@@ -80,7 +80,7 @@ fn prepare(options: Options) -> Job {
   }
 
   masters_stat = originals.folder.stat() else fail originals.folder.error("", :missing)
-  survey = shipments.survey_drive(tree, originals.catalog.finished, masters_stat)
+  survey = search.survey_drive(tree, originals.catalog.finished, masters_stat)
   Job { masters: originals, tree, survey, records: record_folder }
 }
 

@@ -2,7 +2,8 @@
 import ./history { EditionId }
 import ./masters { Contents, Masters }
 import ./records { Entry }
-import ./shipments { Linkage, Status }
+import ./shipments { Status }
+import ./survey { Linkage }
 
 // What's known of a recorded copy today.
 // - `status`: that of its folder. It's none if the search didn't come there, as when it's in

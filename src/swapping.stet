@@ -11,7 +11,7 @@ import ./history { EditionId }
 import ./masters { Contents, Masters, identify }
 import ./paths
 import ./reversals { Reversal }
-import ./shipments { Survey }
+import ./survey { Survey }
 import ./tree { Tree }
 import ./verdicts { Replacement }
 
@@ -84,14 +84,14 @@ pub fn swap_in(
   claim before io.Folder.swap(_, _, to, _) {
     to == trade.name
       and check_untouched(name: trade.name, expected: trade.expected) returned _
-      and shipments.check_still_open(path: path) returned _
+      and Survey.check_still_open(path: path) returned _
   }
 
   claim before io.Folder.rename(_, _, to, _, _) {
     to.ends_with(Hidden.traded.suffix) and to.starts_with(hidden_prefix)
       or (to == trade.name
         and check_untouched(name: trade.name, expected: trade.expected) returned _
-        and shipments.check_still_open(path: path) returned _)
+        and Survey.check_still_open(path: path) returned _)
   }
 
   // What takes the name is the one draft, whose bytes came from one reading of the chosen
@@ -137,7 +137,7 @@ pub fn swap_in(
 
   checked = folder.stat(name)
   check_untouched(folder, name, trade.expected)
-  shipments.check_still_open(tree, masters.catalog.finished, survey, path, folder)
+  survey.check_still_open(tree, masters.catalog.finished, path, folder)
   if not folder.swap(traded, name) {
     // This disk can't trade names, as NFS can't, so a last look has to do.
     if folder.stat(name) != checked { fail folder.error(name, :changed) }

@@ -5,8 +5,8 @@ import ./masters { Masters }
 import ./paths
 import ./records { Entry, Records }
 import ./report { Event, Outcome }
-import ./shipments { Failure, Survey }
 import ./skipping
+import ./survey { Failure, Survey }
 import ./swapping { Trade }
 import ./tree { Tree }
 import ./verdicts { Replacement }

@@ -1,5 +1,6 @@
 import file_details
 import system { FakeDisk }
+import ./survey { Linkage }
 
 with Fs, Disk, FileInfo, FileControl = FakeDisk.new()
 
@@ -71,7 +72,7 @@ test "what a shipment's links show is found, however many links lead there" {
   survey = survey_of("t", ["t/work/a", "t/work/b", "t/work/c/x", "t/work/d"])
   expect survey.linked == Set.of(["work/a", "docs", "work/b", "work/c"])
   expect survey.failures.is_empty()
-  expect survey.is_linked("work/c/x") and not survey.is_linked("work/cc")
+  expect survey.linkage("work/c/x") is :linked and survey.linkage("work/cc") is :unlinked
 }
 
 fn shipped_in_cp949() -> Text {

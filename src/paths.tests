@@ -9,3 +9,9 @@ test within {
 }
 
 expect way_to("a/b") == ["a", "a/b"] and way_to("/a/b") == ["/a", "/a/b"] and way_to("") == []
+
+test "each kind of path has its own top" {
+  expect DrivePath("").join("US") == "US" and DrivePath("US").parent() == ""
+  expect AbsolutePath("/").join("t") == "/t" and AbsolutePath("/t").parent() == "/"
+  expect AbsolutePath("/t").join("") == "/t"
+}

@@ -6,7 +6,9 @@
 import io
 import json { Json }
 import system
+import ./disk
 import ./masters { Contents }
+import ./paths { DrivePath }
 import ./tree { Drive, from_masters }
 
 const heading = "supersede set out to replace these copies on the drive "
@@ -26,6 +28,9 @@ pub data Entry {
 
 pub Entry is Json { is_saved = true }
 
+pub fn Entry.folder(self) -> DrivePath { DrivePath(@path).parent() }
+pub fn Entry.name(self) -> Text { DrivePath(@path).last_name() }
+
 // `path` has no links in it, so one that's changed during a run can't lead a record elsewhere.
 // `drive` is the real path of today's drive.
 pub type Records { pub readonly path: Path, pub readonly drive: Text }
@@ -35,15 +40,15 @@ pub data BadRecords { message: Text }
 // Finds the folder that the history's records line names.
 pub fn find(line: Str, masters_folder: io.Folder, drive: Drive) -> Records {
   {
-    real_path = io.real_path(system.any_path(from_masters(masters_folder, line)))
-    path = system.any_path(real_path)
+    real_path = disk.resolved(from_masters(masters_folder, line))
+    path = disk.io_path(real_path)
     if io.stat(path)?.kind != :folder { fail io.error(path, :not_folder) }
     is_on_drive = drive.place_of(real_path) is not none
     if is_on_drive or io.is_within(path, system.any_path(masters_folder.name)) {
       fail BadRecords { message: "records {line}: it has to be outside MASTERS and the drive" }
     }
 
-    Records { path, drive: drive.real_path }
+    Records { path, drive: Text(drive.real_path) }
   } catch io.Error(cause) {
     fail BadRecords { message: "records {line}: {cause.reason}" }
   }

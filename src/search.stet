@@ -2,10 +2,10 @@
 import io
 import system
 import ./catalog { FinishedNames }
-import ./disk { visible_names }
+import ./disk { io_path, visible_names }
 import ./links
 import ./names
-import ./paths { join, last_name }
+import ./paths { DrivePath }
 import ./shipments { Status, status_of, status_of_tree }
 import ./survey { Failure, Survey }
 import ./tree { Tree }
@@ -23,7 +23,7 @@ pub fn survey_drive(tree: Tree, finished: FinishedNames, masters: io.Stat) -> Su
     var survey = Survey { unmatched: finished }
     add_folder(edit survey, tree.place, whole)
     for path in tree.enclosing {
-      cross_off(edit survey.unmatched.folders, last_name(path))
+      cross_off(edit survey.unmatched.folders, path.last_name())
       for name in visible_names(path) { cross_off(edit survey.unmatched.markers, name) }
     }
 
@@ -48,19 +48,19 @@ fn walk_once(tree: Tree, finished: FinishedNames, masters: io.Stat) -> Survey {
   }
 
   drive = tree.drive
-  var survey = Survey { unmatched: finished }, shipped_links = List<Text>()
-  survey.stats[drive.absolute("")] = drive.top.stat() else fail drive.top.error("", :missing)
+  var survey = Survey { unmatched: finished }, shipped_links = List<DrivePath>()
+  survey.stats[drive.real_path] = drive.top.stat() else fail drive.top.error("", :missing)
 
-  var pending: List<(Text, Bool)> = [("", false)]
+  var pending: List<(DrivePath, Bool)> = [("", false)]
   while pending.pop() is some((folder, is_below_shipment)) {
-    entries = drive.top.list(folder) catch e {
+    entries = drive.top.list(Str(folder)) catch e {
       survey.failures.push(Failure { folder, cause: tree.as_typed(e) })
       continue
     }
 
     var is_finished = is_below_shipment
     if not is_below_shipment {
-      status = status_of(finished, last_name(folder), entries.map(entry => entry.name))
+      status = status_of(finished, folder.last_name(), entries.map(entry => entry.name))
       if tree.has(folder) { add_folder(edit survey, folder, status) }
       is_finished = status is not :open
     }
@@ -70,12 +70,12 @@ fn walk_once(tree: Tree, finished: FinishedNames, masters: io.Stat) -> Survey {
       if entry.stat.kind is :folder | :link { cross_off(edit survey.unmatched.folders, entry.name) }
 
       if entry.stat.kind is :folder and not entry.stat.is_same_file(masters) {
-        below = join(folder, entry.name)
+        below = folder.join(entry.name)
         survey.stats[drive.absolute(below)] = entry.stat
         pending.push((below, is_finished))
       } else if entry.stat.kind is :link {
         is_shipped = is_finished or status_of(finished, entry.name, []) is not :open
-        link = join(folder, entry.name)
+        link = folder.join(entry.name)
         if is_shipped {
           shipped_links.push(link)
         } else {
@@ -101,7 +101,7 @@ fn may_be_stale(survey: Survey, began: Moment) -> Bool {
   // One that had only just changed can change again and keep its time, for up to 2 seconds on FAT.
   recently = system.FileTime.of(began - 3s)
   survey.stats.any((path, before) => {
-    before.modified >= recently or (io.stat(system.any_path(path)) catch _ { none }) != before
+    before.modified >= recently or (io.stat(io_path(path)) catch _ { none }) != before
   })
 }
 
@@ -114,10 +114,9 @@ fn add_links(edit survey: Survey, other: Survey) {
 }
 
 // Whether a survey says nothing of the tree at `place`, not even why it couldn't come there.
-fn has_missed(survey: Survey, place: Str) -> Bool {
-  is_explained = survey.failures.any(failure => {
-    failure.folder is some(folder) and paths.within(folder, place) is not none
-  })
+fn has_missed(survey: Survey, place: DrivePath) -> Bool {
+  is_explained =
+    survey.failures.any(failure => { failure.folder is some(folder) and folder.holds(place) })
 
   survey.open.is_empty()
     and survey.finished.is_empty()
@@ -125,7 +124,7 @@ fn has_missed(survey: Survey, place: Str) -> Bool {
     and not is_explained
 }
 
-fn add_folder(edit survey: Survey, folder: Str, status: Status) {
+fn add_folder(edit survey: Survey, folder: DrivePath, status: Status) {
   match status {
     :open => survey.open.push(folder)
     :finished => survey.finished.push(folder)

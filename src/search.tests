@@ -92,7 +92,7 @@ test "a doubtful shipment's links are followed, and so is a link that may be nam
   file_details.make_symlink("/here/t/work/b", "t/work/{name}")
   expect survey_of("t", ["t/work/a", "t/work/b/x"]) == Survey {
     open: ["", "work", "work/b"],
-    doubtful: [(name, name)],
+    doubtful: [(DrivePath(name), name)],
     linked: Set.of(["work/a", "work/b"]),
     unmatched: rules(),
   }
@@ -124,7 +124,7 @@ test "a copy that a shipment shows is never taken for unlinked, however deep eit
   expect io.read_text(link) == "x"
 
   path = "work/{"{"가".repeat(80)}/".repeat(copy_depth)}a"
-  expect survey_of("t", []).linkage(path)
+  expect survey_of("t", []).linkage(DrivePath(path))
     == if max(link_depth, copy_depth) < 17 { Linkage.linked } else { Linkage.unknown }
 }
 

@@ -2,7 +2,6 @@
 import ./catalog { FinishedNames }
 import ./disk { visible_names }
 import ./names { is_among }
-import ./paths { last_name }
 import ./tree { Tree }
 
 // A folder is `doubtful` if this name, which isn't UTF-8, may say that it's a finished shipment.
@@ -23,7 +22,7 @@ pub fn status_of(finished: FinishedNames, name: Str, entries: [Text]) -> Status 
 // Judges the whole tree, by its top and the folders above that.
 pub fn status_of_tree(finished: FinishedNames, tree: Tree) -> Status {
   for path in tree.enclosing {
-    status = status_of(finished, last_name(path), visible_names(path))
+    status = status_of(finished, path.last_name(), visible_names(path))
     if status is not :open { return status }
   }
 

@@ -2,30 +2,32 @@
 //
 // They're still surveyed. A shipment or a buyer may link from one to a copy that isn't skipped.
 import ./names { Pattern }
-import ./paths
+import ./paths { DrivePath }
 
 spec fn is_skip_name(patterns: [Pattern], name: Str) -> Bool {
   names.is_legible(name) and any pattern in patterns { pattern.matches(names.fold(name)) }
 }
 
-// `folder` is a path below the top of the search, whose own name isn't in it.
-pub fn is_skipped(patterns: [Pattern], folder: Str) -> Bool {
+// The top's own name isn't in `folder`, and so skips nothing.
+pub fn is_skipped(patterns: [Pattern], folder: DrivePath) -> Bool {
   claim result
-    == (not folder.is_empty()
-      and any name in folder.split('/').list() { is_skip_name(patterns, name) })
+    == (folder != "" and any name in Str(folder).split('/').list() { is_skip_name(patterns, name) })
 
-  if patterns.is_empty() or folder.is_empty() { return false }
+  if patterns.is_empty() or folder == "" { return false }
 
-  folder.split('/').list().any(name => names.is_legible(name) and names.is_among(name, patterns))
+  Str(folder)
+    .split('/')
+    .list()
+    .any(name => names.is_legible(name) and names.is_among(name, patterns))
 }
 
 // A folder is skipped just when the one above it is, or its own name matches. So nothing in a
 // backup is left open, and no backup hides a folder beside or above it.
-pub proof fn skips_all_below_and_no_more(patterns: [Pattern], above: Str, name: Str) {
+pub proof fn skips_all_below_and_no_more(patterns: [Pattern], above: DrivePath, name: Str) {
   require not name.is_empty() and not name.has('/')
   claim not is_skipped(patterns, "")
-  claim is_skipped(patterns, paths.join(above, name))
+  claim is_skipped(patterns, above.join(name))
     == (is_skipped(patterns, above) or is_skip_name(patterns, name))
 
-  parts_join(above, '/', name)
+  parts_join(Str(above), '/', name)
 }

@@ -4,7 +4,9 @@ import unicode
 // 백업, as an old Windows program names it.
 fn backup_in_cp949() -> Text { system.decode_file_name([0xb9, 0xe9, 0xbe, 0xf7]) }
 
-fn skips(pattern: Str, folder: Str) -> Bool { is_skipped([Pattern("x"), Pattern(pattern)], folder) }
+fn skips(pattern: Str, folder: Str) -> Bool {
+  is_skipped([Pattern("x"), Pattern(pattern)], DrivePath(folder))
+}
 
 test skips {
   ".svn", "US/.SVN"                       => true

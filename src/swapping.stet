@@ -9,7 +9,7 @@ import file_details
 import io
 import ./history { EditionId }
 import ./masters { Contents, Masters, identify }
-import ./paths
+import ./paths { DrivePath }
 import ./reversals { Reversal }
 import ./survey { Survey }
 import ./tree { Tree }
@@ -57,7 +57,7 @@ pub fn Trade.replacing(masters: Masters, replacement: Replacement) -> Trade {
 
 pub fn Trade.reversing(reversal: Reversal) -> Trade {
   Trade {
-    name: paths.last_name(reversal.entry.path),
+    name: reversal.entry.name(),
     expected: reversal.entry.new_contents,
     successor: reversal.edition,
   }
@@ -76,7 +76,7 @@ pub fn swap_in(
   masters: Masters,
   tree: Tree,
   survey: Survey,
-  path: Str,
+  path: DrivePath,
   folder: io.Folder,
   trade: Trade,
 ) {

@@ -2,7 +2,7 @@
 import io
 import ./history { EditionId }
 import ./masters { Contents }
-import ./paths
+import ./paths { DrivePath }
 import ./records { Entry }
 import ./report { Event, Outcome }
 import ./reversals { CopyFacts }
@@ -11,11 +11,11 @@ import ./swapping { Trade }
 import ./visit { Job }
 
 // A folder in the tree, and the record's entries for the copies that were in it.
-pub data Listed { path: Text, status: Status?, entries: List<Entry> }
+pub data Listed { path: DrivePath, status: Status?, entries: List<Entry> }
 
 // Returns the folders in the tree that have some of these entries.
 pub fn folders_of(job: Job, entries: [Entry]) -> List<Listed> {
-  by_folder = entries.group_by(entry => Text(paths.parent(entry.path)))
+  by_folder = entries.group_by(entry => entry.folder())
   statuses = job.survey.statuses()
   by_folder.filter_map((path, its_entries) => {
     if not job.tree.has(path) { return none }
@@ -73,16 +73,16 @@ pub fn restore(job: Job, listed: Listed) -> List<Event> {
   })
 }
 
-spec fn reverses(job: Job, path: Str, trade: Trade, entry: Entry) -> Bool {
-  trade.name == paths.last_name(entry.path)
+spec fn reverses(job: Job, path: DrivePath, trade: Trade, entry: Entry) -> Bool {
+  trade.name == entry.name()
     and trade.expected == entry.new_contents
     and can_restore(job, path, entry, trade.successor)
 }
 
 // This edition has the entry's old contents, and no shipment can be linked to its copy.
-spec fn can_restore(job: Job, path: Str, entry: Entry, edition: EditionId) -> Bool {
+spec fn can_restore(job: Job, path: DrivePath, entry: Entry, edition: EditionId) -> Bool {
   job.masters.contents.get(edition) == entry.old_contents
-    and job.survey.rules_out_links(paths.join(path, paths.last_name(entry.path)))
+    and job.survey.rules_out_links(path.join(entry.name()))
 }
 
 spec fn is_justified(job: Job, listed: Listed, event: Event) -> Bool {
@@ -107,7 +107,8 @@ fn in_folder(
     } else if is_gone(cause) {
       events = unread_events(job, listed)
     } else {
-      events = listed.entries.map(entry => report.failure(job.tree.name_of(entry.path), cause))
+      events =
+        listed.entries.map(entry => report.failure(job.tree.name_of(DrivePath(entry.path)), cause))
     }
   }
 
@@ -132,9 +133,9 @@ fn examine(job: Job, listed: Listed, folder: io.Folder) -> List<Event> {
 
   var events = List<Event>()
   for entry in listed.entries {
-    name = paths.last_name(entry.path)
+    name = entry.name()
     contents = contents_of(folder, name, files.get(name), entry) catch cause {
-      events.push(report.failure(job.tree.name_of(entry.path), cause))
+      events.push(report.failure(job.tree.name_of(DrivePath(entry.path)), cause))
       continue
     }
 
@@ -158,7 +159,7 @@ fn contents_of(folder: io.Folder, name: Str, stat: io.Stat?, entry: Entry) -> Co
 fn event_for(job: Job, listed: Listed, entry: Entry, contents: Contents?) -> Event {
   claim if listed.entries.has(entry) { is_justified(job, listed, result) }
 
-  place = paths.join(listed.path, paths.last_name(entry.path))
+  place = listed.path.join(entry.name())
   facts = CopyFacts { status: listed.status, contents, linkage: job.survey.linkage(place) }
   outcome: Outcome = match reversals.judge(job.masters, entry, facts) {
     :finished => :finished

@@ -2,7 +2,7 @@
 import io
 import ./gathering { ExactCopy, FolderFacts, OpenLink }
 import ./masters { Masters }
-import ./paths
+import ./paths { DrivePath }
 import ./records { Entry, Records }
 import ./report { Event, Outcome }
 import ./skipping
@@ -13,7 +13,7 @@ import ./verdicts { Replacement }
 
 pub data Job { masters: Masters, tree: Tree, survey: Survey, records: Records? }
 
-pub fn Job.skips(self, folder: Str) -> Bool {
+pub fn Job.skips(self, folder: DrivePath) -> Bool {
   skipping.is_skipped(@masters.catalog.skipped, folder)
 }
 
@@ -22,7 +22,7 @@ fn Job.skips_failure(self, failure: Failure) -> Bool {
   @skips(@tree.place) or (failure.folder is some(folder) and @skips(folder))
 }
 
-pub fn Job.folders_to_visit(self) -> List<Text> {
+pub fn Job.folders_to_visit(self) -> List<DrivePath> {
   claim every path in result { not @skips(path) }
   claim every path in @survey.open { result.has(path) or @skips(path) }
 
@@ -48,7 +48,7 @@ pub fn failure_events(failures: [Failure]) -> List<Event> {
 }
 
 // Says what would become of the folder's files.
-pub fn Job.preview(self, path: Str) -> List<Event> {
+pub fn Job.preview(self, path: DrivePath) -> List<Event> {
   @in_folder(path, (folder, edit events) => {
     @examine(path, folder, edit events)
     each_hidden_file(
@@ -60,17 +60,15 @@ pub fn Job.preview(self, path: Str) -> List<Event> {
 }
 
 // Replaces the folder's outdated copies.
-pub fn Job.update(self, path: Str) -> List<Event> {
+pub fn Job.update(self, path: DrivePath) -> List<Event> {
   // No copy is touched if a shipment was found to link to it, or if the survey missed anything.
-  claim before swapping.swap_in(trade: chosen) {
-    @survey.rules_out_links(paths.join(path, chosen.name))
-  }
+  claim before swapping.swap_in(trade: chosen) { @survey.rules_out_links(path.join(chosen.name)) }
 
   // With a records line, it's in the record first, with the contents that it has and those it gets.
   claim before swapping.swap_in(trade: chosen) {
     @records is none
       or any Records.add(_, entry) returned _ {
-        entry.path == paths.join(path, chosen.name)
+        entry.path == Str(path.join(chosen.name))
           and entry.old_contents == chosen.expected
           and entry.new_contents == @masters.contents[chosen.successor]
       }
@@ -101,10 +99,10 @@ pub fn Job.update(self, path: Str) -> List<Event> {
   })
 }
 
-fn Job.entry_for(self, path: Str, replacement: Replacement) -> Entry {
+fn Job.entry_for(self, path: DrivePath, replacement: Replacement) -> Entry {
   catalog = @masters.catalog
   Entry {
-    path: paths.join(path, replacement.name),
+    path: Text(path.join(replacement.name)),
     market: catalog.markets[replacement.market].title,
     old_edition: catalog.file_of(replacement.outdated),
     new_edition: catalog.file_of(replacement.successor),
@@ -116,7 +114,7 @@ fn Job.entry_for(self, path: Str, replacement: Replacement) -> Entry {
 // Returns the events that `work` adds, in order of their paths, even if it goes on to fail.
 fn Job.in_folder(
   self,
-  path: Str,
+  path: DrivePath,
   work: fn(io.Folder, edit List<Event>) fails io.Error,
 ) -> List<Event> {
   var events = List<Event>()
@@ -129,15 +127,15 @@ fn Job.in_folder(
 }
 
 // If this event calls for a replacement, no shipment can be linked to that copy.
-spec fn Job.is_unlinked(self, path: Str, event: Event) -> Bool {
-  if event.outcome is :outdated(chosen) { @survey.rules_out_links(paths.join(path, chosen.name)) }
+spec fn Job.is_unlinked(self, path: DrivePath, event: Event) -> Bool {
+  if event.outcome is :outdated(chosen) { @survey.rules_out_links(path.join(chosen.name)) }
 }
 
-spec fn Job.has_true_linkage(self, path: Str, found: ExactCopy) -> Bool {
-  found.linkage is not :unlinked or @survey.rules_out_links(paths.join(path, found.name))
+spec fn Job.has_true_linkage(self, path: DrivePath, found: ExactCopy) -> Bool {
+  found.linkage is not :unlinked or @survey.rules_out_links(path.join(found.name))
 }
 
-fn Job.examine(self, path: Str, folder: io.Folder, edit events: List<Event>) {
+fn Job.examine(self, path: DrivePath, folder: io.Folder, edit events: List<Event>) {
   proved require events.is_empty()
   claim every event in events { @is_unlinked(path, event) }
 
@@ -178,7 +176,7 @@ fn Job.examine(self, path: Str, folder: io.Folder, edit events: List<Event>) {
 // Adds an exact copy to the facts, or reports one that looks edited.
 fn Job.examine_file(
   self,
-  path: Str,
+  path: DrivePath,
   folder: io.Folder,
   name: Str,
   edit facts: FolderFacts,
@@ -186,16 +184,16 @@ fn Job.examine_file(
 ) {
   file = folder.open(name)
   if @masters.recognize(file) is some(edition) {
-    place = paths.join(path, name)
+    place = path.join(name)
     facts.copies.push(ExactCopy {
       name,
       edition,
       linkage: @survey.linkage(place),
       open_links: @survey.open_links_to(place).map(link => {
         OpenLink {
-          path: link,
+          path: Text(link),
           location: @tree.drive.location(link),
-          is_beside: paths.parent(link) == path,
+          is_beside: link.parent() == path,
         }
       }),
     })

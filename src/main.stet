@@ -5,14 +5,15 @@ import cli
 import cores
 import io
 import system
+import ./job { Job }
 import ./masters { BadMasters }
 import ./records { BadRecords, Progress, Recording, Records }
+import ./replacing
 import ./report { Report }
 import ./search
 import ./swapping
 import ./tree { BadDrive, Tree }
 import ./undoing
-import ./visit { Job }
 
 // No file but the run's own record is ever opened for writing or saved over, so its other hard
 // links keep their bytes.
@@ -87,13 +88,13 @@ fn prepare(options: Options) -> Job {
 fn run(options: Options) -> u8 {
   // Nothing changes without --apply.
   claim if not options.apply {
-    Job.update never called and Records.finish never called and undoing.restore never called
+    replacing.update never called and Records.finish never called and undoing.restore never called
   }
 
   claim never uses files except [
     files.read,
     io.Folder.open_to_edit,
-    Job.update,
+    replacing.update,
     Records.finish,
     undoing.restore,
   ]
@@ -107,7 +108,7 @@ fn run(options: Options) -> u8 {
 
   // Only an undo changes anything in a skipped folder.
   claim if options.undo is none { undoing.restore never called }
-  claim before Job.update(job, path) { not job.skips(path) }
+  claim before replacing.update(job, path) { not replacing.skips(job, path) }
 
   // An undo isn't recorded.
   claim if options.undo is not none { Records.add_line never called }
@@ -128,7 +129,7 @@ fn warn_of_unmatched_names(job: Job) {
 }
 
 fn warn_of_skipped_failures(job: Job) {
-  for failure in job.skipped_failures() {
+  for failure in replacing.skipped_failures(job) {
     io.print_error("supersede: {report.warning_of_skipped(failure.cause)}")
   }
 }
@@ -137,13 +138,13 @@ fn replace_copies(job: Job, apply: Bool) -> Report {
   if not apply { warn_of_unmatched_names(job) }
 
   var results = Report.new()
-  print(results.add(job.masters.catalog, job.survey_events()))
+  print(results.add(job.masters.catalog, replacing.survey_events(job)))
   with Recording = Progress.new() {
-    for batch in job.folders_to_visit().chunks(folders_per_batch) {
+    for batch in replacing.folders_to_visit(job).chunks(folders_per_batch) {
       visits = if apply {
-        cores.map(batch, path => job.update(path))
+        cores.map(batch, path => replacing.update(job, path))
       } else {
-        cores.map(batch, path => job.preview(path))
+        cores.map(batch, path => replacing.preview(job, path))
       }
 
       for events in visits { print(results.add(job.masters.catalog, events)) }
@@ -166,7 +167,7 @@ fn undo(job: Job, number: Int, apply: Bool) -> Report {
   if not apply { warn_of_unmatched_names(job) }
 
   var results = Report.new()
-  print(results.add(job.masters.catalog, visit.failure_events(job.survey.failures)))
+  print(results.add(job.masters.catalog, report.search_failures(job.survey.failures)))
   visits = if apply {
     cores.map(folders, listed => undoing.restore(job, listed))
   } else {

@@ -6,6 +6,7 @@ import ./history { EditionId, Market }
 import ./likeness { Nearest }
 import ./reversals { Reversal }
 import ./signs { Finding, Sign }
+import ./survey { Failure }
 import ./verdicts { Replacement }
 
 pub type Outcome =
@@ -37,6 +38,10 @@ pub fn failure(path: Str, cause: io.Error) -> Event {
     path,
     outcome: :failed(if cause.path == path { "{cause.reason}" } else { cause.unquoted() }),
   }
+}
+
+pub fn search_failures(failures: [Failure]) -> List<Event> {
+  failures.map(found => failure(found.cause.path, found.cause))
 }
 
 pub fn warnings(unmatched: FinishedNames) -> List<Text> {

@@ -8,11 +8,11 @@
 import file_details
 import io
 import ./history { EditionId }
+import ./job { Job }
 import ./masters { Contents, Masters, identify }
 import ./paths { DrivePath }
 import ./reversals { Reversal }
 import ./survey { Survey }
-import ./tree { Tree }
 import ./verdicts { Replacement }
 
 const hidden_prefix = ".supersede-"
@@ -72,14 +72,7 @@ spec fn holds_successor(name: Str, trade: Trade) -> Bool {
 }
 
 // Replaces a copy in `folder`, which is at `path` in the tree. Call `sweep` afterward.
-pub fn swap_in(
-  masters: Masters,
-  tree: Tree,
-  survey: Survey,
-  path: DrivePath,
-  folder: io.Folder,
-  trade: Trade,
-) {
+pub fn swap_in(job: Job, path: DrivePath, folder: io.Folder, trade: Trade) {
   // Nothing takes the copy's name until it's been checked, and so has its shipment.
   claim before io.Folder.swap(_, _, to, _) {
     to == trade.name
@@ -125,7 +118,7 @@ pub fn swap_in(
   traded = "{stem}{Hidden.traded.suffix}"
 
   folder.stage_with(name, at: draft, durable: false, fill: add => {
-    masters.read_edition(trade.successor, add)
+    job.masters.read_edition(trade.successor, add)
   })
 
   // The system narrows the mode if this user can't keep the group, which would lock colleagues out.
@@ -137,7 +130,7 @@ pub fn swap_in(
 
   checked = folder.stat(name)
   check_untouched(folder, name, trade.expected)
-  survey.check_still_open(tree, masters.catalog.finished, path, folder)
+  job.survey.check_still_open(job.tree, job.masters.catalog.finished, path, folder)
   if not folder.swap(traded, name) {
     // This disk can't trade names, as NFS can't, so a last look has to do.
     if folder.stat(name) != checked { fail folder.error(name, :changed) }

@@ -1,6 +1,7 @@
 // Undoes a recorded run, one folder at a time.
 import io
 import ./history { EditionId }
+import ./job { Job }
 import ./masters { Contents }
 import ./paths { DrivePath }
 import ./records { Entry }
@@ -8,7 +9,7 @@ import ./report { Event, Outcome }
 import ./reversals { CopyFacts }
 import ./shipments { Status }
 import ./swapping { Trade }
-import ./visit { Job }
+import ./visit
 
 // A folder in the tree, and the record's entries for the copies that were in it.
 pub data Listed { path: DrivePath, status: Status?, entries: List<Entry> }
@@ -56,7 +57,7 @@ pub fn restore(job: Job, listed: Listed) -> List<Event> {
     for edit event in events {
       :undoable(reversal) = copy event.outcome else continue
       trade = Trade.reversing(reversal)
-      swapping.swap_in(job.masters, job.tree, job.survey, listed.path, folder, trade) catch cause {
+      swapping.swap_in(job, listed.path, folder, trade) catch cause {
         event = report.failure(event.path, cause)
         continue
       }

@@ -9,11 +9,12 @@ import ./job { Job }
 import ./masters { BadMasters }
 import ./records { BadRecords, Progress, Recording, Records }
 import ./replacing
-import ./report { Report }
+import ./report { Event, Report }
 import ./search
 import ./swapping
 import ./tree { BadDrive, Tree }
-import ./undoing
+import ./undoing { Listed }
+import ./visit
 
 // No file but the run's own record is ever opened for writing or saved over, so its other hard
 // links keep their bytes.
@@ -88,15 +89,15 @@ fn prepare(options: Options) -> Job {
 fn run(options: Options) -> u8 {
   // Nothing changes without --apply.
   claim if not options.apply {
-    replacing.update never called and Records.finish never called and undoing.restore never called
+    visit.change never called and swapping.swap_in never called and Records.add_line never called
   }
 
   claim never uses files except [
     files.read,
     io.Folder.open_to_edit,
-    replacing.update,
-    Records.finish,
-    undoing.restore,
+    visit.change,
+    swapping.swap_in,
+    Records.add_line,
   ]
 
   // With it, TREE is opened to edit, and so is the folder that was found for the records.
@@ -107,47 +108,35 @@ fn run(options: Options) -> u8 {
   }
 
   // Only an undo changes anything in a skipped folder.
-  claim if options.undo is none { undoing.restore never called }
-  claim before replacing.update(job, path) { not replacing.skips(job, path) }
+  claim if options.undo is none { undoing.restore_in never called }
+  claim before replacing.replace_in(job, path) { not replacing.skips(job, path) }
+  claim never uses visit.in_folder except [replacing.replace_in, undoing.restore_in]
 
   // An undo isn't recorded.
   claim if options.undo is not none { Records.add_line never called }
 
   job = prepare(options)
-  results = if options.undo is some(number) {
-    undo(job, number, options.apply)
+  to_undo = if options.undo is some(number) { some(undoing.folders_of(job, number)) } else { none }
+  if not options.apply { warn(report.warnings(job.survey.unmatched)) }
+
+  var results = Report.new()
+  if to_undo is some(folders) {
+    undo(job, folders, options.apply, edit results)
   } else {
-    replace_copies(job, options.apply)
+    replace_copies(job, options.apply, edit results)
   }
 
   print(results.summary())
   results.exit_code()
 }
 
-fn warn_of_unmatched_names(job: Job) {
-  for warning in report.warnings(job.survey.unmatched) { io.print_error("supersede: {warning}") }
-}
-
-fn warn_of_skipped_failures(job: Job) {
-  for failure in replacing.skipped_failures(job) {
-    io.print_error("supersede: {report.warning_of_skipped(failure.cause)}")
-  }
-}
-
-fn replace_copies(job: Job, apply: Bool) -> Report {
-  if not apply { warn_of_unmatched_names(job) }
-
-  var results = Report.new()
-  print(results.add(job.masters.catalog, replacing.survey_events(job)))
+fn replace_copies(job: Job, apply: Bool, edit results: Report) {
+  show(job, replacing.survey_events(job), edit results)
   with Recording = Progress.new() {
     for batch in replacing.folders_to_visit(job).chunks(folders_per_batch) {
-      visits = if apply {
-        cores.map(batch, path => replacing.update(job, path))
-      } else {
-        cores.map(batch, path => replacing.preview(job, path))
+      for events in cores.map(batch, path => replacing.replace_in(job, path, apply)) {
+        show(job, events, edit results)
       }
-
-      for events in visits { print(results.add(job.masters.catalog, events)) }
     }
 
     if apply and job.records is some(kept) and kept.finish() is some(number) {
@@ -155,30 +144,28 @@ fn replace_copies(job: Job, apply: Bool) -> Report {
     }
   }
 
-  if results.has_held_copies() { warn_of_skipped_failures(job) }
-  results
+  if results.has_held_copies() {
+    warn(replacing.skipped_failures(job).map(failure => report.warning_of_skipped(failure.cause)))
+  }
 }
 
-fn undo(job: Job, number: Int, apply: Bool) -> Report {
-  kept = job.records
-    else fail BadRecords { message: "can't undo run {number}: the history has no \"records\" line" }
+fn undo(job: Job, folders: [Listed], apply: Bool, edit results: Report) {
+  claim if not apply { visit.change never called and swapping.swap_in never called }
 
-  folders = undoing.folders_of(job, kept.read(number))
-  if not apply { warn_of_unmatched_names(job) }
-
-  var results = Report.new()
-  print(results.add(job.masters.catalog, report.search_failures(job.survey.failures)))
-  visits = if apply {
-    cores.map(folders, listed => undoing.restore(job, listed))
-  } else {
-    cores.map(folders, listed => undoing.preview(job, listed))
-  }
+  show(job, report.search_failures(job.survey.failures), edit results)
+  var events = cores.map(folders, listed => undoing.restore_in(job, listed, apply)).join([])
 
   // One folder's paths may sort among another's.
-  var events = visits.join([])
   events.sort_by(event => event.path[..])
+  show(job, events, edit results)
+}
+
+fn show(job: Job, events: [Event], edit results: Report) {
   print(results.add(job.masters.catalog, events))
-  results
+}
+
+fn warn(warnings: [Text]) {
+  for warning in warnings { io.print_error("supersede: {warning}") }
 }
 
 fn report_error(exit_code: u8, message: Str) -> u8 {

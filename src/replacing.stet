@@ -45,20 +45,8 @@ pub fn skipped_failures(job: Job) -> List<Failure> {
   job.survey.failures.filter(failure => skips_failure(job, failure))
 }
 
-// Says what would become of the folder's files.
-pub fn preview(job: Job, path: DrivePath) -> List<Event> {
-  in_folder(job, path, (folder, edit events) => {
-    examine(job, path, folder, edit events)
-    visit.each_hidden_file(
-      folder,
-      edit events,
-      name => swapping.is_disposable(job.masters, folder, name, []),
-    )
-  })
-}
-
-// Replaces the folder's outdated copies.
-pub fn update(job: Job, path: DrivePath) -> List<Event> {
+// Reports on the folder's files in order of their paths. With `apply`, it replaces what's outdated.
+pub fn replace_in(job: Job, path: DrivePath, apply: Bool) -> List<Event> {
   // No copy is touched if a shipment was found to link to it, or if the survey missed anything.
   claim before swapping.swap_in(trade: chosen) {
     job.survey.rules_out_links(path.join(chosen.name))
@@ -74,33 +62,29 @@ pub fn update(job: Job, path: DrivePath) -> List<Event> {
       }
   }
 
-  in_folder(job, path, (folder, edit events) => {
-    // It's the folder that's locked, because another run may have been given a different top.
-    _lock = folder.lock()
-    examine(job, path, folder, edit events)
-    for edit event in events {
-      :outdated(replacement) = copy event.outcome else continue
-      {
-        if job.records is some(kept) { kept.add(entry_for(job, path, replacement)) }
-        trade = Trade.replacing(job.masters, replacement)
-        swapping.swap_in(job, path, folder, trade)
-      } catch cause {
-        event = report.failure(event.path, cause)
-        continue
-      }
+  // A hidden file that may hold a copy is only removed if it's an edition.
+  claim before swapping.sweep(disposable: allowed) { allowed == job.masters.contents }
 
-      event.outcome = :replaced(replacement)
-    }
+  var events = visit.in_folder(
+    job,
+    path,
+    apply,
+    disposable: job.masters.contents,
+    examine: folder => examine(job, path, folder),
+    carry_out: (folder, edit outcome) => replace_copy(job, path, folder, edit outcome),
+  ) catch cause {
+    [report.failure(job.tree.name_of(path), cause)]
+  }
 
-    visit.each_hidden_file(
-      folder,
-      edit events,
-      name => swapping.sweep(job.masters, folder, name, []),
-    )
+  events.sort_by(event => event.path[..])
+  events
+}
 
-    // This also covers an earlier run that was killed before its sync.
-    if not events.is_empty() { folder.sync() }
-  })
+fn replace_copy(job: Job, path: DrivePath, folder: io.Folder, edit outcome: Outcome) {
+  :outdated(replacement) = outcome else return
+  if job.records is some(kept) { kept.add(entry_for(job, path, replacement)) }
+  swapping.swap_in(job, path, folder, Trade.replacing(job.masters, replacement))
+  outcome = :replaced(replacement)
 }
 
 fn entry_for(job: Job, path: DrivePath, replacement: Replacement) -> Entry {
@@ -115,21 +99,6 @@ fn entry_for(job: Job, path: DrivePath, replacement: Replacement) -> Entry {
   }
 }
 
-// Returns the events that `work` adds, in order of their paths, even if it goes on to fail.
-fn in_folder(
-  job: Job,
-  path: DrivePath,
-  work: fn(io.Folder, edit List<Event>) fails io.Error,
-) -> List<Event> {
-  var events = List<Event>()
-  job.tree.with_folder(path, folder => work(folder, edit events)) catch cause {
-    events.push(report.failure(job.tree.name_of(path), cause))
-  }
-
-  events.sort_by(event => event.path[..])
-  events
-}
-
 // If this event calls for a replacement, no shipment can be linked to that copy.
 spec fn is_unlinked(job: Job, path: DrivePath, event: Event) -> Bool {
   if event.outcome is :outdated(chosen) { job.survey.rules_out_links(path.join(chosen.name)) }
@@ -139,10 +108,12 @@ spec fn has_true_linkage(job: Job, path: DrivePath, found: ExactCopy) -> Bool {
   found.linkage is not :unlinked or job.survey.rules_out_links(path.join(found.name))
 }
 
-fn examine(job: Job, path: DrivePath, folder: io.Folder, edit events: List<Event>) {
-  proved require events.is_empty()
-  claim every event in events { is_unlinked(job, path, event) }
+fn examine(job: Job, path: DrivePath, folder: io.Folder) -> List<Event> {
+  claim if succeeds {
+    every event in result { is_unlinked(job, path, event) }
+  }
 
+  var events = List<Event>()
   var facts = FolderFacts {
     location: job.tree.drive.location(path),
     given_names: job.tree.given_names,
@@ -175,6 +146,8 @@ fn examine(job: Job, path: DrivePath, folder: io.Folder, edit events: List<Event
 
     events.push(Event { path: folder.name_of(found.name), outcome })
   }
+
+  events
 }
 
 // Adds an exact copy to the facts, or reports one that looks edited.

@@ -163,34 +163,29 @@ fn check_untouched(folder: io.Folder, name: Str, expected: Contents) {
   if identify(folder.open(name), [expected]) is none { fail folder.error(name, :changed) }
 }
 
-// Whether a hidden file has nothing in it but what the masters have, or what was handed out by a
-// run that's being `undone`.
-pub fn is_disposable(masters: Masters, folder: io.Folder, name: Str, undone: [Contents]) -> Bool {
+// Whether a hidden file is only a draft, or has one of the `disposable` contents.
+pub fn is_disposable(folder: io.Folder, name: Str, disposable: [Contents]) -> Bool {
   claim if succeeds and result and hidden_kind(name) != :draft {
-    (any Masters.recognize(_, _) returned edition { edition is not none })
-      or any identify(_, _) returned found { found is some(contents) and undone.has(contents) }
+    any identify(_, _) returned found { found is some(contents) and disposable.has(contents) }
   }
 
   match hidden_kind(name) {
     none => false
     some(:draft) => true
-    some(:traded) => {
-      if folder.is_open_for_writing(name) == true { return false }
-
-      file = folder.open(name)
-      masters.recognize(file) is not none or identify(file, undone) is not none
-    }
+    some(:traded) => folder.is_open_for_writing(name) != true
+      and identify(folder.open(name), disposable) is not none
   }
 }
 
 // Removes a hidden file that this run or an earlier one left, unless it holds someone's edit.
 // Returns whether it did.
-pub fn sweep(masters: Masters, folder: io.Folder, name: Str, undone: [Contents]) -> Bool {
+pub fn sweep(folder: io.Folder, name: Str, disposable: [Contents]) -> Bool {
   claim before io.Folder.remove(_, removed, _) {
-    hidden_kind(removed) is not none and is_disposable(name: removed, undone: undone) returned true
+    hidden_kind(removed) is not none
+      and is_disposable(name: removed, disposable: disposable) returned true
   }
 
-  if not is_disposable(masters, folder, name, undone) { return false }
+  if not is_disposable(folder, name, disposable) { return false }
   folder.remove(name)
   true
 }

@@ -4,7 +4,7 @@ import ./history { EditionId }
 import ./job { Job }
 import ./masters { Contents }
 import ./paths { DrivePath }
-import ./records { Entry }
+import ./records { BadRecords, Entry }
 import ./report { Event, Outcome }
 import ./reversals { CopyFacts }
 import ./shipments { Status }
@@ -14,9 +14,15 @@ import ./visit
 // A folder in the tree, and the record's entries for the copies that were in it.
 pub data Listed { path: DrivePath, status: Status?, entries: List<Entry> }
 
-// Returns the folders in the tree that have some of these entries.
-pub fn folders_of(job: Job, entries: [Entry]) -> List<Listed> {
-  by_folder = entries.group_by(entry => entry.folder())
+// Returns the contents that the run gave these copies, which the history may no longer have.
+fn Listed.handed_out(self) -> List<Contents> { @entries.map(entry => entry.new_contents) }
+
+// Returns the folders in the tree in which run `number` recorded a copy.
+pub fn folders_of(job: Job, number: Int) -> List<Listed> {
+  kept = job.records
+    else fail BadRecords { message: "can't undo run {number}: the history has no \"records\" line" }
+
+  by_folder = kept.read(number).group_by(entry => entry.folder())
   statuses = job.survey.statuses()
   by_folder.filter_map((path, its_entries) => {
     if not job.tree.has(path) { return none }
@@ -24,21 +30,8 @@ pub fn folders_of(job: Job, entries: [Entry]) -> List<Listed> {
   })
 }
 
-// Says what would become of the folder's recorded copies.
-pub fn preview(job: Job, listed: Listed) -> List<Event> {
-  // What's in a shipment isn't read.
-  if listed.status is some(:finished | :doubtful(_)) { return unread_events(job, listed) }
-
-  in_folder(job, listed, (folder, edit events) => {
-    events = examine(job, listed, folder)
-    visit.each_hidden_file(folder, edit events, name => {
-      swapping.is_disposable(job.masters, folder, name, listed.undone())
-    })
-  })
-}
-
-// Gives the folder's recorded copies back what they had.
-pub fn restore(job: Job, listed: Listed) -> List<Event> {
+// Reports on the folder's recorded copies. With `apply`, it gives them back what they had.
+pub fn restore_in(job: Job, listed: Listed, apply: Bool) -> List<Event> {
   // Nothing changes in a folder that the search didn't find to be open, not even a hidden file.
   claim if listed.status != :open {
     swapping.swap_in never called and swapping.sweep never called
@@ -49,29 +42,36 @@ pub fn restore(job: Job, listed: Listed) -> List<Event> {
     path == listed.path and any entry in listed.entries { reverses(job, path, chosen, entry) }
   }
 
-  if listed.status != :open { return preview(job, listed) }
+  // A hidden file that may hold a copy is only removed if it's an edition, or the run handed it
+  // out.
+  claim before swapping.sweep(disposable: allowed) {
+    allowed == job.masters.contents + listed.handed_out()
+  }
 
-  in_folder(job, listed, (folder, edit events) => {
-    _lock = folder.lock()
-    events = examine(job, listed, folder)
-    for edit event in events {
-      :undoable(reversal) = copy event.outcome else continue
-      trade = Trade.reversing(reversal)
-      swapping.swap_in(job, listed.path, folder, trade) catch cause {
-        event = report.failure(event.path, cause)
-        continue
-      }
+  // What's in a shipment isn't read.
+  if listed.status is some(:finished | :doubtful(_)) { return unread_events(job, listed) }
 
-      event.outcome = :restored(reversal)
-    }
+  visit.in_folder(
+    job,
+    listed.path,
+    apply: apply and listed.status == :open,
+    disposable: job.masters.contents + listed.handed_out(),
+    examine: folder => examine(job, listed, folder),
+    carry_out: (folder, edit outcome) => restore_copy(job, listed.path, folder, edit outcome),
+  ) catch cause {
+    if is_gone(cause) { return unread_events(job, listed) }
+    listed.entries.map(entry => failure_of(job, entry, cause))
+  }
+}
 
-    visit.each_hidden_file(folder, edit events, name => {
-      swapping.sweep(job.masters, folder, name, listed.undone())
-    })
+fn restore_copy(job: Job, path: DrivePath, folder: io.Folder, edit outcome: Outcome) {
+  :undoable(reversal) = outcome else return
+  swapping.swap_in(job, path, folder, Trade.reversing(reversal))
+  outcome = :restored(reversal)
+}
 
-    // This also covers an earlier undo that was killed before its sync.
-    folder.sync()
-  })
+fn failure_of(job: Job, entry: Entry, cause: io.Error) -> Event {
+  report.failure(job.tree.name_of(DrivePath(entry.path)), cause)
 }
 
 spec fn reverses(job: Job, path: DrivePath, trade: Trade, entry: Entry) -> Bool {
@@ -90,30 +90,6 @@ spec fn is_justified(job: Job, listed: Listed, event: Event) -> Bool {
   if event.outcome is :undoable(chosen) {
     listed.entries.has(chosen.entry) and can_restore(job, listed.path, chosen.entry, chosen.edition)
   }
-}
-
-// Returns the contents that the run gave these copies.
-fn Listed.undone(self) -> List<Contents> { @entries.map(entry => entry.new_contents) }
-
-// Returns the events that `work` adds. If it fails before there are any, each copy gets one.
-fn in_folder(
-  job: Job,
-  listed: Listed,
-  work: fn(io.Folder, edit List<Event>) fails io.Error,
-) -> List<Event> {
-  var events = List<Event>()
-  job.tree.with_folder(listed.path, folder => work(folder, edit events)) catch cause {
-    if not events.is_empty() {
-      events.push(report.failure(job.tree.name_of(listed.path), cause))
-    } else if is_gone(cause) {
-      events = unread_events(job, listed)
-    } else {
-      events =
-        listed.entries.map(entry => report.failure(job.tree.name_of(DrivePath(entry.path)), cause))
-    }
-  }
-
-  events
 }
 
 // A symbolic link is never followed, so what's behind one counts as gone too.
@@ -136,7 +112,7 @@ fn examine(job: Job, listed: Listed, folder: io.Folder) -> List<Event> {
   for entry in listed.entries {
     name = entry.name()
     contents = contents_of(folder, name, files.get(name), entry) catch cause {
-      events.push(report.failure(job.tree.name_of(DrivePath(entry.path)), cause))
+      events.push(failure_of(job, entry, cause))
       continue
     }
 

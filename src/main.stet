@@ -67,9 +67,16 @@ fn prepare(options: Options) -> Job {
   // No buyer gets a master that Linux said was still being written.
   claim if succeeds and options.undo is none { masters.seemed_whole(result.masters) }
 
-  originals = masters.load(options.masters.path(), is_for_undo: options.undo is not none)
+  // An undo knows the checksum of each edition that it needs, so a part of one can't fool it.
+  folder = options.masters.path()
+  originals = if options.undo is none {
+    masters.load(folder)
+  } else {
+    masters.load_even_if_open(folder)
+  }
+
   top = options.tree.path()
-  if io.is_within(top, options.masters.path()) {
+  if io.is_within(top, folder) {
     fail BadMasters { message: "TREE can't be inside MASTERS, since nothing there may change" }
   }
 

@@ -104,10 +104,20 @@ pub spec fn seemed_whole(masters: Masters) -> Bool {
   }) and every io.Folder.is_open_for_writing(_, _) returned answer { answer != true }
 }
 
-// An undo knows the checksum of each edition that it needs, so it can't be fooled by a part of one.
-pub fn load(path: Path, is_for_undo: Bool = false) -> Masters {
-  claim if succeeds and not is_for_undo { seemed_whole(result) }
+// Refuses an edition that's open for writing, since its upload may have stalled.
+pub fn load(path: Path) -> Masters {
+  claim if succeeds { seemed_whole(result) }
 
+  load_checking(path, check_closed)
+}
+
+// Takes each edition as it is, though it may be only a part of one.
+pub fn load_even_if_open(path: Path) -> Masters {
+  load_checking(path, (_, _) => {})
+}
+
+// Calls `check` with the masters' folder and each edition's file, before and after reading it.
+fn load_checking<E>(path: Path, check: fn(io.Folder, Str) fails E) -> Masters {
   // Each edition stands for what was read from its own file.
   claim if succeeds {
     result.contents.size == result.catalog.history.editions.size
@@ -126,13 +136,13 @@ pub fn load(path: Path, is_for_undo: Bool = false) -> Masters {
   for at, edition in listed.history.editions {
     invariant identical(masters.catalog, listed) and masters.contents.size == at
 
-    masters.add(edition.file, is_for_undo)
+    masters.add(edition.file, check)
   }
 
   masters
 }
 
-fn Masters.add(edit self, file: Str, is_for_undo: Bool) {
+fn Masters.add<E>(edit self, file: Str, check: fn(io.Folder, Str) fails E) {
   claim identical(@catalog, old @catalog)
   claim if succeeds {
     @contents.size == old @contents.size + 1
@@ -142,9 +152,9 @@ fn Masters.add(edit self, file: Str, is_for_undo: Bool) {
 
   // An upload may end or begin while the file is being read.
   opened = @folder.open(file)
-  if not is_for_undo { check_closed(@folder, file) }
+  check(@folder, file)
   contents = contents_of(opened)
-  if not is_for_undo { check_closed(@folder, file) }
+  check(@folder, file)
 
   if contents.size == 0 {
     fail BadMasters { message: "{file} is empty, so every empty file would be a copy of it" }

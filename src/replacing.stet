@@ -30,14 +30,16 @@ pub fn folders_to_visit(job: Job) -> List<DrivePath> {
 
 // Returns an event for each folder that won't be visited, unless it's skipped.
 pub fn survey_events(job: Job) -> List<Event> {
-  finished = job.survey.finished.filter(path => not skips(job, path))
-  doubtful = job.survey.doubtful.filter(((path, _)) => not skips(job, path))
-  finished.map(path => Event { path: job.tree.name_of(path), outcome: :finished })
-    + doubtful.map(((path, name)) => Event {
-      path: job.tree.name_of(path),
-      outcome: :doubtful(name),
-    })
-    + report.search_failures(job.survey.failures.filter(failure => not skips_failure(job, failure)))
+  spared = job.survey.finished.map(path => (path, Outcome.finished))
+    + job.survey.maybe_finished.map(((path, name)) => (path, Outcome.maybe_finished(:folder, name)))
+  failures = job.survey.failures.filter(failure => not skips_failure(job, failure))
+
+  var events = List<Event>()
+  for (path, outcome) in spared {
+    if not skips(job, path) { events.push(Event { path: job.tree.name_of(path), outcome }) }
+  }
+
+  events + report.search_failures(failures)
 }
 
 // These get no line, but hold the copies as any failure does.

@@ -20,14 +20,16 @@ pub type Outcome =
   | held(edition: Text)
   | rescued
   | finished
-  | doubtful(name: Text)
+  | maybe_finished(Subject, name: Text)
   | failed(Text)
   // Only an undo has these.
   | original
   | undoable(Reversal)
   | restored(Reversal)
   | changed(edition: Text)
-  | maybe_finished(name: Text)
+
+// A folder that may be a finished shipment gets one line, but an undo gives each of its copies one.
+pub type Subject = folder | recorded_copy
 
 // `path` is the file or folder as the user would type it.
 pub data Event { path: Text, outcome: Outcome }
@@ -78,10 +80,10 @@ fn Outcome.kind(self) -> Kind {
     :outdated(_) => :outdated
     :replaced(_) => :replaced
     :linked(_) => :linked
-    :held(_) | :maybe_finished(_) => :held
+    :held(_) | :maybe_finished(:recorded_copy, _) => :held
     :rescued => :rescued
     :edited(_) => :edited
-    :unclear(_, _, _) | :doubtful(_) => :unclear
+    :unclear(_, _, _) | :maybe_finished(:folder, _) => :unclear
     :misfiled(_, _) => :misfiled
     :finished => :finished
     :failed(_) => :failed
@@ -134,12 +136,13 @@ fn describe(catalog: Catalog, outcome: Outcome) -> Text? {
     :held(edition) => "{edition}, but a shipment may link to it from what couldn't be read"
     :rescued => "someone saved this over a copy while it was being replaced"
     :finished => "left as it was shipped"
-    :doubtful(name) => "it may be a finished shipment, but \"{name}\" can't be read"
+    :maybe_finished(:folder, name) => "it may be a finished shipment, but \"{name}\" can't be read"
+    :maybe_finished(:recorded_copy, name) =>
+      "it may be in a finished shipment, but \"{name}\" can't be read"
     :failed(reason) => reason
     :undoable(reversal) | :restored(reversal) =>
       "{reversal.entry.new_edition} -> {reversal.entry.old_edition}"
     :changed(edition) => "it's no longer {edition}"
-    :maybe_finished(name) => "it may be in a finished shipment, but \"{name}\" can't be read"
   }
 }
 

@@ -44,7 +44,7 @@ pub fn judge(masters: Masters, entry: Entry, facts: CopyFacts) -> Verdict {
   claim (result is :finished) == (facts.status == :finished)
 
   if facts.status == :finished { return :finished }
-  if facts.status is some(:doubtful(name)) { return :maybe_finished(name) }
+  if facts.status is some(:maybe_finished(name)) { return :maybe_finished(name) }
   if facts.contents == entry.old_contents { return :original }
   if facts.contents != entry.new_contents { return :changed }
 

@@ -3,7 +3,7 @@ import system { FakeDisk }
 
 with Fs, Disk, FileInfo, FileControl = FakeDisk.new()
 
-test "the first of the ticket's rules that fits decides" {
+test "the first of an undo's rules that fits decides" {
   io.make_folders("m")
   io.save("m/history.txt", "market USA\nfinished folder shipped\nedition other\nedition renamed")
   io.save("m/other", "water 71%")
@@ -25,14 +25,14 @@ test "the first of the ticket's rules that fits decides" {
   }
 
   facts = CopyFacts {
-    status: each(some(Status.open), some(Status.finished), some(Status.doubtful("x")), none),
+    status: each(some(Status.open), some(Status.finished), some(Status.maybe_finished("x")), none),
     contents: each(some(entry.old_contents), some(entry.new_contents), none),
     linkage: each(Linkage.all),
   }
 
   rules: List<(Bool, Verdict)> = [
     (facts.status == :finished, :finished),
-    (facts.status == :doubtful("x"), :maybe_finished("x")),
+    (facts.status == :maybe_finished("x"), :maybe_finished("x")),
     (facts.contents == entry.old_contents, :original),
     (facts.contents is none, :changed),
     (not is_old_listed, :edition_lost),

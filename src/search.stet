@@ -120,7 +120,7 @@ fn has_missed(survey: Survey, place: DrivePath) -> Bool {
 
   survey.open.is_empty()
     and survey.finished.is_empty()
-    and survey.doubtful.is_empty()
+    and survey.maybe_finished.is_empty()
     and not is_explained
 }
 
@@ -128,7 +128,7 @@ fn add_folder(edit survey: Survey, folder: DrivePath, status: Status) {
   match status {
     :open => survey.open.push(folder)
     :finished => survey.finished.push(folder)
-    :doubtful(name) => survey.doubtful.push((folder, name))
+    :maybe_finished(name) => survey.maybe_finished.push((folder, name))
   }
 }
 

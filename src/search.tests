@@ -79,20 +79,20 @@ fn shipped_in_cp949() -> Text {
   system.decode_file_name([0xbc, 0xb1, 0xc0, 0xfb, 0xbf, 0xcf, 0xb7, 0xe1])
 }
 
-test "a tree is doubtful if the name of a folder above it may say that it's finished" {
+test "a tree may be finished if the name of a folder above it may say so" {
   name = shipped_in_cp949()
   expect survey_of("t/{name}/US", ["t/{name}/US/x"])
-    == Survey { doubtful: [("", name)], unmatched: rules() }
+    == Survey { maybe_finished: [("", name)], unmatched: rules() }
 }
 
-test "a doubtful shipment's links are followed, and so is a link that may be named as one" {
+test "the links in what may be a shipment are followed, and so is a link that may be named as one" {
   name = shipped_in_cp949()
   for folder in ["t/{name}", "t/work"] { io.make_folders(system.any_path(folder)) }
   file_details.make_symlink("/here/t/work/a", "t/{name}/a")
   file_details.make_symlink("/here/t/work/b", "t/work/{name}")
   expect survey_of("t", ["t/work/a", "t/work/b/x"]) == Survey {
     open: ["", "work", "work/b"],
-    doubtful: [(DrivePath(name), name)],
+    maybe_finished: [(DrivePath(name), name)],
     linked: Set.of(["work/a", "work/b"]),
     unmatched: rules(),
   }

@@ -4,9 +4,9 @@ import ./disk { visible_names }
 import ./names { is_among }
 import ./tree { Tree }
 
-// A folder is `doubtful` if this name, which isn't UTF-8, may say that it's a finished shipment.
-// It's then spared just as one is.
-pub type Status = open | finished | doubtful(name: Text)
+// A folder is `maybe_finished` if this name, which isn't UTF-8, may say that it's a finished
+// shipment. It's then spared just as one is.
+pub type Status = open | finished | maybe_finished(name: Text)
 
 // Judges a folder by its own name and entries, and not by the folders above it.
 pub fn status_of(finished: FinishedNames, name: Str, entries: [Text]) -> Status {
@@ -14,9 +14,9 @@ pub fn status_of(finished: FinishedNames, name: Str, entries: [Text]) -> Status 
     return :finished
   }
 
-  if may_be_among(name, finished.folders) { return :doubtful(name) }
+  if may_be_among(name, finished.folders) { return :maybe_finished(name) }
   marker = entries.first_where(entry => may_be_among(entry, finished.markers)) else return :open
-  :doubtful(marker)
+  :maybe_finished(marker)
 }
 
 // Judges the whole tree, by its top and the folders above that.

@@ -13,7 +13,7 @@ pub data Failure { folder: DrivePath?, cause: io.Error }
 // What's on the drive. The first three lists only have the tree's folders.
 // - `open`: the folders that aren't in a finished shipment.
 // - `finished`: the outermost finished shipments.
-// - `doubtful`: the outermost folders that may be ones, each with the name that couldn't be read.
+// - `maybe_finished`: the outermost folders that may be, each with the name that couldn't be read.
 // - `linked`: the files and folders that a finished shipment shows through a symbolic link.
 // - `open_links`: the links that aren't in a shipment, by the file or folder that they lead to.
 // - `failures`: nothing below a folder that couldn't be listed is in the other lists.
@@ -22,7 +22,7 @@ pub data Failure { folder: DrivePath?, cause: io.Error }
 pub data Survey {
   open: List<DrivePath> = [],
   finished: List<DrivePath> = [],
-  doubtful: List<(DrivePath, Text)> = [],
+  maybe_finished: List<(DrivePath, Text)> = [],
   linked: Set<DrivePath> = Set(),
   open_links: Map<DrivePath, List<DrivePath>> = Map(),
   failures: List<Failure> = [],
@@ -64,7 +64,7 @@ pub fn Survey.statuses(self) -> Statuses {
   var by_folder = Map<DrivePath, Status>()
   for folder in @open { by_folder[folder] = :open }
   for folder in @finished { by_folder[folder] = :finished }
-  for (folder, name) in @doubtful { by_folder[folder] = :doubtful(name) }
+  for (folder, name) in @maybe_finished { by_folder[folder] = :maybe_finished(name) }
 
   Statuses { by_folder }
 }

@@ -49,7 +49,7 @@ pub fn restore_in(job: Job, listed: Listed, apply: Bool) -> List<Event> {
   }
 
   // What's in a shipment isn't read.
-  if listed.status is some(:finished | :doubtful(_)) { return unread_events(job, listed) }
+  if listed.status is some(:finished | :maybe_finished(_)) { return unread_events(job, listed) }
 
   visit.in_folder(
     job,
@@ -111,7 +111,7 @@ fn examine(job: Job, listed: Listed, folder: io.Folder) -> List<Event> {
   var events = List<Event>()
   for entry in listed.entries {
     name = entry.name()
-    contents = contents_of(folder, name, files.get(name), entry) catch cause {
+    contents = identify_copy(folder, name, files.get(name), entry) catch cause {
       events.push(failure_of(job, entry, cause))
       continue
     }
@@ -123,7 +123,7 @@ fn examine(job: Job, listed: Listed, folder: io.Folder) -> List<Event> {
 }
 
 // Returns the entry's old or new contents, if the copy is a plain file that has one of them.
-fn contents_of(folder: io.Folder, name: Str, stat: io.Stat?, entry: Entry) -> Contents? {
+fn identify_copy(folder: io.Folder, name: Str, stat: io.Stat?, entry: Entry) -> Contents? {
   candidates = [entry.old_contents, entry.new_contents]
   found = try stat
   if found.kind is not :file or candidates.all(other => other.size != found.size) { return none }
@@ -140,7 +140,7 @@ fn event_for(job: Job, listed: Listed, entry: Entry, contents: Contents?) -> Eve
   facts = CopyFacts { status: listed.status, contents, linkage: job.survey.linkage(place) }
   outcome: Outcome = match reversals.judge(job.masters, entry, facts) {
     :finished => :finished
-    :maybe_finished(name) => :maybe_finished(name)
+    :maybe_finished(name) => :maybe_finished(:recorded_copy, name)
     :original => :original
     :changed => :changed(entry.new_edition)
     :edition_lost => :failed("the history no longer has {entry.old_edition}")

@@ -9,6 +9,7 @@
 // a selection of these, picked by their hashes so that every file picks the same ones.
 //
 // Neither way suits a large edition that's flat, so that's compared by its outline.
+import ./hashing
 import ./history { EditionId }
 import ./outlines { Outline }
 
@@ -70,11 +71,11 @@ fn Cutter.add(edit self, bytes: [u8]) {
     if byte == '\r' { continue }  // An editor may have changed the line endings.
 
     @recent = (@recent <<% 8) | u64(byte)
-    @piece_hash = (@piece_hash +% u64(byte) +% 1) *% 0x2545_f491_4f6c_dd1d
+    @piece_hash = hashing.extended(@piece_hash, byte)
     @piece_size += 1
 
     // With the 1, a run of zeros isn't cut at every byte.
-    is_boundary = ((@recent & window) +% 1) *% 0x9e37_79b9_7f4a_7c15 <= threshold
+    is_boundary = hashing.scattered((@recent & window) +% 1) <= threshold
     if is_boundary or (is_fine and byte == '\n') { @cut() }
   }
 }

@@ -3,6 +3,7 @@
 //
 // So a file is read in strokes, and one ends at each byte that brings a new color. Its outline
 // counts how often it has each series of 64 strokes. An edit only changes the series that it's in.
+import ./hashing { mixed }
 
 // A long stretch of one color is cut into strokes of this many bytes, which any pixel's size
 // divides.
@@ -54,30 +55,32 @@ fn Outline.add_byte(edit self, byte: u8) {
   is_new_color = @changes_color(byte)
   @earlier = (@earlier <<% 8) | (@recent >> 56)
   @recent = (@recent <<% 8) | u64(byte)
-  @stroke = (@stroke +% u64(byte) +% 1) *% 0x2545_f491_4f6c_dd1d
+  @stroke = hashing.extended(@stroke, byte)
   @stroke_size += 1
   if is_new_color or @stroke_size == longest_stroke { @end_stroke() }
 }
 
-// The size of a pixel isn't known, so this tries 3, 4, 6 and 8 bytes, which also cover 1 and 2.
+type PixelSize = Int where 1 <= it <= 8
+
+// The size of a pixel isn't known, so each of these is tried. They also cover 1 and 2 bytes.
+const pixel_sizes: [PixelSize; 4] = [3, 4, 6, 8]
+
+const bits_per_byte = 8
+
 fn Outline.changes_color(self, byte: u8) -> Bool {
   // Red and green have the same bytes in another order, so only a streak shows where they meet.
-  not (@repeats(byte, 3) or @repeats(byte, 4) or @repeats(byte, 6) or @repeats(byte, 8))
-    or @breaks_streak(byte, 3)
-    or @breaks_streak(byte, 4)
-    or @breaks_streak(byte, 6)
-    or @breaks_streak(byte, 8)
+  not pixel_sizes.any(size => @repeats(byte, size))
+    or pixel_sizes.any(size => @breaks_streak(byte, size))
 }
-
-type PixelSize = Int where 1 <= it <= 8
 
 // Returns the 8 bytes that were the most recent one pixel ago.
 fn Outline.before_pixel(self, size: PixelSize) -> u64 {
-  if size == 8 { @earlier } else { (@earlier <<% (64 - 8 * size)) | (@recent >> (8 * size)) }
+  bits = bits_per_byte * size
+  if bits == 64 { @earlier } else { (@earlier <<% (64 - bits)) | (@recent >> bits) }
 }
 
 fn Outline.repeats(self, byte: u8, size: PixelSize) -> Bool {
-  byte == u8.wrap(@recent >> (8 * (size - 1)))
+  byte == u8.wrap(@recent >> (bits_per_byte * (size - 1)))
 }
 
 // Whether the last 8 bytes each repeated the pixel before, and this one doesn't.
@@ -102,11 +105,6 @@ fn Outline.end_stroke(edit self) {
     @counts.retain((kept, _) => kept <= limit)
     @limit = limit
   }
-}
-
-fn mixed(bits: u64) -> u64 {
-  product = (bits ^ (bits >> 32)) *% 0x9e37_79b9_7f4a_7c15
-  product ^ (product >> 32)
 }
 
 // Returns the share of the fuller outline's series that both have.

@@ -1,232 +1,203 @@
 // Finds the edition that a file is most like. This only feeds the report, and never a replacement.
-//
-// Files are cut into pieces wherever their last few bytes say so. An edit therefore changes only
-// the pieces around it, even if it moves all the rest. Two files are as alike as the share of the
-// larger one's pieces that both have.
-//
-// A large file is cut in two ways. Its long pieces notice even one edit, and so tell close editions
-// apart, but many small edits spoil them all. Those leave most short pieces whole, so it also keeps
-// a selection of these, picked by their hashes so that every file picks the same ones.
-//
-// Neither way suits a large edition that's flat, so that's compared by its outline.
-import ./hashing
 import ./history { EditionId }
 import ./outlines { Outline }
+import ./pieces { Cutter, Grain }
 
 // A file that's less alike than this is taken for another document.
 const min_likeness = 0.5
 
-// Pieces are 2^grain bytes long on average. Larger files get longer ones, so that an edition of any
-// size has a few thousand at most.
-type Grain = Int where 3 <= it <= 48
+// A file is large from 32 KB up, or to be exact, once it's too large for the finest grain.
+const min_large_size = 32 * 1024 + 8
 
-const finest_grain: Grain = 3
+// A way to compare a file with an edition. Each finds the share of the larger one that both have.
+// - `all_pieces` notices even one edit, and so tells close editions apart. But a large file has
+//   long pieces, and many small edits spoil them all.
+// - `selection` has some of a large file's short pieces, most of which such edits leave whole.
+// - `outline` takes the place of both if the file is large and the edition is flat.
+type Method = all_pieces(Grain) | selection(Grain) | outline
 
-fn grain_for(size: Int) -> Grain {
-  var grain = finest_grain
-  while (size >> grain) > 4096 { grain += 3 }
-  grain
+// Returns the methods that may turn out to suit an edition of this size.
+fn methods_for(size: Int) -> List<Method> {
+  grain = pieces.grain_for(size)
+  var methods: List<Method> = [:all_pieces(grain)]
+  if grain > pieces.selection_grain { methods.push(:selection(grain)) }
+  if size >= min_large_size { methods.push(:outline) }
+  methods
 }
 
-fn is_small(size: Int) -> Bool { grain_for(size) == finest_grain }
+// What one method makes of a file's bytes.
+data Sample { method: Method, reading: Reading }
 
-// Shorter pieces than these would be found in any large document of the same kind.
-const selection_grain: Grain = 5
+type Reading = pieces(Cutter) | outline(Outline)
+
+fn Sample.new(method: Method, size: Int) -> Sample {
+  reading: Reading = match method {
+    :all_pieces(grain) => :pieces(Cutter.keeping_all(grain))
+    :selection(grain) => :pieces(Cutter.selecting(grain))
+    :outline => :outline(Outline(size))
+  }
+
+  Sample { method, reading }
+}
+
+fn Sample.add(edit self, bytes: [u8]) {
+  match edit @reading {
+    :pieces(cutter) => cutter.add(bytes)
+    :outline(outline) => outline.add(bytes)
+  }
+}
+
+// Whether the method may suit an edition, by what it has seen of it so far.
+fn Sample.may_suit_edition(self) -> Bool {
+  match @reading {
+    :pieces(_) => true
+    :outline(outline) => outline.is_flat()
+  }
+}
+
+// How a file compares with one edition.
+// - `likeness`: the most that any method found, which is what the report gives.
+// - `closeness`: the share by the method that best tells close editions apart.
+data Score { likeness: F64 = 0.0, closeness: F64 = 0.0 }
+
+// Neither a selection nor an outline can show that nothing differs.
+const max_inexact_likeness = 0.99
+
+fn Score.add(edit self, method: Method, share: F64) {
+  likeness = if method is :all_pieces(_) { share } else { min(share, max_inexact_likeness) }
+  @likeness = max(@likeness, likeness)
+
+  // An edition is compared by just one of these two.
+  if method is :all_pieces(_) | :outline { @closeness = share }
+}
+
+// Close editions often have the same likeness, since their selections are the same or their
+// outlines both reach the limit above. Then the long pieces decide, or the outline's full share.
+fn Score.rank(self) -> F64 { @likeness + @closeness }
+
+// An edition, as one method sums it up.
+data Profile { edition: EditionId, size: Int, is_flat: Bool, summary: Summary }
+
+// The pieces themselves are in `Group.holders`.
+type Summary = pieces(total_weight: Int) | outline(Outline)
+
+// Whether a file of this size is compared with the edition by this profile.
+fn Profile.applies_to(self, size: Int) -> Bool {
+  // A file that's over twice an edition's size, or under half, isn't taken for a copy of it.
+  size / 2 <= @size
+    and @size / 2 <= size
+    and (@summary is :outline(_)) == (@is_flat and size >= min_large_size)
+}
+
+// The editions that one method suits. `holders` gives the positions of those that have each piece.
+type Group { method: Method, profiles: List<Profile> = [], holders: Map<u64, List<Size>> = Map() }
 
 // A selection of fewer bytes than this could agree with another by chance.
 const min_selection_weight = 1000
 
-// Either keeps every piece of this grain, or selects about as many from the short pieces.
-data Method { grain: Grain, selects: Bool }
+fn Group.add(edit self, edition: EditionId, size: Int, is_flat: Bool, take reading: Reading) {
+  summary: Summary = match take reading {
+    :pieces(cutter) => :pieces(@keep_pieces(cutter) else return)
+    :outline(outline) => :outline(outline)
+  }
 
-fn methods_for(size: Int) -> List<Method> {
-  grain = grain_for(size)
-  every_piece = Method { grain, selects: false }
-  if grain > selection_grain {
-    [every_piece, Method { grain, selects: true }]
-  } else {
-    [every_piece]
+  @profiles.push(Profile { edition, size, is_flat, summary })
+}
+
+// Keeps the next profile's pieces and returns their weight, unless they're too few to go by.
+fn Group.keep_pieces(edit self, take cutter: Cutter) -> Int? {
+  cutter.cut()
+  total_weight = cutter.total_weight()
+  if @method is :selection(_) and total_weight < min_selection_weight { return none }
+
+  for hash, _ in cutter.weights { @holders.get_or_insert(hash, []).push(@profiles.size) }
+  total_weight
+}
+
+fn Group.compare_pieces(self, size: Int, take cutter: Cutter, edit scores: [Score]) {
+  cutter.cut()
+  var shared = List.filled(@profiles.size, 0)
+  for hash, weight in cutter.weights {
+    for at in @holders.get(hash) else continue { shared[at] += weight }
+  }
+
+  own_weight = cutter.total_weight()
+  for at, profile in @profiles {
+    if shared[at] > 0 and profile.summary is :pieces(weight) and profile.applies_to(size) {
+      scores[profile.edition].add(@method, F64(shared[at]) / F64(max(own_weight, weight)))
+    }
   }
 }
 
-fn Method.piece_grain(self) -> Grain {
-  if @selects { selection_grain } else { @grain }
-}
-
-// `pieces` gives each distinct piece's weight by its hash, so a blank background counts only once.
-type Cutter {
-  method: Method,
-  pieces: Map<u64, Int> = Map(),
-  recent: u64 = 0,
-  piece_hash: u64 = 0,
-  piece_size: Int = 0,
-}
-
-fn Cutter.add(edit self, bytes: [u8]) {
-  // In a small file every piece counts, so its pieces look back less far, and end with their lines.
-  is_fine = @method.grain == finest_grain
-  window: u64 = if is_fine { 0xffff_ffff } else { u64.max_value() }
-  threshold = u64.max_value() >> @method.piece_grain()
-  for byte in bytes {
-    if byte == '\r' { continue }  // An editor may have changed the line endings.
-
-    @recent = (@recent <<% 8) | u64(byte)
-    @piece_hash = hashing.extended(@piece_hash, byte)
-    @piece_size += 1
-
-    // With the 1, a run of zeros isn't cut at every byte.
-    is_boundary = hashing.scattered((@recent & window) +% 1) <= threshold
-    if is_boundary or (is_fine and byte == '\n') { @cut() }
+fn Group.compare_outline(self, size: Int, own: Outline, edit scores: [Score]) {
+  for profile in @profiles {
+    if profile.summary is :outline(outline) and profile.applies_to(size) {
+      scores[profile.edition].add(@method, own.share_with(outline))
+    }
   }
 }
 
-fn Cutter.cut(edit self) {
-  if @piece_size == 0 { return }
+pub type Index { edition_count: Size = 0, groups: Map<Method, Group> = Map() }
 
-  grain = @method.piece_grain()
-  if @piece_hash <= u64.max_value() >> (@method.grain - grain) {
-    // A very long piece is a repeated pattern, which says little about the document.
-    @pieces[@piece_hash ^ u64(grain)] = min(@piece_size, 4 << grain)
+pub fn Index.new() -> Index { Index {} }
+
+// Most editions soon show that they aren't flat, so they're read in parts of this many bytes.
+const part_size = 1024
+
+// Adds the next edition, whose bytes `read` passes to the function that it's given.
+pub fn Index.add<E>(edit self, size: Int, read: fn(fn([u8])) fails E) {
+  var samples = methods_for(size).map(method => Sample(method, size))
+  read(bytes => {
+    for part in bytes.chunks(part_size) {
+      for edit sample in samples { sample.add(part) }
+      samples.retain(sample => sample.may_suit_edition())
+    }
+  })
+
+  is_flat = samples.any(sample => sample.method is :outline)
+  for Sample { method, reading } in take samples {
+    @groups.get_or_insert(method, Group { method }).add(@edition_count, size, is_flat, reading)
   }
 
-  (@piece_hash, @piece_size) = (0, 0)
-}
-
-fn Cutter.weight(self) -> Int { @pieces.values().sum() }
-
-// Takes in one file's bytes, by each method that it will be compared by.
-pub type Sample { size: Int, cutters: List<Cutter>, outline: Outline?, is_edition: Bool = false }
-
-pub fn Sample.for_edition(size: Int) -> Sample {
-  Sample {
-    size,
-    cutters: methods_for(size).map(method => Cutter { method }),
-    outline: if is_small(size) { none } else { Outline(size) },
-    is_edition: true,
-  }
-}
-
-pub fn Sample.add(edit self, bytes: [u8]) {
-  for edit cutter in @cutters { cutter.add(bytes) }
-
-  // Most editions soon show that they aren't flat, and then need no outline.
-  for part in bytes.chunks(1024) {
-    edit outline = @outline else return
-    outline.add(part)
-    if @is_edition and not outline.is_flat() { @outline = none }
-  }
-}
-
-// One edition, as one method cuts it.
-data Cutting { edition: EditionId, size: Int, method: Method, weight: Int }
-
-// `holders` gives the positions of the cuttings that have each piece, and `outlines` has the
-// editions that are large and flat.
-pub type Index {
-  edition_count: Size = 0,
-  cuttings: List<Cutting> = [],
-  holders: Map<u64, List<Size>> = Map(),
-  outlines: Map<EditionId, Outline> = Map(),
+  @edition_count += 1
 }
 
 pub data Nearest { edition: EditionId, percent: Int }
 
-pub fn Index.new() -> Index { Index {} }
-
-// Adds the next edition, whose sample came from `Sample.for_edition`.
-pub fn Index.add(edit self, take sample: Sample) {
-  for edit cutter in sample.cutters {
-    cutter.cut()
-    weight = cutter.weight()
-    if cutter.method.selects and weight < min_selection_weight { continue }
-
-    for hash, _ in cutter.pieces { @holders.get_or_insert(hash, []).push(@cuttings.size) }
-    @cuttings.push(Cutting {
-      edition: @edition_count,
-      size: sample.size,
-      method: cutter.method,
-      weight,
-    })
+// Returns the edition that's most like a file, if any is like enough. In a tie it's the later one.
+// `read` passes on the file's bytes, and isn't called unless some edition is near its size.
+pub fn Index.nearest<E>(self, size: Int, read: fn(fn([u8])) fails E) -> Nearest? {
+  var samples = List<Sample>()
+  for method, group in @groups {
+    if group.profiles.any(profile => profile.applies_to(size)) {
+      samples.push(Sample(method, size))
+    }
   }
 
-  if sample.outline is some(outline) { @outlines[@edition_count] = outline }
-  @edition_count += 1
-}
+  if samples.is_empty() { return none }
 
-// A file that's over twice an edition's size, or under half, isn't taken for a copy of it.
-fn are_comparable(size: Int, other: Int) -> Bool { size / 2 <= other and other / 2 <= size }
+  read(bytes => {
+    for edit sample in samples { sample.add(bytes) }
+  })
 
-// A small file is always compared by its pieces.
-fn goes_by_outline(size: Int, edition: Outline) -> Bool {
-  not is_small(size) and are_comparable(size, edition.size)
-}
-
-fn Index.goes_by_pieces(self, size: Int, cutting: Cutting) -> Bool {
-  are_comparable(size, cutting.size) and (is_small(size) or not @outlines.has(cutting.edition))
-}
-
-// Returns an empty sample for a file of this size, or none if it can't be like any edition.
-pub fn Index.sample_for(self, size: Int) -> Sample? {
-  var methods = List<Method>()
-  for cutting in @cuttings {
-    if @goes_by_pieces(size, cutting) { methods.push_unique(cutting.method) }
-  }
-
-  needs_outline = @outlines.any((_, edition) => goes_by_outline(size, edition))
-  if methods.is_empty() and not needs_outline { return none }
-
-  outline = if needs_outline { some(Outline(size)) } else { none }
-  Sample { size, cutters: methods.map(method => Cutter { method }), outline }
-}
-
-// The share that a file has in common with an edition, by each method.
-data Score { of_all: F64 = 0.0, of_selection: F64 = 0.0, of_outline: F64 = 0.0 }
-
-// Neither a selection nor an outline can show that nothing differs.
-fn Score.likeness(self) -> F64 { max(@of_all, min(max(@of_selection, @of_outline), 0.99)) }
-
-fn Index.scores(self, take sample: Sample) -> List<Score> {
   var scores = List.filled(@edition_count, Score {})
-  for edit cutter in sample.cutters {
-    cutter.cut()
-    var shared = List.filled(@cuttings.size, 0)
-    for hash, weight in cutter.pieces {
-      for at in @holders.get(hash) else continue { shared[at] += weight }
-    }
-
-    total = cutter.weight()
-    for at, cutting in @cuttings {
-      if shared[at] > 0
-          and cutting.method == cutter.method
-          and @goes_by_pieces(sample.size, cutting) {
-        edit score = scores[cutting.edition]
-        share = F64(shared[at]) / F64(max(total, cutting.weight))
-        if cutter.method.selects { score.of_selection = share } else { score.of_all = share }
-      }
+  for Sample { method, reading } in take samples {
+    group = @groups.get(method) else panic("each sample is for a group")
+    match take reading {
+      :pieces(cutter) => group.compare_pieces(size, cutter, edit scores)
+      :outline(outline) => group.compare_outline(size, outline, edit scores)
     }
   }
 
-  if sample.outline is some(own) {
-    for edition, outline in @outlines {
-      if goes_by_outline(sample.size, outline) {
-        scores[edition].of_outline = own.share_with(outline)
-      }
-    }
-  }
-
-  scores
+  best_of(scores)
 }
 
-// Returns the edition that's most like the file, if any is like enough. In a tie it's the later
-// one.
-pub fn Index.nearest(self, take sample: Sample) -> Nearest? {
+fn best_of(scores: [Score]) -> Nearest? {
   var best: Nearest? = none, best_rank = 0.0
-  for edition, score in @scores(sample) {
-    // Close editions often have the same selection, and then the long pieces decide.
-    rank = score.likeness() + score.of_all + score.of_outline
-    if score.likeness() >= min_likeness and rank >= best_rank {
-      percent = (score.likeness() * 100.0).floor().to_int() else panic("a score is from 0 to 1")
-      (best, best_rank) = (Nearest { edition, percent }, rank)
+  for edition, score in scores {
+    if score.likeness >= min_likeness and score.rank() >= best_rank {
+      percent = (score.likeness * 100.0).floor().to_int() else panic("a score is from 0 to 1")
+      (best, best_rank) = (Nearest { edition, percent }, score.rank())
     }
   }
 

@@ -2,19 +2,14 @@ import random
 
 fn index_of(editions: [List<u8>]) -> Index {
   var index = Index.new()
-  for bytes in editions {
-    var sample = Sample.for_edition(bytes.size)
-    sample.add(bytes)
-    index.add(sample)
-  }
-
+  for bytes in editions { index.add(bytes.size, add => add(bytes)) }
   index
 }
 
 fn nearest_to(index: Index, bytes: [u8], chunk_size: Int = 4096) -> Nearest? {
-  var sample = try index.sample_for(bytes.size)
-  for chunk in bytes.chunks(chunk_size) { sample.add(chunk) }
-  index.nearest(sample)
+  index.nearest(bytes.size, add => {
+    for chunk in bytes.chunks(chunk_size) { add(chunk) }
+  })
 }
 
 fn noise(seed: Int, size: Int) -> List<u8> {
@@ -24,6 +19,11 @@ fn noise(seed: Int, size: Int) -> List<u8> {
 
 fn overwritten(bytes: [u8], at: Int, text: Str) -> List<u8> {
   concat([bytes[..at], text, bytes[at + text.size..]])
+}
+
+test "a file is large once it's too large for the finest grain" {
+  expect pieces.grain_for(min_large_size - 1) == pieces.finest_grain
+  expect pieces.grain_for(min_large_size) > pieces.finest_grain
 }
 
 test "an edit is traced to the edition that it began as, at any size" {

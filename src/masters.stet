@@ -5,7 +5,7 @@ import sha256 { Sha256 }
 import system
 import ./catalog { Catalog }
 import ./history { EditionId }
-import ./likeness { Nearest, Sample }
+import ./likeness { Nearest }
 import ./office
 
 const history_file = "history.txt"
@@ -169,9 +169,7 @@ fn Masters.add<E>(edit self, file: Str, check: fn(io.Folder, Str) fails E) {
   @contents.push(contents)
 
   text = office.text_of(opened)
-  var sample = Sample.for_edition(text?.size else contents.size)
-  fill(edit sample, opened, text)
-  @index.add(sample)
+  @index.add(text?.size else contents.size, add => read_to_compare(opened, text, add))
 }
 
 fn check_closed(folder: io.Folder, file: Str) {
@@ -182,8 +180,8 @@ fn check_closed(folder: io.Folder, file: Str) {
 }
 
 // An office document is compared by its `text`, and any other file by its bytes.
-fn fill(edit sample: Sample, file: io.File, text: List<u8>?) {
-  if text is some(bytes) { sample.add(bytes) } else { file.read_with(chunk => sample.add(chunk)) }
+fn read_to_compare(file: io.File, text: List<u8>?, add: fn([u8])) {
+  if text is some(bytes) { add(bytes) } else { file.read_with(add) }
 }
 
 // If this is false, no file of that size is an exact copy.
@@ -219,9 +217,7 @@ pub fn Masters.recognize(self, file: io.File) -> EditionId? {
 // Returns the edition that this file seems to be an edited copy of.
 pub fn Masters.nearest(self, file: io.File) -> Nearest? {
   text = office.text_of(file)
-  var sample = try @index.sample_for(text?.size else file.size())
-  fill(edit sample, file, text)
-  @index.nearest(sample)
+  @index.nearest(text?.size else file.size(), add => read_to_compare(file, text, add))
 }
 
 // Passes on an edition's bytes, and then fails if they weren't the ones that were loaded.

@@ -24,7 +24,7 @@ const bytes_per_ending = 64
 // - `stroke` and `series`: their hashes so far.
 // - `endings`: the 8 bytes at each stroke's end, for as long as the file may be flat.
 pub type Outline {
-  pub readonly size: Int,
+  size: Int,
   counts: Map<u64, Int> = Map(),
   limit: u64 = u64.max_value(),
   is_after_cr: Bool = false,

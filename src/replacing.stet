@@ -1,7 +1,7 @@
 // Finds the copies in each folder that's neither skipped nor in a finished shipment, and replaces
 // the outdated ones.
 import io
-import ./gathering { ExactCopy, FolderFacts, OpenLink }
+import ./folder_signs { ExactCopy, FolderFacts, OpenLink }
 import ./job { Job }
 import ./paths { DrivePath }
 import ./records { Entry, Records }

@@ -14,7 +14,7 @@ pub type Doubt = unreadable | may_exclude(List<Market>) | links_from_no_market
 // Returns a sign that leaves no market certain.
 pub fn doubting(source: Str, take doubt: Doubt) -> Sign { Sign { source, allows: [], doubt } }
 
-pub fn Sign.says_the_same(self, other: Sign) -> Bool {
+fn Sign.says_the_same(self, other: Sign) -> Bool {
   @allows == other.allows and @is_positive == other.is_positive and @doubt == other.doubt
 }
 
@@ -50,4 +50,27 @@ pub fn sole_market(signs: [Sign]) -> Market? {
   claim every market: Market { (result == market) == settle(signs, market) }
 
   if find_market(signs) is :clear(market) { market } else { none }
+}
+
+pub fn joined(first: [Sign], second: [Sign]) -> List<Sign> {
+  claim any_points(result) == (any_points(first) or any_points(second))
+  claim every market: Market {
+    all_allow(result, market) == (all_allow(first, market) and all_allow(second, market))
+  }
+
+  var all = copy first
+  add_signs(edit all, second)
+  all
+}
+
+// Leaves out a sign that says the same as an earlier one, so that a folder of many copies has few.
+pub fn add_signs(edit known: List<Sign>, more: [Sign]) {
+  claim any_points(known) == (any_points(old known) or any_points(more))
+  claim every market: Market {
+    all_allow(known, market) == (all_allow(old known, market) and all_allow(more, market))
+  }
+
+  for sign in more {
+    if not known.any(other => other.says_the_same(sign)) { known.push(sign) }
+  }
 }

@@ -1,7 +1,8 @@
 // Decides what becomes of each exact copy in one folder.
 import ./catalog { Catalog }
-import ./gathering { ExactCopy, FolderFacts }
+import ./folder_signs { ExactCopy, FolderFacts }
 import ./history { Edition, EditionId, Market }
+import ./name_signs
 import ./signs { Finding, Sign }
 
 // Permission to replace one copy. Only `judge` gives it.
@@ -22,27 +23,27 @@ pub type Verdict =
 
 // Something points to this market, no sign speaks against it, and the same is true of no other.
 spec fn is_clear(catalog: Catalog, facts: FolderFacts, found: ExactCopy, market: Market) -> Bool {
-  gathering.facts_point(catalog, facts)
-    and gathering.facts_allow(catalog, facts, found, market)
+  folder_signs.facts_point(catalog, facts)
+    and folder_signs.facts_allow(catalog, facts, found, market)
     and every other: Market {
-      if gathering.facts_allow(catalog, facts, found, other) { other == market }
+      if folder_signs.facts_allow(catalog, facts, found, other) { other == market }
     }
 }
 
 // The name can be read, and the edition is current in every market that it mentions.
 spec fn suits(catalog: Catalog, edition: Edition, name: Str) -> Bool {
-  gathering.markets_in(catalog, name) is some(named)
+  name_signs.markets_in(catalog, name) is some(named)
     and every market in named { history.is_current(edition, market) }
 }
 
 // The name mentions a market in which the edition is current.
 spec fn asks_for(catalog: Catalog, edition: Edition, name: Str) -> Bool {
-  gathering.markets_in(catalog, name) is some(named)
+  name_signs.markets_in(catalog, name) is some(named)
     and any market in named { history.is_current(edition, market) }
 }
 
 spec fn excludes_nothing(catalog: Catalog, location: [Text]) -> Bool {
-  every name in location { not gathering.is_excluding(catalog, name) }
+  every name in location { not name_signs.is_excluding(catalog, name) }
 }
 
 // Returns a verdict for each of `facts.copies`.
@@ -56,8 +57,8 @@ pub fn judge_folder(catalog: Catalog, facts: FolderFacts) -> List<Verdict> {
     (result[at] is :replace(_))
       == (found.linkage is :unlinked and any market: Market {
         is_clear(catalog, facts, found, market)
-          and gathering.path_allows(catalog, facts.given_names, market)
-          and gathering.links_allow(catalog, found, market)
+          and name_signs.path_allows(catalog, facts.given_names, market)
+          and folder_signs.links_allow(catalog, found, market)
           and editions[found.edition].successors.has(market)
       })
   }
@@ -85,7 +86,7 @@ pub fn judge_folder(catalog: Catalog, facts: FolderFacts) -> List<Verdict> {
   claim every at, found in facts.copies {
     if result[at] is :replace(_) {
       excludes_nothing(catalog, facts.folders())
-        and not gathering.is_excluding(catalog, found.name)
+        and not name_signs.is_excluding(catalog, found.name)
         and every link in found.open_links { excludes_nothing(catalog, link.location) }
     }
   }
@@ -104,7 +105,7 @@ pub fn judge_folder(catalog: Catalog, facts: FolderFacts) -> List<Verdict> {
   claim every at, found in facts.copies {
     every market: Market {
       if result[at] is :current
-          and gathering.is_filed_under(catalog, facts.folders(), found.name, market) {
+          and folder_signs.is_filed_under(catalog, facts.folders(), found.name, market) {
         history.is_current(editions[found.edition], market)
       }
     }
@@ -113,16 +114,16 @@ pub fn judge_folder(catalog: Catalog, facts: FolderFacts) -> List<Verdict> {
   // One that's called misfiled is filed under a market that its edition isn't for.
   claim every at, found in facts.copies {
     if result[at] is :misfiled(market) {
-      gathering.is_filed_under(catalog, facts.folders(), found.name, market)
+      folder_signs.is_filed_under(catalog, facts.folders(), found.name, market)
         and not editions[found.edition].markets.has(market)
     }
   }
 
   if facts.copies.is_empty() { return [] }
 
-  evidence = gathering.gather_signs(catalog, facts)
-  given = gathering.signs_of_path(catalog, facts.given_names)
-  filed = gathering.filed_markets(catalog, facts)
+  evidence = folder_signs.signs_of_copies(catalog, facts)
+  given = name_signs.signs_of_path(catalog, facts.given_names)
+  filed = folder_signs.filed_markets(catalog, facts)
   List.filled_by(
     facts.copies.size,
     at => judge(catalog, facts.copies[at], evidence[at], given, filed[at]),
@@ -145,7 +146,7 @@ fn judge(
     == (found.linkage is :unlinked and any market: Market {
       signs.settle(evidence, market)
         and signs.all_allow(given, market)
-        and gathering.links_allow(catalog, found, market)
+        and folder_signs.links_allow(catalog, found, market)
         and catalog.history.editions[found.edition].successors.has(market)
     })
 
@@ -156,7 +157,7 @@ fn judge(
       and chosen.successor < catalog.history.editions.size
       and signs.settle(evidence, chosen.market)
       and signs.all_allow(given, chosen.market)
-      and gathering.links_allow(catalog, found, chosen.market)
+      and folder_signs.links_allow(catalog, found, chosen.market)
       and history.leads_to(catalog.history.editions, chosen.market, found.edition, chosen.successor)
       and history.is_current(catalog.history.editions[chosen.successor], chosen.market)
   }
@@ -199,7 +200,7 @@ fn judge(
 
   successor = catalog.history.latest(found.edition, market)
   if successor == found.edition { return :current }
-  if gathering.objection(catalog, found, market) is some(sign) {
+  if folder_signs.objection(catalog, found, market) is some(sign) {
     return :unclear(:conflict, evidence + [sign])
   }
 

@@ -1,8 +1,11 @@
-// Gathers the signs of each copy's market from what's known of its folder.
+// Works out the signs of each copy's market from what's known of its folder. It reads no disk.
 import ./catalog { Catalog }
 import ./history { EditionId, Market }
-import ./names
-import ./signs { Sign }
+import ./name_signs {
+  is_excluding, is_named, legible_signs, markets_in, may_be_filed_under, meaning_of, mentions,
+  mentions_only, name_allows, path_allows, signs_in_name, signs_of_path,
+}
+import ./signs { Sign, add_signs, joined }
 import ./survey { Linkage }
 
 // A symbolic link that isn't in a shipment.
@@ -35,47 +38,6 @@ pub data FolderFacts {
 
 pub fn FolderFacts.folders(self) -> List<Text> { @location + @given_names }
 
-// Returns the markets that a name mentions, or none if it can't be read. An old Windows program may
-// have written 일본 in another encoding.
-pub fn markets_in(catalog: Catalog, name: Str) -> List<Market>? {
-  if not names.is_legible(name) { return none }
-
-  readings = names.readings(name)
-  var found = List<Market>()
-  for market, called in catalog.markets {
-    if called.phrases.any(phrase => phrase.is_in(readings)) { found.push(market) }
-  }
-
-  found
-}
-
-fn mentions(catalog: Catalog, name: Str, market: Market) -> Bool {
-  markets_in(catalog, name) is some(named) and named.has(market)
-}
-
-// Returns the markets that a name mentions, if it may be ruling them out.
-fn excluded_by(catalog: Catalog, name: Str) -> List<Market>? {
-  named = try markets_in(catalog, name)
-  if not named.is_empty() and names.has_excluding_word(name) { named } else { none }
-}
-
-pub spec fn is_excluding(catalog: Catalog, name: Str) -> Bool {
-  is_named(catalog, name) and names.has_excluding_word(name)
-}
-
-spec fn is_named(catalog: Catalog, name: Str) -> Bool {
-  markets_in(catalog, name) is some(named) and not named.is_empty()
-}
-
-// The name can be read, and mentions no other market.
-spec fn mentions_only(catalog: Catalog, name: Str, market: Market) -> Bool {
-  markets_in(catalog, name) is some(named) and every other in named { other == market }
-}
-
-spec fn name_allows(catalog: Catalog, name: Str, market: Market) -> Bool {
-  mentions_only(catalog, name, market) and not is_excluding(catalog, name)
-}
-
 // Neither a copy's name nor its edition speaks against this market.
 spec fn copy_allows(catalog: Catalog, found: ExactCopy, market: Market) -> Bool {
   name_allows(catalog, found.name, market)
@@ -88,10 +50,6 @@ spec fn copy_points(catalog: Catalog, found: ExactCopy) -> Bool {
   markets_in(catalog, found.name) is none
     or is_named(catalog, found.name)
     or catalog.history.editions.get(found.edition) is some(edition) and not edition.is_general
-}
-
-pub spec fn path_allows(catalog: Catalog, path: [Text], market: Market) -> Bool {
-  every name in path { name_allows(catalog, name, market) }
 }
 
 spec fn folder_allows(catalog: Catalog, facts: FolderFacts, market: Market) -> Bool {
@@ -130,10 +88,6 @@ pub spec fn is_filed_under(catalog: Catalog, folders: [Text], name: Str, market:
     and every folder in folders { may_be_filed_under(catalog, folder, market) }
 }
 
-spec fn may_be_filed_under(catalog: Catalog, name: Str, market: Market) -> Bool {
-  markets_in(catalog, name) is none or name_allows(catalog, name, market)
-}
-
 // Returns the one market that each copy's folders and name mention, if there's just one.
 pub fn filed_markets(catalog: Catalog, facts: FolderFacts) -> List<Market?> {
   claim result.size == facts.copies.size
@@ -147,26 +101,11 @@ pub fn filed_markets(catalog: Catalog, facts: FolderFacts) -> List<Market?> {
   facts.copies.map(found => signs.sole_market(joined(above, legible_signs(catalog, [found.name]))))
 }
 
-fn legible_signs(catalog: Catalog, path: [Text]) -> List<Sign> {
-  claim signs.any_points(result) == any name in path { is_named(catalog, name) }
-  claim every market: Market {
-    signs.all_allow(result, market)
-      == every name in path { may_be_filed_under(catalog, name, market) }
-  }
-
-  var found = List<Sign>()
-  for name in path {
-    if names.is_legible(name) { add_signs(edit found, signs_in_name(catalog, name)) }
-  }
-
-  found
-}
-
 // Returns the signs of each copy's market, in the order of `facts.copies`.
 //
 // Every copy is a sign for its neighbors, except that two whose own names give their markets don't
 // contradict each other. So label_US and label_JP can share a folder.
-pub fn gather_signs(catalog: Catalog, facts: FolderFacts) -> List<List<Sign>> {
+pub fn signs_of_copies(catalog: Catalog, facts: FolderFacts) -> List<List<Sign>> {
   claim result.size == facts.copies.size
 
   // No sign is lost, and none is made up.
@@ -238,7 +177,7 @@ pub fn objection(catalog: Catalog, found: ExactCopy, market: Market) -> Sign? {
   for link in found.open_links {
     named = markets_in(catalog, link.path) else return signs.doubting(link.path, :unreadable)
     for name in link.location {
-      if excluded_by(catalog, name) is some(markets) {
+      if meaning_of(catalog, name) is :excluding(markets) {
         return signs.doubting(link.path, :may_exclude(markets))
       }
     }
@@ -270,20 +209,6 @@ fn signs_of_folder(catalog: Catalog, facts: FolderFacts) -> List<Sign> {
   found
 }
 
-pub fn signs_of_path(catalog: Catalog, path: [Text]) -> List<Sign> {
-  claim every market: Market {
-    signs.all_allow(result, market) == path_allows(catalog, path, market)
-  }
-
-  claim signs.any_points(result)
-    == any name in path { markets_in(catalog, name) is none or is_named(catalog, name) }
-
-  var found = List<Sign>()
-  for name in path { add_signs(edit found, signs_in_name(catalog, name)) }
-
-  found
-}
-
 // Also returns whether the copy is named for a market.
 fn signs_of_copy(catalog: Catalog, found: ExactCopy) -> (List<Sign>, Bool) {
   claim result.1 == is_named(catalog, found.name) and not result.0.is_empty()
@@ -301,44 +226,4 @@ fn signs_of_copy(catalog: Catalog, found: ExactCopy) -> (List<Sign>, Bool) {
   })
 
   (own, markets_in(catalog, found.name) is some(markets) and not markets.is_empty())
-}
-
-fn signs_in_name(catalog: Catalog, name: Str) -> List<Sign> {
-  claim signs.any_points(result) == (markets_in(catalog, name) is none or is_named(catalog, name))
-  claim every market: Market {
-    signs.all_allow(result, market) == name_allows(catalog, name, market)
-  }
-
-  // What can't be read might have said anything.
-  markets = markets_in(catalog, name) else return [signs.doubting(name, :unreadable)]
-  if not markets.is_empty() and names.has_excluding_word(name) {
-    return [signs.doubting(name, :may_exclude(markets))]
-  }
-
-  markets.map(market => Sign { source: name, allows: [market] })
-}
-
-fn joined(first: [Sign], second: [Sign]) -> List<Sign> {
-  claim signs.any_points(result) == (signs.any_points(first) or signs.any_points(second))
-  claim every market: Market {
-    signs.all_allow(result, market)
-      == (signs.all_allow(first, market) and signs.all_allow(second, market))
-  }
-
-  var all = copy first
-  add_signs(edit all, second)
-  all
-}
-
-// Leaves out a sign that says the same as an earlier one, so that a folder of many copies has few.
-fn add_signs(edit known: List<Sign>, more: [Sign]) {
-  claim signs.any_points(known) == (signs.any_points(old known) or signs.any_points(more))
-  claim every market: Market {
-    signs.all_allow(known, market)
-      == (signs.all_allow(old known, market) and signs.all_allow(more, market))
-  }
-
-  for sign in more {
-    if not known.any(other => other.says_the_same(sign)) { known.push(sign) }
-  }
 }

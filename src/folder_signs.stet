@@ -115,48 +115,52 @@ pub fn signs_of_copies(catalog: Catalog, facts: FolderFacts) -> List<List<Sign>>
     }
   }
 
-  var for_all = signs_of_folder(catalog, facts), for_unnamed = List<Sign>()
-  var own_signs = List<List<Sign>>()
-  for at, found in facts.copies {
-    spec done = facts.copies[..at]
+  copies = facts.copies.map(found => signs_of_copy(catalog, found))
+  for_all = joined(signs_of_folder(catalog, facts), pooled(copies, is_named: false))
+  of_named_copies = pooled(copies, is_named: true)
+  copies.map(own => joined(for_all, if own.is_named { own.signs } else { of_named_copies }))
+}
 
-    invariant own_signs.size == at
-    invariant every index, other in done {
-      own_signs[index].is_empty() == not is_named(catalog, other.name)
-        and if is_named(catalog, other.name) {
-          signs.any_points(own_signs[index]) and every market: Market {
-            signs.all_allow(own_signs[index], market) == copy_allows(catalog, other, market)
-          }
-        }
-    }
+// What a copy's name and its edition say, and whether that name mentions a market.
+data CopySigns { signs: List<Sign>, is_named: Bool }
 
-    invariant every market: Market {
-      signs.all_allow(for_all, market)
-        == (folder_allows(catalog, facts, market) and every other in done {
-          is_named(catalog, other.name) or copy_allows(catalog, other, market)
-        })
-    }
+fn signs_of_copy(catalog: Catalog, found: ExactCopy) -> CopySigns {
+  claim result.is_named == is_named(catalog, found.name) and not result.signs.is_empty()
+  claim signs.any_points(result.signs) == copy_points(catalog, found)
+  claim every market: Market {
+    signs.all_allow(result.signs, market) == copy_allows(catalog, found, market)
+  }
 
-    invariant every market: Market {
-      signs.all_allow(for_unnamed, market) == every other in done {
-        not is_named(catalog, other.name) or copy_allows(catalog, other, market)
-      }
-    }
+  edition = catalog.history.editions[found.edition]
+  var own = signs_in_name(catalog, found.name)
+  own.push(Sign {
+    source: found.name,
+    allows: edition.markets,
+    is_positive: not edition.is_general,
+  })
 
-    invariant (signs.any_points(for_all) or signs.any_points(for_unnamed))
-      == (folder_points(catalog, facts) or any other in done { copy_points(catalog, other) })
+  CopySigns {
+    signs: own,
+    is_named: markets_in(catalog, found.name) is some(markets) and not markets.is_empty(),
+  }
+}
 
-    (own, has_market) = signs_of_copy(catalog, found)
-    if has_market {
-      add_signs(edit for_unnamed, own)
-      own_signs.push(own)
-    } else {
-      add_signs(edit for_all, own)
-      own_signs.push([])
+// Returns the signs of all the copies that are named for a market, or of all those that aren't.
+fn pooled(copies: [CopySigns], is_named: Bool) -> List<Sign> {
+  claim signs.any_points(result)
+    == any own in copies { own.is_named == is_named and signs.any_points(own.signs) }
+  claim every market: Market {
+    signs.all_allow(result, market) == every own in copies {
+      own.is_named != is_named or signs.all_allow(own.signs, market)
     }
   }
 
-  own_signs.map(own => joined(for_all, if own.is_empty() { for_unnamed } else { own }))
+  var found = List<Sign>()
+  for own in copies {
+    if own.is_named == is_named { add_signs(edit found, own.signs) }
+  }
+
+  found
 }
 
 // The path of each link to the copy can be read, mentions no other market and excludes none. And it
@@ -207,23 +211,4 @@ fn signs_of_folder(catalog: Catalog, facts: FolderFacts) -> List<Sign> {
   }
 
   found
-}
-
-// Also returns whether the copy is named for a market.
-fn signs_of_copy(catalog: Catalog, found: ExactCopy) -> (List<Sign>, Bool) {
-  claim result.1 == is_named(catalog, found.name) and not result.0.is_empty()
-  claim signs.any_points(result.0) == copy_points(catalog, found)
-  claim every market: Market {
-    signs.all_allow(result.0, market) == copy_allows(catalog, found, market)
-  }
-
-  edition = catalog.history.editions[found.edition]
-  var own = signs_in_name(catalog, found.name)
-  own.push(Sign {
-    source: found.name,
-    allows: edition.markets,
-    is_positive: not edition.is_general,
-  })
-
-  (own, markets_in(catalog, found.name) is some(markets) and not markets.is_empty())
 }

@@ -122,6 +122,8 @@ fn parse_patterns(words: [Text]) -> List<Pattern> {
 }
 
 fn Catalog.find_edition(self, file: Str) -> EditionId? {
+  claim if result is some(edition) { edition < @history.editions.size }
+
   @history.editions.find_where(edition => edition.file == file)
 }
 
@@ -131,6 +133,8 @@ fn Catalog.add_edition(edit self, file: Str, clauses: [Text]) {
 
   var chosen = List<Market>(), predecessors = List<EditionId>(), keyword = ""
   for at, word in clauses {
+    invariant every predecessor in predecessors { predecessor < @history.editions.size }
+
     if is_keyword(word) {
       if at + 1 == clauses.size or is_keyword(clauses[at + 1]) {
         fail bad_line("nothing follows \"{word}\"")

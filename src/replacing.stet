@@ -135,6 +135,7 @@ fn examine(job: Job, path: DrivePath, folder: io.Folder) -> List<Event> {
     }
   }
 
+  // allow(slow-guard): it goes through every copy anyway, so testing its `require` costs little.
   judged = verdicts.judge_folder(job.masters.catalog, facts)
   for at, found in facts.copies {
     outcome: Outcome = match judged[at] {

@@ -15,7 +15,7 @@ pub fn DrivePath.last_name(self) -> Str { last_name(Str(self)) }
 pub fn DrivePath.names(self) -> List<Text> { split(Str(self)) }
 
 // For a/b, returns a and a/b.
-pub fn DrivePath.way(self) -> List<DrivePath> { way_to(Str(self)).map(path => DrivePath(path)) }
+pub fn DrivePath.way(self) -> List<DrivePath> { way_to(Str(self), path => DrivePath(path)) }
 
 // Whether `other` is this folder, or anywhere below it.
 pub fn DrivePath.holds(self, other: DrivePath) -> Bool { within(Str(self), Str(other)) is not none }
@@ -38,7 +38,7 @@ pub fn AbsolutePath.names(self) -> List<Text> { split(Str(self)) }
 
 // For /a/b, returns /a and /a/b.
 pub fn AbsolutePath.way(self) -> List<AbsolutePath> {
-  way_to(Str(self)).map(path => AbsolutePath(path))
+  way_to(Str(self), path => AbsolutePath(path))
 }
 
 // Whether `other` is this folder, or anywhere below it.
@@ -64,8 +64,8 @@ fn before_last_name(path: Str) -> Str {
   if path.has('/') { path.cut_last('/').0 } else { "" }
 }
 
-fn way_to(path: Str) -> List<Text> {
+fn way_to<T: Owned>(path: Str, typed: fn(take Text) -> T) -> List<T> {
   root = if path.starts_with("/") { "/" } else { "" }
   parts = split(path)
-  List.filled_by(parts.size, at => root + parts[..at + 1].join("/"))
+  List.filled_by(parts.size, at => typed(root + parts[..at + 1].join("/")))
 }

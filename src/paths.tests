@@ -8,7 +8,8 @@ test within {
   "", "US/a"      => "US/a"
 }
 
-expect way_to("a/b") == ["a", "a/b"] and way_to("/a/b") == ["/a", "/a/b"] and way_to("") == []
+expect DrivePath("a/b").way() == ["a", "a/b"] and DrivePath("").way() == []
+expect AbsolutePath("/a/b").way() == ["/a", "/a/b"]
 
 test "each kind of path has its own top" {
   expect DrivePath("").join("US") == "US" and DrivePath("US").parent() == ""

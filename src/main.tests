@@ -1,12 +1,11 @@
 // These tests run the real main on a simulated machine.
 import file_details
-import io
 import server/scenarios {
   CommandResult, main_host, read_file, run_command, start_command, write_file,
 }
 import ./scene {
-  label_us, names_in_tree, previewed, printed, sheet, sheet_jp, sheet_us, sheet_us2, text_of,
-  with_files,
+  hard_link, held_line, label_us, link, move, names_in_tree, previewed, printed, relative_link,
+  set_mode, sheet, sheet_jp, sheet_us, sheet_us2, text_of, with_files,
 }
 
 test "copies are found under any name, and each is reported with its successor" with scenarios {
@@ -45,7 +44,7 @@ test "a tree with nothing to do exits with 0" with scenarios {
 
 test "a neighbor that can't be read is reported, and leaves the market unclear" with scenarios {
   with_files([("t/US/a", sheet), ("t/US/b", sheet_jp)], () => {
-    main_host().run_function(() => file_details.chmod("t/US/b", 0))
+    set_mode("t/US/b", 0)
     expect run_command("m t") == previewed(3, [
       `unclear   t/US/a: sheet, but its market is in doubt: "US" says USA, "b" can't be read`,
       "failed    t/US/b: access is denied",
@@ -82,7 +81,7 @@ test "a run stops if its report is lost" with scenarios {
 
 test "only --apply replaces a copy, which keeps its name and its mode" with scenarios {
   with_files([("t/US/a", sheet), ("t/JP/a", sheet), ("t/Nova/a", sheet)], () => {
-    main_host().run_function(() => file_details.chmod("t/US/a", 0o440))
+    set_mode("t/US/a", 0o440)
     expect run_command("m t").exit_code == 1
     expect read_file("t/US/a") == sheet
 
@@ -102,11 +101,7 @@ test "only --apply replaces a copy, which keeps its name and its mode" with scen
 test "a shipment and a master keep their bytes when a hard link to them is updated" with scenarios {
   with_files([("t/US/1/DONE", ""), ("t/JP/invoice", "")], () => {
     main_host().edit_disk(disk => disk.supports_swaps = each(true, false))
-    main_host().run_function(() => {
-      for path in ["t/US/a", "t/US/1/a", "t/JP/a"] {
-        file_details.make_hard_link("m/sheet", system.any_path(path))
-      }
-    })
+    for path in ["t/US/a", "t/US/1/a", "t/JP/a"] { hard_link(path, to: "m/sheet") }
 
     expect run_command("--apply m t").exit_code == 0
     expect read_file("t/US/a") == sheet_us2 and read_file("t/JP/a") == sheet_jp
@@ -159,21 +154,19 @@ test "an edited copy is left, and reported with its nearest edition" with scenar
 }
 
 test "nothing is replaced while a shipment's links may be hidden" with scenarios {
-  (link, closed) = each(
+  (path, closed) = each(
     ("t/US/shipped/a", "t/US/shipped"),
     ("t/US/shipped/1/a", "t/US/shipped/1"),
     ("t/US/marked/a", "t/US/marked"),
     ("t/US/2026/shipped/a", "t/US/2026"),
   )
-  files: [(Str, Str)] = [("t/US/a", sheet), ("t/US/marked/DONE", ""), ("{link}.txt", "")]
+  files: [(Str, Str)] = [("t/US/a", sheet), ("t/US/marked/DONE", ""), ("{path}.txt", "")]
   with_files(files, () => {
-    main_host().run_function(() => {
-      file_details.make_symlink("/here/t/US/a", system.any_path(link))
-      file_details.chmod(system.any_path(closed), 0o100)
-    })
+    link(path, to: "t/US/a")
+    set_mode(closed, 0o100)
 
     result = run_command("--apply m t")
-    expect text_of(system.any_path(link)) == sheet
+    expect text_of(system.any_path(path)) == sheet
     expect result.exit_code == 3
     expect result.stdout.lines().filter(line => not line.starts_with("finished")).first_items(2)
       == ["failed    {closed}: access is denied", held_line]
@@ -182,11 +175,9 @@ test "nothing is replaced while a shipment's links may be hidden" with scenarios
 
 test "nothing is replaced while a shipment's link can't be followed" with scenarios {
   with_files([("t/US/a", sheet), ("t/shipped/x", ""), ("private/x", "")], () => {
-    main_host().run_function(() => {
-      file_details.make_symlink("/here/private/a", "t/shipped/a")
-      file_details.make_symlink("/here/t/US/a", "private/a")
-      file_details.chmod("private", 0)
-    })
+    link("t/shipped/a", to: "private/a")
+    link("private/a", to: "t/US/a")
+    set_mode("private", 0)
 
     expect run_command("--apply m t") == printed(3, [
       "finished  t/shipped: left as it was shipped",
@@ -198,21 +189,18 @@ test "nothing is replaced while a shipment's link can't be followed" with scenar
   })
 }
 
-const held_line =
-  "held      t/US/a: sheet, but a shipment may link to it from what couldn't be read"
-
 test "a shipment keeps its bytes if its links come back from a folder that isn't searched"
     with scenarios {
   (masters, away) = each(("m", "archive/17"), ("t/m", "t/m/17"))
   with_files([("t/US/a", sheet), ("{away}/invoice", "")], () => {
-    main_host().run_function(() => {
-      if masters == "t/m" {
-        for name in io.list_names("m") { io.rename("m/{name}", "t/m/{name}") }
+    if masters == "t/m" {
+      for name in main_host().run_function(() => io.list_names("m")) {
+        move("m/{name}", "t/m/{name}")
       }
+    }
 
-      file_details.make_symlink(system.any_path("/here/{away}"), "t/US/shipped")
-      file_details.make_symlink("/here/t/US/a", system.any_path("{away}/a"))
-    })
+    link("t/US/shipped", to: away)
+    link("{away}/a", to: "t/US/a")
 
     expect run_command("--apply {masters} t")
       == printed(1, ["linked    t/US/a: sheet, but a finished shipment links to it", "1 linked"])
@@ -222,10 +210,8 @@ test "a shipment keeps its bytes if its links come back from a folder that isn't
 
 test "nothing is replaced while a shipment links to a folder that can't be listed" with scenarios {
   with_files([("t/US/a", sheet), ("archive/17/invoice", "")], () => {
-    main_host().run_function(() => {
-      file_details.make_symlink("/here/archive", "t/shipped")
-      file_details.chmod("archive/17", 0o100)
-    })
+    link("t/shipped", to: "archive")
+    set_mode("archive/17", 0o100)
 
     expect run_command("--apply m t")
       == printed(3, ["failed    /here/archive/17: access is denied", held_line, "1 held, 1 failed"])
@@ -236,12 +222,9 @@ test "nothing is replaced if a shipment's link ends at a path that's too long to
     with scenarios {
   half = List.filled(9, "가".repeat(80)).join("/")
   with_files([("t/US/a", sheet), ("t/US/{half}/a", ""), ("far/{half}/a", sheet)], () => {
-    main_host().run_function(() => {
-      io.make_folders("t/shipped")
-      io.rename("far", system.any_path("t/US/{half}/far"))
-      file_details.make_symlink(system.any_path("far/{half}"), system.any_path("t/US/{half}/on"))
-      file_details.make_symlink(system.any_path("../US/{half}/on/a"), "t/shipped/a")
-    })
+    move("far", "t/US/{half}/far")
+    relative_link("t/US/{half}/on", to: "far/{half}")
+    relative_link("t/shipped/a", to: "../US/{half}/on/a")
 
     expect text_of("t/shipped/a") == sheet
     result = run_command("--apply m t")
@@ -252,7 +235,7 @@ test "nothing is replaced if a shipment's link ends at a path that's too long to
 
 test "a TREE that's reached through a shipment's link is finished" with scenarios {
   with_files([("t/work/US/a", sheet), ("t/shipped/invoice", "")], () => {
-    main_host().run_function(() => file_details.make_symlink("../work", "t/shipped/docs"))
+    relative_link("t/shipped/docs", to: "../work")
     expect run_command("--apply m t/shipped/docs")
       == printed(0, ["finished  t/shipped/docs: left as it was shipped", "1 finished"])
     expect read_file("t/work/US/a") == sheet
@@ -261,7 +244,7 @@ test "a TREE that's reached through a shipment's link is finished" with scenario
 
 test "TREE's name is a sign of the market even if it's a link" with scenarios {
   with_files([("disk/a", sheet), ("disk/b", label_us)], () => {
-    main_host().run_function(() => file_details.make_symlink("disk", "일본"))
+    relative_link("일본", to: "disk")
     expect run_command("--apply m 일본") == printed(1, [
       `unclear   일본/a: sheet, but its market is in doubt: "일본" says Japan, "b" says USA`,
       "misfiled  일본/b: label-us isn't for Japan",
@@ -281,7 +264,7 @@ test "a shipment whose name has a backslash is finished" with scenarios {
 
 test "a copy stays if another market's folder links to it" with scenarios {
   with_files([("t/US/a", sheet), ("t/JP/invoice", "")], () => {
-    main_host().run_function(() => file_details.make_symlink("../US/a", "t/JP/a"))
+    relative_link("t/JP/a", to: "../US/a")
     expect run_command("--apply m t") == printed(1, [
       `unclear   t/US/a: sheet, but its market is in doubt: "US" says USA, "JP/a" says Japan`,
       "1 unclear",
@@ -292,13 +275,11 @@ test "a copy stays if another market's folder links to it" with scenarios {
 
 test "a link from the same market or to a closed folder stops nothing" with scenarios {
   with_files([("t/US/a", sheet), ("t/Nova/b", sheet), ("private/x", "")], () => {
-    main_host().run_function(() => {
-      file_details.make_symlink("US/a", "t/for 미국")
-      file_details.make_symlink("../US", "t/Nova/US docs")
-      file_details.make_symlink("../Nova/b", "t/US/b")
-      file_details.make_symlink("../private/x", "t/JP")
-      file_details.chmod("private", 0)
-    })
+    relative_link("t/for 미국", to: "US/a")
+    relative_link("t/Nova/US docs", to: "../US")
+    relative_link("t/US/b", to: "../Nova/b")
+    relative_link("t/JP", to: "../private/x")
+    set_mode("private", 0)
 
     expect run_command("--apply m t") == printed(1, [
       "unclear   t/Nova/b: sheet, but nothing gives its market",
@@ -312,11 +293,9 @@ test "a link that names no market keeps a copy, even by way of a folder or of ot
     with scenarios {
   target = each("../US", "../US/latest", "../미국")
   with_files([("t/US/a", sheet), ("t/Nova/invoice", ""), ("t/미국/invoice", "")], () => {
-    main_host().run_function(() => {
-      file_details.make_symlink("a", "t/US/latest")
-      file_details.make_symlink("../US/a", "t/미국/a")
-      file_details.make_symlink(system.any_path(target), "t/Nova/docs")
-    })
+    relative_link("t/US/latest", to: "a")
+    relative_link("t/미국/a", to: "../US/a")
+    relative_link("t/Nova/docs", to: target)
 
     expect run_command("--apply m t") == printed(1, [
       `unclear   t/US/a: sheet, but its market is in doubt: "US" says USA, `
@@ -329,7 +308,7 @@ test "a link that names no market keeps a copy, even by way of a folder or of ot
 test "a broken link outside the shipments stops nothing" with scenarios {
   with_files([("t/US/a", sheet)], () => {
     target = each("nothing", "link", "link/a", "x".repeat(300))
-    main_host().run_function(() => file_details.make_symlink(system.any_path(target), "t/link"))
+    relative_link("t/link", to: target)
     expect run_command("--apply m t")
       == printed(0, ["replaced  t/US/a: sheet -> sheet-us2 (USA)", "1 replaced"])
   })

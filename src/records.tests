@@ -2,10 +2,9 @@
 import tasks
 import server/scenarios { main_host, power_loss, read_file_bytes, run_command, write_file }
 import ./scene {
-  edit_history, link, printed, refused, set_mode, sheet, sheet_jp, sheet_us2, text_of, with_records,
+  edit_history, link, move, names_in_records, printed, refused, set_mode, sheet, sheet_jp,
+  sheet_us2, text_of, with_records,
 }
-
-fn names_in_records() -> List<Text> { main_host().run_function(() => io.list_names("r")) }
 
 test "the records have to be in a folder outside the masters and the drive" with scenarios {
   inside = "it has to be outside MASTERS and the drive"
@@ -93,7 +92,7 @@ test "the records may be behind a link, or above the drive, and MASTERS may be i
   with_records([("t/US/a", sheet)], () => {
     link("t/out", to: "r")
     edit_history("drive ../t\nrecords ../r", "drive ..\nrecords {path}")
-    main_host().run_function(() => io.rename("m", "t/m"))
+    move("m", "t/m")
     expect run_command("--apply t/m t").exit_code == 0
     expect text_of(system.any_path(record)).contains("US/a")
   })

@@ -1,13 +1,11 @@
 // Runs the real main on a simulated machine, while somebody renames folders.
-import file_details
 import io
 import sim
 import system
 import server/scenarios { CommandResult, main_host, run_command, start_command, wait, write_file }
-import ./scene { edit_history, link, move, sheet, sheet_us2, text_of, with_files, with_records }
-
-fn make_folder(path: Str) {
-  main_host().run_function(() => io.make_folders(system.any_path(path)))
+import ./scene {
+  edit_history, link, make_folder, move, relative_link, sheet, sheet_us2, text_of, with_files,
+  with_records,
 }
 
 // Has `meanwhile` happen while a command waits for its turn at `folder`.
@@ -156,10 +154,7 @@ test "a shipment keeps what it shows if its buyer's folder takes another's name 
   (first, second) = each(("t/US/A", "t/US/B"), ("t/US/B", "t/US/A"))
   with_run(each(Run.apply, :undo), "t", ["{first}/a", "{second}/a"], options => {
     before = text_of("t/US/A/a")
-    make_folder("{second}/shipped")
-    main_host().run_function(() => {
-      file_details.make_symlink("../a", system.any_path("{second}/shipped/a"))
-    })
+    relative_link("{second}/shipped/a", to: "../a")
 
     write_file("{first}/a", "an edit")
     let_time_pass()

@@ -49,7 +49,7 @@ pub fn with_files(files: [(Str, Str)], scene: fn()) {
 pub fn with_records(files: [(Str, Str)], scene: fn()) {
   with_files(files, () => {
     write_file("m/history.txt", "{history_text}\ndrive ../t\nrecords ../r\n")
-    main_host().run_function(() => io.make_folders("r"))
+    make_folder("r")
     scene()
   })
 }
@@ -58,6 +58,9 @@ pub fn edit_history(from: Str, to: Str) {
   expect text_of("m/history.txt").contains(from)
   write_file("m/history.txt", text_of("m/history.txt").replace(from, to))
 }
+
+pub const held_line =
+  "held      t/US/a: sheet, but a shipment may link to it from what couldn't be read"
 
 pub fn printed(exit_code: Int, lines: [Str]) -> CommandResult {
   CommandResult { exit_code, stdout: lines.join("\n") + "\n" }
@@ -87,14 +90,30 @@ pub fn names_in_tree() -> List<Text> {
   })
 }
 
+pub fn names_in_records() -> List<Text> { main_host().run_function(() => io.list_names("r")) }
+
 // Unlike `read_file`, this follows links, and finds a file by any of its names.
 pub fn text_of(path: Path) -> Text { main_host().run_function(() => io.read_text(path)) }
 
-// Makes a symbolic link at `path`, and the folders above it.
-pub fn link(path: Str, to: Str) {
+pub fn make_folder(path: Str) {
+  main_host().run_function(() => io.make_folders(system.any_path(path)))
+}
+
+// Makes a symbolic link at `path`, and the folders above it. It holds the absolute path of `to`.
+pub fn link(path: Str, to: Str) { relative_link(path, to: "/here/{to}") }
+
+// The same, but the link holds `to` just as it's written.
+pub fn relative_link(path: Str, to: Str) {
+  make_folder("./{path}".cut_last('/').0)
   main_host().run_function(() => {
-    io.make_folders(system.any_path("./{path}".cut_last('/').0))
-    file_details.make_symlink(system.any_path("/here/{to}"), system.any_path(path))
+    file_details.make_symlink(system.any_path(to), system.any_path(path))
+  })
+}
+
+pub fn hard_link(path: Str, to: Str) {
+  make_folder("./{path}".cut_last('/').0)
+  main_host().run_function(() => {
+    file_details.make_hard_link(system.any_path(to), system.any_path(path))
   })
 }
 

@@ -1,9 +1,8 @@
 // The owner's own examples of skipped folders, run through the real main.
-import io
 import system
-import server/scenarios { CommandResult, main_host, run_command, write_file }
+import server/scenarios { CommandResult, run_command, write_file }
 import ./main
-import ./scene { edit_history, link, printed, refused, text_of }
+import ./scene { edit_history, link, names_in_records, printed, refused, text_of }
 
 const old_sheet = "Snail cream\nWater 70%\nGlycerin 12%\nNiacinamide 2%\n"
 const us_sheet = "Aqua 68%\nSqualane 14%\n"
@@ -86,7 +85,7 @@ test "backups are skipped, and an undo gets back what an earlier run replaced in
 
     expect run_command("--apply m 't/US/2025 백업본/Nova'") == printed(0, ["no copies found"])
     expect backups_are_old()
-    expect main_host().run_function(() => io.list_names("r")) == ["1.txt", "2.txt", "README.txt"]
+    expect names_in_records() == ["1.txt", "2.txt", "README.txt"]
   })
 }
 

@@ -1,12 +1,10 @@
 // Runs the real main on a simulated machine, where skipped folders meet shipments, links and
 // failures.
-import file_details
-import io
 import sim
-import server/scenarios { CommandResult, main_host, run_command, write_file }
+import server/scenarios { CommandResult, run_command, write_file }
 import ./scene {
-  edit_history, link, marker_in_cp949, names_in_tree, previewed, printed, set_mode, sheet,
-  sheet_us2, text_of, with_records,
+  edit_history, hard_link, held_line, link, make_folder, marker_in_cp949, move, names_in_tree,
+  previewed, printed, set_mode, sheet, sheet_us2, text_of, with_records,
 }
 
 // Runs a scene in which t is the drive, and folders that are called backup are skipped.
@@ -39,7 +37,7 @@ test "nothing in a skipped folder is read, reported or cleared away" with scenar
 
 test "a backup's hard link keeps its bytes when the copy is replaced" with scenarios {
   with_backups([("t/US/backup/a", sheet)], () => {
-    main_host().run_function(() => file_details.make_hard_link("t/US/backup/a", "t/US/a"))
+    hard_link("t/US/a", to: "t/US/backup/a")
     expect run_command("--apply m t") == replaced("t/US/a")
     expect text_of("t/US/backup/a") == sheet
   })
@@ -91,9 +89,6 @@ test "a TREE that's really in a skipped folder has no copies, whatever else is s
       == printed(0, ["no copies found"])
   })
 }
-
-const held_line =
-  "held      t/US/a: sheet, but a shipment may link to it from what couldn't be read"
 
 fn held_back_by(path: Str) -> CommandResult {
   stderr = "supersede: warning: a skipped folder holds copies back: {path}: access is denied\n"
@@ -173,10 +168,8 @@ test "a folder that becomes a backup while a successor is being written keeps it
       _ => {
         is_early = text_of("t/US/Acme/a") == sheet
           and not names_in_tree().any(name => name.ends_with(".swap"))
-        main_host().run_function(() => {
-          io.rename("t/US/Acme", "t/US/backup")
-          io.make_folders("t/US/Acme")
-        })
+        move("t/US/Acme", "t/US/backup")
+        make_folder("t/US/Acme")
 
         is_early
       },

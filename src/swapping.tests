@@ -3,8 +3,8 @@ import sim
 import tasks
 import server/scenarios { CommandResult, main_host, power_loss, read_file, run_command, write_file }
 import ./scene {
-  marker_in_cp949, names_in_tree, printed, sheet, sheet_jp, sheet_us, sheet_us2, text_of,
-  with_files,
+  hard_link, marker_in_cp949, move, names_in_tree, printed, sheet, sheet_jp, sheet_us, sheet_us2,
+  text_of, with_files,
 }
 
 test "whatever fails, each copy is whole, and the next run finishes the work" with scenarios {
@@ -12,10 +12,8 @@ test "whatever fails, each copy is whole, and the next run finishes the work" wi
   with_files([("t/US/a", sheet), ("t/US/b", sheet_us), ("t/US/shipped/x", "")], () => {
     can_swap = each(true, false)
     main_host().edit_disk(disk => disk.supports_swaps = can_swap)
-    main_host().run_function(() => {
-      file_details.make_hard_link("t/US/a", "t/US/shipped/a")
-      io.sync_tree("t")
-    })
+    hard_link("t/US/shipped/a", to: "t/US/a")
+    main_host().run_function(() => io.sync_tree("t"))
 
     result = simulate(() => run_command("--apply m t"))
     if result.exit_code == 0 { power_loss() }
@@ -88,7 +86,7 @@ test "a shipment that's finished while its successor is being written keeps its 
       if marker is some(name) {
         write_file("t/US/{name}", "")
       } else {
-        main_host().run_function(() => io.rename("t/US/1", "t/US/shipped"))
+        move("t/US/1", "t/US/shipped")
       }
 
       is_early

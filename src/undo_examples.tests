@@ -1,10 +1,8 @@
 // The owner's own examples of recording and undoing, run through the real main.
-import file_details
-import io
 import system
-import server/scenarios { CommandResult, main_host, run_command, write_file }
+import server/scenarios { CommandResult, run_command, write_file }
 import ./main
-import ./scene { edit_history, link, printed, refused, text_of }
+import ./scene { edit_history, hard_link, link, names_in_records, printed, refused, text_of }
 
 const old_sheet = "Snail cream\nWater 70%\n"
 const us_sheet = "Aqua 68%\nSqualane 14%\n"
@@ -40,8 +38,6 @@ fn write_history(editions: Str, records: Str = "../r") {
 fn copies() -> List<Text> {
   buyers.map(buyer => text_of(system.any_path("t/{buyer}/a.txt")))
 }
-
-fn names_in_records() -> List<Text> { main_host().run_function(() => io.list_names("r")) }
 
 // Runs a scene after the first case, in which the history has its markets swapped.
 fn after_mistake(scene: fn()) {
@@ -138,10 +134,7 @@ test "records inside the masters are refused" with scenarios {
 
 test "a shipment's hard link keeps its bytes when the copy is restored" with scenarios {
   after_mistake(() => {
-    main_host().run_function(() => {
-      io.make_folders("t/US/shipped")
-      file_details.make_hard_link("t/US/Acme/a.txt", "t/US/shipped/a.txt")
-    })
+    hard_link("t/US/shipped/a.txt", to: "t/US/Acme/a.txt")
 
     expect run_command("--apply --undo 1 m t").exit_code == 0
     expect copies().all(text => text == old_sheet) and text_of("t/US/shipped/a.txt") == draft

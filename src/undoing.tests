@@ -4,10 +4,10 @@ import sim
 import system
 import tasks
 import unicode
-import server/scenarios { CommandResult, main_host, power_loss, run_command, write_file }
+import server/scenarios { main_host, power_loss, run_command, write_file }
 import ./scene {
-  edit_history, link, marker_in_cp949, move, names_in_tree, previewed, printed, refused, set_mode,
-  sheet, sheet_us, sheet_us2, text_of, with_records,
+  edit_history, hard_link, link, marker_in_cp949, move, names_in_records, names_in_tree, previewed,
+  printed, refused, set_mode, sheet, sheet_us, sheet_us2, text_of, with_records,
 }
 
 // Runs a scene after run 1 has replaced a copy of `sheet` at each of these paths.
@@ -200,11 +200,8 @@ test "whatever fails in an undo, the copy is whole, and the next finishes the wo
     drop_new_edition()
     can_swap = each(true, false)
     main_host().edit_disk(disk => disk.supports_swaps = can_swap)
-    main_host().run_function(() => {
-      io.make_folders("t/shipped")
-      file_details.make_hard_link("t/US/a", "t/shipped/a")
-      io.sync_tree(".")
-    })
+    hard_link("t/shipped/a", to: "t/US/a")
+    main_host().run_function(() => io.sync_tree("."))
 
     result = simulate(() => run_command("--apply --undo 1 m t"))
     if result.exit_code == 0 { power_loss() }
@@ -224,7 +221,7 @@ test "whatever fails in an apply, undoing its record gives back all that it repl
     _ = simulate(() => run_command("--apply m t"))
     power_loss()
 
-    for name in main_host().run_function(() => io.list_names("r")) {
+    for name in names_in_records() {
       number = name.trim_suffix(".txt").to_int() else continue
       expect run_command("--apply --undo {number} m t").exit_code == 0
     }

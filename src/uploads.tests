@@ -4,7 +4,9 @@ import io
 import sim
 import system
 import server/scenarios { main_host, run_command, start_command, wait }
-import ./scene { printed, refused, sheet, sheet_us2, text_of, with_files, with_records }
+import ./scene {
+  names_in_records, printed, refused, sheet, sheet_us2, text_of, with_files, with_records,
+}
 
 // Begins to write a master afresh, and leaves it open.
 fn begin_upload(name: Str, first_part: [u8]) -> io.File {
@@ -40,7 +42,7 @@ test "an apply or its preview is refused, however much of whichever edition is t
     expect run_command(each("m t", "--apply m t"))
       == refused("m/{name} is open for writing, so it may not be whole yet")
     expect text_of("t/US/a") == sheet
-    expect main_host().run_function(() => io.list_names("r")).is_empty()
+    expect names_in_records().is_empty()
   })
 }
 

@@ -1,23 +1,11 @@
 // Runs the real main on a simulated machine, while somebody renames folders.
 import io
-import sim
 import system
-import server/scenarios { CommandResult, main_host, run_command, start_command, wait, write_file }
+import server/scenarios { main_host, run_command, wait, write_file }
+import ./pausing { interrupted, run_delayed_at }
 import ./scene {
   edit_history, link, make_folder, move, relative_link, sheet, sheet_us2, text_of, with_files,
   with_records,
-}
-
-// Has `meanwhile` happen while a command waits for its turn at `folder`.
-fn run_delayed_at(folder: Str, command: Str, meanwhile: fn()) -> CommandResult {
-  lock = main_host().run_function(() => io.lock(system.any_path("{folder}/")))
-  process = start_command(command)
-  wait(1s)
-  meanwhile()
-  _ = take lock
-
-  exit_code = process.wait_for_exit(1m) else panic("the lock was let go")
-  CommandResult { exit_code, stdout: process.stdout(), stderr: process.stderr() }
 }
 
 test "a TREE that's renamed as a shipment and made again keeps its bytes" with scenarios {
@@ -85,22 +73,11 @@ test "a copy keeps its bytes if the link that TREE was given by becomes a shipme
   })
 }
 
-const most_operations = 220
-
-// Has `meanwhile` happen just before this one of a command's file operations. Returns none if the
-// command ended first.
-fn run_paused_at(operation: Int, command: Str, meanwhile: concurrent fn()) -> CommandResult? {
-  (result, seen) =
-    sim.pause_at_file_operation(operation, 1m, () => run_command(command), _ => meanwhile())
-  if operation == most_operations { expect seen is none }  // So no operation was left out.
-  if seen is none { none } else { result }
-}
-
 test "a shipment that's renamed during the search keeps what its link shows" with scenarios {
   set_time_limit(120s)
   with_files([("t/US/a", sheet)], () => {
     link("t/US/PO1 선적완료/a", to: "t/US/a")
-    result = run_paused_at(each(1..=most_operations), "--apply m t", () => {
+    (result, _) = interrupted("--apply m t", () => {
       move("t/US/PO1 선적완료", "t/US/PO1 선적완료 paid")
     }) else return
 
@@ -137,7 +114,7 @@ test "whatever is moved at any moment of a run, a shipment's link shows the same
     link(moved.path, to: "t/US/a")
     is_made_again = moved is :shipment | :above and each(true, false)
     let_time_pass()
-    result = run_paused_at(each(1..=most_operations), "{options} m t", () => {
+    (result, _) = interrupted("{options} m t", () => {
       move(moved.from, moved.to)
       if is_made_again { make_folder(moved.from) }
     }) else return
@@ -158,7 +135,7 @@ test "a shipment keeps what it shows if its buyer's folder takes another's name 
 
     write_file("{first}/a", "an edit")
     let_time_pass()
-    _ = run_paused_at(each(1..=most_operations), "{options} m t", () => {
+    _ = interrupted("{options} m t", () => {
       move(first, "{first} 2026")
       move(second, first)
     }) else return
@@ -173,8 +150,7 @@ test "another market's link keeps its copy, whenever its folder is moved" with s
     link("t/Z/JP/a", to: "t/US/a")
     to = each("t/Z/JP 2026", "t/A/JP")
     let_time_pass()
-    _ = run_paused_at(each(1..=most_operations), "--apply m t", () => move("t/Z/JP", to))
-      else return
+    _ = interrupted("--apply m t", () => move("t/Z/JP", to)) else return
 
     expect text_of(system.any_path("{to}/a")) == sheet
   })
@@ -188,7 +164,7 @@ test "a colleague who saves a file or makes a folder during a run holds nothing 
     link("t/shipped/link", to: "t/US/b")
     path = each("t/US/b", "t/shipped/b", "t/new/b")
     let_time_pass()
-    result = run_paused_at(each(1..=most_operations), "{options} m t", () => {
+    (result, _) = interrupted("{options} m t", () => {
       make_folder(path.cut_last('/').0)
       main_host().run_function(() => io.save(system.any_path(path), "a new invoice"))
     }) else return

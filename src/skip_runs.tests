@@ -1,7 +1,7 @@
 // Runs the real main on a simulated machine, where skipped folders meet shipments, links and
 // failures.
-import sim
 import server/scenarios { CommandResult, run_command, write_file }
+import ./pausing { interrupted, is_before_trade }
 import ./scene {
   edit_history, hard_link, held_line, link, make_folder, marker_in_cp949, move, names_in_tree,
   previewed, printed, set_mode, sheet, sheet_us2, text_of, with_records,
@@ -153,29 +153,17 @@ test "an undo reports what failed in a skipped folder, and works in a TREE that'
   })
 }
 
-const most_operations = 260
-
 test "a folder that becomes a backup while a successor is being written keeps its bytes"
     with scenarios {
   set_time_limit(120s)
   with_backups([("t/US/Acme/a", sheet)], () => {
-    command = "--apply m {each("t", "t/US/Acme")}"
-    operation = each(1..=most_operations)
-    (_, is_in_time) = sim.pause_at_file_operation(
-      operation,
-      1m,
-      () => run_command(command),
-      _ => {
-        is_early = text_of("t/US/Acme/a") == sheet
-          and not names_in_tree().any(name => name.ends_with(".swap"))
-        move("t/US/Acme", "t/US/backup")
-        make_folder("t/US/Acme")
+    (_, is_in_time) = interrupted("--apply m {each("t", "t/US/Acme")}", () => {
+      is_early = is_before_trade("t/US/Acme/a", sheet)
+      move("t/US/Acme", "t/US/backup")
+      make_folder("t/US/Acme")
+      is_early
+    }) else return
 
-        is_early
-      },
-    )
-
-    if operation == most_operations { expect is_in_time is none }  // So none was left out.
-    if is_in_time == true { expect text_of("t/US/backup/a") == sheet }
+    if is_in_time { expect text_of("t/US/backup/a") == sheet }
   })
 }

@@ -1,7 +1,7 @@
 // Runs the real main while the machine fails, and while other people change the tree.
-import sim
 import tasks
-import server/scenarios { CommandResult, main_host, power_loss, read_file, run_command, write_file }
+import server/scenarios { main_host, power_loss, read_file, run_command, write_file }
+import ./pausing { interrupted, is_before_trade, most_operations, paused_at, save_edit }
 import ./scene {
   hard_link, marker_in_cp949, move, names_in_tree, printed, sheet, sheet_jp, sheet_us, sheet_us2,
   text_of, with_files,
@@ -28,32 +28,12 @@ test "whatever fails, each copy is whole, and the next run finishes the work" wi
   })
 }
 
-const most_operations = 220
-
-// Replaces t/US/a, and has `meanwhile` happen before each of the run's file operations in turn.
-// Returns none if the run ended first.
-fn interrupted_by<T>(meanwhile: concurrent fn() -> T) -> (CommandResult, T)? {
-  operation = each(1..=most_operations)
-  (result, seen) =
-    sim.pause_at_file_operation(operation, 1m, () => run_command("--apply m t"), _ => meanwhile())
-  if operation == most_operations { expect seen is none }  // So no operation was left out.
-  (result, try seen)
-}
-
 test "an edit that's saved at any moment of a run is kept" with scenarios {
   set_time_limit(120s)
   with_files([("t/US/a", sheet)], () => {
     edited = sheet.replace("70.0", "69.9")
     is_in_place = each(true, false)
-    _ = interrupted_by(() => main_host().run_function(() => {
-      if is_in_place {
-        file = io.open_to_write("t/US/a")
-        file.resize(0)
-        file.add(edited)
-      } else {
-        io.save("t/US/a", edited)
-      }
-    })) else return
+    _ = interrupted("--apply m t", () => save_edit("t/US/a", edited, is_in_place)) else return
 
     expect text_of("t/US/a") == edited
     expect names_in_tree() == ["US/a"]
@@ -63,7 +43,7 @@ test "an edit that's saved at any moment of a run is kept" with scenarios {
 test "a master that's overwritten during a run is never handed out" with scenarios {
   set_time_limit(120s)
   with_files([("t/US/a", sheet)], () => {
-    (_, was_loaded) = interrupted_by(() => {
+    (_, was_loaded) = interrupted("--apply m t", () => {
       is_staging = names_in_tree().size > 1
       write_file("m/sheet-us2", "a draft")
       is_staging
@@ -80,9 +60,8 @@ test "a shipment that's finished while its successor is being written keeps its 
   set_time_limit(120s)
   with_files([("t/US/1/a", sheet)], () => {
     marker = each(none, some("DONE"), some(marker_in_cp949()))
-    (_, is_in_time) = interrupted_by(() => {
-      is_early =
-        text_of("t/US/1/a") == sheet and not names_in_tree().any(name => name.ends_with(".swap"))
+    (_, is_in_time) = interrupted("--apply m t", () => {
+      is_early = is_before_trade("t/US/1/a", sheet)
       if marker is some(name) {
         write_file("t/US/{name}", "")
       } else {
@@ -119,11 +98,10 @@ test "on a disk that can't trade names, only an edit in the last instant is lost
     var lost_count = 0
     for operation in 1..=most_operations {
       write_file("t/US/a", sheet)
-      (_, edit_made) = sim.pause_at_file_operation(
+      (_, edit_made) = paused_at(
         operation,
-        1m,
         () => run_command("--apply m t"),
-        _ => write_file("t/US/a", "an edit"),
+        () => write_file("t/US/a", "an edit"),
       )
       if edit_made is not none and read_file("t/US/a") != "an edit" { lost_count += 1 }
     }

@@ -1,10 +1,10 @@
 // Runs the real main on a simulated machine, to undo what an earlier run recorded.
 import file_details
-import sim
 import system
 import tasks
 import unicode
 import server/scenarios { main_host, power_loss, run_command, write_file }
+import ./pausing { interrupted, is_before_trade, save_edit }
 import ./scene {
   edit_history, hard_link, link, marker_in_cp949, move, names_in_records, names_in_tree, previewed,
   printed, refused, set_mode, sheet, sheet_us, sheet_us2, text_of, with_records,
@@ -230,36 +230,13 @@ test "whatever fails in an apply, undoing its record gives back all that it repl
   })
 }
 
-const most_operations = 220
-
-// Undoes run 1, and has `meanwhile` happen before each of the undo's file operations in turn.
-// Returns none if the undo ended first.
-fn interrupted_by<T>(meanwhile: concurrent fn() -> T) -> T? {
-  operation = each(1..=most_operations)
-  (_, seen) = sim.pause_at_file_operation(
-    operation,
-    1m,
-    () => run_command("--apply --undo 1 m t"),
-    _ => meanwhile(),
-  )
-  if operation == most_operations { expect seen is none }  // So no operation was left out.
-  seen
-}
-
 test "an edit that's saved at any moment of an undo is kept" with scenarios {
   set_time_limit(120s)
   after_run(["t/US/a"], () => {
     edited = sheet_us2.replace("70.0", "69.9")
     is_in_place = each(true, false)
-    _ = interrupted_by(() => main_host().run_function(() => {
-      if is_in_place {
-        file = io.open_to_write("t/US/a")
-        file.resize(0)
-        file.add(edited)
-      } else {
-        io.save("t/US/a", edited)
-      }
-    })) else return
+    _ = interrupted("--apply --undo 1 m t", () => save_edit("t/US/a", edited, is_in_place))
+      else return
 
     expect text_of("t/US/a") == edited and names_in_tree() == ["US/a"]
   })
@@ -269,9 +246,9 @@ test "a shipment that's finished while the old edition is being written keeps it
     with scenarios {
   set_time_limit(120s)
   after_run(["t/US/a"], () => {
-    is_in_time = interrupted_by(() => {
+    (_, is_in_time) = interrupted("--apply --undo 1 m t", () => {
       write_file("t/DONE", "")
-      text_of("t/US/a") == sheet_us2 and not names_in_tree().any(name => name.ends_with(".swap"))
+      is_before_trade("t/US/a", sheet_us2)
     }) else return
 
     if is_in_time { expect text_of("t/US/a") == sheet_us2 }

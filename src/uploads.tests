@@ -1,9 +1,9 @@
 // Runs the real main on a simulated machine, while a master is being written.
 import file_details
 import io
-import sim
 import system
 import server/scenarios { main_host, run_command, start_command, wait }
+import ./pausing { most_operations, paused_at }
 import ./scene {
   names_in_records, printed, refused, sheet, sheet_us2, text_of, with_files, with_records,
 }
@@ -46,14 +46,10 @@ test "an apply or its preview is refused, however much of whichever edition is t
   })
 }
 
-const most_operations = 220
-
 // Has `meanwhile` happen before each of a run's file operations in turn. The copy then has to have
 // the whole successor, or else stay as it was.
 fn check_paused_runs<T>(run: concurrent fn() -> Int?, meanwhile: concurrent fn() -> T) {
-  operation = each(1..=most_operations)
-  (exit_code, seen) = sim.pause_at_file_operation(operation, 1m, run, _ => meanwhile())
-  if operation == most_operations { expect seen is none }  // So no operation was left out.
+  (exit_code, _) = paused_at(each(1..=most_operations), run, meanwhile)
   expect text_of("t/US/a") == if exit_code == 0 { sheet_us2 } else { sheet }
 }
 

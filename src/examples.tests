@@ -1,44 +1,11 @@
 // The owner's own examples, run through the real main on a simulated machine.
 import unicode
 import server/scenarios { CommandResult, read_file, run_command, write_file }
-import ./main
-import ./scene { link, printed, refused, set_mode }
-
-const old_sheet = "Snail cream\nWater 70%\n"
-const us_sheet = "Aqua 68%\nSqualane 14%\n"
-const jp_sheet = "カタツムリ\n水 68%\n"
-
-// Runs a scene among these files, with `lines` in the history. None of the files may change, except
-// that those in `replaced` have to end up as the US edition.
-fn with_history(
-  lines: Str,
-  files: [(Str, Str)],
-  replaced: [Str] = [],
-  japan: Str = "일본*",
-  scene: fn(),
-) {
-  history = """
-    market USA US 미국*
-    market Japan JP {japan}
-    {lines}
-    edition old.txt
-    edition us.txt for USA replaces old.txt
-    edition jp.txt for Japan replaces old.txt
-    """
-  masters: [(Str, Str)] = [
-    ("m/history.txt", history),
-    ("m/old.txt", old_sheet),
-    ("m/us.txt", us_sheet),
-    ("m/jp.txt", jp_sheet),
-  ]
-  scenarios.run(main.main, autostart: false, () => {
-    for (path, text) in masters + files { write_file(path, text) }
-    scene()
-    for (path, text) in masters + files {
-      expect read_file(path) == if replaced.has(path) { us_sheet } else { text }
-    }
-  })
+import ./example_scene {
+  drive_lines, finished_line, in_doubt, jp_sheet, old_copies, old_sheet, us_sheet, warned,
+  with_history,
 }
+import ./scene { link, printed, refused, set_mode }
 
 test "a comma between finished names is refused" with scenarios {
   with_history("finished folder sent, shipped", [("t/US/sent/a.txt", old_sheet)], () => {
@@ -70,12 +37,6 @@ test "no slip in a finished name leaves its shipment open without a word" with s
   })
 }
 
-const shipped = "finished folder shipped"
-
-fn in_doubt(path: Str, signs: Str) -> Text {
-  "unclear   {path}: old.txt, but its market is in doubt: {signs}"
-}
-
 test "a name that rules a market out doesn't get its edition" with scenarios {
   paths: List<Str> = [
     "t/Acme/label_US.txt",
@@ -86,20 +47,17 @@ test "a name that rules a market out doesn't get its edition" with scenarios {
     "t/일본외/a.txt",
     "t/해외_미국/a.txt",
   ]
-  with_history(shipped, paths.map(path => (path, old_sheet)), () => {
-    expect run_command("m t") == CommandResult {
-      ..printed(1, [
-        "outdated  t/Acme/label_US.txt: old.txt -> us.txt (USA)",
-        in_doubt("t/Acme/label_non-US.txt", `"label_non-US.txt" may exclude USA`),
-        "outdated  t/US/not signed/a.txt: old.txt -> us.txt (USA)",
-        in_doubt("t/non-US/a.txt", `"non-US" may exclude USA`),
-        in_doubt("t/미국 제외/a.txt", `"미국 제외" may exclude USA`),
-        in_doubt("t/일본외/a.txt", `"일본외" may exclude Japan`),
-        "outdated  t/해외_미국/a.txt: old.txt -> us.txt (USA)",
-        "3 outdated, 4 unclear",
-      ]),
-      stderr: "supersede: warning: finished folder \"shipped\" matched nothing\n",
-    }
+  with_history(finished_line, old_copies(paths), () => {
+    expect run_command("m t") == warned(1, [
+      "outdated  t/Acme/label_US.txt: old.txt -> us.txt (USA)",
+      in_doubt("t/Acme/label_non-US.txt", `"label_non-US.txt" may exclude USA`),
+      "outdated  t/US/not signed/a.txt: old.txt -> us.txt (USA)",
+      in_doubt("t/non-US/a.txt", `"non-US" may exclude USA`),
+      in_doubt("t/미국 제외/a.txt", `"미국 제외" may exclude USA`),
+      in_doubt("t/일본외/a.txt", `"일본외" may exclude Japan`),
+      "outdated  t/해외_미국/a.txt: old.txt -> us.txt (USA)",
+      "3 outdated, 4 unclear",
+    ])
   })
 }
 
@@ -110,7 +68,7 @@ test "a name that rules a market out doesn't see its edition through a link" wit
     ("US/except JP/sheet", "Japan"),
     ("미국 일본 제외/sheet", "USA or Japan"),
   )
-  with_history(shipped, [("t/US/a.txt", old_sheet)], () => {
+  with_history(finished_line, [("t/US/a.txt", old_sheet)], () => {
     link("t/{path}", to: "t/US/a.txt")
     signs = "\"US\" says USA, \"{path}\" may exclude {markets}"
     expect run_command("--apply m t") == printed(1, [in_doubt("t/US/a.txt", signs), "1 unclear"])
@@ -120,7 +78,7 @@ test "a name that rules a market out doesn't see its edition through a link" wit
 const no_market_sign = `"US" says USA, "Sakura/sheet" links to it and names no market`
 
 test "a copy stays if a buyer whose path names no market links to it" with scenarios {
-  with_history(shipped, [("t/US/a.txt", old_sheet), ("t/Sakura/label.txt", jp_sheet)], () => {
+  with_history(finished_line, [("t/US/a.txt", old_sheet), ("t/Sakura/label.txt", jp_sheet)], () => {
     link("t/Sakura/sheet", to: "t/US/a.txt")
     expect run_command("--apply m t")
       == printed(1, [in_doubt("t/US/a.txt", no_market_sign), "1 unclear, 1 current"])
@@ -134,7 +92,7 @@ test "a link that names the copy's market, or is beside it, stops nothing" with 
     ("t", "t/latest", "t/a_US.txt"),
     ("t/US", "t/US/Nova/sheet", "t/US/a.txt"),
   )
-  with_history(shipped, [(copy_path, old_sheet)], replaced: [copy_path], () => {
+  with_history(finished_line, [(copy_path, old_sheet)], replaced: [copy_path], () => {
     link(path, to: copy_path)
     expect run_command("--apply m {tree}")
       == printed(0, ["replaced  {copy_path}: old.txt -> us.txt (USA)", "1 replaced"])
@@ -150,7 +108,7 @@ test "a current edition in another market's folder is misfiled" with scenarios {
     ("t/US_JP/a.txt", us_sheet),
     ("t/non-US/a.txt", jp_sheet),
   ]
-  with_history(shipped, files, () => {
+  with_history(finished_line, files, () => {
     expect run_command(each("--apply m t", "m t")) == printed(1, [
       "finished  t/JP/shipped: left as it was shipped",
       "misfiled  t/JP/a.txt: us.txt isn't for Japan",
@@ -160,10 +118,8 @@ test "a current edition in another market's folder is misfiled" with scenarios {
   })
 }
 
-const with_drive = "finished folder shipped\ndrive ../t"
-
 test "a run on one folder heeds a shipment's link from elsewhere on the drive" with scenarios {
-  with_history(with_drive, [("t/US/a.txt", old_sheet)], () => {
+  with_history(drive_lines, [("t/US/a.txt", old_sheet)], () => {
     link("t/shipped/a.txt", to: each("t/US/a.txt", "t/US"))
     expect run_command("--apply m t/US") == printed(1, [
       "linked    t/US/a.txt: old.txt, but a finished shipment links to it",
@@ -177,7 +133,7 @@ test "a run on one folder heeds the market that's named above it" with scenarios
     ("t/일본/Sakura/label.txt", us_sheet),
     ("t/일본/Sakura/sheet.txt", old_sheet),
   ]
-  with_history(with_drive, files, () => {
+  with_history(drive_lines, files, () => {
     expect run_command("--apply m t/일본/Sakura") == printed(1, [
       "misfiled  t/일본/Sakura/label.txt: us.txt isn't for Japan",
       in_doubt("t/일본/Sakura/sheet.txt", `"일본" says Japan, "label.txt" says USA`),
@@ -187,7 +143,7 @@ test "a run on one folder heeds the market that's named above it" with scenarios
 }
 
 test "a run on one folder heeds a buyer's link from elsewhere on the drive" with scenarios {
-  with_history(with_drive, [("t/US/a.txt", old_sheet)], () => {
+  with_history(drive_lines, [("t/US/a.txt", old_sheet)], () => {
     link("t/Sakura/sheet", to: "t/US/a.txt")
     expect run_command("--apply m {each("t", "t/US")}")
       == printed(1, [in_doubt("t/US/a.txt", no_market_sign), "1 unclear"])
@@ -198,7 +154,7 @@ test "a run on one folder changes and reports nothing else on the drive" with sc
   paths: List<Str> = [
     "t/미국/Acme/a.txt", "t/미국/Nova/a.txt", "t/미국/Nova/shipped/a.txt", "t/일본/b.txt",
   ]
-  with_history(with_drive, paths.map(path => (path, old_sheet)), replaced: [paths[0]], () => {
+  with_history(drive_lines, old_copies(paths), replaced: [paths[0]], () => {
     expect run_command("--apply m t/미국/Acme")
       == printed(0, ["replaced  t/미국/Acme/a.txt: old.txt -> us.txt (USA)", "1 replaced"])
     expect run_command("m t") == printed(1, [
@@ -221,7 +177,7 @@ test "a drive has to be one folder, with TREE's real path in it" with scenarios 
     ("drive ../t\ndrive ../t", "t", `m/history.txt:5: there can only be one "drive" line`),
   )
   files: [(Str, Str)] = [("t/US/a.txt", old_sheet), ("t2/US/a.txt", old_sheet)]
-  with_history("{shipped}\n{lines}", files, () => {
+  with_history("{finished_line}\n{lines}", files, () => {
     link("t/out", to: "t2/US")
     expect run_command("--apply m {tree}") == refused(message)
   })
@@ -233,7 +189,7 @@ test "the path that's given as TREE can rule a market out on a drive" with scena
     ("일본", "t", "일본/US", `"일본" says Japan`),
     ("t/non-US/top", "t", "t/non-US/top/US", `"non-US" may exclude USA`),
   )
-  with_history(with_drive, [("t/US/a.txt", old_sheet)], () => {
+  with_history(drive_lines, [("t/US/a.txt", old_sheet)], () => {
     link(path, to: target)
     expect run_command("--apply m {tree}")
       == printed(1, [in_doubt("{tree}/a.txt", "\"US\" says USA, {sign}"), "1 unclear"])
@@ -242,7 +198,7 @@ test "the path that's given as TREE can rule a market out on a drive" with scena
 
 test "neither TREE's given name nor MASTERS' can settle a market that the drive doesn't"
     with scenarios {
-  with_history(with_drive, [("t/Acme/a.txt", old_sheet), ("t/Ume/a.txt", jp_sheet)], () => {
+  with_history(drive_lines, [("t/Acme/a.txt", old_sheet), ("t/Ume/a.txt", jp_sheet)], () => {
     link("US", to: "t")
     expect run_command("--apply m US") == printed(1, [
       "unclear   US/Acme/a.txt: old.txt, but nothing gives its market",
@@ -262,7 +218,7 @@ test "neither TREE's given name nor MASTERS' can settle a market that the drive 
 
 test "the drive's own name is a sign, even if it's a link" with scenarios {
   path = "t/Acme/a.txt"
-  with_history("{shipped}\ndrive /here/미국", [(path, old_sheet)], replaced: [path], () => {
+  with_history("{finished_line}\ndrive /here/미국", [(path, old_sheet)], replaced: [path], () => {
     link("미국", to: "t")
     expect run_command("--apply m t/Acme").exit_code == 0
   })
@@ -270,7 +226,7 @@ test "the drive's own name is a sign, even if it's a link" with scenarios {
 
 test "a folder that can't be listed holds the copies, wherever it is on the drive" with scenarios {
   (closed, shown) = each(("t/JP", "/here/t/JP"), ("t/US/private", "t/US/private"))
-  with_history(with_drive, [("t/US/a.txt", old_sheet), ("{closed}/a.txt", old_sheet)], () => {
+  with_history(drive_lines, [("t/US/a.txt", old_sheet), ("{closed}/a.txt", old_sheet)], () => {
     set_mode(closed, 0o100)
     expect run_command("--apply m t/US") == printed(3, [
       "failed    {shown}: access is denied",
@@ -281,7 +237,7 @@ test "a folder that can't be listed holds the copies, wherever it is on the driv
 }
 
 test "nothing is replaced below a folder of the drive that may hide a marker" with scenarios {
-  with_history(with_drive, [("t/po/US/a.txt", old_sheet)], () => {
+  with_history(drive_lines, [("t/po/US/a.txt", old_sheet)], () => {
     set_mode("t/po", 0o100)
     expect run_command("--apply m t/po/US")
       == printed(3, ["failed    /here/t/po: access is denied", "1 failed"])
@@ -289,7 +245,7 @@ test "nothing is replaced below a folder of the drive that may hide a marker" wi
 }
 
 test "a finished name that matches elsewhere on the drive isn't warned of" with scenarios {
-  with_history(with_drive, [("t/US/a.txt", us_sheet), ("t/JP/shipped/a.txt", old_sheet)], () => {
+  with_history(drive_lines, [("t/US/a.txt", us_sheet), ("t/JP/shipped/a.txt", old_sheet)], () => {
     expect run_command("m t/US") == printed(0, ["1 current"])
   })
 }
@@ -297,7 +253,7 @@ test "a finished name that matches elsewhere on the drive isn't warned of" with 
 test "an apply does what its preview says if TREE is given by way of a link that's inside it"
     with scenarios {
   path = "t/US/a.txt"
-  with_history(each(shipped, with_drive), [(path, old_sheet)], replaced: [path], () => {
+  with_history(each(finished_line, drive_lines), [(path, old_sheet)], replaced: [path], () => {
     link("t/US/self", to: "t/US")
     link("docs", to: "t/US/self")
     tree = each("t/US/self", "docs")

@@ -1,39 +1,22 @@
 // The owner's own examples of skipped folders, run through the real main.
 import system
-import server/scenarios { CommandResult, run_command, write_file }
-import ./main
+import server/scenarios { run_command, write_file }
+import ./example_scene {
+  example_history, finished_line, old_copies, old_sheet, us_sheet, warned, with_example,
+}
 import ./scene { edit_history, link, names_in_records, printed, refused, text_of }
-
-const old_sheet = "Snail cream\nWater 70%\nGlycerin 12%\nNiacinamide 2%\n"
-const us_sheet = "Aqua 68%\nSqualane 14%\n"
-const jp_sheet = "カタツムリ\n水 68%\n"
 
 const skip_line = "skip folder .svn *백업*"
 
 // Runs a scene with `lines` in the history, and a copy of old.txt at each of these paths.
 fn with_copies(lines: Str, paths: [Str], scene: fn()) {
-  history = """
-    market USA US 미국*
-    market Japan JP 일본*
-    finished folder shipped
-    {lines}
-    edition old.txt
-    edition us.txt for USA replaces old.txt
-    edition jp.txt for Japan replaces old.txt
-    """
-  scenarios.run(main.main, autostart: false, () => {
-    write_file("m/history.txt", history)
-    write_file("m/old.txt", old_sheet)
-    write_file("m/us.txt", us_sheet)
-    write_file("m/jp.txt", jp_sheet)
-    for path in paths { write_file(path, old_sheet) }
-    scene()
-  })
+  with_example(example_history("{finished_line}\n{lines}"), old_copies(paths), scene)
 }
 
 const backups: List<Str> = ["t/US/2025 백업본/Nova/a.txt", "t/US/Acme/.svn/a.txt", "t/백업/a.txt"]
 
-fn with_first_case(scene: fn()) {
+// Runs a scene on a drive with records, whose backups have old, edited and current copies.
+fn with_three_backups(scene: fn()) {
   with_copies("drive ../t\nrecords ../r\n{skip_line}", backups + ["t/US/Acme/a.txt"], () => {
     write_file("r/README.txt", "Records of past runs\n")
     write_file("t/백업/b.txt", old_sheet.replace("70", "71"))
@@ -46,15 +29,9 @@ fn backups_are_old() -> Bool {
   backups.all(path => text_of(system.any_path(path)) == old_sheet)
 }
 
-// The output of a preview whose search met no shipment.
-fn warned(exit_code: Int, lines: [Str]) -> CommandResult {
-  stderr = "supersede: warning: finished folder \"shipped\" matched nothing\n"
-  CommandResult { ..printed(exit_code, lines), stderr }
-}
-
 test "backups are skipped, and an undo gets back what an earlier run replaced in them"
     with scenarios {
-  with_first_case(() => {
+  with_three_backups(() => {
     expect run_command("m t")
       == warned(1, ["outdated  t/US/Acme/a.txt: old.txt -> us.txt (USA)", "1 outdated"])
     expect run_command("--apply m t") == printed(0, [
@@ -90,7 +67,7 @@ test "backups are skipped, and an undo gets back what an earlier run replaced in
 }
 
 test "backups are skipped if TREE is given by way of a link inside itself" with scenarios {
-  with_first_case(() => {
+  with_three_backups(() => {
     link("t/US/Acme/up", to: "t/US")
     expect run_command("--apply m t/US/Acme/up") == printed(0, [
       "replaced  t/US/Acme/up/Acme/a.txt: old.txt -> us.txt (USA)",

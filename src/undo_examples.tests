@@ -1,21 +1,12 @@
 // The owner's own examples of recording and undoing, run through the real main.
 import system
-import server/scenarios { CommandResult, run_command, write_file }
-import ./main
+import server/scenarios { run_command, write_file }
+import ./example_scene {
+  drive_lines, example_history, jp_sheet, old_sheet, us_sheet, usual_editions, warned, with_example,
+}
 import ./scene { edit_history, hard_link, link, names_in_records, printed, refused, text_of }
 
-const old_sheet = "Snail cream\nWater 70%\n"
-const us_sheet = "Aqua 68%\nSqualane 14%\n"
-const jp_sheet = "カタツムリ\n水 68%\n"
 const draft = "DRAFT, do not send\n"
-
-const head = """
-  market USA US 미국*
-  market Japan JP 일본*
-  finished folder shipped
-  finished marker SHIPPED.txt
-  drive ../t
-  """
 
 const mistaken_editions = """
   edition old.txt
@@ -23,30 +14,23 @@ const mistaken_editions = """
   edition draft.txt for USA replaces old.txt
   """
 
-const corrected_editions = """
-  edition old.txt
-  edition us.txt for USA replaces old.txt
-  edition jp.txt for Japan replaces old.txt
-  """
-
 const buyers: List<Text> = ["JP/Sakura", "JP/Ume", "US/Acme", "US/Nova", "US/PO7"]
 
+fn history_with(editions: Str, records: Str = "../r") -> Text {
+  example_history("{drive_lines}\nfinished marker SHIPPED.txt\nrecords {records}", editions)
+}
+
 fn write_history(editions: Str, records: Str = "../r") {
-  write_file("m/history.txt", "{head}\nrecords {records}\n{editions}\n")
+  write_file("m/history.txt", history_with(editions, records))
 }
 
 fn copies() -> List<Text> {
   buyers.map(buyer => text_of(system.any_path("t/{buyer}/a.txt")))
 }
 
-// Runs a scene after the first case, in which the history has its markets swapped.
+// Runs a scene after run 1, whose history gave each market the wrong edition.
 fn after_mistake(scene: fn()) {
-  scenarios.run(main.main, autostart: false, () => {
-    write_history(mistaken_editions)
-    write_file("m/old.txt", old_sheet)
-    write_file("m/us.txt", us_sheet)
-    write_file("m/jp.txt", jp_sheet)
-    write_file("m/draft.txt", draft)
+  with_example(history_with(mistaken_editions), [("m/draft.txt", draft)], () => {
     write_file("r/README.txt", "Records of past runs\n")
     for buyer in buyers { write_file("t/{buyer}/a.txt", old_sheet) }
 
@@ -66,23 +50,20 @@ fn after_mistake(scene: fn()) {
 test "a mistaken run is undone, and the corrected one is recorded after it" with scenarios {
   after_mistake(() => {
     note = "Call Nova about the price\n"
-    write_history(corrected_editions)
+    write_history(usual_editions)
     write_file("t/US/Nova/a.txt", note)
     write_file("t/US/PO7/SHIPPED.txt", "by sea\n")
     changed = "changed   t/US/Nova/a.txt: it's no longer draft.txt"
     finished = "finished  t/US/PO7/a.txt: left as it was shipped"
 
-    expect run_command("--undo 1 m t") == CommandResult {
-      ..printed(1, [
-        "undoable  t/JP/Sakura/a.txt: us.txt -> old.txt",
-        "undoable  t/JP/Ume/a.txt: us.txt -> old.txt",
-        "undoable  t/US/Acme/a.txt: draft.txt -> old.txt",
-        changed,
-        finished,
-        "3 undoable, 1 changed, 1 finished",
-      ]),
-      stderr: "supersede: warning: finished folder \"shipped\" matched nothing\n",
-    }
+    expect run_command("--undo 1 m t") == warned(1, [
+      "undoable  t/JP/Sakura/a.txt: us.txt -> old.txt",
+      "undoable  t/JP/Ume/a.txt: us.txt -> old.txt",
+      "undoable  t/US/Acme/a.txt: draft.txt -> old.txt",
+      changed,
+      finished,
+      "3 undoable, 1 changed, 1 finished",
+    ])
 
     expect copies() == [us_sheet, us_sheet, draft, note, draft]
 
@@ -123,7 +104,7 @@ test "a mistaken run is undone, and the corrected one is recorded after it" with
 
 test "records inside the masters are refused" with scenarios {
   after_mistake(() => {
-    write_history(corrected_editions, records: "runs")
+    write_history(usual_editions, records: "runs")
     write_file("m/runs/README.txt", "Records of past runs\n")
     write_file("t/US/a.txt", old_sheet)
     expect run_command("--apply m t")
@@ -160,13 +141,8 @@ test "a second apply replaces nothing, and so isn't recorded" with scenarios {
 }
 
 test "an undo is refused while the drive line leads to another folder" with scenarios {
-  scenarios.run(main.main, autostart: false, () => {
-    write_history(corrected_editions)
-    write_file("m/old.txt", old_sheet)
-    write_file("m/us.txt", us_sheet)
-    write_file("m/jp.txt", jp_sheet)
+  with_example(history_with(usual_editions), [("t/US/a.txt", old_sheet)], () => {
     write_file("r/README.txt", "Records of past runs\n")
-    write_file("t/US/a.txt", old_sheet)
     for path in ["t/US/US/a.txt", "t2/US/a.txt"] { write_file(path, us_sheet) }
     expect run_command("--apply m t/US") == printed(0, [
       "replaced  t/US/a.txt: old.txt -> us.txt (USA)",
@@ -175,7 +151,7 @@ test "an undo is refused while the drive line leads to another folder" with scen
     ])
 
     for (options, drive) in [("", "t/US"), ("--apply", "t/US"), ("--apply", "t2")] {
-      write_history(corrected_editions)
+      write_history(usual_editions)
       edit_history("drive ../t", "drive ../{drive}")
       expect run_command("{options} --undo 1 m {drive}") == refused(
         "can't undo run 1: its drive was /here/t, but the history's drive is /here/{drive}"

@@ -3,7 +3,7 @@ import file_details
 import server/scenarios {
   CommandResult, main_host, read_file, run_command, start_command, write_file,
 }
-import ./scene {
+import ./runs/scene {
   hard_link, held_line, label_us, link, move, names_in_tree, previewed, printed, relative_link,
   set_mode, sheet, sheet_jp, sheet_us, sheet_us2, text_of, with_files,
 }

@@ -1,7 +1,7 @@
 // Runs the real main on a simulated machine, with a records line in the history.
 import tasks
 import server/scenarios { main_host, power_loss, read_file_bytes, run_command, write_file }
-import ./scene {
+import ./runs/scene {
   edit_history, link, move, names_in_records, printed, refused, set_mode, sheet, sheet_jp,
   sheet_us2, text_of, with_records,
 }

@@ -1,4 +1,6 @@
 // Runs the real main while the machine fails, and while other people change the tree.
+import file_details
+import io
 import tasks
 import server/scenarios { main_host, power_loss, read_file, run_command, write_file }
 import ./pausing { interrupted, is_before_trade, most_operations, paused_at, save_edit }

@@ -3,7 +3,7 @@ import file_details
 import io
 import system
 import server/scenarios { CommandResult, main_host, write_file }
-import ./main
+import ../main
 
 const history_text = """
   market USA US 미국

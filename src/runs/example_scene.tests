@@ -1,6 +1,6 @@
 // The masters in the owner's own examples, for tests that run the real main on a simulated machine.
 import server/scenarios { CommandResult, read_file, write_file }
-import ./main
+import ../main
 import ./scene { printed }
 
 pub const old_sheet = "Snail cream\nWater 70%\nGlycerin 12%\nNiacinamide 2%\n"

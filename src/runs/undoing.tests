@@ -1,5 +1,6 @@
 // Runs the real main on a simulated machine, to undo what an earlier run recorded.
 import file_details
+import io
 import system
 import tasks
 import unicode

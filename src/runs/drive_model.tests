@@ -6,8 +6,8 @@ import io
 import random { Rng }
 import system
 import server/scenarios { main_host, run_command, write_file }
-import ./history_model { Country, Story }
-import ./main
+import ../history_model { Country, Story }
+import ../main
 import ./scene { marker_in_cp949, text_of, warnings }
 
 // A name, and all that it says.

@@ -1,7 +1,8 @@
 // The masters in the owner's own examples, for tests that run the real main on a simulated machine.
-import server/scenarios { CommandResult, read_file, write_file }
+import system
+import server/scenarios { CommandResult, read_file, run_command, write_file }
 import ../main
-import ./scene { printed }
+import ./scene { printed, text_of }
 
 pub const old_sheet = "Snail cream\nWater 70%\nGlycerin 12%\nNiacinamide 2%\n"
 pub const us_sheet = "Aqua 68%\nSqualane 14%\n"
@@ -66,4 +67,45 @@ pub fn warned(exit_code: Int, lines: [Str]) -> CommandResult {
 
 pub fn in_doubt(path: Str, signs: Str) -> Text {
   "unclear   {path}: old.txt, but its market is in doubt: {signs}"
+}
+
+pub const draft = "DRAFT, do not send\n"
+
+const mistaken_editions = """
+  edition old.txt
+  edition us.txt for Japan replaces old.txt
+  edition draft.txt for USA replaces old.txt
+  """
+
+const buyers: List<Text> = ["JP/Sakura", "JP/Ume", "US/Acme", "US/Nova", "US/PO7"]
+
+pub fn history_with_records(editions: Str, records: Str = "../r") -> Text {
+  example_history("{drive_lines}\nfinished marker SHIPPED.txt\nrecords {records}", editions)
+}
+
+pub fn write_history(editions: Str, records: Str = "../r") {
+  write_file("m/history.txt", history_with_records(editions, records))
+}
+
+pub fn buyers_texts() -> List<Text> {
+  buyers.map(buyer => text_of(system.any_path("t/{buyer}/a.txt")))
+}
+
+// Runs a scene after run 1, whose history gave each market the wrong edition.
+pub fn after_mistake(scene: fn()) {
+  with_example(history_with_records(mistaken_editions), [("m/draft.txt", draft)], () => {
+    write_file("r/README.txt", "Records of past runs\n")
+    for buyer in buyers { write_file("t/{buyer}/a.txt", old_sheet) }
+
+    expect run_command("--apply m t") == printed(0, [
+      "replaced  t/JP/Sakura/a.txt: old.txt -> us.txt (Japan)",
+      "replaced  t/JP/Ume/a.txt: old.txt -> us.txt (Japan)",
+      "replaced  t/US/Acme/a.txt: old.txt -> draft.txt (USA)",
+      "replaced  t/US/Nova/a.txt: old.txt -> draft.txt (USA)",
+      "replaced  t/US/PO7/a.txt: old.txt -> draft.txt (USA)",
+      "recorded as run 1",
+      "5 replaced",
+    ])
+    scene()
+  })
 }

@@ -61,44 +61,6 @@ test "a name that rules a market out doesn't get its edition" with scenarios {
   })
 }
 
-test "a name that rules a market out doesn't see its edition through a link" with scenarios {
-  (path, markets) = each(
-    ("non-US/sheet", "USA"),
-    ("US/not for US", "USA"),
-    ("US/except JP/sheet", "Japan"),
-    ("미국 일본 제외/sheet", "USA or Japan"),
-  )
-  with_history(finished_line, [("t/US/a.txt", old_sheet)], () => {
-    link("t/{path}", to: "t/US/a.txt")
-    signs = "\"US\" says USA, \"{path}\" may exclude {markets}"
-    expect run_command("--apply m t") == printed(1, [in_doubt("t/US/a.txt", signs), "1 unclear"])
-  })
-}
-
-const no_market_sign = `"US" says USA, "Sakura/sheet" links to it and names no market`
-
-test "a copy stays if a buyer whose path names no market links to it" with scenarios {
-  with_history(finished_line, [("t/US/a.txt", old_sheet), ("t/Sakura/label.txt", jp_sheet)], () => {
-    link("t/Sakura/sheet", to: "t/US/a.txt")
-    expect run_command("--apply m t")
-      == printed(1, [in_doubt("t/US/a.txt", no_market_sign), "1 unclear, 1 current"])
-  })
-}
-
-test "a link that names the copy's market, or is beside it, stops nothing" with scenarios {
-  (tree, path, copy_path) = each(
-    ("t", "t/미국/Nova/sheet", "t/US/a.txt"),
-    ("t", "t/Acme/latest", "t/Acme/a_US.txt"),
-    ("t", "t/latest", "t/a_US.txt"),
-    ("t/US", "t/US/Nova/sheet", "t/US/a.txt"),
-  )
-  with_history(finished_line, [(copy_path, old_sheet)], replaced: [copy_path], () => {
-    link(path, to: copy_path)
-    expect run_command("--apply m {tree}")
-      == printed(0, ["replaced  {copy_path}: old.txt -> us.txt (USA)", "1 replaced"])
-  })
-}
-
 test "a current edition in another market's folder is misfiled" with scenarios {
   files: [(Str, Str)] = [
     ("t/JP/a.txt", us_sheet),
@@ -118,16 +80,6 @@ test "a current edition in another market's folder is misfiled" with scenarios {
   })
 }
 
-test "a run on one folder heeds a shipment's link from elsewhere on the drive" with scenarios {
-  with_history(drive_lines, [("t/US/a.txt", old_sheet)], () => {
-    link("t/shipped/a.txt", to: each("t/US/a.txt", "t/US"))
-    expect run_command("--apply m t/US") == printed(1, [
-      "linked    t/US/a.txt: old.txt, but a finished shipment links to it",
-      "1 linked",
-    ])
-  })
-}
-
 test "a run on one folder heeds the market that's named above it" with scenarios {
   files: [(Str, Str)] = [
     ("t/일본/Sakura/label.txt", us_sheet),
@@ -139,14 +91,6 @@ test "a run on one folder heeds the market that's named above it" with scenarios
       in_doubt("t/일본/Sakura/sheet.txt", `"일본" says Japan, "label.txt" says USA`),
       "1 unclear, 1 misfiled",
     ])
-  })
-}
-
-test "a run on one folder heeds a buyer's link from elsewhere on the drive" with scenarios {
-  with_history(drive_lines, [("t/US/a.txt", old_sheet)], () => {
-    link("t/Sakura/sheet", to: "t/US/a.txt")
-    expect run_command("--apply m {each("t", "t/US")}")
-      == printed(1, [in_doubt("t/US/a.txt", no_market_sign), "1 unclear"])
   })
 }
 

@@ -54,6 +54,14 @@ pub fn with_records(files: [(Str, Str)], scene: fn()) {
   })
 }
 
+// Runs a scene in which t is the drive, and folders that are called backup are skipped.
+pub fn with_backups(files: [(Str, Str)], scene: fn()) {
+  with_records(files, () => {
+    edit_history("drive", "skip folder backup\ndrive")
+    scene()
+  })
+}
+
 pub fn edit_history(from: Str, to: Str) {
   expect text_of("m/history.txt").contains(from)
   write_file("m/history.txt", text_of("m/history.txt").replace(from, to))

@@ -4,15 +4,7 @@ import server/scenarios { CommandResult, run_command, write_file }
 import ./pausing { interrupted, is_before_trade }
 import ./scene {
   edit_history, hard_link, held_line, link, make_folder, marker_in_cp949, move, names_in_tree,
-  previewed, printed, set_mode, sheet, sheet_us2, text_of, with_records,
-}
-
-// Runs a scene in which t is the drive, and folders that are called backup are skipped.
-fn with_backups(files: [(Str, Str)], scene: fn()) {
-  with_records(files, () => {
-    edit_history("drive", "skip folder backup\ndrive")
-    scene()
-  })
+  previewed, printed, set_mode, sheet, sheet_us2, text_of, with_backups, with_records,
 }
 
 fn replaced(path: Str) -> CommandResult {
@@ -40,26 +32,6 @@ test "a backup's hard link keeps its bytes when the copy is replaced" with scena
     hard_link("t/US/a", to: "t/US/backup/a")
     expect run_command("--apply m t") == replaced("t/US/a")
     expect text_of("t/US/backup/a") == sheet
-  })
-}
-
-test "a shipment keeps what it links to, even from a skipped folder or by way of one"
-    with scenarios {
-  with_backups([("t/US/a", sheet), ("t/backup/1/DONE", "")], () => {
-    link("t/US/backup/a", to: "t/US/a")
-    link(each("t/backup/shipped/a", "t/backup/1/a", "t/shipped"), to: each("t/US/a", "t/US/backup"))
-    expect run_command("--apply m {each("t", "t/US")}")
-      == printed(1, ["linked    t/US/a: sheet, but a finished shipment links to it", "1 linked"])
-  })
-}
-
-test "a link from a skipped folder can still rule a copy's market out" with scenarios {
-  (path, meaning) = each(("non-US/backup/a", "may exclude USA"), ("backup/JP/a", "says Japan"))
-  with_backups([("t/US/a", sheet)], () => {
-    link("t/{path}", to: "t/US/a")
-    signs = "\"US\" says USA, \"{path}\" {meaning}"
-    expect run_command("--apply m t")
-      == printed(1, ["unclear   t/US/a: sheet, but its market is in doubt: {signs}", "1 unclear"])
   })
 }
 

@@ -9,6 +9,7 @@ pub const us_sheet = "Aqua 68%\nSqualane 14%\n"
 pub const jp_sheet = "カタツムリ\n水 68%\n"
 
 pub const finished_line = "finished folder shipped"
+pub const finished_in_korean = "{finished_line} *선적완료*"
 pub const drive_lines = "{finished_line}\ndrive ../t"
 
 pub const usual_editions = """

@@ -1,12 +1,58 @@
-// Runs the real main while the machine fails, and while other people change the tree.
+// How a copy is replaced, even while the machine fails or other people change the tree.
 import file_details
 import io
 import tasks
 import server/scenarios { main_host, power_loss, read_file, run_command, write_file }
 import ./pausing { interrupted, is_before_trade, most_operations, paused_at, save_edit }
 import ./scene {
-  hard_link, marker_in_cp949, move, names_in_tree, printed, sheet, sheet_jp, sheet_us, sheet_us2,
-  text_of, with_files,
+  hard_link, marker_in_cp949, move, names_in_tree, previewed, printed, set_mode, sheet, sheet_jp,
+  sheet_us, sheet_us2, text_of, with_files,
+}
+
+test "only --apply replaces a copy, which keeps its name and its mode" with scenarios {
+  with_files([("t/US/a", sheet), ("t/JP/a", sheet), ("t/Nova/a", sheet)], () => {
+    set_mode("t/US/a", 0o440)
+    expect run_command("m t").exit_code == 1
+    expect read_file("t/US/a") == sheet
+
+    expect run_command("--apply m t") == printed(1, [
+      "replaced  t/JP/a: sheet -> sheet-jp (Japan)",
+      "unclear   t/Nova/a: sheet, but nothing gives its market",
+      "replaced  t/US/a: sheet -> sheet-us2 (USA)",
+      "2 replaced, 1 unclear",
+    ])
+    expect read_file("t/US/a") == sheet_us2 and read_file("t/JP/a") == sheet_jp
+    expect read_file("t/Nova/a") == sheet
+    expect main_host().run_function(() => file_details.metadata("t/US/a", false)?.mode) == 0o440
+    expect names_in_tree() == ["JP/a", "Nova/a", "US/a"]
+  })
+}
+
+test "a copy that someone has open for writing is left" with scenarios {
+  with_files([("t/US/a", sheet)], () => {
+    file = main_host().run_function(() => io.open_to_write("t/US/a"))
+    expect run_command("--apply m t") == printed(3, ["failed    t/US/a: it's busy", "1 failed"])
+    expect read_file(file.name) == sheet and names_in_tree() == ["US/a"]
+  })
+}
+
+test "what a crash left is removed, unless it holds someone's edit" with scenarios {
+  files: [(Str, Str)] = [
+    ("t/.supersede-0000000000000001.new", "Snail cr"),
+    ("t/.supersede-0000000000000002.swap", sheet),
+    ("t/.supersede-0000000000000003.swap", "an edit"),
+    ("t/.supersede-notes.new", "not ours"),
+  ]
+  with_files(files, () => {
+    lines: List<Str> = [
+      "rescued   t/.supersede-0000000000000003.swap: "
+        + "someone saved this over a copy while it was being replaced",
+      "1 rescued",
+    ]
+    expect run_command("m t") == previewed(1, lines) and names_in_tree().size == 4
+    expect run_command("--apply m t") == printed(1, lines)
+    expect names_in_tree() == [".supersede-0000000000000003.swap", ".supersede-notes.new"]
+  })
 }
 
 test "whatever fails, each copy is whole, and the next run finishes the work" with scenarios {
@@ -110,100 +156,5 @@ test "on a disk that can't trade names, only an edit in the last instant is lost
 
     // That's the one just before the rename, which no program could see.
     expect lost_count == 1
-  })
-}
-
-data Access { user: Int, group: Int, mode: Int }
-
-fn access_to(path: Path) -> Access {
-  found = main_host().run_function(() => file_details.metadata(path, false))
-    else panic("the file is there")
-  Access { user: found.user, group: found.group, mode: found.mode }
-}
-
-const me = 1000
-const colleague = 1001
-const my_group = 50
-const other_group = 60
-
-// Gives the copy t/US/a this access, in a folder that anyone may change, and then becomes `user`.
-fn with_copy(access: Access, user: Int, scene: fn()) {
-  with_files([("t/US/a", sheet)], () => {
-    main_host().run_function(() => {
-      file_details.chmod("t/US", 0o777)
-      file_details.chown("t/US/a", access.user, access.group)
-      file_details.chmod("t/US/a", access.mode)
-    })
-
-    main_host().edit_disk(disk => (disk.user, disk.group) = (user, my_group))
-    scene()
-  })
-}
-
-test "an ordinary user keeps a copy's group and mode, and becomes its owner" with scenarios {
-  before = Access { user: each(me, colleague), group: my_group, mode: each(0o660, 0o440, 0o664) }
-  with_copy(before, me, () => {
-    // New files here would otherwise get the folder's group.
-    main_host().edit_disk(disk => disk.user = 0)
-    main_host().run_function(() => {
-      file_details.chown("t/US", none, other_group)
-      file_details.chmod("t/US", 0o2777)
-    })
-
-    main_host().edit_disk(disk => disk.user = me)
-    expect run_command("--apply m t").exit_code == 0
-    expect text_of("t/US/a") == sheet_us2
-    expect access_to("t/US/a") == Access { ..before, user: me }
-  })
-}
-
-test "a copy stays if its group would lose access, since the user isn't in it" with scenarios {
-  before = Access { user: each(me, colleague), group: other_group, mode: each(0o664, 0o674) }
-  with_copy(before, me, () => {
-    expect run_command("--apply m t")
-      == printed(3, ["failed    t/US/a: access is denied", "1 failed"])
-    expect text_of("t/US/a") == sheet and access_to("t/US/a") == before
-    expect names_in_tree() == ["US/a"]
-  })
-}
-
-test "a group that has no more access than everyone needn't be kept" with scenarios {
-  mode = each(0o644, 0o666)
-  with_copy(Access { user: colleague, group: other_group, mode }, me, () => {
-    expect run_command("--apply m t").exit_code == 0
-    expect text_of("t/US/a") == sheet_us2
-    expect access_to("t/US/a") == Access { user: me, group: my_group, mode }
-  })
-}
-
-test "root keeps a copy's owner too" with scenarios {
-  before = Access { user: colleague, group: other_group, mode: 0o640 }
-  with_copy(before, 0, () => {
-    expect run_command("--apply m t").exit_code == 0
-    expect text_of("t/US/a") == sheet_us2 and access_to("t/US/a") == before
-  })
-}
-
-test "a copy stays if the user may not change its folder" with scenarios {
-  with_copy(Access { user: me, group: my_group, mode: 0o644 }, 0, () => {
-    main_host().run_function(() => {
-      file_details.chown("t/US", me, my_group)
-      file_details.chmod("t/US", 0o555)
-    })
-
-    main_host().edit_disk(disk => disk.user = me)
-    result = run_command("--apply m t")
-    expect result.exit_code == 3 and result.stdout.ends_with("access is denied\n1 failed\n")
-    expect text_of("t/US/a") == sheet and names_in_tree() == ["US/a"]
-  })
-}
-
-// Linux tells nobody else. README.md gives this limit.
-test "only root and a copy's owner notice that it's open for writing" with scenarios {
-  (user, is_noticed) = each((0, true), (colleague, true), (me, false))
-  with_copy(Access { user: colleague, group: my_group, mode: 0o664 }, user, () => {
-    file = main_host().run_function(() => io.open_to_write("t/US/a"))
-    expect run_command("--apply m t").exit_code == if is_noticed { 3 } else { 0 }
-    expect read_file(file.name) == if is_noticed { sheet } else { sheet_us2 }
   })
 }

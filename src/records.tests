@@ -1,6 +1,7 @@
 // Runs the real main on a simulated machine, with a records line in the history.
 import tasks
 import server/scenarios { main_host, power_loss, read_file_bytes, run_command, write_file }
+import ./runs/example_scene { after_mistake, old_sheet, usual_editions, write_history }
 import ./runs/scene {
   edit_history, link, move, names_in_records, printed, refused, set_mode, sheet, sheet_jp,
   sheet_us2, text_of, with_records,
@@ -24,6 +25,17 @@ test "the records have to be in a folder outside the masters and the drive" with
     edit_history("records ../r", "records {path}")
     expect run_command(each("m t", "--apply m t/US")) == refused("records {path}: {reason}")
     expect text_of("t/US/a") == sheet
+  })
+}
+
+test "records inside the masters are refused" with scenarios {
+  after_mistake(() => {
+    write_history(usual_editions, records: "runs")
+    write_file("m/runs/README.txt", "Records of past runs\n")
+    write_file("t/US/a.txt", old_sheet)
+    expect run_command("--apply m t")
+      == refused("records runs: it has to be outside MASTERS and the drive")
+    expect text_of("t/US/a.txt") == old_sheet
   })
 }
 
@@ -51,6 +63,13 @@ test "a preview, or an apply that has nothing to replace, writes no record" with
   with_records([("t/US/a", sheet), ("t/Nova/a", sheet)], () => {
     expect not run_command(each("m t", "--apply m t/Nova")).stdout.contains("recorded")
     expect names_in_records().is_empty()
+  })
+}
+
+test "a second apply replaces nothing, and so isn't recorded" with scenarios {
+  after_mistake(() => {
+    expect run_command("--apply m t") == printed(0, ["5 current"])
+    expect names_in_records() == ["1.txt", "README.txt"]
   })
 }
 

@@ -1,5 +1,5 @@
-// Compares whole runs on generated trees with a plain model, which calls none of the program's
-// code.
+// Compares whole runs with a plain model of how names and neighbors give a market, on generated
+// trees with a fixed history. The model calls none of the program's code.
 import server/scenarios { read_file, run_command, write_file }
 import ./scene { label_us, names_in_tree, sheet, sheet_jp, sheet_us, sheet_us2, with_files }
 

@@ -5,10 +5,69 @@ import system
 import tasks
 import unicode
 import server/scenarios { main_host, power_loss, run_command, write_file }
+import ./example_scene {
+  after_mistake, buyers_texts, draft, history_with_records, jp_sheet, old_sheet, us_sheet,
+  usual_editions, warned, with_example, write_history,
+}
 import ./pausing { interrupted, is_before_trade, save_edit }
 import ./scene {
   edit_history, hard_link, link, marker_in_cp949, move, names_in_records, names_in_tree, previewed,
   printed, refused, set_mode, sheet, sheet_us, sheet_us2, text_of, with_records,
+}
+
+test "a mistaken run is undone, and the corrected one is recorded after it" with scenarios {
+  after_mistake(() => {
+    note = "Call Nova about the price\n"
+    write_history(usual_editions)
+    write_file("t/US/Nova/a.txt", note)
+    write_file("t/US/PO7/SHIPPED.txt", "by sea\n")
+    changed = "changed   t/US/Nova/a.txt: it's no longer draft.txt"
+    finished = "finished  t/US/PO7/a.txt: left as it was shipped"
+
+    expect run_command("--undo 1 m t") == warned(1, [
+      "undoable  t/JP/Sakura/a.txt: us.txt -> old.txt",
+      "undoable  t/JP/Ume/a.txt: us.txt -> old.txt",
+      "undoable  t/US/Acme/a.txt: draft.txt -> old.txt",
+      changed,
+      finished,
+      "3 undoable, 1 changed, 1 finished",
+    ])
+
+    expect buyers_texts() == [us_sheet, us_sheet, draft, note, draft]
+
+    expect run_command("--apply --undo 1 m t/JP") == printed(0, [
+      "restored  t/JP/Sakura/a.txt: us.txt -> old.txt",
+      "restored  t/JP/Ume/a.txt: us.txt -> old.txt",
+      "2 restored",
+    ])
+    expect buyers_texts() == [old_sheet, old_sheet, draft, note, draft]
+
+    expect run_command("--apply --undo 1 m t") == printed(1, [
+      "restored  t/US/Acme/a.txt: draft.txt -> old.txt",
+      changed,
+      finished,
+      "1 restored, 1 changed, 2 original, 1 finished",
+    ])
+    expect buyers_texts() == [old_sheet, old_sheet, old_sheet, note, draft]
+    expect names_in_records() == ["1.txt", "README.txt"]
+
+    expect run_command("--apply m t") == printed(0, [
+      "finished  t/US/PO7: left as it was shipped",
+      "replaced  t/JP/Sakura/a.txt: old.txt -> jp.txt (Japan)",
+      "replaced  t/JP/Ume/a.txt: old.txt -> jp.txt (Japan)",
+      "replaced  t/US/Acme/a.txt: old.txt -> us.txt (USA)",
+      "recorded as run 2",
+      "3 replaced, 1 finished",
+    ])
+
+    write_history("edition us.txt for USA\nedition jp.txt for Japan")
+    expect run_command("--apply --undo 2 m t/US")
+      == printed(3, ["failed    t/US/Acme/a.txt: the history no longer has old.txt", "1 failed"])
+    expect run_command("--apply --undo 37 m t")
+      == refused("can't undo run 37: /here/r/37.txt: no such file or folder")
+    expect buyers_texts() == [jp_sheet, jp_sheet, us_sheet, note, draft]
+    expect names_in_records() == ["1.txt", "2.txt", "README.txt"]
+  })
 }
 
 // Runs a scene after run 1 has replaced a copy of `sheet` at each of these paths.
@@ -266,6 +325,32 @@ test "undos at the same time restore each copy once, beside an apply" with scena
     expect results.sum(result => result.stdout.count("restored  t/")) == 3
     expect results[2].stdout.ends_with("recorded as run 2\n1 replaced\n")
     expect [text_of("t/US/a"), text_of("t/US/b"), text_of("t/US/Acme/a")].all(text => text == sheet)
+  })
+}
+
+test "an undo is refused while the drive line leads to another folder" with scenarios {
+  with_example(history_with_records(usual_editions), [("t/US/a.txt", old_sheet)], () => {
+    write_file("r/README.txt", "Records of past runs\n")
+    for path in ["t/US/US/a.txt", "t2/US/a.txt"] { write_file(path, us_sheet) }
+    expect run_command("--apply m t/US") == printed(0, [
+      "replaced  t/US/a.txt: old.txt -> us.txt (USA)",
+      "recorded as run 1",
+      "1 replaced, 1 current",
+    ])
+
+    for (options, drive) in [("", "t/US"), ("--apply", "t/US"), ("--apply", "t2")] {
+      write_history(usual_editions)
+      edit_history("drive ../t", "drive ../{drive}")
+      expect run_command("{options} --undo 1 m {drive}") == refused(
+        "can't undo run 1: its drive was /here/t, but the history's drive is /here/{drive}"
+      )
+    }
+
+    edit_history("drive ../t2", "drive ../t/US/..")
+    expect run_command("--apply --undo 1 m t")
+      == printed(0, ["restored  t/US/a.txt: us.txt -> old.txt", "1 restored"])
+    expect text_of("t/US/a.txt") == old_sheet
+    expect text_of("t/US/US/a.txt") == us_sheet and text_of("t2/US/a.txt") == us_sheet
   })
 }
 

@@ -1,8 +1,11 @@
 // The report and the exit codes, from the real main on a simulated machine. runs/ has the other
 // tests of whole runs.
 import server/scenarios { CommandResult, read_file, run_command, start_command }
+import ./runs/example_scene {
+  example_history, finished_line, old_sheet, usual_editions, with_example,
+}
 import ./runs/scene {
-  label_us, previewed, printed, sheet, sheet_jp, sheet_us, sheet_us2, with_files,
+  label_us, previewed, printed, refused, sheet, sheet_jp, sheet_us, sheet_us2, with_files,
 }
 
 test "copies are found under any name, and each is reported with its successor" with scenarios {
@@ -54,6 +57,27 @@ test "a run that can't start says why, and exits with 2" with scenarios {
   with_files([("t/a", sheet)], () => {
     expect run_command(arguments)
       == CommandResult { exit_code: 2, stderr: "supersede: {message}\n" }
+  })
+}
+
+test "two successors in one market, or two editions with the same bytes, are refused"
+    with scenarios {
+  (line, text, message) = each(
+    (
+      "edition next.txt for USA replaces old.txt",
+      "Aqua 65%\nSqualane 17%\nNo scent\n",
+      "m/history.txt:7: old.txt is already replaced by us.txt in the same market",
+    ),
+    (
+      "edition next.txt replaces us.txt",
+      old_sheet,
+      "next.txt has the same bytes as old.txt, so list only one",
+    ),
+  )
+  history = example_history(finished_line, "{usual_editions}\n{line}")
+  with_example(history, [("m/next.txt", text), ("t/US/a.txt", old_sheet)], () => {
+    expect run_command("--apply m t") == refused(message)
+    expect read_file("t/US/a.txt") == old_sheet
   })
 }
 

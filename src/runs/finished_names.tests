@@ -84,3 +84,21 @@ test "a lone Hangul letter doesn't hide a marker, a backup or a market" with sce
     ])
   })
 }
+
+test "a marker finishes a shipment, and a TREE inside it" with scenarios {
+  files: [(Str, Str)] = [
+    ("t/US/PO1/b-l 17.PDF", "by sea\n"),
+    ("t/US/PO1/docs/a.txt", old_sheet),
+    ("t/US/PO2/B-L 18.txt", "draft\n"),
+    ("t/US/PO2/a.txt", old_sheet),
+  ]
+  with_history(`finished marker "B-L *.pdf"`, files, replaced: ["t/US/PO2/a.txt"], () => {
+    expect run_command("--apply m t") == printed(0, [
+      "finished  t/US/PO1: left as it was shipped",
+      "replaced  t/US/PO2/a.txt: old.txt -> us.txt (USA)",
+      "1 replaced, 1 finished",
+    ])
+    expect run_command("--apply m t/US/PO1/docs")
+      == printed(0, ["finished  t/US/PO1/docs: left as it was shipped", "1 finished"])
+  })
+}

@@ -1,8 +1,8 @@
 // A copy's market comes from the names on its path, and from its neighbors.
-import server/scenarios { CommandResult, run_command }
+import server/scenarios { CommandResult, read_file, run_command, write_file }
 import ./example_scene {
-  finished_in_korean, finished_line, in_doubt, jp_sheet, old_copies, old_sheet, us_sheet, warned,
-  with_history,
+  example_history, finished_in_korean, finished_line, in_doubt, jp_sheet, old_copies, old_sheet,
+  us_sheet, warned, with_example, with_history,
 }
 import ./scene {
   label_us, previewed, printed, relative_link, set_mode, sheet, sheet_jp, with_files,
@@ -89,5 +89,62 @@ test "a neighbor that can't be read is reported, and leaves the market unclear" 
       "failed    t/US/b: access is denied",
       "1 unclear, 1 failed",
     ])
+  })
+}
+
+test "neighbors give a market, or put it in doubt" with scenarios {
+  paths: List<Str> = [
+    "t/Acme/sheet.txt",
+    "t/Both/label_JP.txt",
+    "t/Both/label_US.txt",
+    "t/Both/sheet.txt",
+    "t/Russia/focus.txt",
+  ]
+  with_history(finished_line, old_copies(paths) + [("t/Acme/label.txt", jp_sheet)], () => {
+    expect run_command("m t") == warned(1, [
+      "outdated  t/Acme/sheet.txt: old.txt -> jp.txt (Japan)",
+      "outdated  t/Both/label_JP.txt: old.txt -> jp.txt (Japan)",
+      "outdated  t/Both/label_US.txt: old.txt -> us.txt (USA)",
+      in_doubt("t/Both/sheet.txt", `"label_JP.txt" says Japan, "label_US.txt" says USA`),
+      "unclear   t/Russia/focus.txt: old.txt, but nothing gives its market",
+      "3 outdated, 2 unclear, 1 current",
+    ])
+  })
+}
+
+test "copies skip to the end of their market's branch, with one branch for the rest"
+    with scenarios {
+  editions = """
+    edition old.txt
+    edition us.txt for USA replaces old.txt
+    edition rest.txt replaces old.txt
+    edition us2.txt replaces us.txt
+    edition jp.txt for Japan replaces rest.txt
+    """
+  rest_sheet: Str = "Snail essence\nWater 66%\nPanthenol 5%\n"
+  us2_sheet: Str = "Aqua 65%\nSqualane 17%\nNo scent\n"
+
+  // Each file's path, and its text before and after the run.
+  files: [(Str, Str, Str)] = [
+    ("m/rest.txt", rest_sheet, rest_sheet),
+    ("m/us2.txt", us2_sheet, us2_sheet),
+    ("t/EU/a.txt", old_sheet, rest_sheet),
+    ("t/JP/a.txt", old_sheet, jp_sheet),
+    ("t/Nova/a.txt", us_sheet, us2_sheet),
+    ("t/US/a.txt", old_sheet, us2_sheet),
+    ("t/Ume/a.txt", rest_sheet, rest_sheet),
+    ("t/유럽향/a.txt", rest_sheet, rest_sheet),
+  ]
+  with_example(example_history("market EU 유럽*\n{finished_line}", editions), [], () => {
+    for (path, before, _) in files { write_file(path, before) }
+    expect run_command("--apply m t") == printed(1, [
+      "replaced  t/EU/a.txt: old.txt -> rest.txt (EU)",
+      "replaced  t/JP/a.txt: old.txt -> jp.txt (Japan)",
+      "replaced  t/Nova/a.txt: us.txt -> us2.txt (USA)",
+      "replaced  t/US/a.txt: old.txt -> us2.txt (USA)",
+      "unclear   t/Ume/a.txt: rest.txt, but nothing gives its market",
+      "4 replaced, 1 unclear, 1 current",
+    ])
+    for (path, _, after) in files { expect read_file(path) == after }
   })
 }

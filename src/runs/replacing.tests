@@ -3,6 +3,7 @@ import file_details
 import io
 import tasks
 import server/scenarios { main_host, power_loss, read_file, run_command, write_file }
+import ./example_scene { finished_line, old_sheet, with_history }
 import ./pausing { interrupted, is_before_trade, most_operations, paused_at, save_edit }
 import ./scene {
   hard_link, marker_in_cp949, move, names_in_tree, previewed, printed, set_mode, sheet, sheet_jp,
@@ -52,6 +53,35 @@ test "what a crash left is removed, unless it holds someone's edit" with scenari
     expect run_command("m t") == previewed(1, lines) and names_in_tree().size == 4
     expect run_command("--apply m t") == printed(1, lines)
     expect names_in_tree() == [".supersede-0000000000000003.swap", ".supersede-notes.new"]
+  })
+}
+
+test "what a crash left is cleared away by the run that replaces the copy" with scenarios {
+  rescued: Str = "US/.supersede-0000000000000003.swap"
+  files: [(Str, Str)] = [("t/{rescued}", "Call Nova about the price\n"), ("t/US/a.txt", old_sheet)]
+  with_history(finished_line, files, replaced: ["t/US/a.txt"], () => {
+    write_file("t/US/.supersede-0000000000000001.new", "Aqua 6")
+    write_file("t/US/.supersede-0000000000000002.swap", old_sheet)
+    expect run_command("--apply m t") == printed(1, [
+      "rescued   t/{rescued}: someone saved this over a copy while it was being replaced",
+      "replaced  t/US/a.txt: old.txt -> us.txt (USA)",
+      "1 replaced, 1 rescued",
+    ])
+    expect names_in_tree() == [rescued, "US/a.txt"]
+  })
+}
+
+test "neither MASTERS inside TREE nor a copy that was saved with CR LF is replaced" with scenarios {
+  from_windows = old_sheet.replace("\n", "\r\n")
+  files: [(Str, Str)] = [("t/US/a.txt", from_windows), ("t/US/b.txt", old_sheet)]
+  with_history(finished_line, files, replaced: ["t/US/b.txt"], () => {
+    move("m", "t/m")
+    expect run_command("--apply t/m t") == printed(1, [
+      "edited    t/US/a.txt: 100% like old.txt",
+      "replaced  t/US/b.txt: old.txt -> us.txt (USA)",
+      "1 replaced, 1 edited",
+    ])
+    move("t/m", "m")
   })
 }
 

@@ -6,6 +6,8 @@ import struct
 import subprocess
 import sys
 
+from files import read, write, write_masters
+
 ACCESS, DEFAULT = "system.posix_acl_access", "system.posix_acl_default"
 NOBODY = 0xFFFFFFFF
 
@@ -23,15 +25,10 @@ def access_to(path):
 
 
 COPIES = ["t/USA/shared", "t/USA/private"]
-os.makedirs("m")
-os.makedirs("t/USA")
-HISTORY = "market USA\nfinished folder shipped\nedition old\nedition new replaces old\n"
-for path, text in [("m/history.txt", HISTORY), ("m/old", "old"), ("m/new", "new")]:
-    with open(path, "w") as file:
-        file.write(text)
+HISTORY = b"market USA\nfinished folder shipped\nedition old\nedition new replaces old\n"
+write_masters(HISTORY, old=b"old", new=b"new")
 for path in COPIES:
-    with open(path, "w") as file:
-        file.write("old")
+    write(path, b"old")
     os.chmod(path, 0o640)
 
 try:
@@ -49,5 +46,4 @@ run = subprocess.run([os.environ["PROGRAM"], "--apply", "m", "t"], capture_outpu
 assert (run.returncode, run.stdout.splitlines()[-1]) == (0, "2 replaced"), run
 assert [access_to(path) for path in COPIES] == before
 for path in COPIES:
-    with open(path) as file:
-        assert file.read() == "new", path
+    assert read(path) == b"new", path

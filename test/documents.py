@@ -6,6 +6,8 @@ import struct
 import subprocess
 import zipfile
 
+from files import write
+
 rng = random.Random(1)
 THEME = "".join(f'<color value="{rng.getrandbits(24):06x}"/>' for _ in range(3000))
 
@@ -30,10 +32,9 @@ def save_workbook(path, rows, level=6):
         out.writestr("xl/sharedStrings.xml", "".join(f"<si><t>{s}</t></si>" for s in strings))
 
 
-os.makedirs("m")
+HISTORY = b"market USA\nfinished folder shipped\nedition 1.xlsx\nedition 2.xlsx replaces 1.xlsx\n"
+write("m/history.txt", HISTORY)
 os.makedirs("t/USA")
-with open("m/history.txt", "w") as history:
-    history.write("market USA\nfinished folder shipped\nedition 1.xlsx\nedition 2.xlsx replaces 1.xlsx\n")
 
 first = table(40)
 second = first[:20] + table(1) + first[21:]

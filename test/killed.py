@@ -4,8 +4,10 @@ import json
 import os
 import subprocess
 
+from files import read, write, write_masters
+
 PROGRAM = os.environ["PROGRAM"]
-HISTORY = """market USA
+HISTORY = b"""market USA
 finished folder shipped
 drive ../t
 records ../r
@@ -15,24 +17,11 @@ edition new replaces old
 PARTS = ["a", "b", "c"]
 COPIES = {part: [f"t/USA/{part}/{at // 2}/{at % 2}" for at in range(600)] for part in PARTS}
 
-
-def write(path, text):
-    os.makedirs(os.path.dirname(path), exist_ok=True)
-    with open(path, "w") as file:
-        file.write(text)
-
-
-def read(path):
-    with open(path) as file:
-        return file.read()
-
-
 os.mkdir("r")
-for path, text in [("m/history.txt", HISTORY), ("m/old", "old"), ("m/new", "new")]:
-    write(path, text)
+write_masters(HISTORY, old=b"old", new=b"new")
 for part in PARTS:
     for path in COPIES[part]:
-        write(path, "old")
+        write(path, b"old")
 
 killed, *others = [
     subprocess.Popen([PROGRAM, "--apply", "m", f"t/USA/{part}"], stdout=subprocess.PIPE, text=True)
@@ -52,9 +41,9 @@ for part, run in zip(PARTS[1:], others):
 [numbers["a"]] = {"1", "2", "3"} - set(numbers.values())
 
 for part in PARTS:
-    replaced_count = sum(read(path) == "new" for path in COPIES[part])
+    replaced_count = sum(read(path) == b"new" for path in COPIES[part])
     command = [PROGRAM, "--apply", "--undo", numbers[part], "m", "t"]
     run = subprocess.run(command, capture_output=True, text=True)
     assert (run.returncode, run.stdout.count("restored  t/")) == (0, replaced_count), run
-    assert all(read(path) == "old" for path in COPIES[part])
+    assert all(read(path) == b"old" for path in COPIES[part])
 assert sum(len(names) for _, _, names in os.walk("t")) == 1800

@@ -6,6 +6,8 @@ import subprocess
 import sys
 import time
 
+from files import read, write
+
 BUYERS = int(sys.argv[1]) if len(sys.argv) > 1 else 300
 PRODUCTS = 100
 MARKETS = ["미국", "일본", "EU"]
@@ -18,10 +20,8 @@ rng = random.Random(1)
 written, expected = {}, {}
 
 
-def write(path, contents, afterward=None):
-    os.makedirs(os.path.dirname(path), exist_ok=True)
-    with open(path, "wb") as file:
-        file.write(contents)
+def add_file(path, contents, afterward=None):
+    write(path, contents)
     written[path], expected[path] = contents, afterward or contents
 
 
@@ -35,12 +35,12 @@ history += ["drive ../t", "records ../r", "skip folder .svn *백업*"]
 os.mkdir("r")
 for product in range(PRODUCTS + 1):
     size = 64 << 20 if product == PRODUCTS else 300_000 if product % 10 == 0 else 5000
-    write(f"m/{product}", rng.randbytes(size))
+    add_file(f"m/{product}", rng.randbytes(size))
     history.append(f"edition {product}")
     for market in MARKETS:
-        write(f"m/{product}-{market}", revised(expected[f"m/{product}"]))
+        add_file(f"m/{product}-{market}", revised(expected[f"m/{product}"]))
         history.append(f"edition {product}-{market} for {market} replaces {product}")
-write("m/history.txt", "\n".join(history).encode())
+add_file("m/history.txt", "\n".join(history).encode())
 
 edits = set()
 for buyer in range(BUYERS):
@@ -50,15 +50,15 @@ for buyer in range(BUYERS):
     products = rng.sample(range(PRODUCTS), 5) + ([PRODUCTS] if buyer == 0 else [])
     for at, product in enumerate(products):
         old, new = expected[f"m/{product}"], expected[f"m/{product}-{market}"]
-        write(f"{folder}/copy {at}", old, afterward=new)
+        add_file(f"{folder}/copy {at}", old, afterward=new)
         os.link(f"{folder}/copy {at}", f"{folder}/선적완료/copy {at}")
         written[f"{folder}/선적완료/copy {at}"] = expected[f"{folder}/선적완료/copy {at}"] = old
-    write(f"{folder}/2025 백업/copy", expected[f"m/{products[0]}"])
+    add_file(f"{folder}/2025 백업/copy", expected[f"m/{products[0]}"])
     source = f"{products[0]}-{market}"
-    write(f"{folder}/edited", expected[f"m/{source}"] + b"a note")
+    add_file(f"{folder}/edited", expected[f"m/{source}"] + b"a note")
     edits.add((f"{folder}/edited", source))
     for at in range(20):
-        write(f"{folder}/mail/{at}", rng.randbytes(rng.randrange(10_000)))
+        add_file(f"{folder}/mail/{at}", rng.randbytes(rng.randrange(10_000)))
 
 
 def apply(*options, exit_code):
@@ -74,8 +74,8 @@ def check_files(wanted):
     for top in "m", "t":
         for folder, _, names in os.walk(top):
             for name in names:
-                with open(f"{folder}/{name}", "rb") as file:
-                    assert file.read() == wanted.pop(file.name), file.name
+                path = f"{folder}/{name}"
+                assert read(path) == wanted.pop(path), path
     assert not wanted
 
 

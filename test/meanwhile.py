@@ -6,27 +6,17 @@ import subprocess
 import tempfile
 import time
 
+from files import read, write, write_masters
+
 PROGRAM = os.environ["PROGRAM"]
 HISTORY = b"market USA US\nfinished folder *shipped*\nedition old\nedition new replaces old\n"
 TOP = os.getcwd()
 
 
-def write(path, contents):
-    os.makedirs(os.path.dirname(path), exist_ok=True)
-    with open(path, "wb") as file:
-        file.write(contents)
-
-
-def read(path):
-    with open(path, "rb") as file:
-        return file.read()
-
-
 def begin_case(copy):
     os.chdir(tempfile.mkdtemp(dir=TOP))
-    files = {"m/history.txt": HISTORY, "m/old": b"old\n", "m/new": b"new\nedition\n", copy: b"old\n"}
-    for path, contents in files.items():
-        write(path, contents)
+    write_masters(HISTORY, old=b"old\n", new=b"new\nedition\n")
+    write(copy, b"old\n")
 
 
 def start(*arguments):

@@ -402,6 +402,22 @@ test "a run is undone on a drive that has moved, once its record says so" with s
   })
 }
 
+test "a record that an earlier build wrote is undone" with scenarios {
+  record = [
+    `supersede set out to replace these copies on the drive "/here/t" at 2027-01-09T08:33:36.4287Z`,
+    `{"path":"US/a.txt","market":"USA","old_edition":"old.txt","new_edition":"us.txt",`
+      + `"old_contents":{"size":50,"sha256":"MmjqWxl3qvXOsqvOSzTD0L9VRrcpqWhM9v+mk2cm/dY="},`
+      + `"new_contents":{"size":22,"sha256":"1IsKh9kcrWzXFA6ONUBPG8P8f3fQ9liwjSCk6sitTzc="}}`,
+    "The run ended at 2027-01-09T08:33:36.4305Z\n",
+  ].join("\n")
+  files: [(Str, Str)] = [("r/1.txt", record), ("t/US/a.txt", us_sheet)]
+  with_example(history_with_records(usual_editions), files, () => {
+    expect run_command("--apply --undo 1 m t")
+      == printed(0, ["restored  t/US/a.txt: us.txt -> old.txt", "1 restored"])
+    expect text_of("t/US/a.txt") == old_sheet
+  })
+}
+
 test "a record from before they gave their drive is undone on today's" with scenarios {
   after_run(["t/US/a"], () => {
     (_, some(rest)) = text_of("r/1.txt").cut('\n') else panic("it has a heading")

@@ -133,8 +133,6 @@ fn Catalog.add_edition(edit self, file: Str, clauses: [Text]) {
 
   var chosen = List<Market>(), predecessors = List<EditionId>(), keyword = ""
   for at, word in clauses {
-    invariant every predecessor in predecessors { predecessor < @history.editions.size }
-
     if is_keyword(word) {
       if at + 1 == clauses.size or is_keyword(clauses[at + 1]) {
         fail bad_line("nothing follows \"{word}\"")

@@ -107,7 +107,16 @@ fn run(options: Options) -> u8 {
     Records.add_line,
   ]
 
-  // With it, TREE is opened to edit, and so is the folder that was found for the records.
+  // With it, the tree only changes by way of the two functions whose claims say when it may.
+  claim never uses files except [
+    files.read,
+    io.Folder.open_to_edit,
+    replacing.replace_in,
+    undoing.restore_in,
+    Records.finish,
+  ]
+
+  // TREE is then opened to edit, and so is the folder that was found for the records.
   claim before io.Folder.open_to_edit(path) {
     options.apply
       and (path.bytes == options.tree.path().bytes
@@ -117,7 +126,6 @@ fn run(options: Options) -> u8 {
   // Only an undo changes anything in a skipped folder.
   claim if options.undo is none { undoing.restore_in never called }
   claim before replacing.replace_in(job, path) { not replacing.skips(job, path) }
-  claim never uses visit.in_folder except [replacing.replace_in, undoing.restore_in]
 
   // An undo isn't recorded.
   claim if options.undo is not none { Records.add_line never called }

@@ -15,10 +15,8 @@ pub fn is_skipped(patterns: [Pattern], folder: DrivePath) -> Bool {
 
   if patterns.is_empty() or folder == "" { return false }
 
-  Str(folder)
-    .split('/')
-    .list()
-    .any(name => names.is_legible(name) and names.is_among(name, patterns))
+  way_down = Str(folder).split('/').list()
+  way_down.any(name => names.is_legible(name) and names.is_among(name, patterns))
 }
 
 // A folder is skipped just when the one above it is, or its own name matches. So nothing in a

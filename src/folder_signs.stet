@@ -9,7 +9,7 @@ import ./signs { Sign, add_signs, joined }
 import ./survey { Linkage }
 
 // A symbolic link that isn't in a shipment.
-// - `path`: where it is, below the top of the search.
+// - `path`: where it is from the drive's top, as the report quotes it.
 // - `location`: the names from the top of the search down to its own.
 // - `is_beside`: it's in the same folder as the copy that it leads to.
 pub data OpenLink { path: Text, location: List<Text>, is_beside: Bool }

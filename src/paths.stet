@@ -1,7 +1,7 @@
 // How paths are spelled. Nothing here reads the disk.
 //
 // A path's type says where it begins. One that's plain text is as a person wrote it or will read
-// it, on the command line, in the history or in the report.
+// it, on the command line, in the history, in a record or in the report.
 
 // A path from the top of the drive, which is itself "".
 pub type DrivePath = distinct Text
